@@ -1,0 +1,96 @@
+// The wood of a whole grove, and the rule for how thick each limb is.
+
+// A limb starts at a point on a trunk, or at the end of another limb.
+pub type Base = trunk(x: Int, y: Int) | limb(Size)
+
+// Ancient wood was there before the player came. A fork is a pair of prongs.
+pub type Wood = ancient(length: Int) | twig | left_prong | right_prong
+
+pub data Limb {
+  tree: Size,
+  base: Base,
+  wood: Wood,
+  // Degrees clockwise from the way that its parent points, or from straight up on a trunk.
+  turn: Int,
+  has_leaves: Bool = false,
+  has_fruit: Bool = false,
+}
+
+pub fn Limb.parent(self) -> Size? {
+  if @base is :limb(parent) { parent } else { none }
+}
+
+// A limb is known by its position in the list. Its far end is a perch, which has the same number.
+pub type Canopy { pub readonly limbs: List<Limb> }
+  // Every limb comes after its parent, so wood never grows in a ring.
+  claim every i in 0..@limbs.size {
+    if @limbs[i].base is :limb(parent) { parent < i }
+  }
+
+pub fn Canopy.new() -> Canopy { Canopy { limbs: [] } }
+
+pub fn Canopy.add(edit self, limb: Limb) {
+  require if limb.base is :limb(parent) { parent < @limbs.size } else { true }
+
+  @limbs.push(limb)
+}
+
+// A tip is the end of a limb from which no more wood grows.
+pub fn Canopy.is_tip(self, limb: Size) -> Bool {
+  not @limbs.any(other => other.base == :limb(limb))
+}
+
+// Whether `other` is this limb, or grows somewhere beyond it.
+pub fn Canopy.carries(self, limb: Int, other: Int) -> Bool {
+  claim terminates
+  decreases max(other, 0)
+
+  if other == limb { return true }
+  if not 0 <= other < @limbs.size { return false }
+  @limbs[other].base is :limb(parent) and @carries(limb, parent)
+}
+
+// For each limb, the number of tips beyond it. A limb that ends in a tip counts that one.
+pub fn Canopy.tip_counts(self) -> List<Int> {
+  claim result.size == @limbs.size
+  claim every limb in 0..@limbs.size {
+    result[limb] == range_list(0, @limbs.size).count(end => @is_tip(end) and @carries(limb, end))
+  }
+
+  var counts = List.filled(@limbs.size, 0)
+  for end in 0..@limbs.size {
+    invariant counts.size == @limbs.size
+    invariant every limb in 0..@limbs.size {
+      counts[limb] == range_list(0, end).count(done => @is_tip(done) and @carries(limb, done))
+    }
+
+    if @is_tip(end) { @count_down_to_trunk(end, edit counts) }
+  }
+
+  counts
+}
+
+fn Canopy.count_down_to_trunk(self, from: Size, edit counts: List<Int>) {
+  require from < @limbs.size and counts.size == @limbs.size
+  claim counts.size == @limbs.size
+  claim every limb in 0..counts.size {
+    counts[limb] == (old counts)[limb] + (if @carries(limb, from) { 1 } else { 0 })
+  }
+
+  claim every limb in from + 1..counts.size { not @carries(limb, from) }
+
+  counts[from] += 1
+  if @limbs[from].base is :limb(parent) { @count_down_to_trunk(parent, edit counts) }
+}
+
+const tip_thickness = 5.0
+
+// This is Leonardo's rule: a limb's cross-section is the sum of those of the tips beyond it.
+pub fn thickness(tips: Int) -> F64 { tip_thickness * F64(tips).sqrt() }
+
+pub fn Canopy.thicknesses(self) -> List<F64> {
+  claim result.size == @limbs.size
+  claim every limb in 0..@limbs.size { identical(result[limb], thickness(@tip_counts()[limb])) }
+
+  @tip_counts().map(thickness)
+}

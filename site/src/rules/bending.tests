@@ -1,0 +1,52 @@
+import ./samples { Sprout, bough, canopy_of, shoot, thicket }
+
+// How far the end of a limb is below the level bough that it grows from.
+fn sag(limbs: [Limb], perch: Size, rider: Size? = none) -> F64 {
+  pose(canopy_of(limbs), rider)[perch].end.y
+}
+
+test "one level bough bends as worked out by hand" {
+  // The load is 10 g at 200 mm and 1.8 g at 100 mm, so the bend is atan(0.0000032 * 200 * 2180).
+  [arc] = pose(canopy_of([bough(0, 0, 0, 200)]), 0) else panic("there is one limb")
+  expect arc.bend.is_near(0.9489, 0.0001)
+  expect arc.end.distance_to(Vector(177.9, 91.4)) < 0.1
+}
+
+test "its own wood, leaves, fruit and the chameleon each bend a bough more than the last" {
+  bare = bough(each(0, 1), 0, 0, 150)
+  leafy = Limb { ..bare, has_leaves: true }
+  laden = Limb { ..bare, has_fruit: true }
+  expect 0.0 < sag([bare], 0) < sag([leafy], 0) < sag([laden], 0) < sag([bare], 0, rider: 0)
+  expect sag([bare], 0, rider: 0) < sag([laden], 0, rider: 0)
+}
+
+test "a tip sinks further as the chameleon walks out toward it" {
+  limbs = [bough(0, 0, 0, 60), shoot(0, :twig), shoot(1, :twig)]
+  expect sag(limbs, 2) < sag(limbs, 2, rider: 0) < sag(limbs, 2, rider: 1) < sag(limbs, 2, rider: 2)
+  expect sag(limbs, 0, rider: 0) < sag(limbs, 0, rider: 2)
+}
+
+test "a fork stiffens the limb behind it by more than it weighs it down" {
+  bare = bough(0, 0, 0, 150)
+  forked = [bare, shoot(0, :left_prong), shoot(0, :right_prong)]
+  expect sag(forked, 0, rider: 0) < sag([bare], 0, rider: 0) / 2.0
+}
+
+test "a long, laden bough hangs down, and doesn't curl back past its trunk" {
+  var limbs: List<Limb> = [bough(0, 0, 0, 60)]
+  for parent in 0..12 { limbs.push(Limb { ..shoot(parent, :twig), has_fruit: true }) }
+  for arc in pose(canopy_of(limbs), 12) { expect arc.end.x > 0.0 and arc.end.y > arc.start.y }
+}
+
+test "the chameleon moves only its own tree, and no limb stretches" (
+  sprouts: List<Sprout>,
+  place: u8,
+) {
+  grown = thicket(sprouts)
+  rider = Int(place) % grown.limbs.size
+  (resting, loaded) = (pose(grown, none), pose(grown, rider))
+  for i, limb in grown.limbs {
+    expect loaded[i].start.distance_to(loaded[i].end).is_near(length(limb.wood), 0.001)
+    if limb.tree != grown.limbs[rider].tree { expect loaded[i] == resting[i] }
+  }
+}

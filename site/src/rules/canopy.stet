@@ -26,11 +26,15 @@ pub type Canopy { pub readonly limbs: List<Limb> }
   claim every i in 0..@limbs.size {
     if @limbs[i].base is :limb(parent) { parent < i }
   }
+  // No wood joins one tree to another.
+  claim every limb in @limbs {
+    if limb.base is :limb(parent) { @limbs.get(parent)?.tree == limb.tree }
+  }
 
 pub fn Canopy.new() -> Canopy { Canopy { limbs: [] } }
 
 pub fn Canopy.add(edit self, limb: Limb) {
-  require if limb.base is :limb(parent) { parent < @limbs.size } else { true }
+  require if limb.base is :limb(parent) { @limbs.get(parent)?.tree == limb.tree } else { true }
 
   @limbs.push(limb)
 }

@@ -1,0 +1,65 @@
+// Where the chameleon can go from a perch in one step. It walks along wood, or reaches over a gap.
+import ./bending { Arc, pose }
+import ./canopy { Canopy }
+
+// The widest gap that the chameleon can cross, in millimeters.
+pub const reach = 40.0
+
+// Whether two perches are the ends of one limb, or of two boughs that a trunk joins.
+pub fn are_joined(grown: Canopy, from: Size, to: Size) -> Bool {
+  claim if result { grown.limbs[from].tree == grown.limbs[to].tree }
+
+  (here, there) = (grown.limbs[from], grown.limbs[to])
+  share_a_trunk = here.tree == there.tree and here.base is :trunk(..) and there.base is :trunk(..)
+  here.base == :limb(to) or there.base == :limb(from) or (share_a_trunk and from != to)
+}
+
+pub fn span(arcs: [Arc], from: Size, to: Size) -> F64 { arcs[from].end.distance_to(arcs[to].end) }
+
+pub fn exits_from(grown: Canopy, from: Size) -> List<Size> {
+  require from < grown.limbs.size
+  claim every to in result { to < grown.limbs.size }
+
+  // It crosses to another tree just when the gap is within reach, with its weight where it leaves.
+  claim every to in 0..grown.limbs.size {
+    result.has(to)
+      == if grown.limbs[to].tree == grown.limbs[from].tree {
+        are_joined(grown, from, to)
+      } else {
+        span(pose(grown, from), from, to) <= reach
+      }
+  }
+
+  loaded = pose(grown, from)
+  var exits = List<Size>()
+  for to, limb in grown.limbs {
+    is_crossing = limb.tree != grown.limbs[from].tree and span(loaded, from, to) <= reach
+    if is_crossing or are_joined(grown, from, to) { exits.push(to) }
+  }
+
+  exits
+}
+
+// The distance between two perches, measured with the chameleon on the first.
+pub data Gap { from: Size, to: Size, width: F64 }
+
+pub fn Gap.is_open(self) -> Bool { @width <= reach }
+
+// This rounds up, so that a gap that's closed is never said to be 0 mm short.
+pub fn Gap.mm_short(self) -> Int { (@width - reach).ceil().to_int_clamped(low: 0) }
+
+// The narrowest gap from each tree to each other tree, under the key (from, to).
+pub fn narrowest_gaps(grown: Canopy) -> Map<(Size, Size), Gap> {
+  var narrowest = Map<(Size, Size), Gap>()
+  for from, here in grown.limbs {
+    loaded = pose(grown, from)
+    for to, there in grown.limbs {
+      if here.tree == there.tree { continue }
+      gap = Gap { from, to, width: span(loaded, from, to) }
+      edit best = narrowest.get_or_insert((here.tree, there.tree), gap)
+      if gap.width < best.width { best = gap }
+    }
+  }
+
+  narrowest
+}

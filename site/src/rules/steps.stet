@@ -16,19 +16,18 @@ pub fn are_joined(grown: Canopy, from: Size, to: Size) -> Bool {
 
 pub fn span(arcs: [Arc], from: Size, to: Size) -> F64 { arcs[from].end.distance_to(arcs[to].end) }
 
+// It can cross to another tree just when the gap is within reach with its weight where it leaves.
+pub spec fn can_move(grown: Canopy, from: Size, to: Size) -> Bool {
+  if from >= grown.limbs.size or to >= grown.limbs.size { return false }
+  if grown.limbs[from].tree == grown.limbs[to].tree { return are_joined(grown, from, to) }
+  span(pose(grown, from), from, to) <= reach
+}
+
 pub fn exits_from(grown: Canopy, from: Size) -> List<Size> {
   require from < grown.limbs.size
-  claim every to in result { to < grown.limbs.size }
 
-  // It crosses to another tree just when the gap is within reach, with its weight where it leaves.
-  claim every to in 0..grown.limbs.size {
-    result.has(to)
-      == if grown.limbs[to].tree == grown.limbs[from].tree {
-        are_joined(grown, from, to)
-      } else {
-        span(pose(grown, from), from, to) <= reach
-      }
-  }
+  claim every to in result { to < grown.limbs.size }
+  claim every to in 0..grown.limbs.size { result.has(to) == can_move(grown, from, to) }
 
   loaded = pose(grown, from)
   var exits = List<Size>()
@@ -37,6 +36,17 @@ pub fn exits_from(grown: Canopy, from: Size) -> List<Size> {
     if is_crossing or are_joined(grown, from, to) { exits.push(to) }
   }
 
+  exits
+}
+
+pub fn all_exits(grown: Canopy) -> List<List<Size>> {
+  claim result.size == grown.limbs.size
+  claim every from in 0..result.size {
+    every to in result[from] { can_move(grown, from, to) }
+  }
+
+  var exits = List<List<Size>>()
+  for from in 0..grown.limbs.size { exits.push(exits_from(grown, from)) }
   exits
 }
 

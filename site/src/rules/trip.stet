@@ -1,0 +1,87 @@
+// The aim of the game, which is a round trip through every feeding and basking spot.
+import ./bending { pose }
+import ./canopy { Canopy }
+import ./routes
+import ./steps { can_move }
+import ./vector { Vector }
+
+// The chameleon sleeps at the end of the grove's first bough.
+pub const home: Size = 0
+
+pub const spot_radius = 42.0
+
+pub type Treat = flies | sun
+pub data Spot { treat: Treat, tree: Size, center: Vector }
+
+// A perch as the chameleon finds it, which is at the place that it has sagged to.
+pub data Seat { tree: Size, place: Vector, has_leaves: Bool }
+
+pub fn seats_in(grown: Canopy) -> List<Seat> {
+  var seats = List<Seat>()
+  for perch, limb in grown.limbs {
+    place = pose(grown, perch)[perch].end
+    seats.push(Seat { tree: limb.tree, place, has_leaves: limb.has_leaves })
+  }
+
+  seats
+}
+
+fn Seat.is_in_ring(self, spot: Spot) -> Bool {
+  @tree == spot.tree and @place.distance_to(spot.center) <= spot_radius
+}
+
+// It needs leaves to hide it from flies, and a perch without them to bask on.
+pub fn Seat.serves(self, spot: Spot) -> Bool {
+  @is_in_ring(spot) and @has_leaves == (spot.treat == :flies)
+}
+
+pub fn perch_for(seats: [Seat], spot: Spot) -> Size? { seats.find_where(seat => seat.serves(spot)) }
+
+// The perches of a walk that wins the grove, if there is one.
+pub fn round_trip(grown: Canopy, spots: [Spot]) -> List<Size>? {
+  claim if result is some(path) { path.first() == home and path.last() == home }
+  claim if result is some(path) {
+    every spot in spots {
+      any perch in path {
+        seats_in(grown).get(perch) is some(seat) and seat.serves(spot)
+      }
+    }
+  }
+
+  // The chameleon never has to jump, or to go back over a crossing that's only open one way.
+  claim if result is some(path) {
+    every i in 1..path.size { can_move(grown, path[i - 1], path[i]) }
+  }
+
+  seats = seats_in(grown)
+  var stops = List<Size>()
+  for at, spot in spots {
+    invariant stops.size == at
+    invariant every i in 0..at { stops[i] < seats.size and seats[stops[i]].serves(spots[i]) }
+
+    stops.push(try perch_for(seats, spot))
+  }
+
+  routes.route_through(steps.all_exits(grown), home, stops, home)
+}
+
+// How close a spot is to being on a round trip.
+pub type Status = no_perch | no_cover | shaded | cut_off | one_way | on_trip
+
+pub fn statuses(grown: Canopy, spots: [Spot]) -> List<Status> {
+  (seats, exits) = (seats_in(grown), steps.all_exits(grown))
+  spots.map(spot => status(seats, exits, spot))
+}
+
+fn status(seats: [Seat], exits: [List<Size>], spot: Spot) -> Status {
+  perch = perch_for(seats, spot) else {
+    if not seats.any(seat => seat.is_in_ring(spot)) { return :no_perch }
+    return if spot.treat == :flies { :no_cover } else { :shaded }
+  }
+
+  match routes.access(exits, home, perch) {
+    :cut_off => :cut_off
+    :one_way => :one_way
+    :both_ways => :on_trip
+  }
+}

@@ -39,6 +39,36 @@ pub fn Canopy.add(edit self, limb: Limb) {
   @limbs.push(limb)
 }
 
+pub fn Canopy.set_leaves(edit self, limb: Size, has_leaves: Bool) {
+  @limbs[limb].has_leaves = has_leaves
+}
+
+pub fn Canopy.set_fruit(edit self, limb: Size, has_fruit: Bool) {
+  @limbs[limb].has_fruit = has_fruit
+}
+
+// Turns what grows from a perch, which is one twig or both prongs of a fork.
+pub fn Canopy.turn_at(edit self, perch: Size, turn: Int) {
+  for edit limb in @limbs {
+    if limb.base == :limb(perch) { limb.turn = turn }
+  }
+}
+
+// The canopy without anything that grows beyond a perch. The later limbs are renumbered.
+pub fn Canopy.cut_at(self, perch: Size) -> Canopy {
+  var kept = Canopy(), new_numbers = List<Size>()
+  for limb in @limbs {
+    new_numbers.push(kept.limbs.size)
+    match limb.base {
+      :trunk(..) => kept.add(limb)
+      :limb(parent) if @carries(perch, parent) => continue
+      :limb(parent) => kept.add(Limb { ..limb, base: :limb(new_numbers[parent]) })
+    }
+  }
+
+  kept
+}
+
 // A tip is the end of a limb from which no more wood grows.
 pub fn Canopy.is_tip(self, limb: Size) -> Bool {
   not @limbs.any(other => other.base == :limb(limb))

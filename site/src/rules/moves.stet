@@ -1,0 +1,102 @@
+// What the player can do to a canopy, and the tiles that it costs.
+import json { Json }
+import ./canopy { Canopy, Limb, Wood }
+
+pub type Tile = twig | fork | leaves | fruit
+pub Tile is Json
+
+pub data Stock { twigs: Size = 0, forks: Size = 0, leaves: Size = 0, fruit: Size = 0 }
+
+pub fn Stock.total(self, tile: Tile) -> Size {
+  match tile {
+    :twig => @twigs
+    :fork => @forks
+    :leaves => @leaves
+    :fruit => @fruit
+  }
+}
+
+fn has_tile(limb: Limb, tile: Tile) -> Bool {
+  match tile {
+    :twig => limb.wood == :twig
+    :fork => limb.wood == :left_prong
+    :leaves => limb.has_leaves
+    :fruit => limb.has_fruit
+  }
+}
+
+pub fn placed(grown: Canopy, tile: Tile) -> Int { grown.limbs.count(limb => has_tile(limb, tile)) }
+pub fn tile_count(grown: Canopy) -> Int { Tile.all.sum(tile => placed(grown, tile)) }
+pub fn Stock.left(self, grown: Canopy, tile: Tile) -> Int { @total(tile) - placed(grown, tile) }
+
+// New wood points at most this many degrees away from the limb that it grows on.
+pub const max_turn = 60
+pub type Turn = Int where -max_turn <= it <= max_turn
+
+pub type Move =
+  | place(tile: Tile, perch: Size, turn: Turn)
+  | turn(limb: Size, turn: Turn)
+  | prune(limb: Size)
+
+pub Move is Json
+
+pub type Refusal = no_such_limb | none_left(Tile) | not_a_tip | already_has(Tile) | ancient_wood
+
+// The canopy after a move. It fails with a Refusal.
+pub fn after(grown: Canopy, move: Move, stock: Stock) -> Canopy {
+  match move {
+    :place(tile, perch, turn) => with_tile(grown, tile, perch, turn, stock)
+    :turn(limb, turn) => turned(grown, limb, turn)
+    :prune(limb) => pruned(grown, limb)
+  }
+}
+
+// Saved moves may have been edited by hand, so each has to pass the rules again.
+pub fn replay(take start: Canopy, moves: [Move], stock: Stock) -> Canopy {
+  var grown = start
+  for move in moves {
+    grown = after(grown, move, stock) catch _ { break }
+  }
+
+  grown
+}
+
+fn with_tile(take grown: Canopy, tile: Tile, perch: Size, turn: Turn, stock: Stock) -> Canopy {
+  host = grown.limbs.get(perch) else fail Refusal.no_such_limb
+  if stock.left(grown, tile) <= 0 { fail Refusal.none_left(tile) }
+  if tile is :twig | :fork and not grown.is_tip(perch) { fail Refusal.not_a_tip }
+  if tile is :leaves | :fruit and has_tile(host, tile) { fail Refusal.already_has(tile) }
+
+  shoot = Limb { tree: host.tree, base: :limb(perch), wood: :twig, turn }
+  match tile {
+    :twig => grown.add(shoot)
+    :fork => {
+      grown.add(Limb { ..shoot, wood: :left_prong })
+      grown.add(Limb { ..shoot, wood: :right_prong })
+    }
+    :leaves => grown.set_leaves(perch, true)
+    :fruit => grown.set_fruit(perch, true)
+  }
+
+  grown
+}
+
+fn turned(take grown: Canopy, limb: Size, turn: Turn) -> Canopy {
+  grown.turn_at(joint_of(grown, limb), turn)
+  grown
+}
+
+// Pruning takes a limb's fruit first, then its leaves, and then the wood and all that's beyond it.
+fn pruned(take grown: Canopy, limb: Size) -> Canopy {
+  chosen = grown.limbs.get(limb) else fail Refusal.no_such_limb
+  if not chosen.has_fruit and not chosen.has_leaves { return grown.cut_at(joint_of(grown, limb)) }
+  if chosen.has_fruit { grown.set_fruit(limb, false) } else { grown.set_leaves(limb, false) }
+  grown
+}
+
+// The perch that one of the player's limbs grows from.
+fn joint_of(grown: Canopy, limb: Size) -> Size {
+  chosen = grown.limbs.get(limb) else fail Refusal.no_such_limb
+  if chosen.wood is :ancient(_) { fail Refusal.ancient_wood }
+  chosen.parent() else fail Refusal.ancient_wood
+}

@@ -45,9 +45,9 @@ pub type Refusal = no_such_limb | none_left(Tile) | not_a_tip | already_has(Tile
 // The canopy after a move. It fails with a Refusal.
 pub fn after(grown: Canopy, move: Move, stock: Stock) -> Canopy {
   match move {
-    :place(tile, perch, turn) => with_tile(grown, tile, perch, turn, stock)
-    :turn(limb, turn) => turned(grown, limb, turn)
-    :prune(limb) => pruned(grown, limb)
+    :place(tile, perch, turn) => with_tile(copy grown, tile, perch, turn, stock)
+    :turn(limb, turn) => turned(copy grown, limb, turn)
+    :prune(limb) => pruned(copy grown, limb)
   }
 }
 
@@ -62,6 +62,8 @@ pub fn replay(take start: Canopy, moves: [Move], stock: Stock) -> Canopy {
 }
 
 fn with_tile(take grown: Canopy, tile: Tile, perch: Size, turn: Turn, stock: Stock) -> Canopy {
+  claim if succeeds { placed(result, tile) <= stock.total(tile) }
+
   host = grown.limbs.get(perch) else fail Refusal.no_such_limb
   if stock.left(grown, tile) <= 0 { fail Refusal.none_left(tile) }
   if tile is :twig | :fork and not grown.is_tip(perch) { fail Refusal.not_a_tip }

@@ -1,0 +1,57 @@
+// A grove is one puzzle: some trees with their ancient wood, the spots to visit and the tiles to
+// use.
+import ./canopy { Canopy, Limb }
+import ./moves { Stock }
+import ./trip { Spot, Treat }
+import ./vector { Vector }
+
+pub table Species | title: Str {
+  tamarind        | "tamarind"
+  fig             | "fig"
+  jacaranda       | "jacaranda"
+  flame           | "flame tree"
+}
+
+pub data Tree { species: Species, x: Int }
+
+// All of a grove's boughs and spots are between 0 and this far down, in millimeters.
+pub const height = 520.0
+
+pub data Grove {
+  // Saved games are filed under the name.
+  name: Text,
+  hint: Text,
+  trees: List<Tree>,
+  stock: Stock,
+  // A thrifty canopy has at most this many tiles.
+  par: Int,
+  start: Canopy = Canopy(),
+  spots: List<Spot> = [],
+}
+
+pub fn trees_at(places: [Int]) -> List<Tree> {
+  List.filled_by(places.size, i => Tree { species: Species.all[i], x: places[i] })
+}
+
+// A bough starts this far from the middle of its trunk.
+const bark_offset = 12
+
+// Adds ancient wood to a trunk. A heading of 90 points right, and -90 points left.
+pub fn Grove.bough(edit self, tree: Size, y: Int, heading: Int, length: Int) -> ignorable Size {
+  x = @trees[tree].x + (if heading > 0 { bark_offset } else { -bark_offset })
+  @start.add(Limb { tree, base: :trunk(x, y), wood: :ancient(length), turn: heading })
+  @start.limbs.size - 1
+}
+
+// Adds ancient wood to the end of a limb.
+pub fn Grove.branch(edit self, parent: Size, turn: Int, length: Int) -> ignorable Size {
+  tree = @start.limbs[parent].tree
+  @start.add(Limb { tree, base: :limb(parent), wood: :ancient(length), turn })
+  @start.limbs.size - 1
+}
+
+pub fn Grove.spot(edit self, treat: Treat, tree: Size, x: F64, y: F64) {
+  @spots.push(Spot { treat, tree, center: Vector(x, y) })
+}
+
+pub fn Grove.tree_name(self, tree: Size) -> Str { @trees[tree].species.title }

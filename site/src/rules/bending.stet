@@ -32,6 +32,15 @@ pub data Arc { start: Vector, end: Vector, heading: F64, bend: F64 }
 
 pub fn Arc.end_heading(self) -> F64 { @heading + @bend }
 
+// Where the tangents at a limb's two ends meet.
+pub fn Arc.elbow(self) -> Vector {
+  @start + toward(@heading) * (@start.distance_to(@end) / 2.0 / (@bend / 2.0).cos())
+}
+
+pub fn Arc.point_at(self, share: F64) -> Vector {
+  @start.mixed_with(@elbow(), share).mixed_with(@elbow().mixed_with(@end, share), share)
+}
+
 // Where every limb comes to rest, with the chameleon on the perch `rider`, or off the trees.
 pub fn pose(grown: Canopy, rider: Size?) -> List<Arc> {
   claim result.size == grown.limbs.size

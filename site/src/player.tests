@@ -1,0 +1,33 @@
+// Steps for the page's tests, which take places in the grove's own millimeters.
+import test_tabs { BrowserTab, TestColor, css, open_tab, wait }
+import ./camera { Clearing }
+import ./rules/groves
+import ./rules/vector { Vector }
+
+pub fn canopy() -> Text { css("#canopy") }
+
+pub fn open_game() -> BrowserTab {
+  tab = open_tab("/")
+  tab.set_frame_rate(10)
+  wait(300ms)
+  tab
+}
+
+// Where a place in the grove is on the screen, as long as nobody has zoomed.
+pub fn pixel(tab: BrowserTab, x: F64, y: F64) -> Vector {
+  heading = tab.texts(css(".brief h2"))[0]
+  puzzle = groves.all.first_where(it => heading.ends_with(it.name)) else panic("no grove is named")
+  box = tab.bounding_box(css(".clearing"))
+  lens =
+    camera.fit(puzzle, Clearing { left: box.x, top: box.y, width: box.width, height: box.height })
+  Vector(lens.x + x * lens.scale, lens.y + y * lens.scale)
+}
+
+pub fn color(tab: BrowserTab, x: F64, y: F64) -> TestColor {
+  at = pixel(tab, x, y)
+  tab.color_at(canopy(), at.x, at.y)
+}
+
+// Bark is solid, dark and no more green than red. The sky is on another canvas.
+pub fn is_bark(paint: TestColor) -> Bool { paint.a > 200 and paint.g <= paint.r < 175 }
+pub fn has_wood(tab: BrowserTab, x: F64, y: F64) -> Bool { is_bark(color(tab, x, y)) }

@@ -6,12 +6,14 @@ import ./rules/vector { Vector }
 // The part of the window that no panel covers, in pixels.
 pub data Clearing { left: F64 = 0.0, top: F64 = 0.0, width: F64 = 1.0, height: F64 = 1.0 }
 
-const margin = 60.0
+// The first trunk is at 0, and the chameleon sleeps to the left of it.
+const left = -150.0
+const margin = 65.0
 
 // Shows every trunk and spot, as large as the clearing allows.
 pub fn fit(puzzle: Grove, clearing: Clearing) -> Placement {
   places = puzzle.trees.map(tree => F64(tree.x)) + puzzle.spots.map(spot => spot.center.x)
-  (left, right) = ((places.min() else 0.0) - margin, (places.max() else 0.0) + margin)
+  right = (places.max() else 0.0) + margin
   scale = max(min(clearing.width / (right - left), clearing.height / grove.height), 0.1)
   Placement {
     x: clearing.left + (clearing.width - (left + right) * scale) / 2.0,

@@ -28,6 +28,11 @@ pub fn color(tab: BrowserTab, x: F64, y: F64) -> TestColor {
   tab.color_at(canopy(), at.x, at.y)
 }
 
+// Whether the chameleon is standing on a level perch here, going by the paint just above it.
+pub fn has_chameleon(tab: BrowserTab, x: F64, y: F64) -> Bool {
+  [-8.0, 0.0, 8.0].all(across => color(tab, x + across, y - 26.0).a == 255)
+}
+
 // Bark is solid, dark and no more green than red. The sky is on another canvas.
 pub fn is_bark(paint: TestColor) -> Bool { paint.a > 200 and paint.g <= paint.r < 175 }
 pub fn has_wood(tab: BrowserTab, x: F64, y: F64) -> Bool { is_bark(color(tab, x, y)) }

@@ -4,8 +4,10 @@ import ./camera { Clearing }
 import ./game
 import ./paint/backdrop
 import ./paint/brush
+import ./paint/chameleon
 import ./paint/limbs
 import ./rules/bending
+import ./rules/trip
 
 var clearing = Clearing {}
 live placement = camera.fit(game.puzzle, @clearing)
@@ -30,7 +32,9 @@ fn animate(canvas: HTMLCanvasElement) {
   loop {
     now = await Window.next_frame()
     pen = brush.begin(canvas, @placement) else return
-    limbs.paint(pen, game.grown, bending.pose(game.grown, none), game.puzzle.trees, now / 1000.0)
+    arcs = bending.pose(game.grown, trip.home)
+    limbs.paint(pen, game.grown, arcs, game.puzzle.trees, now / 1000.0)
+    chameleon.paint(pen, chameleon.Figure { place: arcs[trip.home].end }, now / 1000.0)
   }
 }
 

@@ -117,7 +117,7 @@ fn Canopy.count_down_to_trunk(self, from: Size, edit counts: List<Int>) {
   if @limbs[from].base is :limb(parent) { @count_down_to_trunk(parent, edit counts) }
 }
 
-const tip_thickness = 5.0
+const tip_thickness = 7.0
 
 // This is Leonardo's rule: a limb's cross-section is the sum of those of the tips beyond it.
 pub fn thickness(tips: Int) -> F64 { tip_thickness * F64(tips).sqrt() }

@@ -13,11 +13,11 @@ test "a twig moves a tip outward, and a fork adds one" {
 
 test "leaves and fruit aren't tips" {
   laden = Limb { ..bough(0, 0, 0, 50), has_leaves: true, has_fruit: true }
-  expect canopy_of([laden, shoot(0, :twig)]).thicknesses() == [5.0, 5.0]
+  expect canopy_of([laden, shoot(0, :twig)]).thicknesses() == [7.0, 7.0]
 }
 
 expect Canopy().tip_counts() == []
-expect thickness(4) == 10.0
+expect thickness(4) == 14.0
 
 test "a limb's cross-section is the sum of its children's" (sprouts: List<Sprout>) {
   grown = thicket(sprouts)
@@ -28,6 +28,6 @@ test "a limb's cross-section is the sum of its children's" (sprouts: List<Sprout
   }
 
   for i, area in areas {
-    expect area.is_near(if grown.is_tip(i) { 25.0 } else { beyond[i] }, 0.001)
+    expect area.is_near(if grown.is_tip(i) { 49.0 } else { beyond[i] }, 0.001)
   }
 }

@@ -25,8 +25,18 @@ pub data Grove {
   stock: Stock,
   // A thrifty canopy has at most this many tiles.
   par: Int,
-  start: Canopy = Canopy(),
+  start: Canopy = only_home,
   spots: List<Spot> = [],
+}
+
+// Every grove begins with the stub where the chameleon sleeps. That's on the far side of the first
+// trunk, so that its weight doesn't bend what the player is building.
+const only_home = sleeping_stub()
+
+fn sleeping_stub() -> Canopy {
+  var start = Canopy()
+  start.add(Limb { tree: 0, base: :trunk(-bark_offset, 215), wood: :ancient(72), turn: -80 })
+  start
 }
 
 pub fn trees_at(places: [Int]) -> List<Tree> {

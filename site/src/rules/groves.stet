@@ -1,5 +1,4 @@
-// The puzzles, in the order that they teach the game. Each one's first bough is the chameleon's
-// home.
+// The puzzles, in the order that they teach the game.
 import ./grove { Grove, trees_at }
 import ./moves { Stock }
 
@@ -18,7 +17,7 @@ pub const all: List<Grove> = [
 fn first_reach() -> Grove {
   var plan = Grove {
     name: "First reach",
-    hint: "Grow two twigs out from the chameleon's bough. Its weight will lower them onto the fig.",
+    hint: "Add two twigs to the tamarind's top bough. The chameleon's weight will lower them onto the fig.",
     trees: trees_at([0, 410]),
     stock: Stock { twigs: 3, leaves: 1 },
     par: 3,
@@ -43,8 +42,8 @@ fn the_way_back() -> Grove {
     par: 5,
   }
 
-  home = plan.bough(tree: 0, y: 100, heading: 80, length: 110)
-  plan.branch(home, turn: 10, length: 130)
+  way_out = plan.bough(tree: 0, y: 100, heading: 80, length: 110)
+  plan.branch(way_out, turn: 10, length: 130)
   plan.bough(tree: 1, y: 262, heading: -80, length: 195)
   plan.bough(tree: 1, y: 330, heading: -80, length: 70)
   plan.bough(tree: 0, y: 450, heading: 78, length: 90)
@@ -62,8 +61,8 @@ fn thick_and_thin() -> Grove {
     par: 4,
   }
 
-  home = plan.bough(tree: 0, y: 330, heading: 80, length: 95)
-  plan.branch(home, turn: 8, length: 95)
+  way_out = plan.bough(tree: 0, y: 330, heading: 80, length: 95)
+  plan.branch(way_out, turn: 8, length: 95)
   plan.bough(tree: 1, y: 330, heading: -84, length: 190)
   plan.bough(tree: 1, y: 160, heading: -78, length: 200)
   plan.bough(tree: 1, y: 400, heading: 72, length: 100)
@@ -81,8 +80,8 @@ fn ripe_fruit() -> Grove {
     par: 3,
   }
 
-  home = plan.bough(tree: 0, y: 80, heading: 82, length: 110)
-  plan.branch(home, turn: 8, length: 110)
+  way_out = plan.bough(tree: 0, y: 80, heading: 82, length: 110)
+  plan.branch(way_out, turn: 8, length: 110)
   high = plan.bough(tree: 1, y: 120, heading: -84, length: 100)
   plan.branch(high, turn: -10, length: 100)
   low = plan.bough(tree: 1, y: 290, heading: -82, length: 110)
@@ -124,8 +123,8 @@ fn windfall() -> Grove {
     par: 4,
   }
 
-  home = plan.bough(tree: 0, y: 90, heading: 80, length: 100)
-  plan.branch(home, turn: 10, length: 110)
+  way_out = plan.bough(tree: 0, y: 90, heading: 80, length: 100)
+  plan.branch(way_out, turn: 10, length: 110)
   doorstep = plan.bough(tree: 0, y: 390, heading: 82, length: 100)
   plan.branch(doorstep, turn: 10, length: 100)
   landing = plan.bough(tree: 1, y: 255, heading: -82, length: 190)

@@ -8,24 +8,24 @@ fn fruit(perch: Size) -> Move { :place(:fruit, perch, 0) }
 
 // Spoilers: this has a thrifty answer for each grove.
 pub const answers: List<List<Move>> = [
-  [twig(0, 0), twig(5, 0)],
-  [twig(3, 0), twig(6, 0), twig(4, 10), twig(5, -20), leaves(9)],
-  [fork(1, 5), fork(3, 10), fork(6, -5), leaves(4)],
-  [fruit(2), fruit(5), leaves(8)],
-  [twig(5, -15), twig(7, 60), twig(8, 30), twig(2, 35), twig(10, -20), fork(3, 20), leaves(6)],
-  [:prune(4), :prune(7), :prune(12), fork(3, -60), fruit(9), fruit(11), leaves(13)],
+  [twig(1, 0), twig(6, 0)],
+  [twig(4, 0), twig(7, 0), twig(5, 10), twig(6, -20), leaves(10)],
+  [fork(2, 5), fork(4, 10), fork(7, -5), leaves(5)],
+  [fruit(3), fruit(6), leaves(9)],
+  [twig(6, -15), twig(8, 60), twig(9, 30), twig(3, 35), twig(11, -20), fork(4, 20), leaves(7)],
+  [:prune(5), :prune(8), :prune(13), fork(4, -60), fruit(10), fruit(12), leaves(14)],
   [
-    twig(1, -20), fork(2, 0), fork(0, -50), fork(6, 15), fork(7, 5), twig(10, 45), fork(11, 40),
-    fork(12, -35), leaves(3),
+    twig(2, -20), fork(3, 0), fork(1, -50), fork(7, 15), fork(8, 5), twig(11, 45), fork(12, 40),
+    fork(13, -35), leaves(4),
   ],
   [
-    twig(4, 30), fork(7, -15), twig(9, -5), fork(1, -10), fork(8, 20), fork(0, -40), twig(17, -55),
-    fork(6, -20), twig(3, -40), fork(21, -35), leaves(11), leaves(13),
+    twig(5, 30), fork(8, -15), twig(10, -5), fork(2, -10), fork(9, 20), fork(1, -40), twig(18, -55),
+    fork(7, -20), twig(4, -40), fork(22, -35), leaves(12), leaves(14),
   ],
   [
-    twig(5, -20), fork(10, -10), fork(0, -10), twig(4, -15), fork(15, -10), twig(13, -15),
-    twig(17, 50), twig(19, 0), twig(9, -55), twig(7, -25), fork(22, -20), fork(24, 30),
-    fork(12, -35), leaves(16), leaves(21),
+    twig(6, -20), fork(11, -10), fork(1, -10), twig(5, -15), fork(16, -10), twig(14, -15),
+    twig(18, 50), twig(20, 0), twig(10, -55), twig(8, -25), fork(23, -20), fork(25, 30),
+    fork(13, -35), leaves(17), leaves(22),
   ],
 ]
 

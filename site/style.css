@@ -54,5 +54,68 @@ canvas {
 
 .brief { max-width: 25rem; padding: 0.65rem 1rem 0.75rem }
 .brief h1 { font: 600 0.68rem/1.3 var(--font-sans); letter-spacing: 0.12em; text-transform: uppercase; color: var(--lime) }
-.brief h2 { font-size: 1.4rem; line-height: 1.25; margin: 0 }
+.brief h2 { font: 700 1.45rem/1.25 var(--font-heading); margin: 0 }
 .brief p { font-size: 0.85rem; line-height: 1.35; margin: 0.1rem 0 0; color: var(--moss) }
+
+.bottom {
+  display: flex;
+  flex-direction: column;
+  align-items: center;
+  justify-content: end;
+  gap: 0.4rem;
+  padding: 0 0.75rem 0.75rem;
+}
+
+.message {
+  margin: 0;
+  padding: 0.25rem 0.9rem;
+  border-radius: 14px;
+  background: var(--shade);
+  font-size: 0.85rem;
+  line-height: 1.35;
+  text-align: center;
+}
+
+.message.complaint { background: var(--amber); color: #3b2300 }
+
+.tray { display: flex; align-items: center; gap: 0.5rem 0.9rem; padding: 0.5rem }
+.tools, .history { display: flex; gap: 0.3rem }
+
+.tool {
+  position: relative;
+  display: grid;
+  grid-template-rows: 1.9rem auto;
+  place-items: center;
+  justify-content: center;
+  gap: 0.1rem;
+  width: 4.3rem;
+  padding: 0.45rem 0 0.3rem;
+  border-radius: 11px;
+  background: rgb(255 255 255 / 0.06);
+  font-size: 0.78rem;
+  cursor: pointer;
+}
+
+.tool:hover:enabled { background: rgb(255 255 255 / 0.14) }
+.tool[aria-pressed="true"] { background: rgb(181 227 92 / 0.18); box-shadow: inset 0 0 0 2px var(--lime) }
+.tool:disabled { opacity: 0.3; cursor: default }
+.tool svg { width: 1.4rem; height: 1.4rem }
+.tool .tile { width: 2.4rem; height: 1.8rem }
+.wood { fill: none; stroke: #c8925c; stroke-width: 3.5; stroke-linecap: round; stroke-linejoin: round }
+.bud { fill: var(--lime) }
+
+.count {
+  position: absolute;
+  top: -0.3rem;
+  right: -0.2rem;
+  min-width: 1.25rem;
+  padding: 0 0.25rem;
+  border-radius: 1rem;
+  background: var(--cream);
+  color: #10322d;
+  font-weight: 700;
+  line-height: 1.25rem;
+  text-align: center;
+}
+
+.count.spent { background: #48635d; color: var(--cream) }

@@ -1,5 +1,7 @@
+import widgets/tooltips
 import ./game
 import ./stage { Stage }
+import ./tray { Tray }
 
 view Page() {
   <main class="dark">
@@ -11,5 +13,7 @@ view Page() {
       </hgroup>
     </header>
     <Stage/>
+    <Tray/>
+    <tooltips.Tooltips/>
   </main>
 }

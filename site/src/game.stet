@@ -1,6 +1,41 @@
-// The grove that's being played.
+// The grove that's being played, and the moves that have been made in it.
+import extra/undo
+import ./hand
 import ./rules/groves
+import ./rules/moves { Move }
 
 pub var number: Size = 0
+var played: List<Move> = []
+var history = undo.History<List<Move>>.new()
+
 pub live puzzle = groves.all[@number]
-pub live grown = @puzzle.start
+pub live grown = moves.replay(@puzzle.start, @played, @puzzle.stock)
+pub live can_undo = @history.can_undo()
+pub live can_redo = @history.can_redo()
+pub live is_untouched = @played.is_empty()
+
+pub fn play(move: Move) {
+  @history.record(@played)
+  set_moves(@played + [move])
+}
+
+pub fn start_over() {
+  if @is_untouched { return }
+  @history.record(@played)
+  set_moves([])
+}
+
+pub fn undo_move() {
+  var earlier = @played
+  if @history.undo(edit earlier) { set_moves(earlier) }
+}
+
+pub fn redo_move() {
+  var later = @played
+  if @history.redo(edit later) { set_moves(later) }
+}
+
+fn set_moves(take list: List<Move>) {
+  hand.let_go()
+  @played = list
+}

@@ -36,3 +36,24 @@ pub fn has_chameleon(tab: BrowserTab, x: F64, y: F64) -> Bool {
 // Bark is solid, dark and no more green than red. The sky is on another canvas.
 pub fn is_bark(paint: TestColor) -> Bool { paint.a > 200 and paint.g <= paint.r < 175 }
 pub fn has_wood(tab: BrowserTab, x: F64, y: F64) -> Bool { is_bark(color(tab, x, y)) }
+
+pub fn point(tab: BrowserTab, x: F64, y: F64) {
+  at = pixel(tab, x, y)
+  tab.point_at(canopy(), at.x, at.y)
+}
+
+pub fn press_at(tab: BrowserTab, x: F64, y: F64) {
+  point(tab, x, y)
+  tab.pointer_down()
+}
+
+pub fn click_at(tab: BrowserTab, x: F64, y: F64) {
+  press_at(tab, x, y)
+  tab.pointer_up()
+}
+
+pub fn choose(tab: BrowserTab, tool: Str) { tab.click(css(".tool-{tool}")) }
+pub fn message(tab: BrowserTab) -> Text { tab.texts(css(".message"))[0] }
+
+// The twigs, forks, leaves and fruit that are left, as in "3 0 0 0".
+pub fn stock(tab: BrowserTab) -> Text { tab.texts(css(".count")).join(" ") }

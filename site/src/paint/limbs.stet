@@ -1,5 +1,6 @@
 // The wood of a canopy, and its buds, leaves and fruit.
 import browser
+import ../aiming { fruit_drop }
 import ../rules/bending { Arc }
 import ../rules/canopy { Canopy }
 import ../rules/grove { Tree }
@@ -86,7 +87,7 @@ pub fn paint_leaves(pen: Pen, arc: Arc, paints: Colors, seconds: F64) {
 }
 
 pub fn paint_fruit(pen: Pen, stalk: Vector, seconds: F64) {
-  center = stalk + Vector(1.5 * (seconds * 1.7).sin(), 29.0)
+  center = stalk + fruit_drop + Vector(1.5 * (seconds * 1.7).sin(), 0.0)
   brush.line(pen, [stalk, center], 2.0, "#4d6b2a")
   brush.oval(pen, center, Vector(13.0, 16.5), 0.25, "#e2512d")
   brush.oval(pen, center + Vector(-2.0, 1.5), Vector(10.0, 13.5), 0.25, "#f79630")

@@ -1,0 +1,24 @@
+import ./rules/samples { bough, canopy_of, shoot }
+
+// A level bough from (0, 0) to (100, 0), and a twig that goes on to (180, 0).
+const grown = canopy_of([bough(0, 0, 0, 100), shoot(0, :twig)])
+const arcs = bending.lay_out(grown, [0.0, 0.0])
+
+fn grip_at(tool: Tool, x: F64, y: F64) -> Grip? { grip_near(grown, arcs, tool, Vector(x, y), 60.0) }
+
+test "new wood starts at the nearest tip and points at the pointer, as far as it can turn" {
+  expect grip_at(:twig, 210.0, 30.0)?.move() == :place(:twig, 1, 45)
+  expect grip_at(:fork, 180.0, -40.0)?.move() == :place(:fork, 1, -60)
+  expect grip_at(:twig, 183.0, 9.0)?.move() == :place(:twig, 1, 0)
+  expect grip_at(:twig, 100.0, 0.0) is none
+}
+
+test "at a joint, fruit goes on the limb that ends there" {
+  expect grip_at(:fruit, 105.0, 30.0)?.move() == :place(:fruit, 0, 0)
+}
+
+test "a limb turns by as much as the pointer does, from wherever it was gripped" {
+  grip = grip_at(:turn, 130.0, 30.0) else panic("the twig is in range")
+  expect grip.move() == :turn(1, 0)
+  expect grip.aimed_at(grown, arcs, Vector(160.0, 0.0)).move() == :turn(1, -45)
+}

@@ -1,0 +1,60 @@
+// The player's tool, and the move that they're in the middle of.
+import ./aiming { Grip, Tool }
+import ./game
+import ./rules/canopy { Canopy }
+import ./rules/moves
+import ./words
+
+pub var tool = Tool.twig
+pub var grip: Grip? = none
+
+// While a grip is held, the canopy shows what letting go would do.
+pub var is_holding = false
+
+// Why the last thing that the player tried didn't work.
+pub var complaint: Text? = none
+
+// The canopy after the gripped move, if the rules allow that.
+pub live preview: Canopy? = outcome(@grip)
+pub live shown = if @is_holding and @preview is some(draft) { draft } else { game.grown }
+
+fn outcome(poised: Grip?) -> Canopy? {
+  moves.after(game.grown, (try poised).move(), game.puzzle.stock) catch _ { return none }
+}
+
+pub fn choose(chosen: Tool) {
+  let_go()
+  @tool = chosen
+}
+
+// Moves the tool to another limb or angle, or away from them all.
+pub fn point(aimed: Grip?) {
+  if aimed is some(next) and next.limb != @grip?.limb { @complaint = none }
+  @grip = aimed
+}
+
+pub fn take_hold() {
+  poised = @grip else return
+  _ = moves.after(game.grown, poised.move(), game.puzzle.stock) catch refusal {
+    @complaint = words.refusal(refusal)
+    return
+  }
+
+  @complaint = none
+  @is_holding = true
+}
+
+pub fn finish() {
+  if not @is_holding { return }
+  if @grip is some(held) and @shown != game.grown { game.play(held.move()) }
+  let_go()
+}
+
+pub fn miss() { @complaint = words.miss(@tool) }
+
+// Abandons any move. A grip names a limb by its number, so it mustn't outlive a change of canopy.
+pub fn let_go() {
+  @grip = none
+  @is_holding = false
+  @complaint = none
+}

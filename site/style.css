@@ -119,3 +119,11 @@ canvas {
 }
 
 .count.spent { background: #48635d; color: var(--cream) }
+
+.goals { display: flex; flex-direction: column; align-items: end; gap: 0.4rem }
+.checklist { display: flex; gap: 0.2rem 1.1rem; margin: 0; padding: 0.5rem 0.9rem; list-style: none }
+.checklist li { display: flex; align-items: center; gap: 0.5rem; margin: 0; font-size: 0.85rem; line-height: 1.25; font-weight: 600 }
+.checklist svg { flex: none; width: 1.25rem; height: 1.25rem; color: var(--spot-color, var(--cream)) }
+.checklist small { display: block; font-size: 0.75rem; font-weight: 400; color: var(--spot-color, var(--moss)) }
+.spot-one_way { --spot-color: var(--amber) }
+.spot-on_trip { --spot-color: var(--lime) }

@@ -1,4 +1,5 @@
 import widgets/tooltips
+import ./checklist { Checklist }
 import ./game
 import ./stage { Stage }
 import ./tray { Tray }
@@ -11,6 +12,7 @@ view Page() {
         <h2>"{game.number + 1}. {game.puzzle.name}"</h2>
         <p>{game.puzzle.hint}</p>
       </hgroup>
+      <div class="goals"><Checklist/></div>
     </header>
     <Stage/>
     <Tray/>

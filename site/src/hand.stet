@@ -3,6 +3,7 @@ import ./aiming { Grip, Tool }
 import ./game
 import ./rules/canopy { Canopy }
 import ./rules/moves
+import ./rules/survey { Survey }
 import ./words
 
 pub var tool = Tool.twig
@@ -17,6 +18,7 @@ pub var complaint: Text? = none
 // The canopy after the gripped move, if the rules allow that.
 pub live preview: Canopy? = outcome(@grip)
 pub live shown = if @is_holding and @preview is some(draft) { draft } else { game.grown }
+pub live findings = Survey(@shown, game.puzzle.spots)
 
 fn outcome(poised: Grip?) -> Canopy? {
   moves.after(game.grown, (try poised).move(), game.puzzle.stock) catch _ { return none }

@@ -5,11 +5,17 @@ import ./game
 import ./hand
 import ./words
 
+live message = if hand.complaint is some(complaint) {
+  complaint
+} else if hand.grip is some(grip) and grip.tool != :prune {
+  words.limb_facts(game.puzzle, hand.shown, grip.limb)
+} else {
+  words.advice(hand.tool)
+}
+
 pub view Tray() {
   <footer class="bottom">
-    <p class="message" class.complaint={hand.complaint is not none} role="status">
-      {hand.complaint else words.advice(hand.tool)}
-    </p>
+    <p class="message" class.complaint={hand.complaint is not none} role="status">{@message}</p>
     <div class="panel tray">
       <div class="tools" role="group" aria-label="Tools">
         for tool in Tool.all { <ToolButton tool={tool}/> }

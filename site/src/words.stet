@@ -1,8 +1,13 @@
 // What the page says about the game.
 import ./aiming { Tool }
+import ./rules/bending
+import ./rules/canopy { Canopy }
+import ./rules/grove { Grove }
 import ./rules/moves { Refusal }
+import ./rules/survey { Crossing }
+import ./rules/trip { Spot, Status }
 
-pub table advice(tool: Tool) -> Str {
+pub table advice(tool: Tool) -> Text {
   :twig   => "Drag out from a green bud to grow a twig."
   :fork   => "Drag out from a green bud to grow a fork. Its extra tip thickens the wood behind it."
   :leaves => "Choose a limb to put leaves on. They hide the chameleon from flies, and block the sun."
@@ -24,4 +29,50 @@ pub table refusal(why: Refusal) -> Text {
   :none_left(:twig)  => "You have no twigs left. Prune one to use it again."
   :none_left(:fork)  => "You have no forks left. Prune one to use it again."
   :none_left(tile)   => "You have no {tile.name} left. Prune some to use again."
+}
+
+pub fn spot_name(puzzle: Grove, spot: Spot) -> Text {
+  tree = puzzle.tree_name(spot.tree)
+  if spot.treat == :flies { "Flies in the {tree}" } else { "Sun on the {tree}" }
+}
+
+pub table status(found: Status) -> Str {
+  :no_perch => "no perch stays in the ring"
+  :no_cover => "the perch needs leaves"
+  :shaded   => "leaves shade the perch"
+  :cut_off  => "no way there"
+  :one_way  => "no way back"
+  :on_trip  => "there and back"
+}
+
+fn passage(crossing: Crossing) -> Text {
+  match crossing.passage {
+    :closed => "{crossing.gap.mm_short()} mm short"
+    :one_way => "one way"
+    :looped => "open"
+  }
+}
+
+pub fn crossing_label(crossing: Crossing) -> Text {
+  if crossing.to_tree > crossing.from_tree {
+    "{passage(crossing)} →"
+  } else {
+    "← {passage(crossing)}"
+  }
+}
+
+pub fn crossing_sentence(puzzle: Grove, crossing: Crossing) -> Text {
+  (from, to) = (puzzle.tree_name(crossing.from_tree), puzzle.tree_name(crossing.to_tree))
+  "From the {from} to the {to}: {passage(crossing)}"
+}
+
+pub fn limb_facts(puzzle: Grove, grown: Canopy, limb: Size) -> Text {
+  tree = puzzle.tree_name(grown.limbs[limb].tree)
+  tips = grown.tip_counts()[limb].with_noun("tip", "tips")
+  thickness = grown.thicknesses()[limb].to_fixed(1)
+  sag = bending.pose(grown, limb)[limb].end.y - bending.pose(grown, none)[limb].end.y
+
+  // A perch that has curled back behind its own bough can be tipped upward.
+  travel = "{if sag < 0.0 { "rises" } else { "sinks" }} {sag.abs().to_fixed(0)} mm"
+  "This {tree} limb has {tips}, so it's {thickness} mm thick. It {travel} under the chameleon."
 }

@@ -24,7 +24,7 @@ fn first_reach() -> Grove {
   }
 
   plan.bough(tree: 0, y: 130, heading: 85, length: 90)
-  plan.bough(tree: 1, y: 265, heading: -85, length: 165)
+  plan.bough(tree: 1, y: 265, heading: -85, length: 185)
   plan.bough(tree: 1, y: 360, heading: -88, length: 215)
   plan.bough(tree: 0, y: 485, heading: 84, length: 175)
   hide = plan.bough(tree: 1, y: 190, heading: 70, length: 100)

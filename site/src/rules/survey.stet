@@ -1,0 +1,56 @@
+// All that the page shows about a canopy, worked out once each time it changes.
+import ./bending { pose }
+import ./canopy { Canopy }
+import ./routes
+import ./steps { Gap }
+import ./trip { Spot, Status }
+
+// A crossing is `looped` if some route, by any crossings, leads back to where it began.
+pub type Passage = closed | one_way | looped
+pub data Crossing { gap: Gap, from_tree: Size, to_tree: Size, passage: Passage }
+
+pub data Survey { statuses: List<Status>, crossings: List<Crossing>, round_trip: List<Size>? }
+
+// A closed crossing is worth showing if it's short by at most this many millimeters.
+const near_miss = 140
+
+pub fn Survey.new(grown: Canopy, spots: [Spot]) -> Survey {
+  round_trip = trip.round_trip(grown, spots)
+  exits = steps.all_exits(grown)
+  gaps = gaps_to_show(grown, round_trip else [])
+  Survey {
+    statuses: trip.statuses(grown, spots),
+    crossings: gaps.map(gap => crossing_at(grown, exits, gap)),
+    round_trip,
+  }
+}
+
+// The narrowest gaps between the trees, and any others that the round trip takes.
+fn gaps_to_show(grown: Canopy, path: [Size]) -> List<Gap> {
+  var gaps = steps.narrowest_gaps(grown).values().filter(gap => gap.mm_short() <= near_miss)
+  for i in 1..path.size {
+    (from, to) = (path[i - 1], path[i])
+    if grown.limbs[from].tree == grown.limbs[to].tree { continue }
+    taken = Gap { from, to, width: steps.span(pose(grown, from), from, to) }
+    if not gaps.has(taken) { gaps.push(taken) }
+  }
+
+  gaps
+}
+
+fn crossing_at(grown: Canopy, exits: [List<Size>], gap: Gap) -> Crossing {
+  passage: Passage = if not gap.is_open() {
+    :closed
+  } else if routes.route(exits, gap.to, gap.from) is none {
+    :one_way
+  } else {
+    :looped
+  }
+
+  Crossing {
+    gap,
+    from_tree: grown.limbs[gap.from].tree,
+    to_tree: grown.limbs[gap.to].tree,
+    passage,
+  }
+}

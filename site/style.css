@@ -127,3 +127,5 @@ canvas {
 .checklist small { display: block; font-size: 0.75rem; font-weight: 400; color: var(--spot-color, var(--moss)) }
 .spot-one_way { --spot-color: var(--amber) }
 .spot-on_trip { --spot-color: var(--lime) }
+
+.send { width: 8.6rem; height: 3rem; font-weight: 600 }

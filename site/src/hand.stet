@@ -1,6 +1,7 @@
 // The player's tool, and the move that they're in the middle of.
 import ./aiming { Grip, Tool }
 import ./game
+import ./outing
 import ./rules/canopy { Canopy }
 import ./rules/moves
 import ./rules/survey { Survey }
@@ -42,6 +43,7 @@ pub fn take_hold() {
     return
   }
 
+  outing.carry_home()
   @complaint = none
   @is_holding = true
 }

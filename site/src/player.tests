@@ -57,3 +57,8 @@ pub fn message(tab: BrowserTab) -> Text { tab.texts(css(".message"))[0] }
 
 // The twigs, forks, leaves and fruit that are left, as in "3 0 0 0".
 pub fn stock(tab: BrowserTab) -> Text { tab.texts(css(".count")).join(" ") }
+
+pub fn win_first_grove(tab: BrowserTab) {
+  click_at(tab, 102.0, 123.0)
+  click_at(tab, 182.0, 121.0)
+}

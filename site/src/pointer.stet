@@ -4,20 +4,22 @@ import ./camera
 import ./game
 import ./hand
 import ./lens
-import ./rules/bending
-import ./rules/trip
+import ./outing
+import ./rules/bending { Arc }
 import ./rules/vector { Vector }
 
 // A limb can be gripped from this far away, in millimeters or in pixels, whichever is further.
 const grip_mm = 70.0
 const grip_pixels = 30.0
 
-live arcs = bending.pose(game.grown, trip.home)
+// Where the limbs were when one was gripped. Aiming goes by these, so it doesn't chase the sag.
+var arcs: List<Arc> = []
 
 fn place_of(event: PointerEvent) -> Vector { camera.point_under(lens.placement, event.x, event.y) }
 
 fn grip_under(event: PointerEvent) -> Grip? {
   radius = max(grip_mm, grip_pixels / lens.placement.scale)
+  @arcs = bending.lay_out(game.grown, outing.bends())
   aiming.grip_near(game.grown, @arcs, hand.tool, place_of(event), radius)
 }
 

@@ -4,6 +4,7 @@ import ./aiming { Grip }
 import ./game
 import ./hand
 import ./lens
+import ./outing
 import ./paint/brush { Pen }
 import ./paint/chameleon
 import ./paint/colors
@@ -11,21 +12,22 @@ import ./paint/crossings
 import ./paint/cursor
 import ./paint/limbs
 import ./paint/spots
+import ./posture
 import ./rules/bending { Arc }
-import ./rules/trip
 
-pub fn paint(pen: Pen, seconds: F64) {
-  arcs = bending.pose(hand.shown, trip.home)
+pub fn paint(pen: Pen, arcs: [Arc], seconds: F64) {
   for i, spot in game.puzzle.spots {
     spots.paint_ring(pen, spot, hand.findings.statuses[i], seconds)
   }
 
   limbs.paint(pen, hand.shown, arcs, game.puzzle.trees, seconds)
-  chameleon.paint(pen, chameleon.Figure { place: arcs[trip.home].end }, seconds)
-  paint_grip(pen, arcs)
   crossings.paint(pen, hand.shown, hand.findings.crossings, max(1.0, 0.85 / lens.placement.scale))
-  for spot in game.puzzle.spots {
-    if spot.treat == :flies { spots.paint_flies(pen, spot, spots.swarm_size, seconds) }
+  chameleon.paint(pen, outing.figure, seconds)
+  paint_grip(pen, arcs)
+  for i, spot in game.puzzle.spots {
+    if spot.treat != :flies { continue }
+    meal = posture.meal_at(outing.stroll?.share_enjoyed(i) else 0.0)
+    spots.paint_swarm(pen, spot, meal, outing.figure, seconds)
   }
 }
 

@@ -3,6 +3,7 @@ import browser
 import ./camera { Clearing }
 import ./game
 import ./lens
+import ./outing
 import ./paint/backdrop
 import ./paint/brush
 import ./pointer
@@ -25,10 +26,17 @@ task paint_backdrop {
 }
 
 fn animate(canvas: HTMLCanvasElement) {
+  var last_frame = await Window.next_frame()
   loop {
     now = await Window.next_frame()
+
+    // A hidden tab gets no frames, so the gap between two is limited.
+    seconds = (now - last_frame).clamp(0.0, 100.0) / 1000.0
+    last_frame = now
+    is_lively = not Window.matches_media("(prefers-reduced-motion: reduce)")
+    arcs = outing.advance(seconds, is_lively)
     pen = brush.begin(canvas, lens.placement) else return
-    scene.paint(pen, now / 1000.0)
+    scene.paint(pen, arcs, if is_lively { now / 1000.0 } else { 0.0 })
   }
 }
 

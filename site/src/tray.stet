@@ -3,12 +3,17 @@ import icons { Icon }
 import ./aiming { Tool }
 import ./game
 import ./hand
+import ./outing
 import ./words
 
 live message = if hand.complaint is some(complaint) {
   complaint
+} else if outing.is_walking {
+  words.doing(game.puzzle, game.grown, outing.act)
 } else if hand.grip is some(grip) and grip.tool != :prune {
   words.limb_facts(game.puzzle, hand.shown, grip.limb)
+} else if outing.ending is some(ending) {
+  words.outcome(game.puzzle, game.grown, ending)
 } else {
   words.advice(hand.tool)
 }
@@ -49,8 +54,21 @@ pub view Tray() {
           <Icon name={icons.rotate_ccw}/>
         </button>
       </div>
+      <SendButton/>
     </div>
   </footer>
+}
+
+view SendButton() {
+  <button class="primary send" on.click={outing.urge()}>
+    if not outing.is_walking {
+      <Icon name={icons.footprints}/>"Send it out"
+    } else if outing.is_hurrying {
+      <Icon name={icons.snail}/>"Slow down"
+    } else {
+      <Icon name={icons.fast_forward}/>"Hurry"
+    }
+  </button>
 }
 
 view ToolButton(tool: Tool) {

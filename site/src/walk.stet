@@ -115,7 +115,7 @@ pub fn Act.footing(self, arcs: [Arc], progress: F64) -> Footing {
     :follow(limb, true) => on_limb(arcs[limb], progress, 1.0)
     :follow(limb, false) => on_limb(arcs[limb], 1.0 - progress, -1.0)
     :climb(from, to) => between(arcs[from].start, arcs[to].start, progress)
-    :cross(from, to) => over_gap(arcs[from].end, arcs[to].end, progress)
+    :cross(from, to) => over_gap(arcs[from], arcs[to], progress)
     :strain(from, to) => straining(arcs[from].end, arcs[to].end, progress)
     :enjoy(perch, _) => on_limb(arcs[perch], 1.0, 1.0)
     :rest(perch) => on_limb(arcs[perch], 1.0, -1.0)
@@ -130,12 +130,13 @@ fn between(from: Vector, to: Vector, share: F64) -> Footing {
   Footing { place: from.mixed_with(to, share), direction: to - from }
 }
 
-fn over_gap(behind: Vector, ahead: Vector, progress: F64) -> Footing {
+fn over_gap(from: Arc, to: Arc, progress: F64) -> Footing {
+  (behind, ahead) = (from.end, to.end)
   share = ((progress - starts_reaching) / (lets_go - starts_reaching)).clamp(0.0, 1.0)
   amount = min(2.0 * (share * pi).sin(), 1.0)
 
-  // While the twigs are swinging, the way from one to the other is no direction to face.
-  direction = if 0.0 < share < 1.0 { ahead - behind } else { Vector {} }
+  // Its body is longer than the gap, so it lies along both twigs.
+  direction = to.point_at(0.8) - from.point_at(0.8)
   Footing {
     place: behind.mixed_with(ahead, share),
     direction,

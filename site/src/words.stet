@@ -3,9 +3,11 @@ import ./aiming { Tool }
 import ./rules/bending
 import ./rules/canopy { Canopy }
 import ./rules/grove { Grove }
+import ./rules/itinerary { Ending }
 import ./rules/moves { Refusal }
 import ./rules/survey { Crossing }
 import ./rules/trip { Spot, Status }
+import ./walk { Act }
 
 pub table advice(tool: Tool) -> Text {
   :twig   => "Drag out from a green bud to grow a twig."
@@ -75,4 +77,25 @@ pub fn limb_facts(puzzle: Grove, grown: Canopy, limb: Size) -> Text {
   // A perch that has curled back behind its own bough can be tipped upward.
   travel = "{if sag < 0.0 { "rises" } else { "sinks" }} {sag.abs().to_fixed(0)} mm"
   "This {tree} limb has {tips}, so it's {thickness} mm thick. It {travel} under the chameleon."
+}
+
+pub fn doing(puzzle: Grove, grown: Canopy, act: Act) -> Text {
+  match act {
+    :cross(_, to) => "It reaches over to the {puzzle.tree_name(grown.limbs[to].tree)}…"
+    :strain(..) => "It stretches as far as it can…"
+    :enjoy(_, spot) if puzzle.spots[spot].treat == :flies =>
+      "It hides in the leaves, and takes aim…"
+    :enjoy(..) => "It basks…"
+    :follow(perch, _) | :climb(perch, _) | :rest(perch) =>
+      "The chameleon creeps through the {puzzle.tree_name(grown.limbs[perch].tree)}…"
+  }
+}
+
+pub fn outcome(puzzle: Grove, grown: Canopy, ending: Ending) -> Text {
+  match ending {
+    :content => "It's home again, and pink with pleasure."
+    :hungry => "It's home, but some spots had no perch that it could use."
+    :blocked(gap) => "It can't jump, and it's {gap.mm_short()} mm short of the {puzzle.tree_name(grown.limbs[gap.to].tree)}."
+    :stranded(gap) => "It's stranded in the {puzzle.tree_name(grown.limbs[gap.from].tree)}! Change the canopy to give it a way home."
+  }
 }

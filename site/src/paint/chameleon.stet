@@ -2,6 +2,7 @@
 import browser
 import math { pi }
 import ../rules/vector { Vector, toward }
+import ../walk { Straddle }
 import ./brush { Pen, noise }
 
 pub const calm_hue = 150.0
@@ -20,17 +21,13 @@ pub data Figure {
   // From 0 to 1, how far its eye is shut.
   drowse: F64 = 0.0,
   straddle: Straddle? = none,
-  tongue_tip: Vector? = none,
 }
-
-// Over a gap, its feet stretch toward the perch behind and the one ahead, by `amount` from 0 to 1.
-pub data Straddle { behind: Vector, ahead: Vector, amount: F64 }
 
 const mouth = Vector(39.0, -22.0)
 const leg_length = 27.0
 
-pub fn Figure.mouth_place(self) -> Vector {
-  @place + Vector(mouth.x * @facing, mouth.y).rotated(@tilt)
+pub fn Figure.in_front_of_mouth(self, distance: F64) -> Vector {
+  @place + Vector((mouth.x + distance) * @facing, mouth.y - distance * 0.4).rotated(@tilt)
 }
 
 fn Figure.skin(self, lightness: F64, hue_shift: F64 = 0.0) -> Text {
@@ -38,11 +35,6 @@ fn Figure.skin(self, lightness: F64, hue_shift: F64 = 0.0) -> Text {
 }
 
 pub fn paint(pen: Pen, figure: Figure, seconds: F64) {
-  if figure.tongue_tip is some(tip) {
-    brush.line(pen, [figure.mouth_place(), tip], 2.6, "#e8577c")
-    brush.disc(pen, tip, 4.2, "#d63a66")
-  }
-
   pen.save()
   pen.translate(figure.place.x, figure.place.y)
   pen.rotate(figure.tilt)

@@ -1,11 +1,13 @@
 // The swarms of flies and the patches of sun.
 import browser
-import math { tau }
+import math { pi, tau }
+import ../posture { Meal }
 import ../rules/trip { Spot, Status, spot_radius }
 import ../rules/vector { Vector, toward }
 import ./brush { Pen, noise }
+import ./chameleon { Figure }
 
-pub const swarm_size = 6
+const swarm_size = 6
 
 // This goes behind the wood.
 pub fn paint_ring(pen: Pen, spot: Spot, status: Status, seconds: F64) {
@@ -34,18 +36,30 @@ fn paint_sun(pen: Pen, center: Vector, seconds: F64) {
   }
 }
 
-pub fn fly_place(spot: Spot, fly: Int, seconds: F64) -> Vector {
+fn fly_place(spot: Spot, fly: Int, seconds: F64) -> Vector {
   phase = seconds * (0.9 + noise(F64(fly))) + F64(fly) * 2.4
   spot.center + Vector(52.0 * phase.sin(), 15.0 * (phase * 2.3).cos() - 70.0)
 }
 
-pub fn paint_flies(pen: Pen, spot: Spot, count: Int, seconds: F64) {
-  for fly in 0..count {
+// The flies that are left, and the tongue that's after the next one.
+pub fn paint_swarm(pen: Pen, spot: Spot, meal: Meal, hunter: Figure, seconds: F64) {
+  for fly in meal.prey + 1..swarm_size {
     paint_fly(pen, fly_place(spot, fly, seconds), seconds + F64(fly))
   }
+
+  prey =
+    fly_place(spot, meal.prey, seconds).mixed_with(hunter.in_front_of_mouth(60.0), meal.straying)
+  mouth = hunter.in_front_of_mouth(0.0)
+  tip = mouth.mixed_with(prey, (meal.strike * pi).sin())
+  if meal.strike > 0.0 {
+    brush.line(pen, [mouth, tip], 2.6, "#e8577c")
+    brush.disc(pen, tip, 4.2, "#d63a66")
+  }
+
+  paint_fly(pen, if meal.strike > 0.5 { tip } else { prey }, seconds)
 }
 
-pub fn paint_fly(pen: Pen, place: Vector, seconds: F64) {
+fn paint_fly(pen: Pen, place: Vector, seconds: F64) {
   flap = 0.7 + 0.35 * (seconds * 45.0).sin()
   for side in [-flap, flap] {
     brush.leaf(pen, place, side, 10.0, "rgb(255 255 255 / 0.9)", breadth: 0.55)

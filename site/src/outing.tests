@@ -1,0 +1,51 @@
+import test_tabs { BrowserTab, becomes_true, wait }
+import ./player { choose, click_at, has_chameleon, has_wood, message, open_game, win_first_grove }
+
+with test_tabs
+
+fn comes_to_say(tab: BrowserTab, sentence: Str) -> Bool {
+  becomes_true(40s, () => message(tab) == sentence)
+}
+
+test "sent out too soon, it stops at the gap, and goes home when building resumes" {
+  tab = open_game()
+  tab.click("Send it out")
+  expect comes_to_say(tab, "It can't jump, and it's 127 mm short of the fig.")
+
+  // It takes a moment to turn round.
+  wait(1s)
+  expect has_chameleon(tab, 102.0, 134.0) and not has_chameleon(tab, -84.0, 209.0)
+  click_at(tab, 102.0, 134.0)
+  wait(2s)
+  expect has_chameleon(tab, -84.0, 209.0)
+}
+
+test "the winning twig sends it round, and the bough sinks under it on the way" {
+  tab = open_game()
+  win_first_grove(tab)
+  wait(1500ms)
+  expect has_wood(tab, 220.0, 127.0)
+  expect comes_to_say(tab, "It reaches over to the fig…")
+  expect not has_wood(tab, 220.0, 127.0)
+  tab.click("Hurry")
+  expect comes_to_say(tab, "It hides in the leaves, and takes aim…")
+  expect has_wood(tab, 220.0, 127.0)
+  wait(6s)
+  expect message(tab) == "It's home again, and pink with pleasure."
+  expect has_chameleon(tab, -84.0, 209.0)
+}
+
+test "taking away the twig that it's standing on puts it safely at home" {
+  tab = open_game()
+  win_first_grove(tab)
+  expect comes_to_say(tab, "It reaches over to the fig…")
+  if each(true, false) {
+    tab.click("Undo")
+  } else {
+    choose(tab, "prune")
+    click_at(tab, 150.0, 185.0)
+  }
+
+  wait(2s)
+  expect has_chameleon(tab, -84.0, 209.0) and tab.is_visible("Send it out")
+}

@@ -52,7 +52,7 @@ canvas {
   padding: 0.75rem;
 }
 
-.brief { max-width: 25rem; padding: 0.65rem 1rem 0.75rem }
+.brief { display: flex; align-items: center; gap: 0.75rem; max-width: 25rem; padding: 0.65rem 1rem 0.75rem }
 .brief h1 { font: 600 0.68rem/1.3 var(--font-sans); letter-spacing: 0.12em; text-transform: uppercase; color: var(--lime) }
 .brief h2 { font: 700 1.45rem/1.25 var(--font-heading); margin: 0 }
 .brief p { font-size: 0.85rem; line-height: 1.35; margin: 0.1rem 0 0; color: var(--moss) }
@@ -129,3 +129,27 @@ canvas {
 .spot-on_trip { --spot-color: var(--lime) }
 
 .send { width: 8.6rem; height: 3rem; font-weight: 600 }
+
+.brief.won { max-width: 31rem; box-shadow: 0 0 0 2px var(--amber), 0 0 32px rgb(255 196 94 / 0.7) }
+.brief.won p { color: var(--amber) }
+.brief button { flex: none }
+
+.groves { display: flex; align-items: center; gap: 0.25rem; padding: 0.4rem 0.5rem }
+
+.grove {
+  position: relative;
+  display: grid;
+  place-content: center;
+  width: 2rem;
+  height: 2rem;
+  border-radius: 50%;
+  background: rgb(255 255 255 / 0.08);
+  font-size: 0.85rem;
+  font-weight: 600;
+  cursor: pointer;
+}
+
+.grove:hover { filter: brightness(1.25) }
+.grove[aria-pressed="true"] { box-shadow: 0 0 0 2px var(--cream) }
+.medal-solved, .medal-thrifty { background: #3b7d38 }
+.medal-thrifty::after { content: "★"; position: absolute; top: -0.3rem; right: -0.2rem; line-height: 1; color: var(--amber); text-shadow: 0 0 3px #10322d }

@@ -1,18 +1,17 @@
 import widgets/tooltips
 import ./checklist { Checklist }
-import ./game
+import ./heading { Brief, GroveButtons }
 import ./stage { Stage }
 import ./tray { Tray }
 
 view Page() {
   <main class="dark">
     <header class="top">
-      <hgroup class="panel brief">
-        <h1>"Branches for a Chameleon"</h1>
-        <h2>"{game.number + 1}. {game.puzzle.name}"</h2>
-        <p>{game.puzzle.hint}</p>
-      </hgroup>
-      <div class="goals"><Checklist/></div>
+      <Brief/>
+      <div class="goals">
+        <nav class="panel groves" aria-label="Groves"><GroveButtons/></nav>
+        <Checklist/>
+      </div>
     </header>
     <Stage/>
     <Tray/>

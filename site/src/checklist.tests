@@ -1,10 +1,10 @@
-import test_tabs { BrowserTab, TestColor, css, wait }
-import ./player { choose, click_at, color, message, open_game, point, press_at }
+import test_tabs { BrowserTab, TestColor, wait }
+import ./player {
+  choose, click_at, color, crossings, has_wood, message, open_game, open_grove, point, press_at,
+  spots,
+}
 
 with test_tabs
-
-fn spots(tab: BrowserTab) -> List<Text> { tab.texts(css(".checklist li")) }
-fn crossings(tab: BrowserTab) -> List<Text> { tab.texts(css(".crossings li")) }
 
 // By hand, the top bough sinks to (102, 134), and the fig's nearest bud rests at (213, 257). That's
 // a gap of over 166 mm. The fig's long bough sinks to (207, 458), beside the tamarind's
@@ -40,4 +40,32 @@ test "pointing at a limb gives its tips, its thickness and its sag" {
   point(tab, 102.0, 123.0)
   expect message(tab)
     == "This tamarind limb has 1 tip, so it's 7.0 mm thick. It sinks 11 mm under the chameleon."
+}
+
+// How many millimeters of bark a line straight down from (x, top) crosses.
+fn drawn_thickness(tab: BrowserTab, x: F64, top: Int) -> Int {
+  List.filled_by(30, down => F64(top + down)).count(y => has_wood(tab, x, y))
+}
+
+test "each fork thickens the bough behind it, in words and on the canvas" {
+  tab = open_game()
+  open_grove(tab, 7)
+  expect 6 <= drawn_thickness(tab, 75.0, 282) <= 8
+  choose(tab, "fork")
+  for (x, y) in [(100.0, 292.0), (141.0, 260.0), (150.0, 305.0)] { click_at(tab, x, y) }
+  wait(1s)
+  expect 13 <= drawn_thickness(tab, 75.0, 282) <= 15
+  choose(tab, "fruit")
+  point(tab, 75.0, 297.0)
+  expect message(tab).starts_with("This tamarind limb has 4 tips, so it's 14.0 mm thick.")
+}
+
+test "fruit opens a crossing, and more of it closes the crossing again" {
+  tab = open_game()
+  open_grove(tab, 4)
+  expect crossings(tab)[0].ends_with("mm short")
+  click_at(tab, 312.0, 112.0)
+  expect crossings(tab)[0] == "From the tamarind to the fig: one way"
+  click_at(tab, 215.0, 160.0)
+  expect crossings(tab)[0].ends_with("mm short")
 }

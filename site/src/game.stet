@@ -1,4 +1,6 @@
-// The grove that's being played, and the moves that have been made in it.
+// The grove that's being played, and the moves that have been made in each.
+import json { Json }
+import storage
 import extra/undo
 import ./hand
 import ./outing
@@ -6,21 +8,42 @@ import ./rules/groves
 import ./rules/moves { Move }
 import ./rules/trip
 
-pub var number: Size = 0
-var played: List<Move> = []
+// Both of these are filed under a grove's name.
+data Progress { played: Map<Text, List<Move>> = Map(), fewest_tiles: Map<Text, Int> = Map() }
+Progress is Json
+
+live progress =
+  storage.slot("chameleon-progress", Progress {}, on.outside_change: forget_the_past())
+
+live last_opened = storage.slot("chameleon-grove", 0)
+
+pub var number: Size = @last_opened.value.clamp(0, groves.all.size - 1)
 var history = undo.History<List<Move>>.new()
 
 pub live puzzle = groves.all[@number]
+live played: List<Move> = @progress.value.played.get(@puzzle.name) else []
 pub live grown = moves.replay(@puzzle.start, @played, @puzzle.stock)
 pub live is_won = trip.round_trip(@grown, @puzzle.spots) is not none
+pub live fewest_tiles = @progress.value.fewest_tiles
 pub live can_undo = @history.can_undo()
 pub live can_redo = @history.can_redo()
 pub live is_untouched = @played.is_empty()
 
+pub fn open(chosen: Size) {
+  if chosen == @number { return }
+  forget_the_past()
+  @number = chosen
+  @last_opened.set(chosen)
+  hand.choose(none)
+}
+
 pub fn play(move: Move) {
   @history.record(@played)
   set_moves(@played + [move])
-  if @is_won { outing.set_off() }
+  if @is_won {
+    record_win()
+    outing.set_off()
+  }
 }
 
 pub fn start_over() {
@@ -30,17 +53,30 @@ pub fn start_over() {
 }
 
 pub fn undo_move() {
-  var earlier = @played
+  var earlier = copy @played
   if @history.undo(edit earlier) { set_moves(earlier) }
 }
 
 pub fn redo_move() {
-  var later = @played
+  var later = copy @played
   if @history.redo(edit later) { set_moves(later) }
 }
 
-fn set_moves(take list: List<Move>) {
+fn set_moves(list: [Move]) {
   hand.let_go()
   outing.carry_home()
-  @played = list
+  name = @puzzle.name
+  @progress.change(it => it.played[name] = list)
+}
+
+fn record_win() {
+  (name, tiles) = (@puzzle.name, moves.tile_count(@grown))
+  @progress.change(it => it.fewest_tiles[name] = min(it.fewest_tiles.get(name) else tiles, tiles))
+}
+
+// The canopy is being replaced, by another grove's or from another tab.
+fn forget_the_past() {
+  @history.clear()
+  hand.let_go()
+  outing.carry_home()
 }

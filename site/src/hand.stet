@@ -7,7 +7,8 @@ import ./rules/moves
 import ./rules/survey { Survey }
 import ./words
 
-pub var tool = Tool.twig
+var chosen_tool: Tool? = none
+pub live tool = @chosen_tool else first_tool()
 pub var grip: Grip? = none
 
 // While a grip is held, the canopy shows what letting go would do.
@@ -25,9 +26,13 @@ fn outcome(poised: Grip?) -> Canopy? {
   moves.after(game.grown, (try poised).move(), game.puzzle.stock) catch _ { return none }
 }
 
-pub fn choose(chosen: Tool) {
+fn first_tool() -> Tool {
+  [Tool.twig, Tool.fruit, Tool.fork].first_where(it => it.is_offered(game.puzzle.stock)) else :prune
+}
+
+pub fn choose(chosen: Tool?) {
   let_go()
-  @tool = chosen
+  @chosen_tool = chosen
 }
 
 // Moves the tool to another limb or angle, or away from them all.

@@ -1,5 +1,7 @@
 import test_tabs { BrowserTab, becomes_true, wait }
-import ./player { choose, click_at, has_chameleon, has_wood, message, open_game, win_first_grove }
+import ./player {
+  choose, click_at, has_chameleon, has_wood, message, open_game, open_grove, spots, win_first_grove,
+}
 
 with test_tabs
 
@@ -48,4 +50,18 @@ test "taking away the twig that it's standing on puts it safely at home" {
 
   wait(2s)
   expect has_chameleon(tab, -84.0, 209.0) and tab.is_visible("Send it out")
+}
+
+test "a one-way crossing feeds it, strands it, and doesn't win the grove" {
+  tab = open_game()
+  open_grove(tab, 2)
+  click_at(tab, 540.0, 168.0)
+  choose(tab, "leaves")
+  click_at(tab, 565.0, 145.0)
+  expect spots(tab) == ["Flies in the fig no way back"]
+  tab.click("Send it out")
+  tab.click("Hurry")
+  expect comes_to_say(tab, "It hides in the leaves, and takes aim…")
+  expect comes_to_say(tab, "It's stranded in the fig! Change the canopy to give it a way home.")
+  expect tab.is_visible("2. The way back, unsolved")
 }

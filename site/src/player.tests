@@ -62,3 +62,8 @@ pub fn win_first_grove(tab: BrowserTab) {
   click_at(tab, 102.0, 123.0)
   click_at(tab, 182.0, 121.0)
 }
+
+// Groves are numbered from 1 here, as they are on the page.
+pub fn open_grove(tab: BrowserTab, number: Int) { tab.click(css(".grove", text: "{number}")) }
+pub fn spots(tab: BrowserTab) -> List<Text> { tab.texts(css(".checklist li")) }
+pub fn crossings(tab: BrowserTab) -> List<Text> { tab.texts(css(".crossings li")) }

@@ -11,11 +11,16 @@ import ./paint/colors
 import ./paint/crossings
 import ./paint/cursor
 import ./paint/limbs
+import ./paint/petals
 import ./paint/spots
 import ./posture
 import ./rules/bending { Arc }
 
 pub fn paint(pen: Pen, arcs: [Arc], seconds: F64) {
+  if game.is_won {
+    for tree in game.puzzle.trees { petals.paint(pen, tree, seconds) }
+  }
+
   for i, spot in game.puzzle.spots {
     spots.paint_ring(pen, spot, hand.findings.statuses[i], seconds)
   }

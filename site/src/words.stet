@@ -99,3 +99,13 @@ pub fn outcome(puzzle: Grove, grown: Canopy, ending: Ending) -> Text {
     :stranded(gap) => "It's stranded in the {puzzle.tree_name(grown.limbs[gap.from].tree)}! Change the canopy to give it a way home."
   }
 }
+
+pub fn praise(puzzle: Grove, tiles: Int) -> Text {
+  verdict = if tiles <= puzzle.par {
+    "That's thrifty, and earns a star."
+  } else {
+    "Use just {puzzle.par} for a star."
+  }
+
+  "A round trip, with {tiles.with_noun("tile", "tiles")} on the trees! {verdict}"
+}

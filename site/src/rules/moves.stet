@@ -51,11 +51,11 @@ pub fn after(grown: Canopy, move: Move, stock: Stock) -> Canopy {
   }
 }
 
-// Saved moves may have been edited by hand, so each has to pass the rules again.
+// Saved moves may have been edited by hand, so any that the rules refuse are left out.
 pub fn replay(take start: Canopy, moves: [Move], stock: Stock) -> Canopy {
   var grown = start
   for move in moves {
-    grown = after(grown, move, stock) catch _ { break }
+    grown = after(grown, move, stock) catch _ { continue }
   }
 
   grown

@@ -37,9 +37,9 @@ test "pruning a prong returns the fork and all beyond it, and leaves other wood 
   expect after(grown, :prune(2), stock) == play([:place(:twig, 1, 0), :place(:twig, 2, 9)])
 }
 
-test "a replay stops at the first move that's refused" {
+test "a replay leaves out a move that's refused, and goes on" {
   moves: List<Move> = [:place(:twig, 0, 0), :prune(9), :place(:twig, 1, 0)]
-  expect replay(start, moves, stock) == play(moves[..1])
+  expect replay(start, moves, stock) == play([moves[0], moves[2]])
 }
 
 test "no moves overdraw the stock, split a fork or harm ancient wood" (moves: List<Move>) {

@@ -1,0 +1,71 @@
+import test_tabs { BrowserTab, css, wait }
+import ./player { choose, click_at, open_game, open_grove, stock, win_first_grove }
+
+with test_tabs
+
+fn brief(tab: BrowserTab) -> List<Text> { tab.texts(css(".brief h2, .brief p")) }
+
+test "a win earns a star, which outlasts a wasteful win, a reload and starting over" {
+  tab = open_game()
+  expect not tab.is_visible("Next grove") and tab.is_visible("1. First reach, unsolved")
+  win_first_grove(tab)
+  expect brief(tab)[1]
+    == "A round trip, with 3 tiles on the trees! That's thrifty, and earns a star."
+  click_at(tab, -84.0, 209.0)
+  expect brief(tab)[1] == "A round trip, with 4 tiles on the trees! Use just 3 for a star."
+  tab.reload()
+  expect stock(tab) == "0 0 0 0"
+  tab.click("Start over")
+  expect tab.is_visible("1. First reach, thrifty") and not tab.is_visible("Next grove")
+}
+
+test "a win with a tile too many has no star" {
+  tab = open_game()
+  click_at(tab, -84.0, 209.0)
+  win_first_grove(tab)
+  expect tab.is_visible("1. First reach, solved")
+}
+
+test "each grove keeps its own canopy, and Undo doesn't reach from one into another" {
+  tab = open_game()
+  win_first_grove(tab)
+  wait(4s)
+  tab.click("Next grove")
+  wait(500ms)
+  expect stock(tab) == "6 0 1 0" and tab.is_disabled("Undo") and tab.is_visible("Send it out")
+  tab.reload()
+  expect brief(tab)[0] == "2. The way back"
+  open_grove(tab, 1)
+  expect stock(tab) == "1 0 0 0"
+}
+
+test "a grove with no twigs opens with a tool that it does have" {
+  tab = open_game()
+  open_grove(tab, 4)
+  expect tab.texts(css(".tool[aria-pressed=true]")) == ["Fruit 3"]
+}
+
+test "another tab can prune the twig that the chameleon is on" {
+  tab = open_game()
+  win_first_grove(tab)
+  wait(4s)
+  other = open_game()
+  choose(other, "prune")
+  click_at(other, 150.0, 125.0)
+  wait(500ms)
+  expect stock(tab) == "3 0 0 0" and tab.is_disabled("Undo") and tab.is_visible("Send it out")
+}
+
+test "play goes on after a saved game with an impossible move and grove" {
+  tab = open_game()
+  saved = Progress {
+    played: Map.of(["First reach"], name => (Text(name), List.filled(1, Move.prune(99)))),
+  }
+
+  tab.store(:local, "chameleon-progress", json.encode(saved))
+  tab.store(:local, "chameleon-grove", "-4")
+  tab.reload()
+  wait(300ms)
+  click_at(tab, 102.0, 123.0)
+  expect stock(tab) == "2 0 0 0"
+}

@@ -153,3 +153,11 @@ canvas {
 .grove[aria-pressed="true"] { box-shadow: 0 0 0 2px var(--cream) }
 .medal-solved, .medal-thrifty { background: #3b7d38 }
 .medal-thrifty::after { content: "★"; position: absolute; top: -0.3rem; right: -0.2rem; line-height: 1; color: var(--amber); text-shadow: 0 0 3px #10322d }
+
+#canopy:focus-visible { outline: 3px solid var(--lime); outline-offset: -3px }
+#canopy.poised { cursor: pointer }
+
+.help { width: min(42rem, 100vw - 1.5rem); max-width: none; font-size: 0.92rem; user-select: text }
+.help header { display: flex; align-items: center; justify-content: space-between }
+.help h2 { font: 700 1.45rem var(--font-heading) }
+.help strong { color: var(--lime) }

@@ -2,6 +2,8 @@
 import browser
 import ./camera { Clearing }
 import ./game
+import ./hand
+import ./keyboard
 import ./lens
 import ./outing
 import ./paint/backdrop
@@ -44,9 +46,13 @@ pub view Stage() {
   <canvas id="backdrop" aria-hidden="true"></canvas>
   <canvas
     id="canopy"
-    role="img"
+    role="application"
+    tabindex="0"
+    class.poised={hand.grip is not none}
     aria-label="The canopy"
     on.mount={await animate(element)}
+    on.keydown={keyboard.press_on_canvas(event)}
+    on.blur={hand.let_go()}
     on.pointerdown={pointer.press(event)}
     on.pointermove={pointer.move(event)}
     on.pointerup={pointer.lift()}

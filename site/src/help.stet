@@ -1,0 +1,56 @@
+import icons { Icon }
+import widgets/dialog
+import widgets/shortcuts
+import ./keyboard
+import ./rules/steps { reach }
+
+pub view HelpButton() {
+  var is_open = false
+
+  <button
+    class="ghost icon"
+    aria-label="How to play"
+    data-tip="How to play"
+    on.click={@is_open = true}
+  >
+    <Icon name={icons.circle_question_mark}/>
+  </button>
+  if @is_open {
+    <dialog.Dialog class="help" aria-label="The rules" on.close={@is_open = false}>
+      <header>
+        <h2>"How to play"</h2>
+        <button class="ghost icon" aria-label="Close" on.click={@is_open = false}>
+          <Icon name={icons.x}/>
+        </button>
+      </header>
+      <Rules/>
+      <h3>"Keys"</h3>
+      <p>
+        "On the canopy, the arrow keys choose a limb and Enter uses the tool. The arrows then aim new wood, and Enter keeps it. Escape drops it."
+      </p>
+      <shortcuts.Sheet commands={keyboard.commands}/>
+    </dialog.Dialog>
+  }
+}
+
+view Rules() {
+  <p>"Grow a canopy that takes the chameleon through every ring, and home again."</p>
+  <ul>
+    <li>
+      <strong>"It can't jump. "</strong>
+      "It reaches {reach.to_fixed(0)} mm, from the end of one limb to the end of another tree's. A dotted ghost shows where its weight takes a limb, and the circle is its reach from there."
+    </li>
+    <li>
+      <strong>"The way there is seldom the way back. "</strong>
+      "The twig that it leaves springs up, and the one that it lands on sinks."
+    </li>
+    <li>
+      <strong>"Tips make wood strong. "</strong>
+      "A limb's thickness is set by the number of tips beyond it, so even a fork that leads nowhere stiffens its bough. Fruit weighs a bough down."
+    </li>
+    <li>
+      <strong>"A ring needs a perch. "</strong>
+      "That's the end of a limb in the ring's own tree, which is still inside the ring with the chameleon on it. It must have leaves for flies, and none for sun."
+    </li>
+  </ul>
+}

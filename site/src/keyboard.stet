@@ -1,0 +1,75 @@
+// The shortcuts, and building with the arrow keys.
+import widgets/shortcuts { Command }
+import ./aiming { Grip, Tool }
+import ./game
+import ./hand
+import ./outing
+import ./rules/bending
+
+pub type Shortcut = pick(Tool) | undo | redo | send
+
+pub const commands: List<Command<Shortcut>> = [
+  Command { id: :pick(:twig), label: "Twig", keys: "1" },
+  Command { id: :pick(:fork), label: "Fork", keys: "2" },
+  Command { id: :pick(:leaves), label: "Leaves", keys: "3" },
+  Command { id: :pick(:fruit), label: "Fruit", keys: "4" },
+  Command { id: :pick(:turn), label: "Turn", keys: "5" },
+  Command { id: :pick(:prune), label: "Prune", keys: "6" },
+  Command { id: :send, label: "Send it out", keys: "g" },
+  Command { id: :undo, label: "Undo", keys: "mod+z" },
+  Command { id: :redo, label: "Redo", keys: "mod+shift+z" },
+]
+
+var listener = shortcuts.Listener()
+
+pub fn press_anywhere(event: KeyEvent) {
+  if event.key == "Escape" { hand.let_go() }
+  shortcut = @listener.press(event, commands) else return
+  match shortcut {
+    :pick(tool) => if tool.is_offered(game.puzzle.stock) { hand.choose(tool) }
+    :undo => game.undo_move()
+    :redo => game.redo_move()
+    :send => outing.urge()
+  }
+}
+
+pub fn press_on_canvas(event: KeyEvent) {
+  if event.alt or event.ctrl or event.meta { return }
+  match event.key {
+    "ArrowLeft" | "ArrowUp" => step(-1)
+    "ArrowRight" | "ArrowDown" => step(1)
+    "Enter" | " " => if not event.repeat { confirm() }
+    else => return
+  }
+
+  event.prevent_default()
+}
+
+// Aims the wood that's in hand, or else goes on to the next limb from left to right.
+fn step(by: Int) {
+  if hand.is_holding {
+    hand.point(hand.grip?.nudged(by))
+    return
+  }
+
+  arcs = bending.pose(game.grown, none)
+  limbs = aiming.targets(game.grown, hand.tool).sorted_by(limb => arcs[limb].end.x)
+  current = limbs.find_where(limb => limb == hand.grip?.limb)
+  next = if current is some(at) { (at + by).floor_mod(limbs.size) } else { 0 }
+  hand.point(Grip(game.grown, hand.tool, limbs[next]))
+}
+
+fn confirm() {
+  poised = hand.grip else return
+  if not hand.is_holding {
+    hand.take_hold()
+    if poised.tool.is_aimed or not hand.is_holding { return }
+  }
+
+  hand.finish()
+
+  // The tool moves on to new wood, so that a branch can be grown twig after twig.
+  last = game.grown.limbs.size - 1
+  next = if poised.tool is :twig | :fork { last } else { min(poised.limb, last) }
+  hand.point(Grip(game.grown, hand.tool, next))
+}

@@ -1,0 +1,46 @@
+import test_tabs { css }
+import ./player { canopy, message, open_game, press_at, spots, stock }
+
+with test_tabs
+
+test "the first grove can be won with the keys alone" {
+  tab = open_game()
+  tab.focus(canopy())
+  for key in ["right", "right", "enter", "enter", "enter"] { tab.press(key) }
+  for _ in 0..12 { tab.press("left") }
+  expect spots(tab) == ["Flies in the fig no way there"]
+  for _ in 0..12 { tab.press("right") }
+  expect not tab.is_visible("Next grove")
+  tab.press("enter")
+  expect tab.is_visible("Next grove") and stock(tab) == "1 0 0 0"
+  tab.press("ctrl+z")
+  expect stock(tab) == "2 0 0 0"
+  tab.press("ctrl+shift+z")
+  expect stock(tab) == "1 0 0 0"
+}
+
+test "a key in the middle of a drag drops the twig" {
+  tab = open_game()
+  press_at(tab, 102.0, 123.0)
+  tab.press(each("escape", "6", "g"))
+  tab.pointer_up()
+  expect stock(tab) == "3 0 0 0"
+}
+
+test "a number picks its tool, unless the grove has none of those" {
+  tab = open_game()
+  tab.press("6")
+  tab.press("2")
+  expect tab.texts(css(".tool[aria-pressed=true]")) == ["Prune"]
+  tab.press_in(canopy(), "right")
+  tab.press("enter")
+  expect message(tab) == "Ancient wood can't be cut or turned."
+}
+
+test "the help gives the reach, and closes again" {
+  tab = open_game()
+  tab.click("How to play")
+  expect tab.has_text(css("dialog"), "It reaches 40 mm")
+  tab.click("Close")
+  expect tab.count(css("dialog")) == 0
+}

@@ -161,3 +161,46 @@ canvas {
 .help header { display: flex; align-items: center; justify-content: space-between }
 .help h2 { font: 700 1.45rem var(--font-heading) }
 .help strong { color: var(--lime) }
+
+.clearing > * { pointer-events: auto }
+
+@media (max-width: 1150px) {
+  main { grid-template-rows: 10rem minmax(0, 1fr) 8.25rem }
+  .checklist { display: grid; grid-template-columns: auto auto; white-space: nowrap }
+}
+
+/* On a phone that's upright, the panels stack above and below the grove. */
+@media (max-width: 760px) {
+  main { grid-template-rows: 14.25rem minmax(0, 1fr) 10.75rem }
+  .top { flex-direction: column; align-items: stretch; justify-content: start; gap: 0.3rem; padding: 0.4rem }
+  .bottom { padding: 0 0.4rem 0.4rem }
+  .tools { width: 100% }
+  .tool { flex: 1; width: auto }
+}
+
+@media (max-width: 760px), (max-height: 520px) {
+  .goals { display: contents }
+  .groves { order: -1; justify-content: space-between; gap: 0; padding: 0.15rem 0.4rem }
+  .brief, .brief.won { max-width: none; justify-content: space-between; padding: 0.4rem 0.75rem }
+  .brief h1 { font-size: 0.6rem }
+  .brief h2 { font-size: 1.1rem }
+  .brief p, .message { font-size: 0.78rem }
+  .checklist { align-self: center; gap: 0.1rem 0.6rem; padding: 0.3rem 0.6rem }
+  .checklist li { gap: 0.35rem; font-size: 0.75rem }
+  .checklist small { font-size: 0.7rem }
+  .tray { flex-wrap: wrap; justify-content: space-between; width: 100% }
+  .send { height: 2.5rem }
+}
+
+/* On its side, they go to the left and right. */
+@media (max-height: 520px) and (orientation: landscape) {
+  main { grid-template: minmax(0, 1fr) / 12.5rem minmax(0, 1fr) 10.4rem }
+  .top { flex-direction: column; align-items: stretch; justify-content: start; gap: 0.3rem; padding: 0.4rem }
+  .groves { display: grid; grid-template-columns: repeat(5, 1fr); place-items: center }
+  .brief { flex-wrap: wrap; gap: 0.3rem }
+  .checklist { grid-template-columns: auto; align-self: stretch }
+  .bottom { padding: 0.4rem }
+  .tools { display: grid; grid-template-columns: 1fr 1fr 1fr; width: 100% }
+  .tool { width: auto; font-size: 0.7rem }
+  .history { justify-content: space-between; gap: 0; width: 100% }
+}

@@ -6,14 +6,20 @@ import ./rules/vector { Vector }
 // The part of the window that no panel covers, in pixels.
 pub data Clearing { left: F64 = 0.0, top: F64 = 0.0, width: F64 = 1.0, height: F64 = 1.0 }
 
+pub fn Clearing.middle(self) -> Vector { Vector(@left + @width / 2.0, @top + @height / 2.0) }
+
 // The first trunk is at 0, and the chameleon sleeps to the left of it.
 const left = -150.0
 const margin = 65.0
 
+fn right_edge(puzzle: Grove) -> F64 {
+  places = puzzle.trees.map(tree => F64(tree.x)) + puzzle.spots.map(spot => spot.center.x)
+  (places.max() else 0.0) + margin
+}
+
 // Shows every trunk and spot, as large as the clearing allows.
 pub fn fit(puzzle: Grove, clearing: Clearing) -> Placement {
-  places = puzzle.trees.map(tree => F64(tree.x)) + puzzle.spots.map(spot => spot.center.x)
-  right = (places.max() else 0.0) + margin
+  right = right_edge(puzzle)
   scale = max(min(clearing.width / (right - left), clearing.height / grove.height), 0.1)
   Placement {
     x: clearing.left + (clearing.width - (left + right) * scale) / 2.0,
@@ -25,4 +31,15 @@ pub fn fit(puzzle: Grove, clearing: Clearing) -> Placement {
 pub fn point_under(camera: Placement, x: F64, y: F64) -> Vector {
   (across, down) = camera.point_under(x, y)
   Vector(across, down)
+}
+
+// Slides the camera back, if the middle of the clearing has left the grove.
+pub fn kept_on_grove(camera: Placement, puzzle: Grove, clearing: Clearing) -> Placement {
+  middle = clearing.middle()
+  focus = point_under(camera, middle.x, middle.y)
+  Placement {
+    x: middle.x - focus.x.clamp(left, right_edge(puzzle)) * camera.scale,
+    y: middle.y - focus.y.clamp(0.0, grove.height) * camera.scale,
+    scale: camera.scale,
+  }
 }

@@ -1,4 +1,5 @@
 // What a mouse or a finger does on the canvas.
+import extra/gestures
 import ./aiming { Grip }
 import ./camera
 import ./game
@@ -12,6 +13,9 @@ import ./rules/vector { Vector }
 const grip_mm = 70.0
 const grip_pixels = 30.0
 
+var pointers = gestures.Pointers.new()
+var began_on_limb = false
+
 // Where the limbs were when one was gripped. Aiming goes by these, so it doesn't chase the sag.
 var arcs: List<Arc> = []
 
@@ -23,23 +27,43 @@ fn grip_under(event: PointerEvent) -> Grip? {
   aiming.grip_near(game.grown, @arcs, hand.tool, place_of(event), radius)
 }
 
+// One pointer on a limb uses the tool. Any other drag moves the camera.
 pub fn press(event: PointerEvent) {
   if event.button != 0 { return }
+  @pointers.press(event)
   hand.let_go()
+  if @pointers.count() > 1 { return }
   hand.point(grip_under(event))
-  if hand.grip is none { hand.miss() } else { hand.take_hold() }
+  hand.take_hold()
+  @began_on_limb = hand.grip is not none
 }
 
 pub fn move(event: PointerEvent) {
-  if hand.is_holding {
+  motion = @pointers.move(event)
+  if @pointers.count() == 0 {
+    // If something is held now, the keyboard has it.
+    if not hand.is_holding { hand.point(grip_under(event)) }
+  } else if hand.is_holding {
     hand.point(hand.grip?.aimed_at(game.grown, @arcs, place_of(event)))
-  } else {
-    hand.point(grip_under(event))
+  } else if motion is some(drag) and (drag.pointer_count > 1 or not @began_on_limb) {
+    lens.follow(drag)
   }
 }
 
-pub fn lift() { hand.finish() }
-pub fn cancel() { hand.let_go() }
+pub fn lift(event: PointerEvent) {
+  was_tap = @pointers.lift(event)
+  if was_tap and not @began_on_limb { hand.miss() } else { hand.finish() }
+}
+
+pub fn cancel(event: PointerEvent) {
+  @pointers.cancel(event)
+  hand.let_go()
+}
+
+pub fn turn_wheel(event: PointerEvent) {
+  event.prevent_default()
+  lens.follow(gestures.wheel(event, always_zooms: true))
+}
 
 pub fn leave() {
   if not hand.is_holding { hand.point(none) }

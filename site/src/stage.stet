@@ -1,5 +1,6 @@
 // The two canvases: a still backdrop, and the canopy that moves in front of it.
 import browser
+import extra/zoomable/buttons
 import ./camera { Clearing }
 import ./game
 import ./hand
@@ -55,9 +56,12 @@ pub view Stage() {
     on.blur={hand.let_go()}
     on.pointerdown={pointer.press(event)}
     on.pointermove={pointer.move(event)}
-    on.pointerup={pointer.lift()}
-    on.pointercancel={pointer.cancel()}
+    on.pointerup={pointer.lift(event)}
+    on.pointercancel={pointer.cancel(event)}
+    on.wheel={pointer.turn_wheel(event)}
     on.pointerleave={pointer.leave()}
   ></canvas>
-  <div class="clearing" on.mount={ResizeObserver(_ => measure(element)).observe(element)}></div>
+  <div class="clearing" on.mount={ResizeObserver(_ => measure(element)).observe(element)}>
+    <buttons.Buttons can_zoom_in={lens.can_zoom_in} can_zoom_out={true} on.zoom={lens.zoom(value)}/>
+  </div>
 }

@@ -1,0 +1,45 @@
+import test_tabs { css, wait }
+import ./player { canopy, has_chameleon, open_game, open_grove, pixel, point, press_at, stock }
+
+with test_tabs
+
+test "a second finger turns a drag into a pinch, which grows nothing" {
+  tab = open_game()
+  bud = pixel(tab, 102.0, 123.0)
+  tab.finger_down(canopy(), bud.x, bud.y)
+  tab.finger_down(canopy(), bud.x + 100.0, bud.y, finger: 2)
+  tab.finger_move(canopy(), bud.x + 200.0, bud.y, finger: 2)
+  tab.finger_up(finger: 2)
+  tab.finger_up()
+  wait(200ms)
+  expect stock(tab) == "3 0 0 0" and not has_chameleon(tab, -84.0, 209.0)
+
+  // The bud has stayed under the first finger.
+  tab.finger_down(canopy(), bud.x, bud.y)
+  tab.finger_up()
+  expect stock(tab) == "2 0 0 0"
+}
+
+test "dragging the sky moves the grove, until another grove is opened" {
+  tab = open_game()
+  press_at(tab, 250.0, 30.0)
+  point(tab, 150.0, 60.0)
+  tab.pointer_up()
+  wait(200ms)
+  expect has_chameleon(tab, -184.0, 239.0) and tab.count(css(".complaint")) == 0
+  open_grove(tab, 2)
+  wait(200ms)
+  expect has_chameleon(tab, -84.0, 209.0)
+}
+
+test "the panels fit a small screen, and leave the clearing clear" {
+  (width, height) = each((360, 740), (844, 390), (768, 1024), (1024, 700))
+  tab = open_game()
+  tab.resize(width, height)
+  open_grove(tab, 9)
+  clearing = tab.bounding_box(css(".clearing"))
+  for box in tab.bounding_boxes(css(".panel")) {
+    expect box.x >= 0.0 and box.x + box.width <= F64(width) and box.y + box.height <= F64(height)
+    expect not box.overlaps(clearing)
+  }
+}

@@ -3,6 +3,7 @@ import browser
 import ./aiming { Grip }
 import ./game
 import ./hand
+import ./labels
 import ./lens
 import ./outing
 import ./paint/brush { Pen }
@@ -16,6 +17,10 @@ import ./paint/spots
 import ./posture
 import ./rules/bending { Arc }
 
+// Labels shrink with the grove only as far as they can still be read.
+live label_size = max(1.0, 0.85 / lens.placement.scale)
+live label_places = labels.places(hand.shown, hand.findings.crossings, @label_size)
+
 pub fn paint(pen: Pen, arcs: [Arc], seconds: F64) {
   if game.is_won {
     for tree in game.puzzle.trees { petals.paint(pen, tree, seconds) }
@@ -26,9 +31,21 @@ pub fn paint(pen: Pen, arcs: [Arc], seconds: F64) {
   }
 
   limbs.paint(pen, hand.shown, arcs, game.puzzle.trees, seconds)
-  crossings.paint(pen, hand.shown, hand.findings.crossings, max(1.0, 0.85 / lens.placement.scale))
+  paint_findings(pen)
   chameleon.paint(pen, outing.figure, seconds)
   paint_grip(pen, arcs)
+  paint_swarms(pen, seconds)
+}
+
+fn paint_findings(pen: Pen) {
+  for crossing in hand.findings.crossings { crossings.paint(pen, hand.shown, crossing) }
+  if game.is_won and not hand.is_holding { return }
+  for i, crossing in hand.findings.crossings {
+    crossings.paint_label(pen, crossing, @label_places[i], @label_size)
+  }
+}
+
+fn paint_swarms(pen: Pen, seconds: F64) {
   for i, spot in game.puzzle.spots {
     if spot.treat != :flies { continue }
     meal = posture.meal_at(outing.stroll?.share_enjoyed(i) else 0.0)
@@ -40,7 +57,7 @@ fn paint_grip(pen: Pen, arcs: [Arc]) {
   grip = hand.grip else return
   for perch in perches_in_hand(grip) {
     if hand.findings.crossings.any(crossing => crossing.gap.from == perch) { continue }
-    crossings.paint_sag(pen, hand.shown, bending.pose(hand.shown, perch), perch, "#3f5f78")
+    crossings.paint_reach(pen, hand.shown, bending.pose(hand.shown, perch), perch, "#3f5f78")
   }
 
   if hand.is_holding { return }

@@ -15,33 +15,17 @@ table color_of(passage: Passage) -> Str {
   :looped  => "#15773d"
 }
 
-// `label_size` is how many millimeters stand for a pixel of lettering.
-pub fn paint(pen: Pen, grown: Canopy, crossings: [Crossing], label_size: F64) {
-  var labels = List<Vector>()
-  for crossing in crossings {
-    loaded = bending.pose(grown, crossing.gap.from)
-    (from, to) = (loaded[crossing.gap.from].end, loaded[crossing.gap.to].end)
-    paint_sag(pen, grown, loaded, crossing.gap.from, color_of(crossing.passage))
-    paint_arrow(pen, from, to, crossing.passage)
-
-    // A label hangs below its ring, and steps aside if the arrow comes that way.
-    aside = if to.y > from.y + reach / 2.0 { 42.0.copysign(from.x - to.x) } else { 0.0 }
-    wanted = from + Vector(0.0, reach) + Vector(aside, 9.0) * label_size
-    labels.push(clear_of(labels, wanted, label_size))
-  }
-
-  for i, crossing in crossings {
-    paint_label(
-      pen,
-      labels[i],
-      words.crossing_label(crossing),
-      color_of(crossing.passage),
-      label_size,
-    )
-  }
+pub fn paint(pen: Pen, grown: Canopy, crossing: Crossing) {
+  loaded = bending.pose(grown, crossing.gap.from)
+  paint_reach(pen, grown, loaded, crossing.gap.from, color_of(crossing.passage))
+  paint_arrow(pen, loaded[crossing.gap.from].end, loaded[crossing.gap.to].end, crossing.passage)
 }
 
-// A ghost of the wood from the trunk to a perch with the chameleon on it, and a ring for its reach.
+pub fn paint_label(pen: Pen, crossing: Crossing, center: Vector, size: F64) {
+  brush.label(pen, center, words.crossing_label(crossing), color_of(crossing.passage), size)
+}
+
+// A ghost of the wood from the trunk to a perch, as it lies with the chameleon on that perch.
 pub fn paint_sag(pen: Pen, grown: Canopy, loaded: [Arc], perch: Size, color: Str) {
   pen.set_line_dash([0.1, 7.0])
   for limb, arc in loaded {
@@ -51,12 +35,17 @@ pub fn paint_sag(pen: Pen, grown: Canopy, loaded: [Arc], perch: Size, color: Str
   }
 
   pen.set_line_dash(List<F64>())
+  brush.disc(pen, loaded[perch].end, 4.5, color)
+}
+
+// The same, with a ring for how far it can reach from there.
+pub fn paint_reach(pen: Pen, grown: Canopy, loaded: [Arc], perch: Size, color: Str) {
   pen.global_alpha = 0.12
   brush.disc(pen, loaded[perch].end, reach, color)
   pen.global_alpha = 0.6
   brush.stroke(pen, 1.2, color)
   pen.global_alpha = 1
-  brush.disc(pen, loaded[perch].end, 4.5, color)
+  paint_sag(pen, grown, loaded, perch, color)
 }
 
 fn paint_arrow(pen: Pen, from: Vector, to: Vector, passage: Passage) {
@@ -66,25 +55,4 @@ fn paint_arrow(pen: Pen, from: Vector, to: Vector, passage: Passage) {
   brush.line(pen, [from, head], width, color_of(passage))
   barbs = [head + toward(back - 0.5) * 9.0, head, head + toward(back + 0.5) * 9.0]
   brush.line(pen, barbs, width, color_of(passage))
-}
-
-fn clear_of(labels: [Vector], wanted: Vector, size: F64) -> Vector {
-  var place = wanted
-  while labels.any(
-    it => (it.x - place.x).abs() < 116.0 * size and (it.y - place.y).abs() < 22.0 * size
-  ) {
-    place.y += 4.0 * size
-  }
-
-  place
-}
-
-fn paint_label(pen: Pen, center: Vector, text: Str, color: Str, size: F64) {
-  pen.font = "600 {12.0 * size}px system-ui, sans-serif"
-  pen.text_align = :center
-  pen.text_baseline = :middle
-  half = Vector(pen.measure_text(text).width / 2.0, 0.0)
-  brush.line(pen, [center - half, center + half], 20.0 * size, color)
-  pen.fill_style = "white"
-  pen.fill_text(text, center.x, center.y + 0.5 * size)
 }

@@ -9,7 +9,7 @@ import ./trip { Spot, Status }
 pub type Passage = closed | one_way | looped
 pub data Crossing { gap: Gap, from_tree: Size, to_tree: Size, passage: Passage }
 
-pub data Survey { statuses: List<Status>, crossings: List<Crossing>, round_trip: List<Size>? }
+pub data Survey { statuses: List<Status>, crossings: List<Crossing> }
 
 // A closed crossing is worth showing if it's short by at most this many millimeters.
 const near_miss = 140
@@ -17,17 +17,19 @@ const near_miss = 140
 pub fn Survey.new(grown: Canopy, spots: [Spot]) -> Survey {
   round_trip = trip.round_trip(grown, spots)
   exits = steps.all_exits(grown)
-  gaps = gaps_to_show(grown, round_trip else [])
+  gaps = if round_trip is some(path) { gaps_along(grown, path) } else { promising_gaps(grown) }
   Survey {
     statuses: trip.statuses(grown, spots),
     crossings: gaps.map(gap => crossing_at(grown, exits, gap)),
-    round_trip,
   }
 }
 
-// The narrowest gaps between the trees, and any others that the round trip takes.
-fn gaps_to_show(grown: Canopy, path: [Size]) -> List<Gap> {
-  var gaps = steps.narrowest_gaps(grown).values().filter(gap => gap.mm_short() <= near_miss)
+fn promising_gaps(grown: Canopy) -> List<Gap> {
+  steps.narrowest_gaps(grown).values().filter(gap => gap.mm_short() <= near_miss)
+}
+
+fn gaps_along(grown: Canopy, path: [Size]) -> List<Gap> {
+  var gaps = List<Gap>()
   for i in 1..path.size {
     (from, to) = (path[i - 1], path[i])
     if grown.limbs[from].tree == grown.limbs[to].tree { continue }

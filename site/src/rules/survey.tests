@@ -1,8 +1,11 @@
 import ./canopy { Limb }
 import ./samples { bough, canopy_of }
+import ./vector { Vector }
+
+const sun = Spot { treat: :sun, tree: 1, center: Vector(188.0, 160.0) }
 
 fn passages(limbs: [Limb]) -> List<Text> {
-  Survey(canopy_of(limbs), []).crossings
+  Survey(canopy_of(limbs), [sun]).crossings
     .map(it => "{it.from_tree} to {it.to_tree}: {it.passage.name}")
 }
 

@@ -157,10 +157,12 @@ canvas {
 #canopy:focus-visible { outline: 3px solid var(--lime); outline-offset: -3px }
 #canopy.poised { cursor: pointer }
 
-.help { width: min(42rem, 100vw - 1.5rem); max-width: none; font-size: 0.92rem; user-select: text }
+.help { background: #10322d; width: min(42rem, 100vw - 1.5rem); max-width: none; font-size: 0.92rem; user-select: text }
 .help header { display: flex; align-items: center; justify-content: space-between }
 .help h2 { font: 700 1.45rem var(--font-heading) }
 .help strong { color: var(--lime) }
+.help li + li { margin-top: 0.5rem }
+.help .shortcuts { display: grid; grid-template-columns: repeat(auto-fill, minmax(10.5rem, 1fr)); column-gap: 1.5rem }
 
 .clearing > * { pointer-events: auto }
 

@@ -9,8 +9,8 @@ pub data Clearing { left: F64 = 0.0, top: F64 = 0.0, width: F64 = 1.0, height: F
 pub fn Clearing.middle(self) -> Vector { Vector(@left + @width / 2.0, @top + @height / 2.0) }
 
 // The first trunk is at 0, and the chameleon sleeps to the left of it.
-const left = -150.0
-const margin = 65.0
+const left = -155.0
+const margin = 80.0
 
 fn right_edge(puzzle: Grove) -> F64 {
   places = puzzle.trees.map(tree => F64(tree.x)) + puzzle.spots.map(spot => spot.center.x)

@@ -11,7 +11,10 @@ pub view Checklist() {
       picture = if spot.treat == :sun { icons.sun } else { icons.bug }
       <li class="spot-{status.name}">
         <Icon name={if status == :on_trip { icons.circle_check } else { picture }}/>
-        <span>"{words.spot_name(game.puzzle, spot)} " <small>{words.status(status)}</small></span>
+        <span>
+          "{words.spot_name(game.puzzle, spot)} "
+          <small>{words.status(status, hand.findings.perches[i] is not none)}</small>
+        </span>
       </li>
     }
   </ul>

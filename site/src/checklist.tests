@@ -69,3 +69,17 @@ test "fruit opens a crossing, and more of it closes the crossing again" {
   click_at(tab, 215.0, 160.0)
   expect crossings(tab)[0].ends_with("mm short")
 }
+
+test "a perch that sags out of the sun is mended by a fork, and spoiled by leaves" {
+  tab = open_game()
+  open_grove(tab, 3)
+  expect spots(tab)[0] == "Sun on the fig the perch sags too far"
+  click_at(tab, 230.0, 129.0)
+  expect spots(tab)[0] == "Sun on the fig no way there"
+
+  // With only one fork, the weight of the leaves would take it out of the ring.
+  click_at(tab, 183.0, 105.0)
+  choose(tab, "leaves")
+  click_at(tab, 270.0, 130.0)
+  expect spots(tab)[0] == "Sun on the fig leaves shade the perch"
+}

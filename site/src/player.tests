@@ -28,9 +28,11 @@ pub fn color(tab: BrowserTab, x: F64, y: F64) -> TestColor {
   tab.color_at(canopy(), at.x, at.y)
 }
 
-// Whether the chameleon is standing on a level perch here, going by the paint just above it.
+// Whether the chameleon is standing on a level perch here, going by the solid, bright paint above
+// it.
 pub fn has_chameleon(tab: BrowserTab, x: F64, y: F64) -> Bool {
-  [-8.0, 0.0, 8.0].all(across => color(tab, x + across, y - 26.0).a == 255)
+  flank = [-8.0, 0.0, 8.0].map(across => color(tab, x + across, y - 26.0))
+  flank.all(paint => paint.a == 255 and paint.r + paint.g + paint.b > 200)
 }
 
 // Bark is solid, dark and no more green than red. The sky is on another canvas.

@@ -16,6 +16,9 @@ import ./paint/petals
 import ./paint/spots
 import ./posture
 import ./rules/bending { Arc }
+import ./rules/trip { spot_radius }
+import ./rules/vector { Vector }
+import ./words
 
 // Labels shrink with the grove only as far as they can still be read.
 live label_size = max(1.0, 0.85 / lens.placement.scale)
@@ -31,18 +34,51 @@ pub fn paint(pen: Pen, arcs: [Arc], seconds: F64) {
   }
 
   limbs.paint(pen, hand.shown, arcs, game.puzzle.trees, seconds)
-  paint_findings(pen)
+  paint_ghosts(pen)
+  if hand.is_holding or not game.is_won { paint_labels(pen) }
+  if game.number == 0 and game.is_untouched and hand.grip is none and outing.stroll is none {
+    paint_invitation(pen, arcs[1].end, seconds)
+  }
+
   chameleon.paint(pen, outing.figure, seconds)
   paint_grip(pen, arcs)
   paint_swarms(pen, seconds)
 }
 
-fn paint_findings(pen: Pen) {
+fn paint_ghosts(pen: Pen) {
+  for i, spot in game.puzzle.spots {
+    perch = hand.findings.perches[i] else continue
+    loaded = bending.pose(hand.shown, perch)
+    crossings.paint_sag(pen, hand.shown, loaded, perch, spots.ink(spot.treat))
+  }
+
   for crossing in hand.findings.crossings { crossings.paint(pen, hand.shown, crossing) }
-  if game.is_won and not hand.is_holding { return }
+}
+
+fn paint_labels(pen: Pen) {
   for i, crossing in hand.findings.crossings {
     crossings.paint_label(pen, crossing, @label_places[i], @label_size)
   }
+
+  for i, spot in game.puzzle.spots {
+    (status, has_candidate) = (hand.findings.statuses[i], hand.findings.perches[i] is not none)
+    need = words.ring_label(game.puzzle.tree_name(spot.tree), status, has_candidate) else continue
+    top = spot.center - Vector(0.0, spot_radius)
+    brush.label(pen, top, need, spots.ink(spot.treat), @label_size * 0.9)
+  }
+}
+
+// Shows a newcomer which bud to begin with.
+fn paint_invitation(pen: Pen, bud: Vector, seconds: F64) {
+  brush.circle(pen, bud, 15.0 + 3.0 * (seconds * 4.0).sin())
+  brush.stroke(pen, 2.5, "#16423a")
+  brush.label(
+    pen,
+    bud + Vector(20.0, -34.0) * @label_size,
+    "Drag from here",
+    "#16423a",
+    @label_size,
+  )
 }
 
 fn paint_swarms(pen: Pen, seconds: F64) {

@@ -38,13 +38,25 @@ pub fn spot_name(puzzle: Grove, spot: Spot) -> Text {
   if spot.treat == :flies { "Flies in the {tree}" } else { "Sun on the {tree}" }
 }
 
-pub table status(found: Status) -> Str {
-  :no_perch => "no perch stays in the ring"
-  :no_cover => "the perch needs leaves"
-  :shaded   => "leaves shade the perch"
-  :cut_off  => "no way there"
-  :one_way  => "no way back"
-  :on_trip  => "there and back"
+pub table status(found: Status, has_candidate: Bool) -> Str {
+  :no_perch | false => "no perch in the ring"
+  :no_perch | true  => "the perch sags too far"
+  :no_cover | _     => "the perch needs leaves"
+  :shaded   | _     => "leaves shade the perch"
+  :cut_off  | _     => "no way there"
+  :one_way  | _     => "no way back"
+  :on_trip  | _     => "there and back"
+}
+
+// What a ring says on the canvas, until it has a perch that the chameleon can use.
+pub fn ring_label(tree: Str, found: Status, has_candidate: Bool) -> Text? {
+  match found {
+    :no_perch if has_candidate => "sags too far"
+    :no_perch => "no {tree} perch"
+    :no_cover => "needs leaves"
+    :shaded => "shaded"
+    else => none
+  }
 }
 
 fn passage(crossing: Crossing) -> Text {

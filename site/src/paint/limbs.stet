@@ -13,6 +13,7 @@ pub fn paint(pen: Pen, grown: Canopy, arcs: [Arc], trees: [Tree], seconds: F64) 
   paints = trees.map(tree => colors.of(tree.species))
   thicknesses = grown.thicknesses()
   for i, limb in grown.limbs {
+    paint_sprigs(pen, arcs[i], bending.length(limb.wood), paints[limb.tree], seconds)
     if limb.has_leaves { paint_leaves(pen, arcs[i], paints[limb.tree], seconds) }
   }
 
@@ -60,6 +61,17 @@ fn paint_collar(pen: Pen, arc: Arc, thickness: F64, bark: Str) {
   pen.quadratic_curve_to(neck.x, neck.y - thickness / 2.0, end.x, end.y)
   pen.quadratic_curve_to(neck.x, neck.y + thickness, arc.start.x, arc.start.y + flare.y * 1.6)
   brush.fill(pen, bark)
+}
+
+// These are only decoration, though their color tells which tree a limb belongs to.
+fn paint_sprigs(pen: Pen, arc: Arc, length: F64, paints: Colors, seconds: F64) {
+  count = (length / 38.0).to_int_clamped()
+  for i in 0..count {
+    side = if i % 2 == 0 { -0.8 } else { 0.8 }
+    share = (F64(i) + 0.9) / (F64(count) + 0.7)
+    heading = arc.heading + arc.bend * share + side + 0.1 * (seconds * 1.8 + F64(i) + length).sin()
+    brush.leaf(pen, arc.point_at(share), heading, 20.0, paints.foliage[1 + i % 2], breadth: 0.42)
+  }
 }
 
 fn paint_bud(pen: Pen, arc: Arc) {

@@ -2,19 +2,24 @@
 import browser
 import math { pi, tau }
 import ../posture { Meal }
-import ../rules/trip { Spot, Status, spot_radius }
+import ../rules/trip { Spot, Status, Treat, spot_radius }
 import ../rules/vector { Vector, toward }
 import ./brush { Pen, noise }
 import ./chameleon { Figure }
 
 const swarm_size = 6
 
+pub table ink(treat: Treat) -> Str {
+  :flies => "#6b4fb3"
+  :sun   => "#b85c00"
+}
+
 // This goes behind the wood.
 pub fn paint_ring(pen: Pen, spot: Spot, status: Status, seconds: F64) {
   if spot.treat == :sun { paint_sun(pen, spot.center, seconds) }
   brush.disc(pen, spot.center, spot_radius, "rgb(255 255 255 / 0.3)")
   if status != :on_trip { pen.set_line_dash([5.0, 7.0]) }
-  brush.stroke(pen, 2.5, if spot.treat == :sun { "#e08a00" } else { "#6b4fb3" })
+  brush.stroke(pen, 2.5, ink(spot.treat))
   pen.set_line_dash(List<F64>())
 }
 

@@ -117,7 +117,7 @@ fn three_trees() -> Grove {
 fn windfall() -> Grove {
   var plan = Grove {
     name: "Windfall",
-    hint: "The fruit has ripened in all the wrong places. Prune it off, and hang it where it helps.",
+    hint: "Not all of this fruit hangs where it helps. Prune it off to move it, and spend your one fork well.",
     trees: trees_at([0, 390, 780]),
     stock: Stock { forks: 1, leaves: 1, fruit: 3 },
     par: 4,

@@ -13,6 +13,10 @@ pub const spot_radius = 42.0
 pub type Treat = flies | sun
 pub data Spot { treat: Treat, tree: Size, center: Vector }
 
+pub fn Spot.holds(self, tree: Size, place: Vector) -> Bool {
+  tree == @tree and place.distance_to(@center) <= spot_radius
+}
+
 // A perch as the chameleon finds it, which is at the place that it has sagged to.
 pub data Seat { tree: Size, place: Vector, has_leaves: Bool }
 
@@ -26,13 +30,9 @@ pub fn seats_in(grown: Canopy) -> List<Seat> {
   seats
 }
 
-fn Seat.is_in_ring(self, spot: Spot) -> Bool {
-  @tree == spot.tree and @place.distance_to(spot.center) <= spot_radius
-}
-
 // It needs leaves to hide it from flies, and a perch without them to bask on.
 pub fn Seat.serves(self, spot: Spot) -> Bool {
-  @is_in_ring(spot) and @has_leaves == (spot.treat == :flies)
+  spot.holds(@tree, @place) and @has_leaves == (spot.treat == :flies)
 }
 
 pub fn perch_for(seats: [Seat], spot: Spot) -> Size? { seats.find_where(seat => seat.serves(spot)) }
@@ -75,7 +75,7 @@ pub fn statuses(grown: Canopy, spots: [Spot]) -> List<Status> {
 
 fn status(seats: [Seat], exits: [List<Size>], spot: Spot) -> Status {
   perch = perch_for(seats, spot) else {
-    if not seats.any(seat => seat.is_in_ring(spot)) { return :no_perch }
+    if not seats.any(seat => spot.holds(seat.tree, seat.place)) { return :no_perch }
     return if spot.treat == :flies { :no_cover } else { :shaded }
   }
 

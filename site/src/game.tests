@@ -69,3 +69,10 @@ test "play goes on after a saved game with an impossible move and grove" {
   click_at(tab, 102.0, 123.0)
   expect stock(tab) == "2 0 0 0"
 }
+
+test "a grove can be won in a browser that won't save" {
+  tab = open_game()
+  tab.set_storage_full(true)
+  win_first_grove(tab)
+  expect tab.is_visible("Next grove") and tab.is_visible("1. First reach, thrifty")
+}

@@ -4,6 +4,7 @@ import ./aiming { Grip, Tool }
 import ./game
 import ./hand
 import ./outing
+import ./pointer
 import ./rules/bending
 
 pub type Shortcut = pick(Tool) | undo | redo | send
@@ -34,7 +35,7 @@ pub fn press_anywhere(event: KeyEvent) {
 }
 
 pub fn press_on_canvas(event: KeyEvent) {
-  if event.alt or event.ctrl or event.meta { return }
+  if event.alt or event.ctrl or event.meta or pointer.is_down { return }
   match event.key {
     "ArrowLeft" | "ArrowUp" => step(-1)
     "ArrowRight" | "ArrowDown" => step(1)

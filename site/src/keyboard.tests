@@ -1,5 +1,5 @@
 import test_tabs { css }
-import ./player { canopy, message, open_game, press_at, spots, stock }
+import ./player { canopy, message, open_game, point, press_at, spots, stock }
 
 with test_tabs
 
@@ -43,4 +43,14 @@ test "the help gives the reach, and closes again" {
   expect tab.has_text(css("dialog"), "It reaches 40 mm")
   tab.click("Close")
   expect tab.count(css("dialog")) == 0
+}
+
+test "Enter leaves a twig alone while the pointer is holding it" {
+  tab = open_game()
+  press_at(tab, 102.0, 123.0)
+  for _ in 0..2 { tab.press("enter") }
+  point(tab, 172.0, 53.0)
+  expect stock(tab) == "3 0 0 0"
+  tab.pointer_up()
+  expect stock(tab) == "2 0 0 0"
 }

@@ -15,6 +15,7 @@ const grip_pixels = 30.0
 
 var pointers = gestures.Pointers.new()
 var began_on_limb = false
+pub live is_down = @pointers.count() > 0
 
 // Where the limbs were when one was gripped. Aiming goes by these, so it doesn't chase the sag.
 var arcs: List<Arc> = []
@@ -40,7 +41,7 @@ pub fn press(event: PointerEvent) {
 
 pub fn move(event: PointerEvent) {
   motion = @pointers.move(event)
-  if @pointers.count() == 0 {
+  if not @is_down {
     // If something is held now, the keyboard has it.
     if not hand.is_holding { hand.point(grip_under(event)) }
   } else if hand.is_holding {
@@ -51,6 +52,7 @@ pub fn move(event: PointerEvent) {
 }
 
 pub fn lift(event: PointerEvent) {
+  if not @is_down { return }
   was_tap = @pointers.lift(event)
   if was_tap and not @began_on_limb { hand.miss() } else { hand.finish() }
 }

@@ -45,8 +45,22 @@ pub fn all_exits(grown: Canopy) -> List<List<Size>> {
     every to in result[from] { can_move(grown, from, to) }
   }
 
+  claim every from in 0..result.size {
+    every to in 0..result.size {
+      if can_move(grown, from, to) { result[from].has(to) }
+    }
+  }
+
   var exits = List<List<Size>>()
-  for from in 0..grown.limbs.size { exits.push(exits_from(grown, from)) }
+  for from in 0..grown.limbs.size {
+    invariant exits.size == from
+    invariant every done in 0..from {
+      every to in 0..grown.limbs.size { exits[done].has(to) == can_move(grown, done, to) }
+    }
+
+    exits.push(exits_from(grown, from))
+  }
+
   exits
 }
 

@@ -93,7 +93,6 @@ pub fn Canopy.tip_counts(self) -> List<Int> {
 
   var counts = List.filled(@limbs.size, 0)
   for end in 0..@limbs.size {
-    invariant counts.size == @limbs.size
     invariant every limb in 0..@limbs.size {
       counts[limb] == range_list(0, end).count(done => @is_tip(done) and @carries(limb, done))
     }

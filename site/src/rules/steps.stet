@@ -53,7 +53,6 @@ pub fn all_exits(grown: Canopy) -> List<List<Size>> {
 
   var exits = List<List<Size>>()
   for from in 0..grown.limbs.size {
-    invariant exits.size == from
     invariant every done in 0..from {
       every to in 0..grown.limbs.size { exits[done].has(to) == can_move(grown, done, to) }
     }

@@ -1,4 +1,5 @@
-import ./samples { Sprout, bough, canopy_of, shoot, thicket }
+import ./plain_bending
+import ./samples { Attempt, Sprout, bough, canopy_of, shoot, thicket }
 
 // How far the end of a limb is below the level bough that it grows from.
 fn sag(limbs: [Limb], perch: Size, rider: Size? = none) -> F64 {
@@ -10,6 +11,38 @@ test "one level bough bends as worked out by hand" {
   [arc] = pose(canopy_of([bough(0, 0, 0, 200)]), 0) else panic("there is one limb")
   expect arc.bend.is_near(0.9489, 0.0001)
   expect arc.end.distance_to(Vector(177.9, 91.4)) < 0.1
+}
+
+test "leaves weigh 1.5 g, a fruit 9 g and the chameleon 10 g" {
+  // With w grams at its end and 0.9 g of wood, the bend is atan(0.0000032 * 100 * (100 * w + 45)).
+  (has_leaves, has_fruit, has_rider, bend) = each(
+    (false, false, false, 0.01440),
+    (true, false, false, 0.06232),
+    (false, true, false, 0.29366),
+    (false, false, true, 0.32271),
+    (true, true, true, 0.59058),
+  )
+  grown = canopy_of([Limb { ..bough(0, 0, 0, 100), has_leaves, has_fruit }])
+  expect bends(grown, if has_rider { 0 } else { none })[0].is_near(bend, 0.00001)
+}
+
+test "a twig is 80 mm long, and a fork's prongs are 52 mm long and 27 degrees to each side" {
+  (wood, x, y) = each(
+    (Wood.twig, 180.0, 0.0),
+    (Wood.left_prong, 146.33, -23.61),
+    (Wood.right_prong, 146.33, 23.61),
+  )
+  unbent = lay_out(canopy_of([bough(0, 0, 0, 100), shoot(0, wood)]), [0.0, 0.0])
+  expect unbent[1].end.x.is_near(x, 0.01) and unbent[1].end.y.is_near(y, 0.01)
+}
+
+test "every perch is where the README's model of bending puts it" (attempt: Attempt, place: u8?) {
+  grown = attempt.grown()
+  rider = place.map(number => Size(Int(number) % grown.limbs.size))
+  expected = plain_bending.perches(grown.limbs, rider)
+  for i, arc in pose(grown, rider) {
+    expect arc.end.x.is_near(expected[i].x, 0.000001) and arc.end.y.is_near(expected[i].y, 0.000001)
+  }
 }
 
 test "its own wood, leaves, fruit and the chameleon each bend a bough more than the last" {

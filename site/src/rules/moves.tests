@@ -1,4 +1,4 @@
-import ./samples { bough, canopy_of }
+import ./samples { aimed_into, bough, canopy_of }
 
 const stock = Stock { twigs: 3, forks: 2, leaves: 2, fruit: 1 }
 const start = canopy_of([bough(0, 0, 0, 50), bough(1, 300, 0, 50)])
@@ -45,14 +45,7 @@ test "a replay leaves out a move that's refused, and goes on" {
 test "no moves overdraw the stock, split a fork or harm ancient wood" (moves: List<Move>) {
   var grown = start
   for move in moves {
-    size = grown.limbs.size
-    in_range: Move = match move {
-      :place(tile, perch, turn) => :place(tile, perch % size, turn)
-      :turn(limb, turn) => :turn(limb % size, turn)
-      :prune(limb) => :prune(limb % size)
-    }
-
-    grown = after(grown, in_range, stock) catch _ { continue }
+    grown = after(grown, aimed_into(grown, move), stock) catch _ { continue }
     expect Tile.all.all(tile => stock.left(grown, tile) >= 0)
     expect grown.tip_counts()[..2].sum() == 2 + placed(grown, :fork)
     expect grown.limbs[..2].map(limb => Limb { ..limb, has_leaves: false, has_fruit: false })

@@ -1,5 +1,9 @@
 // Canopies for the tests of the rules.
 import ./canopy { Canopy, Limb, Wood }
+import ./grove { Grove }
+import ./groves
+import ./moves { Move }
+import ./spoilers
 
 pub fn canopy_of(limbs: [Limb]) -> Canopy {
   var grown = Canopy()
@@ -35,6 +39,33 @@ pub fn thicket(sprouts: [Sprout]) -> Canopy {
       has_leaves: sprout.has_leaves,
       has_fruit: sprout.has_fruit,
     })
+  }
+
+  grown
+}
+
+// The same move, on a limb that the canopy has.
+pub fn aimed_into(grown: Canopy, move: Move) -> Move {
+  size = grown.limbs.size
+  match move {
+    :place(tile, perch, turn) => :place(tile, perch % size, turn)
+    :turn(limb, turn) => :turn(limb % size, turn)
+    :prune(limb) => :prune(limb % size)
+  }
+}
+
+// Random moves seldom make a crossing in a real grove, so these come after the grove's answer. What
+// they leave is won, or is spoiled in some small way.
+pub data Attempt { number: u8, changes: List<Move> }
+
+pub fn Attempt.puzzle(self) -> Grove { groves.all[Int(@number) % groves.all.size] }
+
+pub fn Attempt.grown(self) -> Canopy {
+  puzzle = @puzzle()
+  answer = spoilers.answers[Int(@number) % groves.all.size]
+  var grown = moves.replay(puzzle.start, answer, puzzle.stock)
+  for move in @changes {
+    grown = moves.after(grown, aimed_into(grown, move), puzzle.stock) catch _ { continue }
   }
 
   grown

@@ -1,6 +1,7 @@
 // Where the chameleon can go from a perch in one step. It walks along wood, or reaches over a gap.
 import ./bending { Arc, pose }
 import ./canopy { Canopy }
+import ./vector { is_within }
 
 // The widest gap that the chameleon can cross, in millimeters.
 pub const reach = 40.0
@@ -20,7 +21,8 @@ pub fn span(arcs: [Arc], from: Size, to: Size) -> F64 { arcs[from].end.distance_
 pub spec fn can_move(grown: Canopy, from: Size, to: Size) -> Bool {
   if from >= grown.limbs.size or to >= grown.limbs.size { return false }
   if grown.limbs[from].tree == grown.limbs[to].tree { return are_joined(grown, from, to) }
-  span(pose(grown, from), from, to) <= reach
+  loaded = pose(grown, from)
+  is_within(loaded[from].end, loaded[to].end, 40.0)
 }
 
 pub fn exits_from(grown: Canopy, from: Size) -> List<Size> {

@@ -37,6 +37,20 @@ test "a gap of exactly the reach is open, and a hair more is a millimeter short"
   expect not wider.is_open() and wider.mm_short() == 1
 }
 
+test "it crosses a gap of exactly 40 mm, and none that's wider" {
+  // Upright boughs don't bend, so their ends are as far apart as their starts.
+  post = Limb { ..bough(0, 0, 0, 100), turn: 0 }
+  (x, y, is_open) = each((40, 0, true), (24, -32, true), (40, 1, false), (-29, 28, false))
+  grown = canopy_of([post, Limb { ..post, tree: 1, base: :trunk(x, y) }])
+  expect exits_from(grown, 0).has(1) == is_open
+}
+
+test "perches that touch in one tree aren't a crossing" {
+  twins = [bough(0, 0, 0, 50), bough(0, 0, 10, 50), shoot(0, :twig), shoot(1, :twig)]
+  grown = canopy_of(twins.map(limb => Limb { ..limb, turn: 0 }))
+  expect span(pose(grown, 2), 2, 3) == 10.0 and exits_from(grown, 2) == [0]
+}
+
 test "the narrowest gap is open just when some crossing is" (sprouts: List<Sprout>) {
   grown = thicket(sprouts)
   var crossed = Set<(Size, Size)>()

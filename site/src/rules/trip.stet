@@ -3,7 +3,7 @@ import ./bending { pose }
 import ./canopy { Canopy }
 import ./routes
 import ./steps { can_move }
-import ./vector { Vector }
+import ./vector { Vector, is_within }
 
 // The chameleon sleeps at the end of the grove's first bough.
 pub const home: Size = 0
@@ -14,13 +14,37 @@ pub type Treat = flies | sun
 pub data Spot { treat: Treat, tree: Size, center: Vector }
 
 pub fn Spot.holds(self, tree: Size, place: Vector) -> Bool {
+  // The radius is written out, so that this doesn't change with the constant.
+  claim result == (tree == @tree and is_within(place, @center, 42.0))
+
   tree == @tree and place.distance_to(@center) <= spot_radius
 }
 
 // A perch as the chameleon finds it, which is at the place that it has sagged to.
 pub data Seat { tree: Size, place: Vector, has_leaves: Bool }
 
+// A spot needs a perch in its own tree that's inside the ring with the chameleon on it. That has to
+// have leaves for flies, and none for sun.
+pub spec fn can_use(grown: Canopy, perch: Size, spot: Spot) -> Bool {
+  perch < grown.limbs.size
+    and is_in_ring(grown, perch, spot)
+    and grown.limbs[perch].has_leaves == (spot.treat == :flies)
+}
+
+pub spec fn is_in_ring(grown: Canopy, perch: Size, spot: Spot) -> Bool {
+  perch < grown.limbs.size
+    and grown.limbs[perch].tree == spot.tree
+    and is_within(pose(grown, perch)[perch].end, spot.center, 42.0)
+}
+
 pub fn seats_in(grown: Canopy) -> List<Seat> {
+  claim result.size == grown.limbs.size
+  claim every perch, seat in result {
+    seat.tree == grown.limbs[perch].tree
+      and seat.has_leaves == grown.limbs[perch].has_leaves
+      and identical(seat.place, pose(grown, perch)[perch].end)
+  }
+
   var seats = List<Seat>()
   for perch, limb in grown.limbs {
     place = pose(grown, perch)[perch].end
@@ -42,9 +66,7 @@ pub fn round_trip(grown: Canopy, spots: [Spot]) -> List<Size>? {
   claim if result is some(path) { path.first() == home and path.last() == home }
   claim if result is some(path) {
     every spot in spots {
-      any perch in path {
-        seats_in(grown).get(perch) is some(seat) and seat.serves(spot)
-      }
+      any perch in path { can_use(grown, perch, spot) }
     }
   }
 
@@ -57,7 +79,7 @@ pub fn round_trip(grown: Canopy, spots: [Spot]) -> List<Size>? {
   var stops = List<Size>()
   for at, spot in spots {
     invariant stops.size == at
-    invariant every i in 0..at { stops[i] < seats.size and seats[stops[i]].serves(spots[i]) }
+    invariant every i in 0..at { can_use(grown, stops[i], spots[i]) }
 
     stops.push(try perch_for(seats, spot))
   }

@@ -42,6 +42,23 @@ test "a perch counts where it sags to, and only in the spot's own tree" {
   expect status_of([way_out], Spot { ..sagged, tree: 1 }) == :no_perch
 }
 
+test "a ring holds a place on its very edge, and none beyond it" {
+  ring = Spot { treat: :sun, tree: 1, center: Vector(100.0, 200.0) }
+  edge = each(Vector(42.0, 0.0), Vector(-42.0, 0.0), Vector(0.0, 42.0), Vector(0.0, -42.0))
+  expect ring.holds(1, ring.center + edge) and not ring.holds(1, ring.center + edge * 1.00001)
+}
+
+// An upright bough doesn't bend, so this one ends at (0, -100) even under the chameleon.
+const upright = canopy_of([Limb { ..bough(0, 0, 0, 100), turn: 0 }])
+
+test "a perch just inside the ring wins, and one just outside doesn't, on any side" {
+  side = vector.toward(F64(each(0..12) * 30).to_radians())
+  inside = Spot { treat: :sun, tree: 0, center: Vector(0.0, -100.0) + side * 41.99 }
+  outside = Spot { ..inside, center: Vector(0.0, -100.0) + side * 42.01 }
+  expect statuses(upright, [inside, outside]) == [:on_trip, :no_perch]
+  expect round_trip(upright, [inside]) == some([0]) and round_trip(upright, [outside]) is none
+}
+
 test "the grove is won just when every spot is said to be on the trip" (sprouts: List<Sprout>) {
   grown = thicket(sprouts)
   spots = [

@@ -44,12 +44,15 @@ pub fn Arc.point_at(self, share: F64) -> Vector {
 // Where every limb comes to rest, with the chameleon on the perch `rider`, or off the trees.
 pub fn pose(grown: Canopy, rider: Size?) -> List<Arc> {
   claim result.size == grown.limbs.size
+  claim terminates
+  claim never panics except ["deep recursion"]
 
   lay_out(grown, bends(grown, rider))
 }
 
 // Joins the limbs end to end, with each one curved by its entry in `curves`.
 pub fn lay_out(grown: Canopy, curves: [F64]) -> List<Arc> {
+  require curves.size >= grown.limbs.size
   claim result.size == grown.limbs.size
 
   var arcs = List<Arc>()
@@ -70,6 +73,8 @@ pub fn lay_out(grown: Canopy, curves: [F64]) -> List<Arc> {
 // How far each limb curves, in radians. Working outward from the trunks, each load is first tilted
 // by the bends that hold it up, since a bough that already droops has less leverage.
 pub fn bends(grown: Canopy, rider: Size?) -> List<F64> {
+  claim result.size == grown.limbs.size
+
   tips = grown.tip_counts()
   carried = loads(grown, rider)
   var curves = List<F64>(), tilts = List<F64>()

@@ -105,6 +105,8 @@ pub fn Canopy.tip_counts(self) -> List<Int> {
 
 fn Canopy.count_down_to_trunk(self, from: Size, edit counts: List<Int>) {
   require from < @limbs.size and counts.size == @limbs.size
+  proved require every limb in 0..=from { counts[limb] < @limbs.size }
+  decreases from
   claim counts.size == @limbs.size
   claim every limb in 0..counts.size {
     counts[limb] == (old counts)[limb] + (if @carries(limb, from) { 1 } else { 0 })

@@ -56,8 +56,14 @@ pub fn Canopy.turn_at(edit self, perch: Size, turn: Int) {
 
 // The canopy without anything that grows beyond a perch. The later limbs are renumbered.
 pub fn Canopy.cut_at(self, perch: Size) -> Canopy {
+  claim @is_left_by_cut(perch, @limbs.size, result.limbs)
+
   var kept = Canopy(), new_numbers = List<Size>()
-  for limb in @limbs {
+  for at, limb in @limbs {
+    invariant @is_left_by_cut(perch, at, kept.limbs)
+    invariant new_numbers.size == at
+    invariant every i in 0..at { new_numbers[i] == @number_after_cut(perch, i) }
+
     new_numbers.push(kept.limbs.size)
     match limb.base {
       :trunk(..) => kept.add(limb)
@@ -69,6 +75,32 @@ pub fn Canopy.cut_at(self, perch: Size) -> Canopy {
   kept
 }
 
+// Whether a cut at the perch leaves just `kept` of the first `count` limbs. Each one that's spared
+// is as it was, and still grows on the same limb.
+pub spec fn Canopy.is_left_by_cut(self, perch: Size, count: Size, kept: [Limb]) -> Bool {
+  count <= @limbs.size and kept.size == @number_after_cut(perch, count) and every i in 0..count {
+    if @is_spared(perch, i) {
+      kept.get(@number_after_cut(perch, i)) is some(now) and @is_renumbered(perch, @limbs[i], now)
+    }
+  }
+}
+
+pub spec fn Canopy.is_spared(self, perch: Size, limb: Size) -> Bool {
+  limb == perch or not @carries(perch, limb)
+}
+
+pub spec fn Canopy.number_after_cut(self, perch: Size, limb: Size) -> Int {
+  range_list(0, limb).count(earlier => @is_spared(perch, earlier))
+}
+
+spec fn Canopy.is_renumbered(self, perch: Size, was: Limb, now: Limb) -> Bool {
+  match (was.base, now.base) {
+    (:limb(parent), :limb(moved)) => moved == @number_after_cut(perch, parent)
+      and now == Limb { ..was, base: now.base }
+    else => now == was
+  }
+}
+
 // A tip is the end of a limb from which no more wood grows.
 pub fn Canopy.is_tip(self, limb: Size) -> Bool {
   not @limbs.any(other => other.base == :limb(limb))
@@ -76,6 +108,7 @@ pub fn Canopy.is_tip(self, limb: Size) -> Bool {
 
 // Whether `other` is this limb, or grows somewhere beyond it.
 pub fn Canopy.carries(self, limb: Int, other: Int) -> Bool {
+  claim if result { limb <= other }
   claim terminates
   decreases max(other, 0)
 
@@ -106,13 +139,13 @@ pub fn Canopy.tip_counts(self) -> List<Int> {
 fn Canopy.count_down_to_trunk(self, from: Size, edit counts: List<Int>) {
   require from < @limbs.size and counts.size == @limbs.size
   proved require every limb in 0..=from { counts[limb] < @limbs.size }
-  decreases from
   claim counts.size == @limbs.size
   claim every limb in 0..counts.size {
     counts[limb] == (old counts)[limb] + (if @carries(limb, from) { 1 } else { 0 })
   }
 
-  claim every limb in from + 1..counts.size { not @carries(limb, from) }
+  claim terminates
+  decreases from
 
   counts[from] += 1
   if @limbs[from].base is :limb(parent) { @count_down_to_trunk(parent, edit counts) }

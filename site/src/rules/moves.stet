@@ -1,6 +1,7 @@
 // What the player can do to a canopy, and the tiles that it costs.
 import json { Json }
 import ./canopy { Canopy, Limb, Wood }
+import ./move_rules { is_allowed, is_outcome }
 
 pub type Tile = twig | fork | leaves | fruit
 pub Tile is Json
@@ -44,6 +45,9 @@ pub type Refusal = no_such_limb | none_left(Tile) | not_a_tip | already_has(Tile
 
 // The canopy after a move. It fails with a Refusal.
 pub fn after(grown: Canopy, move: Move, stock: Stock) -> Canopy {
+  claim succeeds == is_allowed(grown, move, stock)
+  claim if succeeds { is_outcome(grown, move, result.limbs) }
+
   match move {
     :place(tile, perch, turn) => with_tile(copy grown, tile, perch, turn, stock)
     :turn(limb, turn) => turned(copy grown, limb, turn)

@@ -1,4 +1,4 @@
-import ./samples { aimed_into, bough, canopy_of }
+import ./samples { Attempt, aimed_into, bough, canopy_of, shoot }
 
 const stock = Stock { twigs: 3, forks: 2, leaves: 2, fruit: 1 }
 const start = canopy_of([bough(0, 0, 0, 50), bough(1, 300, 0, 50)])
@@ -50,5 +50,68 @@ test "no moves overdraw the stock, split a fork or harm ancient wood" (moves: Li
     expect grown.tip_counts()[..2].sum() == 2 + placed(grown, :fork)
     expect grown.limbs[..2].map(limb => Limb { ..limb, has_leaves: false, has_fruit: false })
       == start.limbs
+  }
+}
+
+test "pruning leaves the fruit and leaves on all the other wood, before it and after it" {
+  laden: List<Move> = [:place(:twig, 1, 9), :place(:fruit, 2, 0), :place(:leaves, 2, 0)]
+  expect play(laden + [:place(:twig, each(0, 2), 0), :prune(3)]) == play(laden)
+
+  later = play([:place(:fork, 0, 0), laden[0], :place(:fruit, 4, 0), :place(:leaves, 4, 0)])
+  expect after(later, :prune(2), stock) == play(laden)
+}
+
+// The limbs under names that pruning doesn't change, such as "3/twig/left_prong/".
+fn by_name(grown: Canopy) -> Map<Text, Limb> {
+  var named = Map<Text, Limb>()
+  for i, limb in grown.limbs {
+    stem = if limb.base is :limb(parent) { named.keys()[parent] } else { "" }
+    step = match limb.wood {
+      :ancient(_) => "{i}"
+      :twig => "twig"
+      :left_prong => "left_prong"
+      :right_prong => "right_prong"
+    }
+
+    named["{stem}{step}/"] = if stem.is_empty() { limb } else { Limb { ..limb, base: :limb(0) } }
+  }
+
+  named
+}
+
+fn make_by_name(edit named: Map<Text, Limb>, name: Str, move: Move) {
+  limb = copy named.get(name) else panic("the move was allowed")
+  stem = "{name[..name.size - 1].cut_last('/').0}/"
+  match move {
+    :place(:leaves, ..) => named[name] = Limb { ..limb, has_leaves: true }
+    :place(:fruit, ..) => named[name] = Limb { ..limb, has_fruit: true }
+    :place(:twig, _, turn) => named["{name}twig/"] = Limb { ..shoot(0, :twig, limb.tree), turn }
+    :place(:fork, _, turn) => {
+      named["{name}left_prong/"] = Limb { ..shoot(0, :left_prong, limb.tree), turn }
+      named["{name}right_prong/"] = Limb { ..shoot(0, :right_prong, limb.tree), turn }
+    }
+    :turn(_, turn) => for step in ["twig", "left_prong", "right_prong"] {
+      if edit named.get("{stem}{step}/") is some(piece) { piece.turn = turn }
+    }
+    :prune(_) if limb.has_fruit => named[name] = Limb { ..limb, has_fruit: false }
+    :prune(_) if limb.has_leaves => named[name] = Limb { ..limb, has_leaves: false }
+    :prune(_) => named.retain((other, _) => other == stem or not other.starts_with(stem))
+  }
+}
+
+test "moves agree with a model that never renumbers a limb" (attempt: Attempt, moves: List<Move>) {
+  plenty = Stock { twigs: 99, forks: 99, leaves: 99, fruit: 99 }
+  var grown = attempt.grown()
+  var model = by_name(grown)
+  for drawn in moves {
+    move = aimed_into(grown, drawn)
+    names = by_name(grown).keys()
+    grown = after(grown, move, plenty) catch _ { continue }
+    limb = match move {
+      :place(_, limb, _) | :turn(limb, _) | :prune(limb) => limb
+    }
+
+    make_by_name(edit model, names[limb], move)
+    expect by_name(grown) == model
   }
 }

@@ -57,10 +57,12 @@ pub fn Canopy.turn_at(edit self, perch: Size, turn: Int) {
 // The canopy without anything that grows beyond a perch. The later limbs are renumbered.
 pub fn Canopy.cut_at(self, perch: Size) -> Canopy {
   claim @is_left_by_cut(perch, @limbs.size, result.limbs)
+  claim has_no_more_tiles(result.limbs, @limbs)
 
   var kept = Canopy(), new_numbers = List<Size>()
   for at, limb in @limbs {
     invariant @is_left_by_cut(perch, at, kept.limbs)
+    invariant has_no_more_tiles(kept.limbs, @limbs[..at])
     invariant new_numbers.size == at
     invariant every i in 0..at { new_numbers[i] == @number_after_cut(perch, i) }
 
@@ -99,6 +101,13 @@ spec fn Canopy.is_renumbered(self, perch: Size, was: Limb, now: Limb) -> Bool {
       and now == Limb { ..was, base: now.base }
     else => now == was
   }
+}
+
+pub spec fn has_no_more_tiles(now: [Limb], was: [Limb]) -> Bool {
+  now.count(limb => limb.wood == :twig) <= was.count(limb => limb.wood == :twig)
+    and now.count(limb => limb.wood == :left_prong) <= was.count(limb => limb.wood == :left_prong)
+    and now.count(limb => limb.has_leaves) <= was.count(limb => limb.has_leaves)
+    and now.count(limb => limb.has_fruit) <= was.count(limb => limb.has_fruit)
 }
 
 // A tip is the end of a limb from which no more wood grows.

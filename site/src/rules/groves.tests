@@ -20,4 +20,7 @@ test "every grove has flies, and they're never in the home tree" {
   }
 }
 
+// The proof that no game harms a grove's wood takes this as given.
+expect all.all(puzzle => puzzle.start.limbs.all(limb => limb.wood is :ancient(_)))
+
 expect Set.of(all.map(puzzle => puzzle.name)).size == all.size

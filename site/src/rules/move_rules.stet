@@ -75,3 +75,64 @@ spec fn is_pruned(grown: Canopy, limb: Size, now: [Limb]) -> Bool {
 spec fn replaced(limbs: [Limb], at: Size, limb: Limb) -> [Limb] {
   if at < limbs.size { limbs[..at] + [limb] + limbs[at + 1..] } else { limbs }
 }
+
+pub spec fn is_in_stock(grown: Canopy, stock: Stock) -> Bool {
+  grown.limbs.count(limb => limb.wood == :twig) <= stock.twigs
+    and grown.limbs.count(limb => limb.wood == :left_prong) <= stock.forks
+    and grown.limbs.count(limb => limb.has_leaves) <= stock.leaves
+    and grown.limbs.count(limb => limb.has_fruit) <= stock.fruit
+}
+
+pub spec fn is_all_ancient(start: Canopy) -> Bool {
+  every limb in start.limbs { limb.wood is :ancient(_) }
+}
+
+// Whether all the wood of `start` is still as it was, and any more has grown out from its tips.
+pub spec fn is_grown_from(start: Canopy, grown: Canopy) -> Bool {
+  start.limbs.size <= grown.limbs.size
+    and (every i in 0..start.limbs.size { is_same_wood(start.limbs[i], grown.limbs[i]) })
+    and every i in start.limbs.size..grown.limbs.size { is_new_base(start, grown.limbs[i].base) }
+}
+
+spec fn is_same_wood(was: Limb, now: Limb) -> Bool {
+  now == Limb { ..was, has_leaves: now.has_leaves, has_fruit: now.has_fruit }
+}
+
+spec fn is_new_base(start: Canopy, base: canopy.Base) -> Bool {
+  base is :limb(_) and every limb in start.limbs { limb.base != base }
+}
+
+pub proof fn spares_ancient_wood(
+  start: Canopy,
+  was: Canopy,
+  move: Move,
+  stock: Stock,
+  now: Canopy,
+) {
+  require is_allowed(was, move, stock) and is_outcome(was, move, now.limbs)
+  claim if is_all_ancient(start) and is_grown_from(start, was) { is_grown_from(start, now) }
+
+  if is_all_ancient(start) and is_grown_from(start, was) and move is :prune(limb) {
+    chosen = was.limbs[limb]
+    if not chosen.has_fruit and not chosen.has_leaves and chosen.base is :limb(joint) {
+      cut_spares_ancient_wood(start, was, joint, now)
+    }
+  }
+}
+
+proof fn cut_spares_ancient_wood(start: Canopy, was: Canopy, joint: Size, now: Canopy) {
+  require is_grown_from(start, was) and is_new_base(start, :limb(joint))
+  require was.is_left_by_cut(joint, was.limbs.size, now.limbs)
+  claim is_grown_from(start, now)
+
+  size = start.limbs.size
+  prove every i in 0..size { was.is_spared(joint, i) }
+  prove every i in 0..=size { was.number_after_cut(joint, i) == i }
+  prove every i in size..=was.limbs.size { was.number_after_cut(joint, i) >= size }
+  prove every i in 0..size { now.limbs[i] == was.limbs[i] }
+  prove every count in size..=was.limbs.size {
+    every i in size..min(now.limbs.size, was.number_after_cut(joint, count)) {
+      is_new_base(start, now.limbs[i].base)
+    }
+  }
+}

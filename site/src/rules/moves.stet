@@ -1,7 +1,7 @@
 // What the player can do to a canopy, and the tiles that it costs.
 import json { Json }
 import ./canopy { Canopy, Limb, Wood }
-import ./move_rules { is_allowed, is_outcome }
+import ./move_rules { is_all_ancient, is_allowed, is_grown_from, is_in_stock, is_outcome }
 
 pub type Tile = twig | fork | leaves | fruit
 pub Tile is Json
@@ -47,6 +47,7 @@ pub type Refusal = no_such_limb | none_left(Tile) | not_a_tip | already_has(Tile
 pub fn after(grown: Canopy, move: Move, stock: Stock) -> Canopy {
   claim succeeds == is_allowed(grown, move, stock)
   claim if succeeds { is_outcome(grown, move, result.limbs) }
+  claim if succeeds and is_in_stock(grown, stock) { is_in_stock(result, stock) }
 
   match move {
     :place(tile, perch, turn) => with_tile(copy grown, tile, perch, turn, stock)
@@ -57,9 +58,19 @@ pub fn after(grown: Canopy, move: Move, stock: Stock) -> Canopy {
 
 // Saved moves may have been edited by hand, so any that the rules refuse are left out.
 pub fn replay(take start: Canopy, moves: [Move], stock: Stock) -> Canopy {
+  // No game, however long, overdraws the stock or harms the ancient wood.
+  claim if is_in_stock(old start, stock) { is_in_stock(result, stock) }
+  claim if is_all_ancient(old start) { is_grown_from(old start, result) }
+
+  spec first = start
   var grown = start
   for move in moves {
+    invariant if is_in_stock(first, stock) { is_in_stock(grown, stock) }
+    invariant if is_all_ancient(first) { is_grown_from(first, grown) }
+
+    spec before = grown
     grown = after(grown, move, stock) catch _ { continue }
+    proof move_rules.spares_ancient_wood(first, before, move, stock, grown)
   }
 
   grown

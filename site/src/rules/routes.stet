@@ -13,12 +13,21 @@ pub spec fn is_walk(exits: [List<Size>], path: [Size], from: Int, to: Int) -> Bo
     and every i in 1..path.size { can_step(exits, path[i - 1], path[i]) }
 }
 
+// A proof's list has no limit on its size, so two trails can always be joined into one.
+pub spec data Trail { perches: List<Size> }
+
+pub spec fn leads(exits: [List<Size>], from: Size, to: Size) -> Bool {
+  any trail: Trail { is_walk(exits, trail.perches, from, to) }
+}
+
 // The walk with the fewest steps.
 pub fn route(exits: [List<Size>], from: Size, to: Size) -> List<Size>? {
   claim if result is some(path) { is_walk(exits, path, from, to) }
   claim if result is none {
     every path: List<Size> { not is_walk(exits, path, from, to) }
   }
+
+  claim (result is not none) == leads(exits, from, to)
 
   var reached: List<Size> = [from]
   var paths: List<List<Size>> = [[from]]
@@ -31,6 +40,7 @@ pub fn route(exits: [List<Size>], from: Size, to: Size) -> List<Size>? {
     }
 
     here = reached[next]
+    prove is_walk(exits, Trail { perches: paths[next] }.perches, from, here)
     if here == to { return paths[next] }
     for there in unvisited_exits(exits, here, reached) {
       reached.push(there)
@@ -42,6 +52,10 @@ pub fn route(exits: [List<Size>], from: Size, to: Size) -> List<Size>? {
 
   prove every path: List<Size> { not is_walk(exits, path, from, to) } by {
     no_walk_leaves(exits, reached, path, from, to)
+  }
+
+  prove every trail: Trail { not is_walk(exits, trail.perches, from, to) } by {
+    no_walk_leaves(exits, reached, trail.perches, from, to)
   }
 
   none

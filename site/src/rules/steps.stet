@@ -1,6 +1,7 @@
 // Where the chameleon can go from a perch in one step. It walks along wood, or reaches over a gap.
 import ./bending { Arc, pose }
 import ./canopy { Canopy }
+import ./reaching { are_exits_of }
 import ./vector { is_within }
 
 // The widest gap that the chameleon can cross, in millimeters.
@@ -53,6 +54,8 @@ pub fn all_exits(grown: Canopy) -> List<List<Size>> {
     }
   }
 
+  claim are_exits_of(grown, result)
+
   var exits = List<List<Size>>()
   for from in 0..grown.limbs.size {
     invariant every done in 0..from {
@@ -62,6 +65,7 @@ pub fn all_exits(grown: Canopy) -> List<List<Size>> {
     exits.push(exits_from(grown, from))
   }
 
+  proof reaching.same_steps_lead_alike(grown, exits)
   exits
 }
 

@@ -1,0 +1,89 @@
+// Where the chameleon can get to in any number of steps, for the claims. None of this is in the
+// page.
+import ./canopy { Canopy }
+import ./routes { Trail, can_step, is_walk, leads }
+import ./steps { can_move }
+
+pub spec fn can_walk(grown: Canopy, path: [Size], from: Size, to: Size) -> Bool {
+  path.size > 0
+    and path[0] == from
+    and path[path.size - 1] == to
+    and every i in 1..path.size { can_move(grown, path[i - 1], path[i]) }
+}
+
+pub spec fn can_reach(grown: Canopy, from: Size, to: Size) -> Bool {
+  opaque
+
+  any trail: Trail { can_walk(grown, trail.perches, from, to) }
+}
+
+// Whether a search through `exits` tells the truth about the canopy.
+pub spec fn are_exits_of(grown: Canopy, exits: [List<Size>]) -> Bool {
+  every from: Size {
+    every to: Size { leads(exits, from, to) == can_reach(grown, from, to) }
+  }
+}
+
+pub proof fn same_steps_lead_alike(grown: Canopy, exits: [List<Size>]) {
+  require every from: Size {
+    every to: Size { can_step(exits, from, to) == can_move(grown, from, to) }
+  }
+
+  claim are_exits_of(grown, exits)
+
+  prove every from: Size {
+    every to: Size {
+      every trail: Trail {
+        is_walk(exits, trail.perches, from, to) == can_walk(grown, trail.perches, from, to)
+      }
+    }
+  }
+}
+
+proof fn by_trail(grown: Canopy, trail: Trail, from: Size, to: Size) {
+  claim if can_walk(grown, trail.perches, from, to) { can_reach(grown, from, to) }
+}
+
+pub proof fn by_one_step(grown: Canopy, from: Size, to: Size) {
+  claim if from == to or can_move(grown, from, to) { can_reach(grown, from, to) }
+
+  by_trail(grown, Trail { perches: [from] }, from, to)
+  by_trail(grown, Trail { perches: [from, to] }, from, to)
+}
+
+pub proof fn by_way_of(grown: Canopy, from: Size, via: Size, to: Size) {
+  claim if can_reach(grown, from, via) and can_reach(grown, via, to) { can_reach(grown, from, to) }
+
+  prove every first: Trail {
+    every second: Trail {
+      if can_walk(grown, first.perches, from, via) and can_walk(grown, second.perches, via, to) {
+        can_reach(grown, from, to)
+      }
+    }
+  } by {
+    joined = first.perches + second.perches[1..]
+    prove can_walk(grown, joined, from, to)
+    by_trail(grown, Trail { perches: joined }, from, to)
+  }
+}
+
+// It can get from any perch to any other in the same tree, by going down to the trunk and out
+// again.
+pub proof fn within_a_tree(grown: Canopy, from: Size, to: Size) {
+  require from < grown.limbs.size and to < grown.limbs.size
+  require grown.limbs[from].tree == grown.limbs[to].tree
+  claim can_reach(grown, from, to)
+  decreases from + to
+
+  if grown.limbs[from].base is :limb(parent) {
+    by_one_step(grown, from, parent)
+    within_a_tree(grown, parent, to)
+    by_way_of(grown, from, parent, to)
+  } else if grown.limbs[to].base is :limb(parent) {
+    within_a_tree(grown, from, parent)
+    by_one_step(grown, parent, to)
+    by_way_of(grown, from, parent, to)
+  } else {
+    by_one_step(grown, from, to)
+  }
+}

@@ -51,6 +51,14 @@ pub proof fn by_one_step(grown: Canopy, from: Size, to: Size) {
   by_trail(grown, Trail { perches: [from, to] }, from, to)
 }
 
+pub proof fn along(grown: Canopy, path: [Size], from: Size, to: Size, at: Int) {
+  require can_walk(grown, path, from, to) and 0 <= at < path.size
+  claim can_reach(grown, from, path[at]) and can_reach(grown, path[at], to)
+
+  by_trail(grown, Trail { perches: path[..at + 1] }, from, path[at])
+  by_trail(grown, Trail { perches: path[at..] }, path[at], to)
+}
+
 pub proof fn by_way_of(grown: Canopy, from: Size, via: Size, to: Size) {
   claim if can_reach(grown, from, via) and can_reach(grown, via, to) { can_reach(grown, from, to) }
 

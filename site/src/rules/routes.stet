@@ -95,12 +95,21 @@ pub fn access(exits: [List<Size>], home: Size, perch: Size) -> Access {
   if route(exits, perch, home) is none { :one_way } else { :both_ways }
 }
 
+pub spec fn leads_through(exits: [List<Size>], from: Size, stops: [Size], to: Size) -> Bool {
+  if stops.size == 0 { return leads(exits, from, to) }
+  leads(exits, from, stops[0])
+    and leads(exits, stops[stops.size - 1], to)
+    and every i in 1..stops.size { leads(exits, stops[i - 1], stops[i]) }
+}
+
 // A walk that calls at each of the stops in turn.
 pub fn route_through(exits: [List<Size>], from: Size, stops: [Size], to: Size) -> List<Size>? {
   claim if result is some(path) { is_walk(exits, path, from, to) }
   claim if result is some(path) {
     every stop in stops { path.has(stop) }
   }
+
+  claim if leads_through(exits, from, stops, to) { result is not none }
 
   stop = stops.first() else return route(exits, from, to)
   leg = try route(exits, from, stop)

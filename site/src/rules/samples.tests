@@ -1,9 +1,13 @@
 // Canopies for the tests of the rules.
+import random
 import ./canopy { Canopy, Limb, Wood }
 import ./grove { Grove }
 import ./groves
 import ./moves { Move }
+import ./plain_bending
 import ./spoilers
+import ./trip { Spot, Treat }
+import ./vector { Vector }
 
 pub fn canopy_of(limbs: [Limb]) -> Canopy {
   var grown = Canopy()
@@ -69,4 +73,42 @@ pub fn Attempt.grown(self) -> Canopy {
   }
 
   grown
+}
+
+// A small thicket with up to three rings, each near enough to a perch that it may or may not hold
+// it.
+pub fn glade(seed: u64) -> (Canopy, List<Spot>) {
+  var dice = random.new(seed)
+  var sprouts = List<Sprout>(), spots = List<Spot>()
+  for _ in 0..dice.below(9) {
+    (place, turn) = (u8(dice.below(256)), i8(dice.below(121) - 60))
+    sprouts.push(Sprout {
+      place,
+      turn,
+      has_leaves: dice.below(3) == 0,
+      has_fruit: dice.below(5) == 0,
+    })
+  }
+
+  grown = thicket(sprouts)
+  for _ in 0..=dice.below(3) {
+    perch = dice.below(grown.limbs.size)
+    seat = plain_bending.perches(grown.limbs, perch)[perch]
+    center = Vector(seat.x + 70.0 * (dice.float() - 0.5), seat.y + 70.0 * (dice.float() - 0.5))
+    is_suited = dice.below(6) > 0
+    treat: Treat = if grown.limbs[perch].has_leaves == is_suited { :flies } else { :sun }
+    spots.push(Spot { treat, tree: grown.limbs[perch].tree, center })
+  }
+
+  (grown, spots)
+}
+
+// A canopy and its spots, from a real grove or a made-up one.
+pub type Position = real(Attempt) | made_up(seed: u64)
+
+pub fn Position.laid_out(self) -> (Canopy, List<Spot>) {
+  match self {
+    :real(attempt) => (attempt.grown(), attempt.puzzle().spots)
+    :made_up(seed) => glade(seed)
+  }
 }

@@ -1,8 +1,10 @@
 // The aim of the game, which is a round trip through every feeding and basking spot.
 import ./bending { pose }
 import ./canopy { Canopy }
+import ./reaching { are_exits_of }
 import ./routes
 import ./steps { can_move }
+import ./trip_rules { can_use, has_perch, is_round_trip, is_there_and_back, is_true_of }
 import ./vector { Vector, is_within }
 
 // The chameleon sleeps at the end of the grove's first bough.
@@ -23,27 +25,16 @@ pub fn Spot.holds(self, tree: Size, place: Vector) -> Bool {
 // A perch as the chameleon finds it, which is at the place that it has sagged to.
 pub data Seat { tree: Size, place: Vector, has_leaves: Bool }
 
-// A spot needs a perch in its own tree that's inside the ring with the chameleon on it. That has to
-// have leaves for flies, and none for sun.
-pub spec fn can_use(grown: Canopy, perch: Size, spot: Spot) -> Bool {
-  perch < grown.limbs.size
-    and is_in_ring(grown, perch, spot)
-    and grown.limbs[perch].has_leaves == (spot.treat == :flies)
-}
-
-pub spec fn is_in_ring(grown: Canopy, perch: Size, spot: Spot) -> Bool {
-  perch < grown.limbs.size
-    and grown.limbs[perch].tree == spot.tree
-    and is_within(pose(grown, perch)[perch].end, spot.center, 42.0)
-}
-
-pub fn seats_in(grown: Canopy) -> List<Seat> {
-  claim result.size == grown.limbs.size
-  claim every perch, seat in result {
+pub spec fn are_seats_of(grown: Canopy, seats: [Seat]) -> Bool {
+  seats.size == grown.limbs.size and every perch, seat in seats {
     seat.tree == grown.limbs[perch].tree
       and seat.has_leaves == grown.limbs[perch].has_leaves
       and identical(seat.place, pose(grown, perch)[perch].end)
   }
+}
+
+pub fn seats_in(grown: Canopy) -> List<Seat> {
+  claim are_seats_of(grown, result)
 
   var seats = List<Seat>()
   for perch, limb in grown.limbs {
@@ -75,6 +66,21 @@ pub fn round_trip(grown: Canopy, spots: [Spot]) -> List<Size>? {
     every i in 1..path.size { can_move(grown, path[i - 1], path[i]) }
   }
 
+  // A win is never withheld, and it comes just when the checklist says "there and back" throughout.
+  claim if result is none {
+    every path: List<Size> { not is_round_trip(grown, spots, path) }
+  }
+
+  claim (result is not none) == every spot in spots { is_true_of(grown, spot, :on_trip) }
+
+  prove every path: List<Size> {
+    if is_round_trip(grown, spots, path) {
+      every spot in spots { is_true_of(grown, spot, :on_trip) }
+    }
+  } by {
+    trip_rules.a_trip_serves_each_spot(grown, spots, path)
+  }
+
   seats = seats_in(grown)
   var stops = List<Size>()
   for at, spot in spots {
@@ -84,6 +90,17 @@ pub fn round_trip(grown: Canopy, spots: [Spot]) -> List<Size>? {
     stops.push(try perch_for(seats, spot))
   }
 
+  proof reaching.by_one_step(grown, home, home)
+  prove every a in stops {
+    every b in stops {
+      if is_there_and_back(grown, a) and is_there_and_back(grown, b) {
+        reaching.can_reach(grown, a, b)
+      }
+    }
+  } by {
+    reaching.by_way_of(grown, a, home, b)
+  }
+
   routes.route_through(steps.all_exits(grown), home, stops, home)
 }
 
@@ -91,16 +108,23 @@ pub fn round_trip(grown: Canopy, spots: [Spot]) -> List<Size>? {
 pub type Status = no_perch | no_cover | shaded | cut_off | one_way | on_trip
 
 pub fn statuses(grown: Canopy, spots: [Spot]) -> List<Status> {
+  claim result.size == spots.size
+  claim every i, spot in spots { is_true_of(grown, spot, result[i]) }
+
   (seats, exits) = (seats_in(grown), steps.all_exits(grown))
-  spots.map(spot => status(seats, exits, spot))
+  spots.map(spot => status(grown, seats, exits, spot))
 }
 
-fn status(seats: [Seat], exits: [List<Size>], spot: Spot) -> Status {
+fn status(grown: Canopy, seats: [Seat], exits: [List<Size>], spot: Spot) -> Status {
+  proved require are_seats_of(grown, seats) and are_exits_of(grown, exits)
+  claim is_true_of(grown, spot, result)
+
   perch = perch_for(seats, spot) else {
     if not seats.any(seat => spot.holds(seat.tree, seat.place)) { return :no_perch }
     return if spot.treat == :flies { :no_cover } else { :shaded }
   }
 
+  proof trip_rules.any_perch_will_do(grown, spot, perch)
   match routes.access(exits, home, perch) {
     :cut_off => :cut_off
     :one_way => :one_way

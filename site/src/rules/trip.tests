@@ -1,5 +1,6 @@
 import ./canopy { Limb }
-import ./samples { Sprout, bough, canopy_of, thicket }
+import ./plain_grove { PlainGrove }
+import ./samples { Position, Sprout, bough, canopy_of, thicket }
 
 // The chameleon lowers `way_out` onto `landing`, and `way_back` onto `doorstep`.
 const way_out = bough(0, 0, 0, 200)
@@ -67,4 +68,22 @@ test "the grove is won just when every spot is said to be on the trip" (sprouts:
   ]
   is_won = round_trip(grown, spots) is not none
   expect is_won == statuses(grown, spots).all(found => found == :on_trip)
+}
+
+fn check_statuses(position: Position) -> ignorable List<Status> {
+  (grown, spots) = position.laid_out()
+  model = PlainGrove(grown.limbs)
+  expected = spots.map(spot => model.status(spot))
+  expect statuses(grown, spots) == expected
+  expect (round_trip(grown, spots) is not none) == expected.all(it => it == :on_trip)
+  expected
+}
+
+test "the checklist and the win agree with the plain model" (position: Position) {
+  check_statuses(position)
+}
+
+test "they agree in 200 glades, which have every status among them" {
+  seen = List.filled_by(200, seed => check_statuses(:made_up(u64(seed))))
+  expect Status.all.all(wanted => seen.count(found => found.has(wanted)) >= 5)
 }

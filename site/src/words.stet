@@ -60,6 +60,11 @@ pub fn ring_label(tree: Str, found: Status, has_candidate: Bool) -> Text? {
 }
 
 fn passage(crossing: Crossing) -> Text {
+  // Survey.new's claims say what each kind of passage means.
+  claim (result == "open") == (crossing.passage == :looped)
+  claim (result == "one way") == (crossing.passage == :one_way)
+  claim if crossing.passage == :closed { result == "{crossing.gap.mm_short()} mm short" }
+
   match crossing.passage {
     :closed => "{crossing.gap.mm_short()} mm short"
     :one_way => "one way"

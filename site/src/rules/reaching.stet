@@ -75,6 +75,16 @@ pub proof fn by_way_of(grown: Canopy, from: Size, via: Size, to: Size) {
   }
 }
 
+// Each step of a walk that comes home can be undone, by going the rest of the way round.
+pub proof fn round_a_loop(grown: Canopy, path: [Size], home: Size) {
+  require can_walk(grown, path, home, home)
+  claim every i in 1..path.size { can_reach(grown, path[i], path[i - 1]) } by {
+    along(grown, path, home, home, i)
+    along(grown, path, home, home, i - 1)
+    by_way_of(grown, path[i], home, path[i - 1])
+  }
+}
+
 // It can get from any perch to any other in the same tree, by going down to the trunk and out
 // again.
 pub proof fn within_a_tree(grown: Canopy, from: Size, to: Size) {

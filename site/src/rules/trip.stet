@@ -5,7 +5,7 @@ import ./reaching { are_exits_of }
 import ./routes
 import ./steps { can_move }
 import ./trip_rules { can_use, has_perch, is_round_trip, is_there_and_back, is_true_of }
-import ./vector { Vector, is_within }
+import ./vector { Vector, mm_between }
 
 // The chameleon sleeps at the end of the grove's first bough.
 pub const home: Size = 0
@@ -17,7 +17,7 @@ pub data Spot { treat: Treat, tree: Size, center: Vector }
 
 pub fn Spot.holds(self, tree: Size, place: Vector) -> Bool {
   // The radius is written out, so that this doesn't change with the constant.
-  claim result == (tree == @tree and is_within(place, @center, 42.0))
+  claim result == (tree == @tree and mm_between(place, @center) <= 42.0)
 
   tree == @tree and place.distance_to(@center) <= spot_radius
 }

@@ -4,7 +4,7 @@ import ./bending { pose }
 import ./canopy { Canopy }
 import ./reaching { by_one_step, by_way_of, can_reach, can_walk, within_a_tree }
 import ./trip { Spot, Status, home }
-import ./vector { is_within }
+import ./vector { mm_between }
 
 // A spot needs a perch in its own tree that's inside the ring with the chameleon on it. That has to
 // have leaves for flies, and none for sun.
@@ -17,7 +17,7 @@ pub spec fn can_use(grown: Canopy, perch: Size, spot: Spot) -> Bool {
 pub spec fn is_in_ring(grown: Canopy, perch: Size, spot: Spot) -> Bool {
   perch < grown.limbs.size
     and grown.limbs[perch].tree == spot.tree
-    and is_within(pose(grown, perch)[perch].end, spot.center, 42.0)
+    and mm_between(pose(grown, perch)[perch].end, spot.center) <= 42.0
 }
 
 pub spec fn is_round_trip(grown: Canopy, spots: [Spot], path: [Size]) -> Bool {

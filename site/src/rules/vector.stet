@@ -12,9 +12,9 @@ pub fn Vector.length(self) -> F64 { (@x * @x + @y * @y).sqrt() }
 pub fn Vector.distance_to(self, other: Vector) -> F64 { (other - self).length() }
 
 // The claims measure by this, and not by the code above.
-pub spec fn is_within(a: Vector, b: Vector, mm: F64) -> Bool {
+pub spec fn mm_between(a: Vector, b: Vector) -> F64 {
   (across, down) = (b.x - a.x, b.y - a.y)
-  (across * across + down * down).sqrt() <= mm
+  (across * across + down * down).sqrt()
 }
 
 pub fn Vector.mixed_with(self, other: Vector, share: F64) -> Vector {

@@ -1,5 +1,6 @@
 import ./canopy { Limb }
-import ./samples { Sprout, bough, canopy_of, thicket }
+import ./plain_grove { PlainGrove }
+import ./samples { Position, Sprout, bough, canopy_of, thicket }
 import ./vector { Vector }
 
 const one_way: List<Limb> = [bough(0, 0, 0, 200), bough(1, 330, 111, 150), bough(1, 330, -100, 50)]
@@ -34,4 +35,50 @@ test "any canopy has a plan, which ends at home or at a closed gap" (sprouts: Li
     :content | :hungry => expect planned.path.last() == home
     :blocked(gap) | :stranded(gap) => expect planned.path.last() == gap.from and not gap.is_open()
   }
+}
+
+test "of two gaps that are too wide, it tries the narrower" {
+  post = Limb { ..bough(0, 0, 0, 100), turn: 0 }
+  (left, right, nearer) = each((-50, 60, 1), (-60, 50, 2))
+  grown = canopy_of([
+    post,
+    Limb { ..post, tree: 1, base: :trunk(left, 0) },
+    Limb { ..post, tree: 2, base: :trunk(right, 0) },
+  ])
+  expect plan(grown, [sun]).ending == :blocked(Gap { from: 0, to: nearer, width: 50.0 })
+}
+
+fn check_plan(position: Position) -> ignorable Ending {
+  (grown, spots) = position.laid_out()
+  (model, planned) = (PlainGrove(grown.limbs), plan(grown, spots))
+  (path, statuses) = (planned.path, spots.map(spot => model.status(spot)))
+  last = path[path.size - 1]
+  expect path[0] == 0
+  for i in 1..path.size { expect model.can_move(path[i - 1], path[i]) }
+  expect (planned.ending == :content) == statuses.all(it => it == :on_trip)
+  expect (planned.ending is :stranded(_)) == not model.can_reach[last][0]
+  match planned.ending {
+    :content => expect last == 0
+    :hungry => expect last == 0 and statuses.any(it => it is :no_perch | :no_cover | :shaded)
+    :blocked(gap) | :stranded(gap) => {
+      expect gap.from == last and not model.can_reach[last][gap.to]
+      expect gap.width.is_near(model.gaps[last][gap.to], 0.000001)
+    }
+  }
+
+  // It visits every spot that it can come home from, and is lured by one that it can't.
+  visited = spots.filter(spot => model.usable_perches(spot).any(perch => path.has(perch)))
+  expect spots.all(spot => model.status(spot) != :on_trip or visited.has(spot))
+  expect visited.any(spot => model.status(spot) == :one_way) == statuses.has(:one_way)
+  planned.ending
+}
+
+test "the walk and its ending agree with the plain model" (position: Position) {
+  check_plan(position)
+}
+
+test "they agree in 400 glades, which have every ending among them" {
+  seen = List.filled_by(400, seed => check_plan(:made_up(u64(seed))))
+  expect seen.count(it => it == :content) >= 5 and seen.count(it => it == :hungry) >= 5
+  expect seen.count(it => it is :blocked(_)) >= 5 and seen.count(it => it is :stranded(_)) >= 5
 }

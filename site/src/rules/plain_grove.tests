@@ -41,16 +41,21 @@ pub fn PlainGrove.can_move(self, from: Size, to: Size) -> Bool {
   here.base == :limb(to) or there.base == :limb(from)
 }
 
+fn PlainGrove.perches_in(self, spot: Spot) -> List<Size> {
+  List.filled_by(@limbs.size, perch => Size(perch)).filter(perch => {
+    (across, down) = (@seats[perch].x - spot.center.x, @seats[perch].y - spot.center.y)
+    @limbs[perch].tree == spot.tree and across.hypot(down) <= 42.0
+  })
+}
+
+pub fn PlainGrove.usable_perches(self, spot: Spot) -> List<Size> {
+  @perches_in(spot).filter(perch => @limbs[perch].has_leaves == (spot.treat == :flies))
+}
+
 // Unlike the game, this tries every perch in the ring.
 pub fn PlainGrove.status(self, spot: Spot) -> Status {
-  inside = List.filled_by(@limbs.size, perch => perch).filter(perch => {
-    seat = @seats[perch]
-    @limbs[perch].tree == spot.tree
-      and (seat.x - spot.center.x).hypot(seat.y - spot.center.y) <= 42.0
-  })
-
-  if inside.is_empty() { return :no_perch }
-  usable = inside.filter(perch => @limbs[perch].has_leaves == (spot.treat == :flies))
+  if @perches_in(spot).is_empty() { return :no_perch }
+  usable = @usable_perches(spot)
   if usable.is_empty() {
     return if spot.treat == :flies { :no_cover } else { :shaded }
   }

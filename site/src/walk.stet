@@ -3,6 +3,7 @@ import math { pi }
 import ./rules/bending { Arc }
 import ./rules/canopy { Canopy }
 import ./rules/itinerary { Ending, Itinerary }
+import ./rules/steps { can_move }
 import ./rules/trip { Spot }
 import ./rules/vector { Vector }
 
@@ -14,6 +15,15 @@ pub type Act =
   | enjoy(perch: Size, spot: Size)
   | rest(perch: Size)
 
+// Between trees, it only crosses within reach. It never climbs from one trunk onto another.
+spec fn Act.is_possible(self, grown: Canopy) -> Bool {
+  match self {
+    :cross(from, to) => can_move(grown, from, to)
+    :climb(from, to) => grown.limbs.get(from)?.tree == grown.limbs.get(to)?.tree
+    else => true
+  }
+}
+
 const mm_per_second = 95.0
 
 data Scene { act: Act, seconds: F64 }
@@ -21,6 +31,8 @@ data Scene { act: Act, seconds: F64 }
 pub type Walk { pub readonly ending: Ending, scenes: List<Scene>, at: Size = 0, elapsed: F64 = 0.0 }
 
 pub fn Walk.new(grown: Canopy, spots: [Spot]) -> Walk {
+  claim every scene in result.scenes { scene.act.is_possible(grown) }
+
   planned = itinerary.plan(grown, spots)
   arcs = bending.pose(grown, none)
   scenes = acts_of(grown, spots, planned).map(act => Scene { act, seconds: duration(act, arcs) })
@@ -28,6 +40,12 @@ pub fn Walk.new(grown: Canopy, spots: [Spot]) -> Walk {
 }
 
 fn acts_of(grown: Canopy, spots: [Spot], planned: Itinerary) -> List<Act> {
+  proved require every i in 1..planned.path.size {
+    can_move(grown, planned.path[i - 1], planned.path[i])
+  }
+
+  claim every act in result { act.is_possible(grown) }
+
   seats = trip.seats_in(grown)
   var acts = List<Act>(), enjoyed = Set<Size>()
   for i, perch in planned.path {

@@ -30,6 +30,7 @@ spec fn is_impassable(grown: Canopy, gap: Gap) -> Bool {
 }
 
 pub fn plan(grown: Canopy, spots: [Spot]) -> Itinerary {
+  claim never panics except ["deep recursion"]
   claim result.path.first() == home
   claim every i in 1..result.path.size { can_move(grown, result.path[i - 1], result.path[i]) }
   claim (result.ending == :content) == every spot in spots { is_true_of(grown, spot, :on_trip) }
@@ -51,6 +52,7 @@ pub fn plan(grown: Canopy, spots: [Spot]) -> Itinerary {
     nothing_is_in_the_way(grown, spots, stops.last() else home)
   }
 
+  proof reaching.by_way_of_home(grown, exits, home, stops, gap?.from else home)
   path = routes.route_through(exits, home, stops, gap?.from else home)
     else panic("every stop is reachable")
   Itinerary { path, ending: ending_at(exits, gap) }
@@ -80,6 +82,7 @@ spec fn has_no_trap(grown: Canopy, spots: [Spot]) -> Bool {
 fn reachable_stops(grown: Canopy, exits: [List<Size>], spots: [Spot]) -> List<Size> {
   proved require are_exits_of(grown, exits)
   claim every stop in result { stop < grown.limbs.size and can_reach(grown, home, stop) }
+  claim every i in 1..result.size { can_reach(grown, result[i - 1], home) }
   claim if can_reach(grown, result.last() else home, home) { has_no_trap(grown, spots) }
 
   seats = trip.seats_in(grown)

@@ -58,6 +58,8 @@ pub fn after(grown: Canopy, move: Move, stock: Stock) -> Canopy {
 
 // Saved moves may have been edited by hand, so any that the rules refuse are left out.
 pub fn replay(take start: Canopy, moves: [Move], stock: Stock) -> Canopy {
+  claim never panics except ["deep recursion"]
+
   // No game, however long, overdraws the stock or harms the ancient wood.
   claim if is_in_stock(old start, stock) { is_in_stock(result, stock) }
   claim if is_all_ancient(old start) { is_grown_from(old start, result) }

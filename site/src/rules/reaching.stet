@@ -105,3 +105,28 @@ pub proof fn within_a_tree(grown: Canopy, from: Size, to: Size) {
     by_one_step(grown, from, to)
   }
 }
+
+// It can get from each stop to the next, if it can always go home in between.
+pub proof fn by_way_of_home(
+  grown: Canopy,
+  exits: [List<Size>],
+  home: Size,
+  stops: [Size],
+  to: Size,
+) {
+  require are_exits_of(grown, exits)
+
+  spec can_go = every stop in stops { can_reach(grown, home, stop) }
+  spec can_return = every i in 1..stops.size { can_reach(grown, stops[i - 1], home) }
+  spec last = stops.last() else home
+  claim if can_go and can_return and (last == to or can_reach(grown, last, to)) {
+    routes.leads_through(exits, home, stops, to)
+  }
+
+  by_one_step(grown, to, to)
+  if can_go and can_return {
+    prove every i in 1..stops.size { can_reach(grown, stops[i - 1], stops[i]) } by {
+      by_way_of(grown, stops[i - 1], home, stops[i])
+    }
+  }
+}

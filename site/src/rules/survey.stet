@@ -52,6 +52,7 @@ pub data Survey {
 const near_miss = 140
 
 pub fn Survey.new(grown: Canopy, spots: [Spot]) -> Survey {
+  claim never panics except ["deep recursion"]
   claim result.statuses.size == spots.size and result.perches.size == spots.size
   claim every i, spot in spots { is_true_of(grown, spot, result.statuses[i]) }
   claim every crossing in result.crossings { crossing.is_in(grown) }

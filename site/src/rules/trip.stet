@@ -4,7 +4,7 @@ import ./canopy { Canopy }
 import ./reaching { are_exits_of }
 import ./routes
 import ./steps { can_move }
-import ./trip_rules { can_use, has_perch, is_round_trip, is_there_and_back, is_true_of }
+import ./trip_rules { can_use, is_round_trip, is_true_of }
 import ./vector { Vector, mm_between }
 
 // The chameleon sleeps at the end of the grove's first bough.
@@ -90,18 +90,9 @@ pub fn round_trip(grown: Canopy, spots: [Spot]) -> List<Size>? {
     stops.push(try perch_for(seats, spot))
   }
 
-  proof reaching.by_one_step(grown, home, home)
-  prove every a in stops {
-    every b in stops {
-      if is_there_and_back(grown, a) and is_there_and_back(grown, b) {
-        reaching.can_reach(grown, a, b)
-      }
-    }
-  } by {
-    reaching.by_way_of(grown, a, home, b)
-  }
-
-  routes.route_through(steps.all_exits(grown), home, stops, home)
+  exits = steps.all_exits(grown)
+  proof reaching.by_way_of_home(grown, exits, home, stops, home)
+  routes.route_through(exits, home, stops, home)
 }
 
 // How close a spot is to being on a round trip.

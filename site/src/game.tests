@@ -1,5 +1,8 @@
 import test_tabs { BrowserTab, css, wait }
-import ./player { choose, click_at, open_game, open_grove, stock, win_first_grove }
+import ./player {
+  choose, click_at, crossings, open_game, open_grove, press_at, spots, stock, win_first_grove,
+}
+import ./rules/spoilers
 
 with test_tabs
 
@@ -75,4 +78,58 @@ test "a grove can be won in a browser that won't save" {
   tab.set_storage_full(true)
   win_first_grove(tab)
   expect tab.is_visible("Next grove") and tab.is_visible("1. First reach, thrifty")
+}
+
+fn load(tab: BrowserTab, number: Size, moves_made: [Move]) {
+  var saved = Progress {}
+  saved.played[groves.all[number].name] = moves_made
+  tab.store(:local, "chameleon-progress", json.encode(saved))
+  tab.store(:local, "chameleon-grove", "{number}")
+  tab.reload()
+  wait(300ms)
+}
+
+// The rules' own tests run as native code, and this runs them as the page's JavaScript.
+test "each grove's answer wins in the page, with every crossing open, and not a move sooner" {
+  set_time_limit(120s)
+  tab = open_game()
+  for number, answer in spoilers.answers {
+    load(tab, number, answer[..answer.size - 1])
+    expect tab.count(css(".brief.won")) == 0
+    expect not spots(tab).all(line => line.ends_with("there and back"))
+
+    load(tab, number, answer)
+    expect tab.count(css(".brief.won")) == 1
+    expect spots(tab).count(line => line.ends_with("there and back"))
+      == groves.all[number].spots.size
+    expect crossings(tab).size >= 2 and crossings(tab).all(line => line.ends_with(": open"))
+  }
+}
+
+test "a winning twig wins nothing while it's in hand, or if it's dropped" {
+  tab = open_game()
+  click_at(tab, 102.0, 123.0)
+  press_at(tab, 182.0, 121.0)
+  expect crossings(tab)
+    == ["From the tamarind to the fig: open", "From the fig to the tamarind: open"]
+  expect not tab.is_visible("Next grove")
+  tab.press("escape")
+  tab.pointer_up()
+  expect tab.is_visible("1. First reach, unsolved")
+    and spots(tab) == ["Flies in the fig no way there"]
+}
+
+test "two tabs that take turns keep each other's moves, in one grove and in two" {
+  (tab, other) = (open_game(), open_game())
+  click_at(tab, 102.0, 123.0)
+  wait(500ms)
+  click_at(other, 182.0, 121.0)
+  open_grove(other, 2)
+  click_at(other, -84.0, 209.0)
+  click_at(tab, -84.0, 209.0)
+  wait(500ms)
+  tab.reload()
+  expect stock(tab) == "5 0 1 0" and tab.is_visible("1. First reach, thrifty")
+  open_grove(tab, 1)
+  expect stock(tab) == "0 0 0 0"
 }

@@ -48,6 +48,15 @@ pub table status(found: Status, has_candidate: Bool) -> Str {
   :on_trip  | _     => "there and back"
 }
 
+// The claims of trip.statuses say what each status means.
+claim every found: Status {
+  every has_candidate: Bool {
+    (status(found, has_candidate) == "there and back") == (found == :on_trip)
+      and (status(found, has_candidate) == "no way back") == (found == :one_way)
+      and (status(found, has_candidate) == "no way there") == (found == :cut_off)
+  }
+}
+
 // What a ring says on the canvas, until it has a perch that the chameleon can use.
 pub fn ring_label(tree: Str, found: Status, has_candidate: Bool) -> Text? {
   match found {

@@ -1,4 +1,5 @@
 import ./rules/groves
+import ./rules/steps { Gap }
 import ./rules/survey { Survey }
 
 test "a crossing's label points the way that it leads" {
@@ -11,5 +12,17 @@ test "a ring says what it lacks, until it has a perch" {
   expect ring_label("fig", :no_perch, false) == "no fig perch"
   expect ring_label("fig", :no_perch, true) == "sags too far"
   expect ring_label("fig", :no_cover, true) == "needs leaves"
+  expect ring_label("fig", :shaded, true) == "shaded"
   expect ring_label("fig", :cut_off, true) is none
+}
+
+test "an ending names the tree that it can't reach, or the one that it can't leave" {
+  puzzle = groves.all[4]
+  gap = Gap { from: 4, to: 6, width: 52.2 }
+  endings: List<Ending> = [:hungry, :blocked(gap), :stranded(gap)]
+  expect endings.map(ending => outcome(puzzle, puzzle.start, ending)) == [
+    "It's home, but some spots had no perch that it could use.",
+    "It can't jump, and it's 13 mm short of the jacaranda.",
+    "It's stranded in the fig! Change the canopy to give it a way home.",
+  ]
 }

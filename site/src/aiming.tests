@@ -13,6 +13,11 @@ test "new wood starts at the nearest tip and points at the pointer, as far as it
   expect grip_at(:twig, 100.0, 0.0) is none
 }
 
+test "aiming goes in notches of 5 degrees" {
+  // These points are 6.8 and 8.0 degrees from straight on.
+  expect grip_at(:twig, 230.0, 6.0)?.turn == 5 and grip_at(:twig, 230.0, 7.0)?.turn == 10
+}
+
 test "at a joint, fruit goes on the limb that ends there" {
   expect grip_at(:fruit, 105.0, 30.0)?.move() == :place(:fruit, 0, 0)
 }

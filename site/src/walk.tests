@@ -64,3 +64,13 @@ test "along a limb, its weight shifts from one end to the other" {
   shown = Act.follow(2, is_outward).weight(grown, progress).bends(grown)
   for i, bend in bending.bends(grown, perch) { expect shown[i].is_near(bend, 0.000001) }
 }
+
+test "it strains at a gap that's too wide, and gets no more than 10 mm over it" {
+  puzzle = groves.all[0]
+  scenes = Walk(puzzle.start, puzzle.spots).scenes
+  act = scenes[scenes.size - 2].act
+  progress = F64(each(0..=20)) / 20.0
+  arcs = bending.pose(puzzle.start, 1)
+  expect act == :strain(1, 2) and act.weight(puzzle.start, progress) == all_on(1)
+  expect act.footing(arcs, progress).place.distance_to(arcs[1].end) < 10.001
+}

@@ -45,6 +45,12 @@ test "every perch is where the README's model of bending puts it" (attempt: Atte
   }
 }
 
+test "a limb is drawn leaving its start and reaching its end at their true headings" {
+  arc = pose(canopy_of([bough(0, 0, 0, 200)]), 0)[0]
+  expect (arc.elbow() - arc.start).heading().is_near(arc.heading, 0.000001)
+  expect (arc.end - arc.elbow()).heading().is_near(arc.end_heading(), 0.000001)
+}
+
 test "its own wood, leaves, fruit and the chameleon each bend a bough more than the last" {
   bare = bough(each(0, 1), 0, 0, 150)
   leafy = Limb { ..bare, has_leaves: true }

@@ -112,6 +112,8 @@ pub spec fn has_no_more_tiles(now: [Limb], was: [Limb]) -> Bool {
 
 // A tip is the end of a limb from which no more wood grows.
 pub fn Canopy.is_tip(self, limb: Size) -> Bool {
+  claim result == every other in @limbs { other.parent() != limb }
+
   not @limbs.any(other => other.base == :limb(limb))
 }
 
@@ -163,7 +165,11 @@ fn Canopy.count_down_to_trunk(self, from: Size, edit counts: List<Int>) {
 const tip_thickness = 7.0
 
 // This is Leonardo's rule: a limb's cross-section is the sum of those of the tips beyond it.
-pub fn thickness(tips: Int) -> F64 { tip_thickness * F64(tips).sqrt() }
+pub fn thickness(tips: Int) -> F64 {
+  claim if 1 <= tips <= 1000 { (result * result - 49.0 * F64(tips)).abs() <= 0.000001 }
+
+  tip_thickness * F64(tips).sqrt()
+}
 
 pub fn Canopy.thicknesses(self) -> List<F64> {
   claim result.size == @limbs.size

@@ -27,8 +27,18 @@ fn has_tile(limb: Limb, tile: Tile) -> Bool {
 }
 
 pub fn placed(grown: Canopy, tile: Tile) -> Int { grown.limbs.count(limb => has_tile(limb, tile)) }
-pub fn tile_count(grown: Canopy) -> Int { Tile.all.sum(tile => placed(grown, tile)) }
 pub fn Stock.left(self, grown: Canopy, tile: Tile) -> Int { @total(tile) - placed(grown, tile) }
+
+// A star is awarded by this count.
+pub fn tile_count(grown: Canopy) -> Int {
+  claim result
+    == grown.limbs.count(limb => limb.wood == :twig)
+      + grown.limbs.count(limb => limb.wood == :left_prong)
+      + grown.limbs.count(limb => limb.has_leaves)
+      + grown.limbs.count(limb => limb.has_fruit)
+
+  Tile.all.sum(tile => placed(grown, tile))
+}
 
 // New wood points at most this many degrees away from the limb that it grows on.
 pub const max_turn = 60

@@ -37,6 +37,11 @@ test "pruning a prong returns the fork and all beyond it, and leaves other wood 
   expect after(grown, :prune(2), stock) == play([:place(:twig, 1, 0), :place(:twig, 2, 9)])
 }
 
+test "every kind of tile counts toward a star, and a fork counts once" {
+  expect tile_count(start) == 0
+  expect Tile.all.all(tile => tile_count(play([:place(tile, 0, 0)])) == 1)
+}
+
 test "a replay leaves out a move that's refused, and goes on" {
   moves: List<Move> = [:place(:twig, 0, 0), :prune(9), :place(:twig, 1, 0)]
   expect replay(start, moves, stock) == play([moves[0], moves[2]])

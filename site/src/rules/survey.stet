@@ -5,7 +5,8 @@ import ./reaching { are_exits_of, can_reach, can_walk }
 import ./routes
 import ./steps { Gap, can_move, trees_of, true_width }
 import ./trip { Seat, Spot, Status }
-import ./trip_rules { is_true_of }
+import ./trip_rules { can_use, has_perch, is_true_of }
+import ./vector { mm_between }
 
 // A crossing is `looped` if some route, by any crossings, leads back to where it began.
 pub type Passage = closed | one_way | looped
@@ -41,6 +42,21 @@ spec fn has_each_crossing(grown: Canopy, path: [Size], gaps: [Gap]) -> Bool {
   }
 }
 
+spec fn rests_in_ring(grown: Canopy, perch: Size, spot: Spot) -> Bool {
+  perch < grown.limbs.size
+    and grown.limbs[perch].tree == spot.tree
+    and mm_between(pose(grown, none)[perch].end, spot.center) <= 42.0
+}
+
+spec fn is_likely_perch(grown: Canopy, spot: Spot, found: Size?) -> Bool {
+  if has_perch(grown, spot) {
+    return found is some(usable) and can_use(grown, usable, spot)
+  }
+
+  if found is some(perch) { return rests_in_ring(grown, perch, spot) }
+  every perch in 0..grown.limbs.size { not rests_in_ring(grown, perch, spot) }
+}
+
 pub data Survey {
   statuses: List<Status>,
   crossings: List<Crossing>,
@@ -55,6 +71,7 @@ pub fn Survey.new(grown: Canopy, spots: [Spot]) -> Survey {
   claim never panics except ["deep recursion"]
   claim result.statuses.size == spots.size and result.perches.size == spots.size
   claim every i, spot in spots { is_true_of(grown, spot, result.statuses[i]) }
+  claim every i, spot in spots { is_likely_perch(grown, spot, result.perches[i]) }
   claim every crossing in result.crossings { crossing.is_in(grown) }
 
   // A grove that's won shows just the crossings of its round trip, and calls each of them open.
@@ -80,6 +97,9 @@ pub fn Survey.new(grown: Canopy, spots: [Spot]) -> Survey {
 }
 
 fn likely_perch(grown: Canopy, seats: [Seat], spot: Spot) -> Size? {
+  proved require trip.are_seats_of(grown, seats)
+  claim is_likely_perch(grown, spot, result)
+
   if trip.perch_for(seats, spot) is some(perch) { return perch }
   for perch, arc in pose(grown, none) {
     if spot.holds(grown.limbs[perch].tree, arc.end) { return perch }

@@ -19,6 +19,15 @@ test "a crossing is one-way until another leads back" {
 
 expect passages([bough(0, 0, 0, 50), bough(1, 500, 0, 50)]) == []
 
+test "a ring points out the perch that it can use, or one of its own tree's that sags out of it" {
+  grown = canopy_of([bough(0, 0, 300, 50), bough(0, 0, 0, 200)])
+  sagged = Spot { treat: :sun, tree: 0, center: Vector(178.0, 91.0) }
+  at_rest = Spot { ..sagged, center: Vector(199.0, 13.0) }
+  found = Survey(grown, [sagged, at_rest, Spot { ..at_rest, tree: 1 }])
+  expect found.statuses == [:on_trip, :no_perch, :no_perch]
+  expect found.perches == [some(1), some(1), none]
+}
+
 // Upright boughs don't bend, so the gap between these is just `apart`.
 fn posts(apart: Int) -> Survey {
   post = Limb { ..bough(0, 0, 0, 100), turn: 0 }

@@ -29,6 +29,13 @@ test "a win with a tile too many has no star" {
   expect tab.is_visible("1. First reach, solved")
 }
 
+test "a tile that has been pruned doesn't count against the star" {
+  tab = open_game()
+  load(tab, 0, [:place(:twig, 0, 0), :prune(6)])
+  win_first_grove(tab)
+  expect tab.is_visible("1. First reach, thrifty")
+}
+
 test "each grove keeps its own canopy, and Undo doesn't reach from one into another" {
   tab = open_game()
   win_first_grove(tab)

@@ -1,5 +1,5 @@
-import test_tabs { wait }
-import ./player { choose, click_at, color, open_game, open_grove }
+import test_tabs { BrowserTab, TestColor, wait }
+import ./player { choose, click_at, color, open_game, open_grove, point, win_first_grove }
 
 with test_tabs
 
@@ -25,4 +25,44 @@ test "fruit and leaves are drawn at the end of the limb that was chosen" {
   wait(2s)
   leaf = color(tab, 529.0, 220.0)
   expect leaf.a == 255 and leaf.g > leaf.r
+}
+
+// The first grove's closed crossing leads from (102, 134) to (213, 257).
+test "a crossing's arrow has its barbs at the end that it leads to" {
+  tab = open_game()
+  expect color(tab, 206.6, 244.2).a > 0 and color(tab, 201.0, 249.4).a > 0
+  expect color(tab, 196.6, 233.1).a == 0 and color(tab, 191.0, 238.3).a == 0
+}
+
+test "a ghost shows where a perch sinks to, if it's by a ring or under the pointer" {
+  tab = open_game()
+  expect color(tab, 224.0, 328.0).a == 0
+  point(tab, 213.0, 257.0)
+  wait(200ms)
+  expect color(tab, 224.0, 328.0) == TestColor { r: 63, g: 95, b: 120, a: 255 }
+
+  open_grove(tab, 3)
+  wait(200ms)
+  expect color(tab, 235.0, 211.0) == TestColor { r: 184, g: 92, b: 0, a: 255 }
+}
+
+fn is_dashed(tab: BrowserTab, center: Vector) -> Bool {
+  edge = List.filled_by(36, i => center + vector.toward(F64(i * 10).to_radians()) * 42.0)
+  edge.any(place => color(tab, place.x, place.y).a < 128)
+}
+
+test "a ring is dashed until there's a way there and a way back" {
+  tab = open_game()
+  expect is_dashed(tab, Vector(535.0, 155.0))
+  win_first_grove(tab)
+  wait(200ms)
+  expect not is_dashed(tab, Vector(535.0, 155.0))
+
+  open_grove(tab, 2)
+  click_at(tab, 540.0, 168.0)
+  choose(tab, "leaves")
+  click_at(tab, 565.0, 145.0)
+  wait(2s)
+  expect player.spots(tab) == ["Flies in the fig no way back"]
+  expect is_dashed(tab, Vector(575.0, 150.0))
 }

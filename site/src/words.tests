@@ -26,3 +26,8 @@ test "an ending names the tree that it can't reach, or the one that it can't lea
     "It's stranded in the fig! Change the canopy to give it a way home.",
   ]
 }
+
+test "it's said to creep through the tree that it's in" {
+  puzzle = groves.all[0]
+  expect doing(puzzle, puzzle.start, :follow(2, false)) == "The chameleon creeps through the fig…"
+}

@@ -58,6 +58,7 @@ pub fn plan(grown: Canopy, spots: [Spot]) -> Itinerary {
   Itinerary { path, ending: ending_at(exits, gap) }
 }
 
+// With no obstacle, only the lack of a perch can keep a spot off the trip.
 proof fn nothing_is_in_the_way(grown: Canopy, spots: [Spot], last: Size) {
   require can_reach(grown, home, last) and grown.limbs.size > 0
   require every perch in 0..grown.limbs.size { can_reach(grown, last, perch) }
@@ -140,6 +141,7 @@ proof fn over_the_narrowest(grown: Canopy, gaps: Map<(Size, Size), Gap>, from: S
 
   claim can_reach(grown, from, to)
 
+  // It walks to the narrowest gap, gets past that, and walks on. In one tree, it just walks.
   if gaps.get(steps.trees_of(grown, from, to)) is some(gap) {
     reaching.within_a_tree(grown, from, gap.from)
     reaching.within_a_tree(grown, gap.to, to)

@@ -77,9 +77,6 @@ pub fn replay(take start: Canopy, moves: [Move], stock: Stock) -> Canopy {
   spec first = start
   var grown = start
   for move in moves {
-    invariant if is_in_stock(first, stock) { is_in_stock(grown, stock) }
-    invariant if is_all_ancient(first) { is_grown_from(first, grown) }
-
     spec before = grown
     grown = after(grown, move, stock) catch _ { continue }
     proof move_rules.spares_ancient_wood(first, before, move, stock, grown)

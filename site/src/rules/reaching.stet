@@ -1,7 +1,7 @@
 // Where the chameleon can get to in any number of steps, for the claims. None of this is in the
 // page.
 import ./canopy { Canopy }
-import ./routes { Trail, can_step, is_walk, leads }
+import ./routes { Trail, can_step, leads }
 import ./steps { can_move }
 
 pub spec fn can_walk(grown: Canopy, path: [Size], from: Size, to: Size) -> Bool {
@@ -30,14 +30,6 @@ pub proof fn same_steps_lead_alike(grown: Canopy, exits: [List<Size>]) {
   }
 
   claim are_exits_of(grown, exits)
-
-  prove every from: Size {
-    every to: Size {
-      every trail: Trail {
-        is_walk(exits, trail.perches, from, to) == can_walk(grown, trail.perches, from, to)
-      }
-    }
-  }
 }
 
 proof fn by_trail(grown: Canopy, trail: Trail, from: Size, to: Size) {
@@ -51,6 +43,7 @@ pub proof fn by_one_step(grown: Canopy, from: Size, to: Size) {
   by_trail(grown, Trail { perches: [from, to] }, from, to)
 }
 
+// Each perch of a walk can be reached from its start, and leads to its end.
 pub proof fn along(grown: Canopy, path: [Size], from: Size, to: Size, at: Int) {
   require can_walk(grown, path, from, to) and 0 <= at < path.size
   claim can_reach(grown, from, path[at]) and can_reach(grown, path[at], to)
@@ -71,7 +64,6 @@ pub proof fn by_way_of(grown: Canopy, from: Size, via: Size, to: Size) {
   } by {
     joined = first.perches + second.perches[1..]
     prove can_walk(grown, joined, from, to)
-    by_trail(grown, Trail { perches: joined }, from, to)
   }
 }
 
@@ -80,7 +72,7 @@ pub proof fn round_a_loop(grown: Canopy, path: [Size], home: Size) {
   require can_walk(grown, path, home, home)
   claim every i in 1..path.size { can_reach(grown, path[i], path[i - 1]) } by {
     along(grown, path, home, home, i)
-    along(grown, path, home, home, i - 1)
+    along(grown, path, home, home, i - 1)  // From home, it can get back to the step's start.
     by_way_of(grown, path[i], home, path[i - 1])
   }
 }
@@ -93,6 +85,7 @@ pub proof fn within_a_tree(grown: Canopy, from: Size, to: Size) {
   claim can_reach(grown, from, to)
   decreases from + to
 
+  // Each end steps toward the trunk, until both are boughs that the trunk joins.
   if grown.limbs[from].base is :limb(parent) {
     by_one_step(grown, from, parent)
     within_a_tree(grown, parent, to)

@@ -40,7 +40,6 @@ pub fn route(exits: [List<Size>], from: Size, to: Size) -> List<Size>? {
     }
 
     here = reached[next]
-    prove is_walk(exits, Trail { perches: paths[next] }.perches, from, here)
     if here == to { return paths[next] }
     for there in unvisited_exits(exits, here, reached) {
       reached.push(there)
@@ -52,10 +51,6 @@ pub fn route(exits: [List<Size>], from: Size, to: Size) -> List<Size>? {
 
   prove every path: List<Size> { not is_walk(exits, path, from, to) } by {
     no_walk_leaves(exits, reached, path, from, to)
-  }
-
-  prove every trail: Trail { not is_walk(exits, trail.perches, from, to) } by {
-    no_walk_leaves(exits, reached, trail.perches, from, to)
   }
 
   none

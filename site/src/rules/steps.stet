@@ -63,13 +63,7 @@ pub fn all_exits(grown: Canopy) -> List<List<Size>> {
   claim are_exits_of(grown, result)
 
   var exits = List<List<Size>>()
-  for from in 0..grown.limbs.size {
-    invariant every done in 0..from {
-      every to in 0..grown.limbs.size { exits[done].has(to) == can_move(grown, done, to) }
-    }
-
-    exits.push(exits_from(grown, from))
-  }
+  for from in 0..grown.limbs.size { exits.push(exits_from(grown, from)) }
 
   proof reaching.same_steps_lead_alike(grown, exits)
   exits

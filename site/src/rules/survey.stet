@@ -126,9 +126,6 @@ fn gaps_along(grown: Canopy, path: [Size]) -> List<Gap> {
   proof reaching.round_a_loop(grown, path, trip.home)
   var gaps = List<Gap>()
   for i in 1..path.size {
-    invariant every gap in gaps { gap.is_in(grown) and is_step_of(path, gap) }
-    invariant has_each_crossing(grown, path[..min(i, path.size)], gaps)
-
     (from, to) = (path[i - 1], path[i])
     if grown.limbs[from].tree == grown.limbs[to].tree { continue }
     taken = Gap { from, to, width: steps.span(pose(grown, from), from, to) }

@@ -58,6 +58,7 @@ pub proof fn any_perch_will_do(grown: Canopy, spot: Spot, perch: Size) {
   require can_use(grown, perch, spot)
   claim is_true_of(grown, spot, status_by_way_of(grown, perch))
 
+  // Each of the two leads to the other, so they share their ways there and their ways back.
   prove every other in 0..grown.limbs.size {
     if can_use(grown, other, spot) {
       status_by_way_of(grown, other) == status_by_way_of(grown, perch)

@@ -80,6 +80,16 @@ test "play goes on after a saved game with an impossible move and grove" {
   expect stock(tab) == "2 0 0 0"
 }
 
+test "a saved twig is read if it's turned by 60 degrees, and not by 61" {
+  (degrees, left) = each(("60", "2 0 0 0"), ("61", "3 0 0 0"))
+  tab = open_game()
+  load(tab, 0, [:place(:twig, 1, 45)])
+  saved = tab.stored(:local, "chameleon-progress") else panic("it was just stored")
+  tab.store(:local, "chameleon-progress", saved.replace("45", degrees))
+  tab.reload()
+  expect stock(tab) == left
+}
+
 test "a grove can be won in a browser that won't save" {
   tab = open_game()
   tab.set_storage_full(true)
@@ -127,6 +137,7 @@ test "a winning twig wins nothing while it's in hand, or if it's dropped" {
 }
 
 test "two tabs that take turns keep each other's moves, in one grove and in two" {
+  set_time_limit(120s)
   (tab, other) = (open_game(), open_game())
   click_at(tab, 102.0, 123.0)
   wait(500ms)

@@ -90,6 +90,19 @@ test "a saved twig is read if it's turned by 60 degrees, and not by 61" {
   expect stock(tab) == left
 }
 
+test "a bad angle in one grove's save costs no other grove its canopy or its star" {
+  tab = open_game()
+  win_first_grove(tab)
+  open_grove(tab, 2)
+  click_at(tab, -84.0, 209.0)
+  saved = tab.stored(:local, "chameleon-progress") else panic("it was just stored")
+  tab.store(:local, "chameleon-progress", saved.replace(`"twig",0,0`, `"twig",0,61`))
+  tab.reload()
+  expect stock(tab) == "6 0 1 0" and tab.is_visible("1. First reach, thrifty")
+  open_grove(tab, 1)
+  expect stock(tab) == "1 0 0 0"
+}
+
 test "a grove can be won in a browser that won't save" {
   tab = open_game()
   tab.set_storage_full(true)

@@ -1,19 +1,19 @@
 // The grove that's being played, and the moves that have been made in each.
-import json { Json }
 import storage
 import extra/undo
 import ./hand
 import ./outing
+import ./progress { Progress }
 import ./rules/groves
 import ./rules/moves { Move }
 import ./rules/trip
 
-// Both of these are filed under a grove's name.
-data Progress { played: Map<Text, List<Move>> = Map(), fewest_tiles: Map<Text, Int> = Map() }
-Progress is Json
-
-live progress =
-  storage.slot("chameleon-progress", Progress {}, on.outside_change: forget_the_past())
+live save = storage.slot(
+  "chameleon-progress",
+  Progress {},
+  from_text: progress.from_text,
+  on.outside_change: forget_the_past(),
+)
 
 live last_opened = storage.slot("chameleon-grove", 0)
 
@@ -21,10 +21,10 @@ pub var number: Size = @last_opened.value.clamp(0, groves.all.size - 1)
 var history = undo.History<List<Move>>.new()
 
 pub live puzzle = groves.all[@number]
-live played: List<Move> = @progress.value.played.get(@puzzle.name) else []
+live played: List<Move> = @save.value.played.get(@puzzle.name) else []
 pub live grown = moves.replay(@puzzle.start, @played, @puzzle.stock)
 pub live is_won = trip.round_trip(@grown, @puzzle.spots) is not none
-pub live fewest_tiles = @progress.value.fewest_tiles
+pub live fewest_tiles = @save.value.fewest_tiles
 pub live can_undo = @history.can_undo()
 pub live can_redo = @history.can_redo()
 pub live is_untouched = @played.is_empty()
@@ -66,12 +66,12 @@ fn set_moves(list: [Move]) {
   hand.let_go()
   outing.carry_home()
   name = @puzzle.name
-  @progress.change(it => it.played[name] = list)
+  @save.change(it => it.played[name] = list)
 }
 
 fn record_win() {
   (name, tiles) = (@puzzle.name, moves.tile_count(@grown))
-  @progress.change(it => it.fewest_tiles[name] = min(it.fewest_tiles.get(name) else tiles, tiles))
+  @save.change(it => it.fewest_tiles[name] = min(it.fewest_tiles.get(name) else tiles, tiles))
 }
 
 // The canopy is being replaced, by another grove's or from another tab.

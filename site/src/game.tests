@@ -1,3 +1,4 @@
+import json
 import test_tabs { BrowserTab, css, wait }
 import ./player {
   choose, click_at, crossings, open_game, open_grove, press_at, spots, stock, win_first_grove,

@@ -1,0 +1,51 @@
+test "a save reads back as it was written" (saved: Progress) {
+  expect from_text(json.encode(saved)) == saved
+}
+
+// None of these is a move, a list of moves or a count of tiles.
+const junk: List<Text> = [
+  `null`,
+  `1.5`,
+  `1e99`,
+  `"twig"`,
+  `{}`,
+  `{"graft":[1,2]}`,
+  `{"prune":-1}`,
+  `{"turn":[6]}`,
+  `{"place":["vine",1,0]}`,
+  `{"place":["twig",1,-61]}`,
+]
+
+test "a bad entry anywhere in a save costs only itself" (saved: Progress, grove: u8, at: u8) {
+  bad = json.Tree.read_json(junk[each(0..junk.size)]) else panic("the junk is JSON")
+  var damaged = json.Tree.read_json(json.encode(saved)) else panic("a save is JSON")
+  var expected = saved
+  names = saved.played.keys() + saved.fewest_tiles.keys() + ["another"]
+  name = names[Int(grove) % names.size]
+  match each("move", "canopy", "star", "canopies", "stars") {
+    "move" => _ = damaged.edit_at(["played", name], list => {
+      if edit list is :list(items) { items.insert(Int(at) % (items.size + 1), bad) }
+    })
+    "canopy" => {
+      expect damaged.put_at(["played", name], bad)
+      _ = expected.played.swap_remove(name)
+    }
+    "star" => {
+      expect damaged.put_at(["fewest_tiles", name], bad)
+      _ = expected.fewest_tiles.swap_remove(name)
+    }
+    "canopies" => {
+      expect damaged.put("played", bad)
+      expected.played = Map()
+    }
+    else => {
+      expect damaged.put("fewest_tiles", bad)
+      expected.fewest_tiles = Map()
+    }
+  }
+
+  expect from_text(damaged.json()) == expected
+}
+
+// The slot sets such a text aside before it saves over it.
+expect ["", `{"played":{"First re`, "[]", "null"].all(text => from_text(text) is none)

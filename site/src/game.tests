@@ -102,6 +102,10 @@ test "a bad angle in one grove's save costs no other grove its canopy or its sta
   expect stock(tab) == "6 0 1 0" and tab.is_visible("1. First reach, thrifty")
   open_grove(tab, 1)
   expect stock(tab) == "1 0 0 0"
+
+  // The damaged text outlasts the next save, in case someone wants to mend it.
+  click_at(tab, -84.0, 209.0)
+  expect tab.stored(:local, "chameleon-progress.replaced")?.contains(`"twig",0,61`) == true
 }
 
 test "a grove can be won in a browser that won't save" {

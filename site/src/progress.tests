@@ -18,6 +18,7 @@ const junk: List<Text> = [
 
 test "a bad entry anywhere in a save costs only itself" (saved: Progress, grove: u8, at: u8) {
   bad = json.Tree.read_json(junk[each(0..junk.size)]) else panic("the junk is JSON")
+  not_a_map: json.Tree = if bad is :object(_) { :list([bad]) } else { bad }
   var damaged = json.Tree.read_json(json.encode(saved)) else panic("a save is JSON")
   var expected = saved
   names = saved.played.keys() + saved.fewest_tiles.keys() + ["another"]
@@ -35,11 +36,11 @@ test "a bad entry anywhere in a save costs only itself" (saved: Progress, grove:
       _ = expected.fewest_tiles.swap_remove(name)
     }
     "canopies" => {
-      expect damaged.put("played", bad)
+      expect damaged.put("played", not_a_map)
       expected.played = Map()
     }
     else => {
-      expect damaged.put("fewest_tiles", bad)
+      expect damaged.put("fewest_tiles", not_a_map)
       expected.fewest_tiles = Map()
     }
   }

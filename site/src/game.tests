@@ -169,3 +169,14 @@ test "two tabs that take turns keep each other's moves, in one grove and in two"
   open_grove(tab, 1)
   expect stock(tab) == "0 0 0 0"
 }
+
+test "a tab that slept through another's moves doesn't save over them" {
+  tab = open_game()
+  newer = `{"played":{"First reach":[{"place":["twig",0,0]},{"place":["twig",6,0]}]}}`
+  tab.store(:local, "chameleon-progress", newer, is_heard: false)
+  click_at(tab, 102.0, 123.0)
+  expect stock(tab) == "1 0 0 0"
+  expect player.message(tab) == "Another tab had changed this grove, so that wasn't done."
+  click_at(tab, 102.0, 123.0)
+  expect stock(tab) == "0 0 0 0"
+}

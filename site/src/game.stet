@@ -10,7 +10,7 @@ import ./rules/trip
 
 live save = storage.slot(
   "chameleon-progress",
-  Progress {},
+  Progress(),
   from_text: progress.from_text,
   on.outside_change: forget_the_past(),
 )
@@ -21,7 +21,7 @@ pub var number: Size = @last_opened.value.clamp(0, groves.all.size - 1)
 var history = undo.History<List<Move>>.new()
 
 pub live puzzle = groves.all[@number]
-live played: List<Move> = @save.value.played.get(@puzzle.name) else []
+live played = @save.value.moves_in(@puzzle.name)
 pub live grown = moves.replay(@puzzle.start, @played, @puzzle.stock)
 pub live is_won = trip.round_trip(@grown, @puzzle.spots) is not none
 pub live fewest_tiles = @save.value.fewest_tiles
@@ -65,13 +65,13 @@ pub fn redo_move() {
 fn set_moves(list: [Move]) {
   hand.let_go()
   outing.carry_home()
-  name = @puzzle.name
-  @save.change(it => it.played[name] = list)
+  (name, seen) = (@puzzle.name, @played)
+  _ = @save.change(it => it.replace_moves(name, seen, list))
 }
 
 fn record_win() {
   (name, tiles) = (@puzzle.name, moves.tile_count(@grown))
-  @save.change(it => it.fewest_tiles[name] = min(it.fewest_tiles.get(name) else tiles, tiles))
+  @save.change(it => it.record_win(name, tiles))
 }
 
 // The canopy is being replaced, by another grove's or from another tab.

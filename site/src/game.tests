@@ -69,11 +69,7 @@ test "another tab can prune the twig that the chameleon is on" {
 
 test "play goes on after a saved game with an impossible move and grove" {
   tab = open_game()
-  saved = Progress {
-    played: Map.of(["First reach"], name => (Text(name), List.filled(1, Move.prune(99)))),
-  }
-
-  tab.store(:local, "chameleon-progress", json.encode(saved))
+  tab.store(:local, "chameleon-progress", `{"played":{"First reach":[{"prune":99}]}}`)
   tab.store(:local, "chameleon-grove", "-4")
   tab.reload()
   wait(300ms)
@@ -116,8 +112,8 @@ test "a grove can be won in a browser that won't save" {
 }
 
 fn load(tab: BrowserTab, number: Size, moves_made: [Move]) {
-  var saved = Progress {}
-  saved.played[groves.all[number].name] = moves_made
+  var saved = Progress()
+  expect saved.replace_moves(groves.all[number].name, [], moves_made)
   tab.store(:local, "chameleon-progress", json.encode(saved))
   tab.store(:local, "chameleon-grove", "{number}")
   tab.reload()

@@ -3,8 +3,43 @@ import json { Json }
 import ./rules/moves { Move }
 
 // Both of these are filed under a grove's name.
-pub data Progress { played: Map<Text, List<Move>> = Map(), fewest_tiles: Map<Text, Int> = Map() }
+pub type Progress {
+  played: Map<Text, List<Move>> = Map(),
+  pub readonly fewest_tiles: Map<Text, Int> = Map(),
+}
+
 pub Progress is Json
+
+pub fn Progress.new() -> Progress { Progress {} }
+
+pub fn Progress.moves_in(self, grove: Str) -> List<Move> { @played.get(grove) else [] }
+
+// `seen` is the list that the player was looking at. Returns whether it was replaced.
+pub fn Progress.replace_moves(edit self, grove: Str, seen: [Move], wanted: [Move]) -> Bool {
+  // Nobody saves over moves that they haven't seen, or changes another grove or a star.
+  claim result == (old @moves_in(grove) == seen)
+  claim if result { @moves_in(grove) == wanted } else { identical(self, old self) }
+  claim every other: Text {
+    other == grove or @moves_in(other) == (old self).moves_in(other)
+  }
+
+  claim identical(@fewest_tiles, old @fewest_tiles)
+
+  @played[grove] = wanted
+  true
+}
+
+pub fn Progress.record_win(edit self, grove: Str, tiles: Int) {
+  // The best win is kept, so no star is ever taken away.
+  claim @fewest_tiles.get(grove) == min((old @fewest_tiles).get(grove) else tiles, tiles)
+  claim every other: Text {
+    other == grove or @fewest_tiles.get(other) == (old @fewest_tiles).get(other)
+  }
+
+  claim identical(@played, old @played)
+
+  @fewest_tiles[grove] = min(@fewest_tiles.get(grove) else tiles, tiles)
+}
 
 pub fn from_text(text: Str) -> Progress? { json.try_decode<Progress>(text) else salvaged(text) }
 

@@ -7,6 +7,7 @@ import ./progress { Progress }
 import ./rules/groves
 import ./rules/moves { Move }
 import ./rules/trip
+import ./words
 
 live save = storage.slot(
   "chameleon-progress",
@@ -39,8 +40,7 @@ pub fn open(chosen: Size) {
 
 pub fn play(move: Move) {
   @history.record(@played)
-  set_moves(@played + [move])
-  if @is_won {
+  if set_moves(@played + [move]) and @is_won {
     record_win()
     outing.set_off()
   }
@@ -62,11 +62,15 @@ pub fn redo_move() {
   if @history.redo(edit later) { set_moves(later) }
 }
 
-fn set_moves(list: [Move]) {
+// A tab that was frozen may not have heard of another's moves. If so, it shows those and returns
+// false.
+fn set_moves(list: [Move]) -> ignorable Bool {
   hand.let_go()
   outing.carry_home()
   (name, seen) = (@puzzle.name, @played)
-  _ = @save.change(it => it.replace_moves(name, seen, list))
+  is_set = @save.change(it => it.replace_moves(name, seen, list))
+  if not is_set { hand.complain(words.overtaken) }
+  is_set
 }
 
 fn record_win() {

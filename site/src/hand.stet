@@ -45,7 +45,7 @@ pub fn point(aimed: Grip?) {
 pub fn take_hold() {
   poised = @grip else return
   _ = moves.after(game.grown, poised.move(), game.puzzle.stock) catch refusal {
-    @complaint = words.refusal(refusal)
+    complain(words.refusal(refusal))
     return
   }
 
@@ -56,11 +56,13 @@ pub fn take_hold() {
 
 pub fn finish() {
   if not @is_holding { return }
-  if @grip is some(held) and @shown != game.grown { game.play(held.move()) }
+  change = if @shown != game.grown { @grip?.move() } else { none }
   let_go()
+  if change is some(move) { game.play(move) }
 }
 
-pub fn miss() { @complaint = words.miss(@tool) }
+pub fn complain(reason: Str) { @complaint = reason }
+pub fn miss() { complain(words.miss(@tool)) }
 
 // Abandons any move. A grip names a limb by its number, so it mustn't outlive a change of canopy.
 pub fn let_go() {

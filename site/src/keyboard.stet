@@ -68,6 +68,7 @@ fn confirm() {
   }
 
   hand.finish()
+  if hand.complaint is not none { return }
 
   // The tool moves on to new wood, so that a branch can be grown twig after twig.
   last = game.grown.limbs.size - 1

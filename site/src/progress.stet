@@ -25,6 +25,7 @@ pub fn Progress.replace_moves(edit self, grove: Str, seen: [Move], wanted: [Move
 
   claim identical(@fewest_tiles, old @fewest_tiles)
 
+  if @moves_in(grove) != seen { return false }
   @played[grove] = wanted
   true
 }

@@ -33,6 +33,8 @@ pub table refusal(why: Refusal) -> Text {
   :none_left(tile)   => "You have no {tile.name} left. Prune some to use again."
 }
 
+pub const overtaken = "Another tab had changed this grove, so that wasn't done."
+
 pub fn spot_name(puzzle: Grove, spot: Spot) -> Text {
   tree = puzzle.tree_name(spot.tree)
   if spot.treat == :flies { "Flies in the {tree}" } else { "Sun on the {tree}" }

@@ -176,3 +176,16 @@ test "a tab that slept through another's moves doesn't save over them" {
   click_at(tab, 102.0, 123.0)
   expect stock(tab) == "0 0 0 0"
 }
+
+test "Start over can be undone after a look at another grove, or another tab's move there" {
+  tab = open_game()
+  click_at(tab, 102.0, 123.0)
+  tab.click("Start over")
+  visitor = if each(true, false) { tab } else { open_game() }
+  open_grove(visitor, 2)
+  click_at(visitor, -84.0, 209.0)
+  open_grove(tab, 1)
+  expect tab.is_enabled("Undo")
+  tab.click("Undo")
+  expect stock(tab) == "2 0 0 0"
+}

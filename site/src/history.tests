@@ -1,0 +1,90 @@
+// Undo and Redo against a model, in two groves that another tab is playing too.
+import json
+import random
+import test_tabs { BrowserTab, wait }
+import ./player { canopy, open_game, open_grove, stock }
+import ./progress { Progress }
+import ./rules/groves
+
+with test_tabs
+
+// Each canopy is known by how many twigs it has.
+data Timeline { earlier: List<Int> = [], now: Int = 0, later: List<Int> = [] }
+
+fn Timeline.go_to(edit self, twigs: Int) {
+  self = Timeline { earlier: @earlier + [@now], now: twigs }
+}
+
+fn grow(tab: BrowserTab) {
+  for key in ["right", "enter", "enter"] { tab.press_in(canopy(), key) }
+}
+
+// Saves one twig as another tab would. The move that's refused makes each such list a new one.
+fn replant(tab: BrowserTab, grove: Size, step: Size, is_heard: Bool) {
+  var saved = progress.from_text(tab.stored(:local, "chameleon-progress") else "") else Progress()
+  name = groves.all[grove].name
+  expect saved.replace_moves(name, saved.moves_in(name), [:place(:twig, 1, 0), :prune(99 + step)])
+  tab.store(:local, "chameleon-progress", json.encode(saved), is_heard: is_heard)
+  wait(100ms)
+}
+
+test "a grove keeps its Undo and Redo until another tab changes that very grove" {
+  set_time_limit(180s)
+  tab = open_game()
+  tab.set_frame_rate(1)
+  var dice = random.new(1), here = 7, there = 8
+  var timelines = List.filled(groves.all.size, Timeline {})
+  open_grove(tab, here + 1)
+  for step in 0..100 {
+    grove = if dice.below(3) == 0 { here } else { there }
+    match dice.below(10) {
+      0..=2 => {
+        grow(tab)
+        timelines[here].go_to(timelines[here].now + 1)
+      }
+      3 | 4 => {
+        tab.press("ctrl+z")
+        edit line = timelines[here]
+        if line.earlier.pop() is some(twigs) { line.later.push(replace(edit line.now, twigs)) }
+      }
+      5 => {
+        tab.press("ctrl+shift+z")
+        edit line = timelines[here]
+        if line.later.pop() is some(twigs) { line.earlier.push(replace(edit line.now, twigs)) }
+      }
+      6 if timelines[here].now > 0 => {
+        tab.click("Start over")
+        timelines[here].go_to(0)
+      }
+      7 => {
+        replant(tab, grove, step, true)
+        timelines[grove] = Timeline { now: 1 }
+      }
+      8 => {
+        replant(tab, grove, step, false)
+        grow(tab)
+        timelines[here].go_to(timelines[here].now + 1)
+        timelines[grove] = Timeline { now: 1 }
+      }
+      else => {
+        (here, there) = (there, here)
+        open_grove(tab, here + 1)
+      }
+    }
+
+    line = timelines[here]
+    expect stock(tab).starts_with("{groves.all[here].stock.twigs - line.now} ")
+    expect tab.is_disabled("Undo") == line.earlier.is_empty()
+    expect tab.is_disabled("Redo") == line.later.is_empty()
+  }
+}
+
+test "another tab's move in another grove neither drops a twig nor ends an outing" {
+  tab = open_game()
+  player.press_at(tab, 102.0, 123.0)
+  replant(tab, 8, 0, true)
+  tab.pointer_up()
+  tab.click("Send it out")
+  replant(tab, 8, 1, true)
+  expect stock(tab) == "2 0 0 0" and tab.is_visible("Hurry")
+}

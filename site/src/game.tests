@@ -1,7 +1,6 @@
-import json
 import test_tabs { BrowserTab, css, wait }
 import ./player {
-  choose, click_at, crossings, open_game, open_grove, press_at, spots, stock, win_first_grove,
+  choose, click_at, crossings, load, open_game, open_grove, press_at, spots, stock, win_first_grove,
 }
 import ./rules/spoilers
 
@@ -109,15 +108,6 @@ test "a grove can be won in a browser that won't save" {
   tab.set_storage_full(true)
   win_first_grove(tab)
   expect tab.is_visible("Next grove") and tab.is_visible("1. First reach, thrifty")
-}
-
-fn load(tab: BrowserTab, number: Size, moves_made: [Move]) {
-  var saved = Progress()
-  expect saved.replace_moves(groves.all[number].name, [], moves_made)
-  tab.store(:local, "chameleon-progress", json.encode(saved))
-  tab.store(:local, "chameleon-grove", "{number}")
-  tab.reload()
-  wait(300ms)
 }
 
 // The rules' own tests run as native code, and this runs them as the page's JavaScript.

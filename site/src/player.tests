@@ -1,7 +1,10 @@
 // Steps for the page's tests, which take places in the grove's own millimeters.
+import json
 import test_tabs { BrowserTab, TestColor, css, open_tab, wait }
 import ./camera { Clearing }
+import ./progress { Progress }
 import ./rules/groves
+import ./rules/moves { Move }
 import ./rules/vector { Vector }
 
 pub fn canopy() -> Text { css("#canopy") }
@@ -11,6 +14,16 @@ pub fn open_game() -> BrowserTab {
   tab.set_frame_rate(10)
   wait(300ms)
   tab
+}
+
+// Reloads the page on a grove that has had these moves. Groves are numbered from 0 here.
+pub fn load(tab: BrowserTab, number: Size, moves_made: [Move]) {
+  var saved = Progress()
+  expect saved.replace_moves(groves.all[number].name, [], moves_made)
+  tab.store(:local, "chameleon-progress", json.encode(saved))
+  tab.store(:local, "chameleon-grove", "{number}")
+  tab.reload()
+  wait(300ms)
 }
 
 // Where a place in the grove is on the screen, as long as nobody has zoomed.

@@ -1,5 +1,10 @@
 import test_tabs { css, wait }
-import ./player { canopy, has_chameleon, open_game, open_grove, pixel, point, press_at, stock }
+import ./player {
+  canopy, has_chameleon, load, open_game, open_grove, pixel, point, press_at, stock,
+}
+import ./rules/bending
+import ./rules/groves
+import ./rules/moves { Move }
 
 with test_tabs
 
@@ -30,6 +35,22 @@ test "dragging the sky moves the grove, until another grove is opened" {
   open_grove(tab, 2)
   wait(200ms)
   expect has_chameleon(tab, -84.0, 209.0)
+}
+
+test "the sky can be dragged to the end of a long vine, to grow it further" {
+  tab = open_game()
+  vine = List.filled_by(12, i => Move.place(:twig, if i == 0 { 7 } else { 10 + i }, 0))
+  load(tab, 8, vine)
+  grown = moves.replay(groves.all[8].start, vine, groves.all[8].stock)
+  bud = bending.pose(grown, none)[22].end
+  for _ in 0..4 {
+    press_at(tab, 750.0, 450.0)
+    point(tab, 750.0, 450.0 - (bud.y - 300.0) / 4.0)
+    tab.pointer_up()
+  }
+
+  player.click_at(tab, bud.x, 300.0)
+  expect stock(tab) == "27 30 40 12"
 }
 
 test "the panels fit a small screen, and leave the clearing clear" {

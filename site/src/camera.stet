@@ -34,7 +34,12 @@ pub fn point_under(camera: Placement, x: F64, y: F64) -> Vector {
 }
 
 // Slides the camera back, if the middle of the clearing has left the grove.
-pub fn kept_on_grove(camera: Placement, puzzle: Grove, clearing: Clearing) -> Placement {
+pub fn kept_on_grove(
+  camera: Placement,
+  puzzle: Grove,
+  _perches: [Vector],
+  clearing: Clearing,
+) -> Placement {
   middle = clearing.middle()
   focus = point_under(camera, middle.x, middle.y)
   Placement {

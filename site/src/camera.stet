@@ -33,18 +33,25 @@ pub fn point_under(camera: Placement, x: F64, y: F64) -> Vector {
   Vector(across, down)
 }
 
-// Slides the camera back, if the middle of the clearing has left the grove.
+// Slides the camera back, if the middle of the clearing has left the grove and all that has grown
+// out of it.
 pub fn kept_on_grove(
   camera: Placement,
   puzzle: Grove,
-  _perches: [Vector],
+  perches: [Vector],
   clearing: Clearing,
 ) -> Placement {
   middle = clearing.middle()
   focus = point_under(camera, middle.x, middle.y)
+  var low = Vector(left, 0.0), high = Vector(right_edge(puzzle), grove.height)
+  for perch in perches {
+    low = Vector(min(low.x, perch.x), min(low.y, perch.y))
+    high = Vector(max(high.x, perch.x), max(high.y, perch.y))
+  }
+
   Placement {
-    x: middle.x - focus.x.clamp(left, right_edge(puzzle)) * camera.scale,
-    y: middle.y - focus.y.clamp(0.0, grove.height) * camera.scale,
+    x: middle.x - focus.x.clamp(low.x, high.x) * camera.scale,
+    y: middle.y - focus.y.clamp(low.y, high.y) * camera.scale,
     scale: camera.scale,
   }
 }

@@ -1,5 +1,6 @@
-import test_tabs { css }
-import ./player { canopy, message, open_game, point, press_at, spots, stock }
+import test_tabs { BrowserTab, TestColor, css, wait }
+import ./player { canopy, message, open_game, pixel, point, press_at, spots, stock }
+import ./rules/vector { Vector }
 
 with test_tabs
 
@@ -53,4 +54,30 @@ test "Enter leaves a twig alone while the pointer is holding it" {
   expect stock(tab) == "3 0 0 0"
   tab.pointer_up()
   expect stock(tab) == "2 0 0 0"
+}
+
+fn zoom_right_in(tab: BrowserTab) {
+  for _ in 0..2 { tab.press_in("Zoom in", "enter") }
+  tab.focus(canopy())
+}
+
+// Whether the tool's white ring shows this many millimeters from the middle, when zoomed right in.
+fn has_cursor(tab: BrowserTab, offset: Vector) -> Bool {
+  wait(200ms)
+  box = tab.bounding_box(css(".clearing"))
+  scale = 4.0 * (pixel(tab, 1.0, 0.0).x - pixel(tab, 0.0, 0.0).x)
+  [-11.0, 11.0].all(down => {
+    at = Vector(box.width, box.height) * 0.5 + (offset + Vector(0.0, down)) * scale
+    0.0 < at.x < box.width
+      and 0.0 < at.y < box.height
+      and tab.color_at(canopy(), box.x + at.x, box.y + at.y)
+        == TestColor { r: 255, g: 255, b: 255, a: 255 }
+  })
+}
+
+test "a limb that the keys choose is brought into view" {
+  tab = open_game()
+  zoom_right_in(tab)
+  tab.press("right")
+  expect has_cursor(tab, Vector {})
 }

@@ -1,5 +1,7 @@
 import test_tabs { BrowserTab, TestColor, css, wait }
 import ./player { canopy, message, open_game, pixel, point, press_at, spots, stock }
+import ./rules/groves
+import ./rules/moves
 import ./rules/vector { Vector }
 
 with test_tabs
@@ -61,11 +63,13 @@ fn zoom_right_in(tab: BrowserTab) {
   tab.focus(canopy())
 }
 
+fn closest_scale(tab: BrowserTab) -> F64 { 4.0 * (pixel(tab, 1.0, 0.0).x - pixel(tab, 0.0, 0.0).x) }
+
 // Whether the tool's white ring shows this many millimeters from the middle, when zoomed right in.
 fn has_cursor(tab: BrowserTab, offset: Vector) -> Bool {
   wait(200ms)
   box = tab.bounding_box(css(".clearing"))
-  scale = 4.0 * (pixel(tab, 1.0, 0.0).x - pixel(tab, 0.0, 0.0).x)
+  scale = closest_scale(tab)
   [-11.0, 11.0].all(down => {
     at = Vector(box.width, box.height) * 0.5 + (offset + Vector(0.0, down)) * scale
     0.0 < at.x < box.width
@@ -80,4 +84,40 @@ test "a limb that the keys choose is brought into view" {
   zoom_right_in(tab)
   tab.press("right")
   expect has_cursor(tab, Vector {})
+}
+
+test "the tool stays in view at every bud, and on each twig that it grows" {
+  set_time_limit(120s)
+  (tab, puzzle) = (open_game(), groves.all[0])
+  zoom_right_in(tab)
+
+  // Each step is its keys, and the limb that they leave the tool on.
+  buds = [0, 1, 4, 3, 2, 5].map(limb => ("right", limb))
+  var grown = puzzle.start, middle = Vector {}
+  for (keys, limb) in buds + [6, 7, 8].map(limb => ("enter enter", limb)) {
+    for key in keys.words() { tab.press(key) }
+    if limb == grown.limbs.size {
+      grown = moves.after(grown, :place(:twig, limb - 1, 0), puzzle.stock)
+      wait(2s)
+    }
+
+    bud = bending.pose(grown, 0)[limb].end
+    if not has_cursor(tab, bud - middle) { middle = bud }
+    expect has_cursor(tab, bud - middle)
+  }
+}
+
+test "Shift and an arrow pan by a tenth of the view, and leave the tool where it is" {
+  set_time_limit(120s)
+  tab = open_game()
+  zoom_right_in(tab)
+  tab.press("right")
+  box = tab.bounding_box(css(".clearing"))
+  tenth = Vector(box.width, box.height) * (0.1 / closest_scale(tab))
+  for (key, x, y) in [
+    ("right", -1.0, 0.0), ("down", -1.0, -1.0), ("left", 0.0, -1.0), ("up", 0.0, 0.0),
+  ] {
+    tab.press("shift+{key}")
+    expect has_cursor(tab, Vector(x * tenth.x, y * tenth.y))
+  }
 }

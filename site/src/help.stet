@@ -26,7 +26,7 @@ pub view HelpButton() {
       <Rules/>
       <h3>"Keys"</h3>
       <p>
-        "On the canopy, the arrow keys choose a limb and Enter uses the tool. The arrows then aim new wood, and Enter keeps it. Escape drops it."
+        "On the canopy, the arrow keys choose a limb and Enter uses the tool. The arrows then aim new wood, and Enter keeps it. Escape drops it. Shift and an arrow move the view."
       </p>
       <shortcuts.Sheet commands={keyboard.commands}/>
     </dialog.Dialog>

@@ -3,6 +3,7 @@ import widgets/shortcuts { Command }
 import ./aiming { Grip, Tool }
 import ./game
 import ./hand
+import ./lens
 import ./outing
 import ./pointer
 import ./rules/bending
@@ -37,6 +38,7 @@ pub fn press_anywhere(event: KeyEvent) {
 pub fn press_on_canvas(event: KeyEvent) {
   if event.alt or event.ctrl or event.meta or pointer.is_down { return }
   match event.key {
+    "ArrowLeft" | "ArrowUp" | "ArrowRight" | "ArrowDown" if event.shift => lens.pan(event)
     "ArrowLeft" | "ArrowUp" => step(-1)
     "ArrowRight" | "ArrowDown" => step(1)
     "Enter" | " " => if not event.repeat { confirm() }
@@ -57,7 +59,7 @@ fn step(by: Int) {
   limbs = aiming.targets(game.grown, hand.tool).sorted_by(limb => arcs[limb].end.x)
   current = limbs.find_where(limb => limb == hand.grip?.limb)
   next = if current is some(at) { (at + by).floor_mod(limbs.size) } else { 0 }
-  hand.point(Grip(game.grown, hand.tool, limbs[next]))
+  go_to(limbs[next])
 }
 
 fn confirm() {
@@ -73,5 +75,10 @@ fn confirm() {
   // The tool moves on to new wood, so that a branch can be grown twig after twig.
   last = game.grown.limbs.size - 1
   next = if poised.tool is :twig | :fork { last } else { min(poised.limb, last) }
-  hand.point(Grip(game.grown, hand.tool, next))
+  go_to(next)
+}
+
+fn go_to(limb: Size) {
+  hand.point(Grip(game.grown, hand.tool, limb))
+  lens.bring_into_view(limb)
 }

@@ -1,5 +1,5 @@
 import test_tabs { BrowserTab, TestColor, css, wait }
-import ./player { canopy, message, open_game, pixel, point, press_at, spots, stock }
+import ./player { canopy, load, message, open_game, pixel, point, press_at, spots, stock }
 import ./rules/groves
 import ./rules/moves
 import ./rules/vector { Vector }
@@ -56,6 +56,13 @@ test "Enter leaves a twig alone while the pointer is holding it" {
   expect stock(tab) == "3 0 0 0"
   tab.pointer_up()
   expect stock(tab) == "2 0 0 0"
+}
+
+test "one Enter too many with Prune cuts nothing in another tree" {
+  tab = open_game()
+  load(tab, 0, [:place(:twig, 0, 0), :place(:twig, 5, 0)])
+  for key in ["6", "right", "enter", "enter"] { tab.press_in(canopy(), key) }
+  expect stock(tab) == "2 0 0 0" and message(tab) == "Ancient wood can't be cut or turned."
 }
 
 fn zoom_right_in(tab: BrowserTab) {

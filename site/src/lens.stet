@@ -44,7 +44,8 @@ pub fn bring_into_view(perch: Size) {
   middle = @clearing.middle()
   slide = middle - Vector(@placement.x, @placement.y) - @perches[perch] * @placement.scale
   margin = cursor_mm * @placement.scale
-  if slide.x.abs() + margin > @clearing.width / 2.0 or slide.y.abs() + margin > @clearing.height / 2.0 {
+  if slide.x.abs() + margin > @clearing.width / 2.0
+      or slide.y.abs() + margin > @clearing.height / 2.0 {
     follow(Motion { x: middle.x, y: middle.y, dx: slide.x, dy: slide.y })
   }
 }

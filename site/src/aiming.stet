@@ -1,6 +1,7 @@
 // Turns a tool and a place in the grove into a move.
 import ./rules/bending { Arc }
 import ./rules/canopy { Canopy }
+import ./rules/move_rules { is_outcome }
 import ./rules/moves { Move, Stock, Tile, Turn, max_turn }
 import ./rules/vector { Vector }
 
@@ -42,6 +43,28 @@ pub fn Grip.new(grown: Canopy, tool: Tool, limb: Size) -> Grip {
 pub fn Grip.move(self) -> Move {
   if @tool.tile is some(tile) { return :place(tile, @limb, @turn) }
   if @tool == :turn { :turn(@limb, @turn) } else { :prune(@limb) }
+}
+
+// Where the keys leave the tool, once its move has turned `was` into `now`.
+pub fn Grip.next_limb(self, was: Canopy, now: Canopy) -> Size {
+  // It never strays into another tree.
+  claim if is_outcome(was, @move(), now.limbs) {
+    now.limbs.get(result) is some(next) and next.tree == was.limbs.get(@limb)?.tree
+  }
+
+  // It follows its branch out to new wood, or back to a cut, and otherwise stays put.
+  claim if is_outcome(was, @move(), now.limbs) {
+    if now.limbs.size > was.limbs.size {
+      now.limbs.get(result)?.base == :limb(@limb)
+    } else if now.limbs.size < was.limbs.size {
+      was.limbs.get(@limb)?.base == :limb(result) and now.limbs.get(result) == was.limbs.get(result)
+    } else {
+      result == @limb
+    }
+  }
+
+  last = now.limbs.size - 1
+  if @tool is :twig | :fork { last } else { min(@limb, last) }
 }
 
 // The limbs that a tool can be pointed at. Some may still refuse it, and say why.

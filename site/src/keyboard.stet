@@ -69,13 +69,9 @@ fn confirm() {
     if poised.tool.is_aimed or not hand.is_holding { return }
   }
 
+  before = game.grown
   hand.finish()
-  if hand.complaint is not none { return }
-
-  // The tool moves on to new wood, so that a branch can be grown twig after twig.
-  last = game.grown.limbs.size - 1
-  next = if poised.tool is :twig | :fork { last } else { min(poised.limb, last) }
-  go_to(next)
+  if hand.complaint is none { go_to(poised.next_limb(before, game.grown)) }
 }
 
 fn go_to(limb: Size) {

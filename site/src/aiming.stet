@@ -63,8 +63,9 @@ pub fn Grip.next_limb(self, was: Canopy, now: Canopy) -> Size {
     }
   }
 
-  last = now.limbs.size - 1
-  if @tool is :twig | :fork { last } else { min(@limb, last) }
+  if now.limbs.size > was.limbs.size { return now.limbs.size - 1 }
+  if now.limbs.size == was.limbs.size { return @limb }
+  was.limbs[@limb].parent() else panic("a bough can't be cut")
 }
 
 // The limbs that a tool can be pointed at. Some may still refuse it, and say why.

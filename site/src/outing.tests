@@ -1,6 +1,7 @@
 import test_tabs { BrowserTab, becomes_true, wait }
 import ./player {
-  choose, click_at, has_chameleon, has_wood, message, open_game, open_grove, spots, win_first_grove,
+  canopy, choose, click_at, has_chameleon, has_wood, message, open_game, open_grove, spots,
+  win_first_grove,
 }
 
 with test_tabs
@@ -64,4 +65,12 @@ test "a one-way crossing feeds it, strands it, and doesn't win the grove" {
   expect comes_to_say(tab, "It hides in the leaves, and takes aim…")
   expect comes_to_say(tab, "It's stranded in the fig! Change the canopy to give it a way home.")
   expect tab.is_visible("2. The way back, unsolved")
+}
+
+test "a tap on the sky during an outing doesn't hide how it ends" {
+  tab = open_game()
+  tab.click("Send it out")
+  click_at(tab, 250.0, 30.0)
+  expect message(tab) == "New wood has to start from a green bud."
+  expect comes_to_say(tab, "It can't jump, and it's 127 mm short of the fig.")
 }

@@ -74,3 +74,26 @@ test "a tap on the sky during an outing doesn't hide how it ends" {
   expect message(tab) == "New wood has to start from a green bud."
   expect comes_to_say(tab, "It can't jump, and it's 127 mm short of the fig.")
 }
+
+type Fidget = tap_sky | hover | arrow | refused_move
+
+fn fidget(tab: BrowserTab, how: Fidget) {
+  match how {
+    :tap_sky => click_at(tab, 250.0, 30.0)
+    :hover => for (x, y) in [(213.0, 257.0), (517.0, 159.0)] { player.point(tab, x, y) }
+    :arrow => tab.press_in(canopy(), "right")
+    :refused_move => for key in ["3", "right", "enter"] { tab.press_in(canopy(), key) }
+  }
+}
+
+test "the status line gives the latest news, whether that's the outing's or the player's" {
+  set_time_limit(120s)
+  (tab, how) = (open_game(), Fidget.all[each(0..Fidget.all.size)])
+  outcome = "It can't jump, and it's 127 mm short of the fig."
+  for _ in 0..2 { tab.press("g") }
+  fidget(tab, how)
+  expect tab.is_visible("Slow down") and comes_to_say(tab, outcome)
+  fidget(tab, how)
+  wait(500ms)
+  expect message(tab) != outcome
+}

@@ -17,6 +17,9 @@ pub var is_holding = false
 // Why the last thing that the player tried didn't work.
 pub var complaint: Text? = none
 
+// Whether the status line has newer things to say than what the tool is poised over.
+pub var is_hushed = false
+
 // The canopy after the gripped move, if the rules allow that.
 pub live preview: Canopy? = outcome(@grip)
 pub live shown = if @is_holding and @preview is some(draft) { draft } else { game.grown }
@@ -38,7 +41,7 @@ pub fn choose(chosen: Tool?) {
 
 // Moves the tool to another limb or angle, or away from them all.
 pub fn point(aimed: Grip?) {
-  if aimed is some(next) and next.limb != @grip?.limb { @complaint = none }
+  if aimed is some(next) and next.limb != @grip?.limb { (@complaint, @is_hushed) = (none, false) }
   @grip = aimed
 }
 
@@ -51,6 +54,7 @@ pub fn take_hold() {
 
   outing.carry_home()
   @complaint = none
+  @is_hushed = false
   @is_holding = true
 }
 
@@ -63,6 +67,9 @@ pub fn finish() {
 
 pub fn complain(reason: Str) { @complaint = reason }
 pub fn miss() { complain(words.miss(@tool)) }
+
+// Gives up the status line until the player's next step, and leaves the tool where it is.
+pub fn hush() { (@complaint, @is_hushed) = (none, true) }
 
 // Abandons any move. A grip names a limb by its number, so it mustn't outlive a change of canopy.
 pub fn let_go() {

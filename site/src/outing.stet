@@ -51,7 +51,10 @@ pub fn bends() -> List<F64> {
 // Moves everything on by a frame, and returns where to draw the limbs.
 pub fn advance(real_seconds: F64, has_springs: Bool) -> List<Arc> {
   seconds = real_seconds * (if @is_hurrying and @is_walking { hurry_factor } else { 1.0 })
+  was_walking = @is_walking
   if edit @stroll is some(walking) { walking.advance(seconds) }
+  if was_walking and not @is_walking { hand.hush() }
+
   targets = bends()
   curves = if has_springs { @swaying.advance(hand.shown, targets, seconds) } else { targets }
   arcs = bending.lay_out(hand.shown, curves)

@@ -10,7 +10,7 @@ live message = if hand.complaint is some(complaint) {
   complaint
 } else if outing.is_walking {
   words.doing(game.puzzle, game.grown, outing.act)
-} else if hand.grip is some(grip) and grip.tool != :prune {
+} else if hand.grip is some(grip) and grip.tool != :prune and not hand.is_hushed {
   words.limb_facts(game.puzzle, hand.shown, grip.limb)
 } else if outing.ending is some(ending) {
   words.outcome(game.puzzle, game.grown, ending)

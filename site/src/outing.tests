@@ -97,3 +97,18 @@ test "the status line gives the latest news, whether that's the outing's or the 
   wait(500ms)
   expect message(tab) != outcome
 }
+
+fn pinch_from(tab: BrowserTab, at: Vector) {
+  tab.finger_down(canopy(), at.x, at.y)
+  tab.finger_down(canopy(), at.x - 100.0, at.y, finger: 2)
+  tab.finger_move(canopy(), at.x - 150.0, at.y, finger: 2)
+  tab.finger_up(finger: 2)
+  tab.finger_up()
+}
+
+test "a pinch that starts on a bud doesn't end the outing" {
+  tab = open_game()
+  tab.click("Send it out")
+  pinch_from(tab, player.pixel(tab, 213.0, 257.0))
+  expect tab.is_visible("Hurry")
+}

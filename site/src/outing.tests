@@ -112,3 +112,26 @@ test "a pinch that starts on a bud doesn't end the outing" {
   pinch_from(tab, player.pixel(tab, 213.0, 257.0))
   expect tab.is_visible("Hurry")
 }
+
+test "an outing waits while a move is in hand, and goes on if that comes to nothing" {
+  set_time_limit(120s)
+  tab = open_game()
+  win_first_grove(tab)
+  expect comes_to_say(tab, "It reaches over to the fig…")
+
+  // One tool adds a limb to the canopy that's shown, and the other takes away the chameleon's own.
+  (tool, x, y) = each(("twig", 517.0, 159.0), ("prune", 150.0, 185.0))
+  choose(tab, tool)
+  at = player.pixel(tab, x, y)
+  tab.finger_down(canopy(), at.x, at.y)
+  wait(3s)
+  expect has_chameleon(tab, -84.0, 209.0)
+  match each("pinch", "interrupted", "escape", "tab") {
+    "pinch" => tab.finger_down(canopy(), at.x - 100.0, at.y, finger: 2)
+    "interrupted" => tab.cancel_touch()
+    key => tab.press(key)
+  }
+
+  wait(100ms)
+  expect message(tab) == "It reaches over to the fig…" and player.stock(tab) == "1 0 0 0"
+}

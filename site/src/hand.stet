@@ -1,7 +1,6 @@
 // The player's tool, and the move that they're in the middle of.
 import ./aiming { Grip, Tool }
 import ./game
-import ./outing
 import ./rules/canopy { Canopy }
 import ./rules/moves
 import ./rules/survey { Survey }
@@ -52,7 +51,6 @@ pub fn take_hold() {
     return
   }
 
-  outing.carry_home()
   @complaint = none
   @is_hushed = false
   @is_holding = true

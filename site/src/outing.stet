@@ -12,10 +12,13 @@ import ./walk { Act, Walk }
 
 const hurry_factor = 3.5
 
-pub var stroll: Walk? = none
+var latest: Walk? = none
 pub var figure = Figure { place: Vector {} }
 pub var is_hurrying = false
 var swaying = Sway()
+
+// While a move is in hand, the canopy that shows isn't the walk's, so it waits at home.
+pub live stroll: Walk? = if hand.is_holding { none } else { @latest }
 
 pub live act: Act = @stroll?.act() else :rest(trip.home)
 pub live is_walking = @act is not :rest(_)
@@ -32,7 +35,7 @@ live mood: Mood = match (@act, @ending) {
 
 pub fn set_off() {
   hand.let_go()
-  @stroll = Walk(game.grown, game.puzzle.spots)
+  @latest = Walk(game.grown, game.puzzle.spots)
 }
 
 // Sends it out, or changes its pace if it's out already.
@@ -41,7 +44,7 @@ pub fn urge() {
 }
 
 // A walk is only good for the canopy that it was planned in, so any change ends it.
-pub fn carry_home() { @stroll = none }
+pub fn carry_home() { @latest = none }
 
 // The bend of each limb under the chameleon, where it is now.
 pub fn bends() -> List<F64> {
@@ -52,7 +55,7 @@ pub fn bends() -> List<F64> {
 pub fn advance(real_seconds: F64, has_springs: Bool) -> List<Arc> {
   seconds = real_seconds * (if @is_hurrying and @is_walking { hurry_factor } else { 1.0 })
   was_walking = @is_walking
-  if edit @stroll is some(walking) { walking.advance(seconds) }
+  if was_walking and edit @latest is some(walking) { walking.advance(seconds) }
   if was_walking and not @is_walking { hand.hush() }
 
   targets = bends()

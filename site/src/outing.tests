@@ -122,6 +122,7 @@ test "an outing waits while a move is in hand, and goes on if that comes to noth
   // One tool adds a limb to the canopy that's shown, and the other takes away the chameleon's own.
   (tool, x, y) = each(("twig", 517.0, 159.0), ("prune", 150.0, 185.0))
   choose(tab, tool)
+  tab.focus(canopy())
   at = player.pixel(tab, x, y)
   tab.finger_down(canopy(), at.x, at.y)
   wait(3s)

@@ -27,3 +27,10 @@ test "a limb turns by as much as the pointer does, from wherever it was gripped"
   expect grip.move() == :turn(1, 0)
   expect grip.aimed_at(grown, arcs, Vector(160.0, 0.0)).move() == :turn(1, -45)
 }
+
+test "a fork that's gripped close to its joint doesn't jump at the first tremor" {
+  forked = canopy_of([bough(0, 0, 0, 100), shoot(0, :left_prong), shoot(0, :right_prong)])
+  prongs = bending.lay_out(forked, [0.0, 0.0, 0.0])
+  grip = grip_near(forked, prongs, :turn, prongs[2].point_at(0.35), 60.0)
+  expect grip?.aimed_at(forked, prongs, prongs[2].point_at(0.4)).move() == :turn(2, 0)
+}

@@ -1,3 +1,4 @@
+import ./rules/canopy { Limb, Wood }
 import ./rules/samples { bough, canopy_of, shoot }
 
 // A level bough from (0, 0) to (100, 0), and a twig that goes on to (180, 0).
@@ -33,4 +34,16 @@ test "a fork that's gripped close to its joint doesn't jump at the first tremor"
   prongs = bending.lay_out(forked, [0.0, 0.0, 0.0])
   grip = grip_near(forked, prongs, :turn, prongs[2].point_at(0.35), 60.0)
   expect grip?.aimed_at(forked, prongs, prongs[2].point_at(0.4)).move() == :turn(2, 0)
+}
+
+test "wherever wood is gripped, a slide along it doesn't turn it" {
+  wood = each(Wood.twig, Wood.left_prong, Wood.right_prong)
+  turn = each(-12..=12) * 5
+  branch = canopy_of([bough(0, 0, 0, 100), Limb { ..shoot(0, wood), turn }])
+  shape = bending.pose(branch, none)
+  grip = grip_near(branch, shape, :turn, shape[1].point_at(F64(each(2..=10)) / 10.0), 60.0)
+  for tenths in 0..=10 {
+    expect grip?.aimed_at(branch, shape, shape[1].point_at(F64(tenths) / 10.0)).move()
+      == :turn(1, turn)
+  }
 }

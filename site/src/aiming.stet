@@ -86,7 +86,9 @@ pub fn grip_near(grown: Canopy, arcs: [Arc], tool: Tool, point: Vector, radius: 
 
   var grip = Grip(grown, tool, try nearest)
   if tool == :turn {
-    grip.slip = F64(grip.turn) - (grip.bearing(grown, arcs, point) else F64(grip.turn))
+    // A pointer that's too near the joint to have a direction counts as being on the limb.
+    held_at = grip.bearing(grown, arcs, point) else grip.bearing(grown, arcs, arcs[grip.limb].end)
+    if held_at is some(degrees) { grip.slip = F64(grip.turn) - degrees }
   }
 
   grip.aimed_at(grown, arcs, point)

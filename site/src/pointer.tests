@@ -64,3 +64,10 @@ test "the panels fit a small screen, and leave the clearing clear" {
     expect not box.overlaps(clearing)
   }
 }
+
+test "the help button is on the screen of a phone that's 320 pixels wide" {
+  tab = open_game()
+  tab.resize(320, 568)
+  button = tab.bounding_box("How to play")
+  expect button.x + button.width <= 320.0
+}

@@ -5,6 +5,7 @@ import ./player {
 import ./rules/bending
 import ./rules/groves
 import ./rules/moves { Move }
+import ./rules/spoilers
 
 with test_tabs
 
@@ -70,4 +71,22 @@ test "the help button is on the screen of a phone that's 320 pixels wide" {
   tab.resize(320, 568)
   button = tab.bounding_box("How to play")
   expect button.x + button.width <= 320.0
+}
+
+test "every button and each line of the checklist is on the screen, won or not" {
+  set_time_limit(120s)
+  tab = open_game()
+  tab.set_frame_rate(1)
+  for number, answer in spoilers.answers {
+    for played in [answer[..0], answer[..]] {
+      load(tab, number, played)
+      for (width, height) in [(320, 568), (568, 320), (667, 331), (761, 521)] {
+        tab.resize(width, height)
+        for box in tab.bounding_boxes(css("button, .checklist li")) {
+          expect box.x >= 0.0 and box.x + box.width <= F64(width)
+          expect box.y >= 0.0 and box.y + box.height <= F64(height)
+        }
+      }
+    }
+  }
 }

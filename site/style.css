@@ -206,3 +206,14 @@ canvas {
   .tool { width: auto; font-size: 0.7rem }
   .history { justify-content: space-between; gap: 0; width: 100% }
 }
+
+/* The page can't scroll, so on the smallest phones the top panels shrink to fit. */
+@media (max-width: 359px), (max-height: 380px) {
+  .groves button { width: 1.7rem; height: 1.7rem; min-width: 0; min-height: 0; padding: 0 }
+  .checklist li { font-size: 0.7rem; line-height: 1.15 }
+}
+
+@media (max-height: 380px) {
+  .brief h1 { letter-spacing: 0 }
+  .brief p { font-size: 0.72rem; line-height: 1.2 }
+}

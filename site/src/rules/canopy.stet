@@ -167,6 +167,7 @@ const tip_thickness = 7.0
 // This is Leonardo's rule: a limb's cross-section is the sum of those of the tips beyond it.
 pub fn thickness(tips: Int) -> F64 {
   claim if 1 <= tips <= 1000 { (result * result - 49.0 * F64(tips)).abs() <= 0.000001 }
+  claim if 1 <= tips <= 1000 { result > 0.0 }
 
   tip_thickness * F64(tips).sqrt()
 }

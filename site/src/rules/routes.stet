@@ -28,6 +28,7 @@ pub fn route(exits: [List<Size>], from: Size, to: Size) -> List<Size>? {
   }
 
   claim (result is not none) == leads(exits, from, to)
+  claim terminates
 
   var reached: List<Size> = [from]
   var paths: List<List<Size>> = [[from]]
@@ -39,13 +40,26 @@ pub fn route(exits: [List<Size>], from: Size, to: Size) -> List<Size>? {
       reached[i] != to and leads_within(exits, reached[i], reached)
     }
 
+    decreases (unexplored(exits.size, reached[..next]), reached.size - next)
+
     here = reached[next]
     if here == to { return paths[next] }
-    for there in unvisited_exits(exits, here, reached) {
+
+    // Either this perch is explored for the first time, or it adds nothing to the queue.
+    spec before = reached
+    spec is_new = here < exits.size and not before[..next].has(here)
+    proof explores_one_more(exits.size, before, next)
+    prove is_new or leads_within(exits, here, before)
+    fresh = unvisited_exits(exits, here, reached)
+    prove is_new or fresh.size == 0
+    for at, there in fresh {
+      invariant reached == before + fresh[..at]
+
       reached.push(there)
       paths.push(paths[next] + [there])
     }
 
+    prove reached[..next + 1] == before[..next + 1]
     next += 1
   }
 
@@ -54,6 +68,20 @@ pub fn route(exits: [List<Size>], from: Size, to: Size) -> List<Size>? {
   }
 
   none
+}
+
+spec fn unexplored(perch_count: Int, explored: [Size]) -> Int {
+  range_list(0, perch_count).count(perch => not explored.has(perch))
+}
+
+proof fn explores_one_more(perch_count: Size, queue: [Size], next: Int) {
+  require 0 <= next < queue.size
+
+  spec is_new = queue[next] < perch_count and not queue[..next].has(queue[next])
+  claim unexplored(perch_count, queue[..next + 1])
+    == unexplored(perch_count, queue[..next]) - (if is_new { 1 } else { 0 })
+
+  if perch_count > 0 { explores_one_more(perch_count - 1, queue, next) }
 }
 
 fn unvisited_exits(exits: [List<Size>], here: Size, reached: [Size]) -> List<Size> {
@@ -105,6 +133,7 @@ pub fn route_through(exits: [List<Size>], from: Size, stops: [Size], to: Size) -
   }
 
   claim if leads_through(exits, from, stops, to) { result is not none }
+  claim terminates
 
   stop = stops.first() else return route(exits, from, to)
   leg = try route(exits, from, stop)

@@ -54,6 +54,8 @@ pub fn perch_for(seats: [Seat], spot: Spot) -> Size? { seats.find_where(seat => 
 
 // The perches of a walk that wins the grove, if there is one.
 pub fn round_trip(grown: Canopy, spots: [Spot]) -> List<Size>? {
+  claim terminates
+  claim never panics except ["deep recursion"]
   claim if result is some(path) { path.first() == home and path.last() == home }
   claim if result is some(path) {
     every spot in spots {

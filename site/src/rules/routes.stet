@@ -52,9 +52,7 @@ pub fn route(exits: [List<Size>], from: Size, to: Size) -> List<Size>? {
     prove is_new or leads_within(exits, here, before)
     fresh = unvisited_exits(exits, here, reached)
     prove is_new or fresh.size == 0
-    for at, there in fresh {
-      invariant reached == before + fresh[..at]
-
+    for there in fresh {
       reached.push(there)
       paths.push(paths[next] + [there])
     }

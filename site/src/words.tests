@@ -1,6 +1,8 @@
 import ./rules/groves
 import ./rules/steps { Gap }
 import ./rules/survey { Survey }
+import ./rules/samples
+import ./rules/plain_bending
 
 test "a crossing's label points the way that it leads" {
   puzzle = groves.all[0]
@@ -30,4 +32,20 @@ test "an ending names the tree that it can't reach, or the one that it can't lea
 test "it's said to creep through the tree that it's in" {
   puzzle = groves.all[0]
   expect doing(puzzle, puzzle.start, :follow(2, false)) == "The chameleon creeps through the fig…"
+}
+
+test "a perch is said to rise just when the chameleon's weight lifts it" {
+  var rises = 0
+  for seed in 0..200 {
+    (grown, _) = samples.glade(u64(seed))
+    at_rest = plain_bending.perches(grown.limbs, none)
+    for limb, perch in at_rest {
+      is_lifted = plain_bending.perches(grown.limbs, limb)[limb].y < perch.y
+      expect limb_facts(groves.all[4], grown, limb)
+        .contains(if is_lifted { "It rises" } else { "It sinks" })
+      if is_lifted { rises += 1 }
+    }
+  }
+
+  expect rises > 0
 }

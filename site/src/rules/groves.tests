@@ -24,3 +24,6 @@ test "every grove has flies, and they're never in the home tree" {
 expect all.all(puzzle => puzzle.start.limbs.all(limb => limb.wood is :ancient(_)))
 
 expect Set.of(all.map(puzzle => puzzle.name)).size == all.size
+
+// These are the README's. Saved wins are judged by them, so a change gives or takes away stars.
+expect all.map(puzzle => puzzle.par) == [3, 5, 4, 3, 8, 4, 10, 14, 20]

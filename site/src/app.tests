@@ -1,5 +1,10 @@
-import test_tabs { css }
-import ./player { has_chameleon, has_wood, open_game }
+import random
+import test_tabs { css, role, wait }
+import ./player { canopy, has_chameleon, has_wood, load, open_game, pixel }
+import ./rules/spoilers
+import ./rules/moves
+import ./rules/groves
+import ./rules/bending
 
 with test_tabs
 
@@ -15,4 +20,42 @@ test "random use never breaks the page" {
   tab = open_game()
   tab.set_frame_rate(2)
   tab.run_random_steps(60)
+}
+
+const keys: List<Text> = [
+  "1", "2", "3", "4", "5", "6", "left", "right", "enter", "enter", "enter", "g", "escape", "ctrl+z",
+  "ctrl+shift+z",
+]
+
+// Random steps seldom land on a limb. These do, and a limb's number that's stale would panic.
+test "no jumble of drags, keys and outside saves breaks the page" {
+  set_time_limit(180s)
+  tab = open_game()
+  load(tab, 8, spoilers.answers[8])
+  answer = tab.stored(:local, "chameleon-progress")
+  grown = moves.replay(groves.all[8].start, spoilers.answers[8], groves.all[8].stock)
+  places = bending.pose(grown, none).map(arc => pixel(tab, arc.end.x, arc.end.y))
+  var dice = random.new(1), is_down = false
+  tab.point_at(canopy(), places[0].x, places[0].y)
+  for _ in 0..150 {
+    match dice.below(20) {
+      0..=8 => tab.press_in(canopy(), keys[dice.below(keys.size)])
+      9..=13 => {
+        at = places[dice.below(places.size)]
+        tab.point_at(canopy(), at.x, at.y)
+      }
+      14..=18 => {
+        if is_down { tab.pointer_up() } else { tab.pointer_down() }
+        is_down = not is_down
+      }
+      else => {
+        saved = if dice.below(3) == 0 { none } else { answer }
+        tab.store(:local, "chameleon-progress", saved, is_heard: dice.below(2) == 0)
+      }
+    }
+
+    wait(100ms)
+  }
+
+  expect tab.count(role(:alert)) == 0
 }

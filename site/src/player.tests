@@ -67,6 +67,17 @@ pub fn click_at(tab: BrowserTab, x: F64, y: F64) {
   tab.pointer_up()
 }
 
+// Presses at a place in the grove, moves this many pixels to the right, and lets go.
+pub fn drag_from(tab: BrowserTab, x: F64, y: F64, pixels: F64) {
+  at = pixel(tab, x, y)
+  press_at(tab, x, y)
+  tab.point_at(canopy(), at.x + pixels, at.y)
+  tab.pointer_up()
+  wait(200ms)
+}
+
+pub fn pixels_per_mm(tab: BrowserTab) -> F64 { pixel(tab, 1.0, 0.0).x - pixel(tab, 0.0, 0.0).x }
+
 pub fn choose(tab: BrowserTab, tool: Str) { tab.click(css(".tool-{tool}")) }
 pub fn message(tab: BrowserTab) -> Text { tab.texts(css(".message"))[0] }
 

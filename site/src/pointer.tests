@@ -1,6 +1,7 @@
 import test_tabs { css, wait }
 import ./player {
-  canopy, has_chameleon, load, open_game, open_grove, pixel, point, press_at, stock,
+  canopy, choose, click_at, drag_from, has_chameleon, load, open_game, open_grove, pixel,
+  pixels_per_mm, point, press_at, stock,
 }
 import ./rules/bending
 import ./rules/groves
@@ -52,6 +53,29 @@ test "the sky can be dragged to the end of a long vine, to grow it further" {
 
   player.click_at(tab, bud.x, 300.0)
   expect stock(tab) == "27 30 40 12"
+}
+
+test "with Prune, a drag from just above a twig pans, and a wobbly tap cuts" {
+  tab = open_game()
+  load(tab, 0, spoilers.answers[0])
+  choose(tab, "prune")
+  drag_from(tab, 142.0, 65.0, 200.0)
+  slide = 200.0 / pixels_per_mm(tab)
+  expect stock(tab) == "1 0 0 0" and tab.is_visible("Next grove")
+  expect has_chameleon(tab, -84.0 + slide, 209.0)
+  drag_from(tab, 142.0 + slide, 125.0, 2.0)
+  expect stock(tab) == "3 0 0 0"
+}
+
+test "with Fruit, a drag from the home bough pans, and a tap hangs one" {
+  tab = open_game()
+  open_grove(tab, 4)
+  drag_from(tab, -60.0, 211.0, 200.0)
+  slide = 200.0 / pixels_per_mm(tab)
+  expect stock(tab) == "0 0 1 3" and tab.is_disabled("Undo")
+  expect has_chameleon(tab, -84.0 + slide, 209.0)
+  click_at(tab, -60.0 + slide, 211.0)
+  expect stock(tab) == "0 0 1 2"
 }
 
 test "the panels fit a small screen, and leave the clearing clear" {

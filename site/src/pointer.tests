@@ -1,4 +1,5 @@
-import test_tabs { css, wait }
+import test_tabs { BrowserTab, css, wait }
+import ./aiming { Tool }
 import ./player {
   canopy, choose, click_at, drag_from, has_chameleon, load, open_game, open_grove, pixel,
   pixels_per_mm, point, press_at, stock,
@@ -76,6 +77,49 @@ test "with Fruit, a drag from the home bough pans, and a tap hangs one" {
   expect has_chameleon(tab, -84.0 + slide, 209.0)
   click_at(tab, -60.0 + slide, 211.0)
   expect stock(tab) == "0 0 1 2"
+}
+
+// Presses at a pixel, visits each of these offsets from it, and lets go.
+fn stroke(tab: BrowserTab, is_finger: Bool, from: Vector, offsets: [Vector]) {
+  if is_finger {
+    tab.finger_down(canopy(), from.x, from.y)
+    for by in offsets { tab.finger_move(canopy(), from.x + by.x, from.y + by.y) }
+    tab.finger_up()
+  } else {
+    tab.point_at(canopy(), from.x, from.y)
+    tab.pointer_down()
+    for by in offsets { tab.point_at(canopy(), from.x + by.x, from.y + by.y) }
+    tab.pointer_up()
+  }
+
+  wait(100ms)
+}
+
+test "a tool that isn't aimed is used by a tap alone, and a drag pans from anywhere" {
+  set_time_limit(180s)
+  tools = Tool.all.filter(tool => not tool.is_aimed)
+  (tab, tool, is_finger) = (open_game(), tools[each(0..tools.size)], each(false, true))
+  twig: List<Move> = [:place(:twig, 1, 0)]
+  load(tab, 8, twig)
+  choose(tab, tool.name)
+  shape = bending.pose(moves.replay(groves.all[8].start, twig, groves.all[8].stock), none)
+  (young, ancient) = (shape[11].point_at(0.6), shape[1].point_at(0.5))
+  (untouched, away) = (stock(tab), Vector(60.0, 45.0))
+  home = Vector(-84.0, 209.0) + away * (1.0 / pixels_per_mm(tab))
+  for start in [young, ancient, young - Vector(0.0, 60.0), Vector(280.0, 330.0)] {
+    at = pixel(tab, start.x, start.y)
+    stroke(tab, is_finger, at, [away])
+    expect has_chameleon(tab, home.x, home.y) and tab.count(css(".complaint")) == 0
+    stroke(tab, is_finger, at + away, [away * -1.0])
+
+    // A drag that ends where it began is still no tap.
+    stroke(tab, is_finger, at, [away, Vector {}])
+    expect stock(tab) == untouched and tab.is_disabled("Undo")
+  }
+
+  tremor = if is_finger { Vector(6.0, -5.0) } else { Vector(2.0, -2.0) }
+  stroke(tab, is_finger, pixel(tab, young.x, young.y), [tremor])
+  expect stock(tab) != untouched
 }
 
 test "the panels fit a small screen, and leave the clearing clear" {

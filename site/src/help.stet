@@ -24,6 +24,10 @@ pub view HelpButton() {
         </button>
       </header>
       <Rules/>
+      <h3>"Tools"</h3>
+      <p>
+        "Drag to aim Twig, Fork or Turn, and drag the sky to move the view. Tap a limb to use Leaves, Fruit or Prune. With those, a drag moves the view wherever it starts."
+      </p>
       <h3>"Keys"</h3>
       <p>
         "On the canopy, the arrow keys choose a limb and Enter uses the tool. The arrows then aim new wood, and Enter keeps it. Escape drops it. Shift and an arrow move the view."

@@ -14,7 +14,7 @@ const grip_mm = 70.0
 const grip_pixels = 30.0
 
 var pointers = gestures.Pointers.new()
-var began_on_limb = false
+var is_using_tool = false
 pub live is_down = @pointers.count() > 0
 
 // Where the limbs were when one was gripped. Aiming goes by these, so it doesn't chase the sag.
@@ -28,7 +28,8 @@ fn grip_under(event: PointerEvent) -> Grip? {
   aiming.grip_near(game.grown, @arcs, hand.tool, place_of(event), radius)
 }
 
-// One pointer on a limb uses the tool. Any other drag moves the camera.
+// A tap on a limb uses the tool, and so does a drag that aims wood. Any other drag moves the
+// camera.
 pub fn press(event: PointerEvent) {
   if event.button != 0 { return }
   @pointers.press(event)
@@ -36,17 +37,23 @@ pub fn press(event: PointerEvent) {
   if @pointers.count() > 1 { return }
   hand.point(grip_under(event))
   hand.take_hold()
-  @began_on_limb = hand.grip is not none
+  @is_using_tool = hand.grip is not none
 }
 
 pub fn move(event: PointerEvent) {
+  // There's no motion until the pointer has gone further than a tremor would take it.
   motion = @pointers.move(event)
+  if motion is not none and not hand.tool.is_aimed {
+    hand.let_go()
+    @is_using_tool = false
+  }
+
   if not @is_down {
     // If something is held now, the keyboard has it.
     if not hand.is_holding { hand.point(grip_under(event)) }
   } else if hand.is_holding {
     hand.point(hand.grip?.aimed_at(game.grown, @arcs, place_of(event)))
-  } else if motion is some(drag) and (drag.pointer_count > 1 or not @began_on_limb) {
+  } else if motion is some(drag) and (drag.pointer_count > 1 or not @is_using_tool) {
     lens.follow(drag)
   }
 }
@@ -54,7 +61,7 @@ pub fn move(event: PointerEvent) {
 pub fn lift(event: PointerEvent) {
   if not @is_down { return }
   was_tap = @pointers.lift(event)
-  if was_tap and not @began_on_limb { hand.miss() } else { hand.finish() }
+  if was_tap and not @is_using_tool { hand.miss() } else { hand.finish() }
 }
 
 pub fn cancel(event: PointerEvent) {

@@ -49,3 +49,12 @@ test "a perch is said to rise just when the chameleon's weight lifts it" {
 
   expect rises > 0
 }
+
+test "each perch of the largest canopy is said to move as far as the model moves it" {
+  grown = samples.overgrown(1)
+  for limb, perch in plain_bending.perches(grown.limbs, none) {
+    travel = (plain_bending.perches(grown.limbs, limb)[limb].y - perch.y).abs()
+    expect limb_facts(groves.all[8], grown, limb)
+      .ends_with(" {travel.to_fixed(0)} mm under the chameleon.")
+  }
+}

@@ -1,3 +1,5 @@
+import ./groves
+import ./moves { Move }
 import ./plain_bending
 import ./samples { Attempt, Sprout, bough, canopy_of, shoot, thicket }
 
@@ -36,13 +38,33 @@ test "a twig is 80 mm long, and a fork's prongs are 52 mm long and 27 degrees to
   expect unbent[1].end.x.is_near(x, 0.01) and unbent[1].end.y.is_near(y, 0.01)
 }
 
-test "every perch is where the README's model of bending puts it" (attempt: Attempt, place: u8?) {
-  grown = attempt.grown()
-  rider = place.map(number => Size(Int(number) % grown.limbs.size))
+fn check_perches(grown: Canopy, rider: Size?) {
   expected = plain_bending.perches(grown.limbs, rider)
   for i, arc in pose(grown, rider) {
     expect arc.end.x.is_near(expected[i].x, 0.000001) and arc.end.y.is_near(expected[i].y, 0.000001)
   }
+}
+
+test "every perch is where the README's model of bending puts it" (attempt: Attempt, place: u8?) {
+  grown = attempt.grown()
+  check_perches(grown, place.map(number => Size(Int(number) % grown.limbs.size)))
+}
+
+test "the largest canopies bend as the model does, with the chameleon on each perch in turn" {
+  grown = samples.overgrown(u64(each(0..8)))
+  expect grown.limbs.size
+    == groves.all.map(it => it.start.limbs.size + it.stock.twigs + 2 * it.stock.forks).max()
+  check_perches(grown, none)
+  for rider in 0..grown.limbs.size { check_perches(grown, rider) }
+}
+
+test "a twig sinks as far when it's the 66th limb as when it's the 12th" {
+  (puzzle, count) = (groves.all[8], each(0, 27))
+  forks = List.filled_by(count, i => Move.place(:fork, if i == 0 { 3 } else { 10 + 2 * i }, 0))
+  grown = moves.replay(puzzle.start, forks + [:place(:twig, 1, 0)], puzzle.stock)
+  twig = 11 + 2 * count
+  expect grown.limbs.size == twig + 1
+  expect (sag(grown.limbs, twig, rider: twig) - sag(grown.limbs, twig)).is_near(61.2, 0.05)
 }
 
 test "a limb is drawn leaving its start and reaching its end at their true headings" {

@@ -3,7 +3,7 @@ import random
 import ./canopy { Canopy, Limb, Wood }
 import ./grove { Grove }
 import ./groves
-import ./moves { Move }
+import ./moves { Move, Tile }
 import ./plain_bending
 import ./spoilers
 import ./trip { Spot, Treat }
@@ -70,6 +70,23 @@ pub fn Attempt.grown(self) -> Canopy {
   var grown = moves.replay(puzzle.start, answer, puzzle.stock)
   for move in @changes {
     grown = moves.after(grown, aimed_into(grown, move), puzzle.stock) catch _ { continue }
+  }
+
+  grown
+}
+
+// Wild wood with every tile on its trees, which is the largest canopy that any stock allows.
+pub fn overgrown(seed: u64) -> Canopy {
+  puzzle = groves.all[8]
+  var dice = random.new(seed), grown = puzzle.start
+  for tiles in [[Tile.twig, Tile.fork], [Tile.leaves, Tile.fruit]] {
+    while tiles.any(tile => puzzle.stock.left(grown, tile) > 0) {
+      // One seed in four makes a single long branch, and the others make bushier trees.
+      extends_newest = tiles.has(:twig) and dice.below(3) < Int(seed % 4)
+      perch = if extends_newest { grown.limbs.size - 1 } else { dice.below(grown.limbs.size) }
+      move = Move.place(tiles[dice.below(2)], perch, dice.below(25) * 5 - 60)
+      grown = moves.after(grown, move, puzzle.stock) catch _ { continue }
+    }
   }
 
   grown

@@ -1,4 +1,5 @@
 import ./canopy { Limb }
+import ./plain_grove { PlainGrove }
 import ./samples { Sprout, bough, canopy_of, shoot, thicket }
 
 // The upper bough's end sinks from (199, 13) to (178, 91) under the chameleon. The lower one's
@@ -61,4 +62,12 @@ test "the narrowest gap is open just when some crossing is" (sprouts: List<Sprou
   gaps = narrowest_gaps(grown)
   expect gaps.size == 6
   for trees, gap in gaps { expect gap.is_open() == crossed.has(trees) }
+}
+
+test "the largest canopies have just the steps that the plain model allows" {
+  grown = samples.overgrown(u64(each(0..4)))
+  model = PlainGrove(grown.limbs)
+  for from, exits in all_exits(grown) {
+    for to in 0..grown.limbs.size { expect exits.has(to) == model.can_move(from, to) }
+  }
 }

@@ -179,3 +179,13 @@ test "Start over can be undone after a look at another grove, or another tab's m
   tab.click("Undo")
   expect stock(tab) == "2 0 0 0"
 }
+
+test "a twig still grows, and wins, after hundreds or thousands of turns" {
+  tab = open_game()
+  turns = List.filled_by(each(200, 5000), i => Move.turn(6, if i % 2 == 0 { 5 } else { 0 }))
+  load(tab, 0, [Move.place(:twig, 1, 0)] + turns)
+  click_at(tab, 182.0, 121.0)
+  expect stock(tab) == "1 0 0 0" and tab.is_visible("Next grove")
+  tab.reload()
+  expect stock(tab) == "1 0 0 0" and tab.is_visible("Next grove")
+}

@@ -76,6 +76,13 @@ spec fn replaced(limbs: [Limb], at: Size, limb: Limb) -> [Limb] {
   if at < limbs.size { limbs[..at] + [limb] + limbs[at + 1..] } else { limbs }
 }
 
+// One more move always has the effect that it would have if it were played by itself.
+pub spec fn replayed(start: Canopy, played: [Move], stock: Stock) -> Canopy {
+  last = played.last() else return start
+  before = replayed(start, played[..played.size - 1], stock)
+  moves.after(before, last, stock) catch _ { before }
+}
+
 pub spec fn is_in_stock(grown: Canopy, stock: Stock) -> Bool {
   grown.limbs.count(limb => limb.wood == :twig) <= stock.twigs
     and grown.limbs.count(limb => limb.wood == :left_prong) <= stock.forks

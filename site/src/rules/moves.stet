@@ -1,7 +1,7 @@
 // What the player can do to a canopy, and the tiles that it costs.
 import json { Json }
 import ./canopy { Canopy, Limb, Wood }
-import ./move_rules { is_all_ancient, is_allowed, is_grown_from, is_in_stock, is_outcome }
+import ./move_rules { is_all_ancient, is_allowed, is_grown_from, is_in_stock, is_outcome, replayed }
 
 pub type Tile = twig | fork | leaves | fruit
 pub Tile is Json
@@ -69,6 +69,9 @@ pub fn after(grown: Canopy, move: Move, stock: Stock) -> Canopy {
 // Saved moves may have been edited by hand, so any that the rules refuse are left out.
 pub fn replay(take start: Canopy, moves: [Move], stock: Stock) -> Canopy {
   claim never panics except ["deep recursion"]
+
+  // It makes every move that's allowed, in order, however many there are.
+  claim result == replayed(old start, moves, stock)
 
   // No game, however long, overdraws the stock or harms the ancient wood.
   claim if is_in_stock(old start, stock) { is_in_stock(result, stock) }

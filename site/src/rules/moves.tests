@@ -1,3 +1,4 @@
+import ./groves
 import ./samples { Attempt, aimed_into, bough, canopy_of, shoot }
 
 const stock = Stock { twigs: 3, forks: 2, leaves: 2, fruit: 1 }
@@ -45,6 +46,13 @@ test "every kind of tile counts toward a star, and a fork counts once" {
 test "a replay leaves out a move that's refused, and goes on" {
   moves: List<Move> = [:place(:twig, 0, 0), :prune(9), :place(:twig, 1, 0)]
   expect replay(start, moves, stock) == play([moves[0], moves[2]])
+}
+
+test "a replay makes the last move of a long game, in the largest canopy" {
+  (full, plenty) = (samples.overgrown(0), groves.all[8].stock)
+  turns = List.filled_by(5000, i => Move.turn(11 + i % 100, i % 7))
+  grown = replay(full, turns + [:turn(110, 60)], plenty)
+  expect grown.limbs[110].turn == 60 and grown.limbs[11..109].all(limb => 0 <= limb.turn < 7)
 }
 
 test "no moves overdraw the stock, split a fork or harm ancient wood" (moves: List<Move>) {

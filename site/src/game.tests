@@ -1,6 +1,7 @@
 import test_tabs { BrowserTab, css, wait }
 import ./player {
-  choose, click_at, crossings, load, open_game, open_grove, press_at, spots, stock, win_first_grove,
+  choose, click_at, crossings, load, notices, open_game, open_grove, press_at, spots, stock,
+  win_first_grove,
 }
 import ./rules/spoilers
 
@@ -108,6 +109,24 @@ test "a grove can be won in a browser that won't save" {
   tab.set_storage_full(true)
   win_first_grove(tab)
   expect tab.is_visible("Next grove") and tab.is_visible("1. First reach, thrifty")
+}
+
+test "once there's room, the next move saves the twig and the star, and keeps another tab's work" {
+  tab = open_game()
+  tab.resize(390, 800)
+  tab.set_storage_full(true)
+  click_at(tab, 102.0, 123.0)
+  expect notices(tab)[0].starts_with("Your changes couldn't be saved on this device.")
+  tab.set_storage_full(false)
+  other = open_game()
+  open_grove(other, 2)
+  click_at(other, -84.0, 209.0)
+  click_at(tab, 182.0, 121.0)
+  expect notices(tab) == []
+  tab.reload()
+  expect stock(tab) == "5 0 1 0" and tab.is_visible("1. First reach, thrifty")
+  open_grove(tab, 1)
+  expect stock(tab) == "1 0 0 0"
 }
 
 // The rules' own tests run as native code, and this runs them as the page's JavaScript.

@@ -1,6 +1,6 @@
 // Steps for the page's tests, which take places in the grove's own millimeters.
 import json
-import test_tabs { BrowserTab, TestColor, css, open_tab, wait }
+import test_tabs { BrowserTab, TestColor, css, open_tab, role, wait }
 import ./camera { Clearing }
 import ./progress { Progress }
 import ./rules/groves
@@ -91,5 +91,6 @@ pub fn win_first_grove(tab: BrowserTab) {
 
 // Groves are numbered from 1 here, as they are on the page.
 pub fn open_grove(tab: BrowserTab, number: Int) { tab.click(css(".grove", text: "{number}")) }
+pub fn notices(tab: BrowserTab) -> List<Text> { tab.texts(role(:alert)) }
 pub fn spots(tab: BrowserTab) -> List<Text> { tab.texts(css(".checklist li")) }
 pub fn crossings(tab: BrowserTab) -> List<Text> { tab.texts(css(".crossings li")) }

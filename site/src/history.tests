@@ -1,9 +1,7 @@
 // Undo and Redo against a model, in two groves that another tab is playing too.
-import json
 import random
-import test_tabs { BrowserTab, wait }
-import ./player { canopy, open_game, open_grove, stock }
-import ./progress { Progress }
+import test_tabs { wait }
+import ./player { grow_by_keys, open_game, open_grove, replant, stock }
 import ./rules/groves
 
 with test_tabs
@@ -13,19 +11,6 @@ data Timeline { earlier: List<Int> = [], now: Int = 0, later: List<Int> = [] }
 
 fn Timeline.go_to(edit self, twigs: Int) {
   self = Timeline { earlier: @earlier + [@now], now: twigs }
-}
-
-fn grow(tab: BrowserTab) {
-  for key in ["right", "enter", "enter"] { tab.press_in(canopy(), key) }
-}
-
-// Saves one twig as another tab would. The move that's refused makes each such list a new one.
-fn replant(tab: BrowserTab, grove: Size, step: Size, is_heard: Bool) {
-  var saved = progress.from_text(tab.stored(:local, "chameleon-progress") else "") else Progress()
-  name = groves.all[grove].name
-  expect saved.replace_moves(name, saved.moves_in(name), [:place(:twig, 1, 0), :prune(99 + step)])
-  tab.store(:local, "chameleon-progress", json.encode(saved), is_heard: is_heard)
-  wait(100ms)
 }
 
 test "a grove keeps its Undo and Redo until another tab changes that very grove" {
@@ -39,7 +24,7 @@ test "a grove keeps its Undo and Redo until another tab changes that very grove"
     grove = if dice.below(3) == 0 { here } else { there }
     match dice.below(10) {
       0..=2 => {
-        grow(tab)
+        grow_by_keys(tab)
         timelines[here].go_to(timelines[here].now + 1)
       }
       3 | 4 => {
@@ -62,7 +47,7 @@ test "a grove keeps its Undo and Redo until another tab changes that very grove"
       }
       8 => {
         replant(tab, grove, step, false)
-        grow(tab)
+        grow_by_keys(tab)
         timelines[here].go_to(timelines[here].now + 1)
         timelines[grove] = Timeline { now: 1 }
       }

@@ -26,6 +26,20 @@ pub fn load(tab: BrowserTab, number: Size, moves_made: [Move]) {
   wait(300ms)
 }
 
+pub fn saved_in(tab: BrowserTab) -> Progress {
+  json.decode<Progress>(tab.stored(:local, "chameleon-progress") else "\{}")
+}
+
+// Saves one twig as another tab would. Its turns make each step's list a new one.
+pub fn replant(tab: BrowserTab, grove: Size, step: Size, is_heard: Bool) {
+  var saved = saved_in(tab)
+  name = groves.all[grove].name
+  planted = [Move.place(:twig, 1, 0)] + List.filled(step + 1, Move.turn(groves.all[grove].start.limbs.size, 0))
+  expect saved.replace_moves(name, saved.moves_in(name), planted)
+  tab.store(:local, "chameleon-progress", json.encode(saved), is_heard: is_heard)
+  wait(100ms)
+}
+
 // Where a place in the grove is on the screen, as long as nobody has zoomed.
 pub fn pixel(tab: BrowserTab, x: F64, y: F64) -> Vector {
   heading = tab.texts(css(".brief h2"))[0]
@@ -83,6 +97,10 @@ pub fn message(tab: BrowserTab) -> Text { tab.texts(css(".message"))[0] }
 
 // The twigs, forks, leaves and fruit that are left, as in "3 0 0 0".
 pub fn stock(tab: BrowserTab) -> Text { tab.texts(css(".count")).join(" ") }
+
+pub fn grow_by_keys(tab: BrowserTab) {
+  for key in ["right", "enter", "enter"] { tab.press_in(canopy(), key) }
+}
 
 pub fn win_first_grove(tab: BrowserTab) {
   click_at(tab, 102.0, 123.0)

@@ -4,6 +4,7 @@ import ./game
 import ./rules/grove { Grove }
 import ./rules/groves
 import ./rules/moves
+import ./saving
 import ./words
 
 pub view Brief() {
@@ -36,7 +37,7 @@ fn medal_for(puzzle: Grove, fewest_tiles: Int?) -> Medal {
 
 pub view GroveButtons() {
   for number, puzzle in groves.all key number {
-    medal = medal_for(puzzle, game.fewest_tiles.get(puzzle.name))
+    medal = medal_for(puzzle, saving.shown.fewest_tiles(puzzle.name))
     <button
       class="plain grove medal-{medal.name}"
       aria-label="{number + 1}. {puzzle.name}, {medal.name}"

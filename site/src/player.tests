@@ -19,7 +19,7 @@ pub fn open_game() -> BrowserTab {
 // Reloads the page on a grove that has had these moves. Groves are numbered from 0 here.
 pub fn load(tab: BrowserTab, number: Size, moves_made: [Move]) {
   var saved = Progress()
-  expect saved.replace_moves(groves.all[number].name, [], moves_made)
+  saved.set_moves(groves.all[number].name, moves_made)
   tab.store(:local, "chameleon-progress", json.encode(saved))
   tab.store(:local, "chameleon-grove", "{number}")
   tab.reload()
@@ -33,9 +33,8 @@ pub fn saved_in(tab: BrowserTab) -> Progress {
 // Saves one twig as another tab would. Its turns make each step's list a new one.
 pub fn replant(tab: BrowserTab, grove: Size, step: Size, is_heard: Bool) {
   var saved = saved_in(tab)
-  name = groves.all[grove].name
   planted = [Move.place(:twig, 1, 0)] + List.filled(step + 1, Move.turn(groves.all[grove].start.limbs.size, 0))
-  expect saved.replace_moves(name, saved.moves_in(name), planted)
+  saved.set_moves(groves.all[grove].name, planted)
   tab.store(:local, "chameleon-progress", json.encode(saved), is_heard: is_heard)
   wait(100ms)
 }

@@ -14,21 +14,7 @@ pub fn Progress.new() -> Progress { Progress {} }
 
 pub fn Progress.moves_in(self, grove: Str) -> List<Move> { @played.get(grove) else [] }
 
-// `seen` is the list that the player was looking at. Returns whether it was replaced.
-pub fn Progress.replace_moves(edit self, grove: Str, seen: [Move], wanted: [Move]) -> Bool {
-  // Nobody saves over moves that they haven't seen, or changes another grove or a star.
-  claim result == (old @moves_in(grove) == seen)
-  claim if result { @moves_in(grove) == wanted } else { identical(self, old self) }
-  claim every other: Text {
-    other == grove or @moves_in(other) == (old self).moves_in(other)
-  }
-
-  claim identical(@fewest_tiles, old @fewest_tiles)
-
-  if @moves_in(grove) != seen { return false }
-  @played[grove] = wanted
-  true
-}
+pub fn Progress.set_moves(edit self, grove: Str, wanted: [Move]) { @played[grove] = wanted }
 
 pub fn Progress.record_win(edit self, grove: Str, tiles: Int) {
   // The best win is kept, so no star is ever taken away.

@@ -1,6 +1,8 @@
 import random
 import test_tabs { BrowserTab }
-import ./player { grow_by_keys, notices, open_game, open_grove, replant, saved_in, stock }
+import ./player {
+  grow_by_keys, notices, open_game, open_grove, replant, saved_in, stock, win_first_grove,
+}
 import ./rules/groves
 
 with test_tabs
@@ -15,7 +17,7 @@ test "as storage fills and empties, each move that has room saves all that nobod
   tab = open_game()
   tab.set_frame_rate(1)
   var dice = random.new(2), here = 7, there = 8, rescues = 0
-  var shown = List.filled(groves.all.size, 0), kept = List.filled(groves.all.size, 0)
+  var grown = List.filled(groves.all.size, 0), kept = List.filled(groves.all.size, 0)
   open_grove(tab, here + 1)
   for step in 0..70 {
     match dice.below(8) {
@@ -27,28 +29,43 @@ test "as storage fills and empties, each move that has room saves all that nobod
         grove = if dice.below(2) == 0 { here } else { there }
         tab.set_storage_full(false)
         replant(tab, grove, step, true)
-        (shown[grove], kept[grove]) = (1, 1)
+        (grown[grove], kept[grove]) = (1, 1)
       }
       roll => {
         tab.set_storage_full(false)
         if roll == 3 {
           replant(tab, there, step, false)
-          (shown[there], kept[there]) = (1, 1)
+          (grown[there], kept[there]) = (1, 1)
         }
 
         is_full = dice.below(2) == 0
-        if not is_full and shown[there] != kept[there] { rescues += 1 }
+        if not is_full and grown[there] != kept[there] { rescues += 1 }
         tab.set_storage_full(is_full)
         grow_by_keys(tab)
-        shown[here] += 1
-        if not is_full { kept = copy shown }
+        grown[here] += 1
+        if not is_full { kept = copy grown }
         expect notices(tab).is_empty() != is_full
       }
     }
 
-    expect stock(tab).starts_with("{groves.all[here].stock.twigs - shown[here]} ")
+    expect stock(tab).starts_with("{groves.all[here].stock.twigs - grown[here]} ")
     expect [here, there].all(grove => saved_twigs(tab, grove) == kept[grove])
   }
 
   expect rescues > 0
+}
+
+test "if both tabs changed a grove, the saved canopy stands, and the unsaved star is kept" {
+  tab = open_game()
+  tab.set_storage_full(true)
+  win_first_grove(tab)
+  tab.set_storage_full(false)
+  is_heard = each(true, false)
+  replant(tab, 0, 0, is_heard)
+  if is_heard { open_grove(tab, 2) }
+  grow_by_keys(tab)
+  expect notices(tab) == []
+  tab.reload()
+  open_grove(tab, 1)
+  expect stock(tab) == "2 0 0 0" and tab.is_visible("1. First reach, thrifty")
 }

@@ -1,0 +1,52 @@
+// Keeps this tab's work in the browser, and holds on to it while there's no room there.
+import json
+import storage
+import ./progress { Progress }
+import ./rules/moves { Move }
+import ./session { Session }
+
+pub const save_key = "chameleon-progress"
+
+// This is only written to, since a slot whose save has failed stops hearing of other tabs.
+live progress_slot = storage.slot(save_key, Progress(), from_text: progress.from_text)
+live grove_slot = storage.slot("chameleon-grove", 0)
+pub live last_opened = @grove_slot.value
+
+var text_last_seen = Storage.get(:local, save_key)
+pub var shown = Session(read(@text_last_seen))
+
+fn read(text: Str?) -> Progress { progress.from_text(text else "") else Progress() }
+
+pub fn catch_up() {
+  text = Storage.get(:local, save_key)
+  if text == @text_last_seen { return }
+  @shown.catch_up(read(text))
+  @text_last_seen = text
+}
+
+// A tab that was frozen may not have heard of another's moves. If so, it shows those and returns
+// false.
+pub fn replace_moves(grove: Str, wanted: [Move]) -> Bool {
+  seen = @shown.moves_in(grove)
+  catch_up()
+  is_replaced = @shown.replace_moves(grove, seen, wanted)
+  save()
+  is_replaced
+}
+
+pub fn record_win(grove: Str, tiles: Int) {
+  catch_up()
+  @shown.record_win(grove, tiles)
+  save()
+}
+
+pub fn remember_grove(number: Size) { @grove_slot.set(number) }
+
+fn save() {
+  if @grove_slot.has_failed { @grove_slot.set(@last_opened) }
+  whole = @shown.to_save()
+  @progress_slot.set(whole)
+  if @progress_slot.has_failed { return }
+  @shown = Session(whole)
+  @text_last_seen = json.encode(whole)
+}

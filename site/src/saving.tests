@@ -1,5 +1,5 @@
 import random
-import test_tabs { BrowserTab }
+import test_tabs { BrowserTab, css, role }
 import ./player {
   grow_by_keys, notices, open_game, open_grove, replant, saved_in, stock, win_first_grove,
 }
@@ -68,4 +68,13 @@ test "if both tabs changed a grove, the saved canopy stands, and the unsaved sta
   tab.reload()
   open_grove(tab, 1)
   expect stock(tab) == "2 0 0 0" and tab.is_visible("1. First reach, thrifty")
+}
+
+test "on a phone, the notice about saving leaves the tools and Send it out clear" {
+  tab = open_game()
+  tab.resize(390, 800)
+  tab.set_storage_full(true)
+  player.click_at(tab, 102.0, 123.0)
+  notice = tab.bounding_box(role(:alert))
+  expect not tab.bounding_boxes(css(".tray button")).any(button => button.overlaps(notice))
 }

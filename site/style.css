@@ -166,6 +166,33 @@ canvas {
 
 .clearing > * { pointer-events: auto }
 
+/* Notices hang from the top of the clearing, and stop short of the zoom buttons at its foot. */
+.notice-board {
+  position: absolute;
+  inset: 0 0.4rem auto;
+  width: fit-content;
+  max-width: 40rem;
+  max-height: calc(100% - 2.6rem);
+  margin: 0 auto;
+  overflow-y: auto;
+  font-size: 0.85rem;
+}
+
+.notice-board :is([role="alert"], [role="status"]) {
+  display: flex;
+  align-items: center;
+  justify-content: space-between;
+  gap: 0.4rem;
+  margin: 0.15rem 0 0;
+  padding: 0.25rem 0.3rem 0.25rem 0.6rem;
+  border-radius: var(--radius);
+  background: var(--amber);
+  color: #3b2300;
+  line-height: 1.2;
+}
+
+.notice-board button { flex: none; margin: 0; padding: 0 0.5rem; background: var(--shade); color: var(--cream); font-size: inherit }
+
 @media (max-width: 1150px) {
   main { grid-template-rows: 10rem minmax(0, 1fr) 8.25rem }
   .checklist { display: grid; grid-template-columns: auto auto; white-space: nowrap }
@@ -192,6 +219,7 @@ canvas {
   .checklist small { font-size: 0.7rem }
   .tray { flex-wrap: wrap; justify-content: space-between; width: 100% }
   .send { height: 2.5rem }
+  .notice-board { font-size: 0.72rem }
 }
 
 /* On its side, they go to the left and right. */

@@ -33,7 +33,8 @@ pub fn saved_in(tab: BrowserTab) -> Progress {
 // Saves one twig as another tab would. Its turns make each step's list a new one.
 pub fn replant(tab: BrowserTab, grove: Size, step: Size, is_heard: Bool) {
   var saved = saved_in(tab)
-  planted = [Move.place(:twig, 1, 0)] + List.filled(step + 1, Move.turn(groves.all[grove].start.limbs.size, 0))
+  planted = [Move.place(:twig, 1, 0)]
+    + List.filled(step + 1, Move.turn(groves.all[grove].start.limbs.size, 0))
   saved.set_moves(groves.all[grove].name, planted)
   tab.store(:local, "chameleon-progress", json.encode(saved), is_heard: is_heard)
   wait(100ms)

@@ -33,7 +33,10 @@ pub fn Session.replace_moves(edit self, grove: Str, seen: [Move], wanted: [Move]
   // Nobody replaces moves that they haven't seen, or changes another grove or a star.
   claim result == (old @moves_in(grove) == seen)
   claim if result { @moves_in(grove) == wanted } else { identical(self, old self) }
-  claim every other: Text { other == grove or @moves_in(other) == (old self).moves_in(other) }
+  claim every other: Text {
+    other == grove or @moves_in(other) == (old self).moves_in(other)
+  }
+
   claim every name: Text { @fewest_tiles(name) == (old self).fewest_tiles(name) }
 
   if @moves_in(grove) != seen { return false }
@@ -43,7 +46,10 @@ pub fn Session.replace_moves(edit self, grove: Str, seen: [Move], wanted: [Move]
 
 pub fn Session.record_win(edit self, grove: Str, tiles: Int) {
   claim @fewest_tiles(grove) == best_of(old @fewest_tiles(grove), tiles)
-  claim every other: Text { other == grove or @fewest_tiles(other) == (old self).fewest_tiles(other) }
+  claim every other: Text {
+    other == grove or @fewest_tiles(other) == (old self).fewest_tiles(other)
+  }
+
   claim every name: Text { @moves_in(name) == (old self).moves_in(name) }
 
   @unsaved_wins[grove] = min(@unsaved_wins.get(grove) else tiles, tiles)

@@ -6,6 +6,7 @@ import ./game
 import ./hand
 import ./keyboard
 import ./lens
+import ./notice_board { NoticeBoard }
 import ./outing
 import ./paint/backdrop
 import ./paint/brush
@@ -62,6 +63,7 @@ pub view Stage() {
     on.pointerleave={pointer.leave()}
   ></canvas>
   <div class="clearing" on.mount={ResizeObserver(_ => measure(element)).observe(element)}>
+    <NoticeBoard/>
     <buttons.Buttons can_zoom_in={lens.can_zoom_in} can_zoom_out={true} on.zoom={lens.zoom(value)}/>
   </div>
 }

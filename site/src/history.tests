@@ -1,4 +1,3 @@
-// Undo and Redo against a model, in two groves that another tab is playing too.
 import random
 import test_tabs { wait }
 import ./player { grow_by_keys, open_game, open_grove, replant, stock }
@@ -73,3 +72,35 @@ test "another tab's move in another grove neither drops a twig nor ends an outin
   replant(tab, 8, 1, true)
   expect stock(tab) == "2 0 0 0" and tab.is_visible("Hurry")
 }
+
+test "the steps agree with a model that keeps whole lists" (changes: List<Change>) {
+  var history = History(), played = List<Move>()
+  var versions: List<List<Move>> = [[]], at = 0
+  for change in changes {
+    history = json.decode<History>(json.encode(history))
+    history.make(change, edit played)
+    match change {
+      :undo => at = max(at - 1, 0)
+      :redo => at = min(at + 1, versions.size - 1)
+      else => {
+        versions.truncate(at + 1)
+        versions.push(if change is :play(move) { versions[at] + [move] } else { [] })
+        at += 1
+      }
+    }
+
+    expect played == versions[at]
+    expect history.can_undo(played) == (at > 0)
+      and history.can_redo(played) == (at + 1 < versions.size)
+  }
+}
+
+test "the latest 1,000 steps can be undone, and take little room" {
+  var history = History(), played = List<Move>()
+  for _ in 0..1200 { history.make(:play(:turn(6, 5)), edit played) }
+  expect json.encode(history).size < 30_000
+  while history.can_undo(played) { history.make(:undo, edit played) }
+  expect played.size == 200
+}
+
+expect not History { earlier: [Step { kept: 1, added: [] }] }.can_undo([])

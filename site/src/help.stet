@@ -28,6 +28,10 @@ pub view HelpButton() {
       <p>
         "Drag to aim Twig, Fork or Turn, and drag the sky to move the view. Tap a limb to use Leaves, Fruit or Prune. With those, a drag moves the view wherever it starts."
       </p>
+      <h3>"Saving"</h3>
+      <p>
+        "Each grove is saved in this browser with its Undo and Redo, so even Start over can be undone after a reload. A tab loses a grove's Undo and Redo when another tab changes that grove. If there's no room to save, keep this tab open, make room, and make another move."
+      </p>
       <h3>"Keys"</h3>
       <p>
         "On the canopy, the arrow keys choose a limb and Enter uses the tool. The arrows then aim new wood, and Enter keeps it. Escape drops it. Shift and an arrow move the view."

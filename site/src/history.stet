@@ -26,32 +26,28 @@ spec fn leads(steps: [Step], from: [Move], to: [Move]) -> Bool {
   steps.last() is some(step) and step.kept <= from.size and from[..step.kept] + step.added == to
 }
 
-pub fn History.make(edit self, change: Change, edit played: List<Move>) {
+// The history and the moves after a change.
+pub fn History.after(self, change: Change, was: [Move]) -> (History, List<Move>) {
   claim match change {
-    :play(move) => played == old played + [move] and @later.is_empty()
-    :start_over => played.is_empty() and @later.is_empty()
-    :undo => if old @can_undo(played) {
-      leads(old @earlier, old played, played)
-    } else {
-      played == old played
-    }
-    :redo => if old @can_redo(played) {
-      leads(old @later, old played, played)
-    } else {
-      played == old played
-    }
+    :play(move) => result.1 == was + [move] and result.0.later.is_empty()
+    :start_over => result.1.is_empty() and result.0.later.is_empty()
+    :undo => if @can_undo(was) { leads(@earlier, was, result.1) } else { result.1 == was }
+    :redo => if @can_redo(was) { leads(@later, was, result.1) } else { result.1 == was }
   }
 
   // Whatever has just been done can be taken back exactly.
-  claim played == old played
-    or leads(if change == :undo { @later } else { @earlier }, played, old played)
+  claim result.1 == was
+    or leads(if change == :undo { result.0.later } else { result.0.earlier }, result.1, was)
 
+  var steps = self, played: List<Move> = was
   match change {
-    :play(move) => @record(Step { kept: played.size, added: [move] }, edit played)
-    :start_over => @record(Step { kept: 0, added: [] }, edit played)
-    :undo => retrace(edit @earlier, edit @later, edit played)
-    :redo => retrace(edit @later, edit @earlier, edit played)
+    :play(move) => steps.record(Step { kept: was.size, added: [move] }, edit played)
+    :start_over => steps.record(Step { kept: 0, added: [] }, edit played)
+    :undo => retrace(edit steps.earlier, edit steps.later, edit played)
+    :redo => retrace(edit steps.later, edit steps.earlier, edit played)
   }
+
+  (steps, played)
 }
 
 fn History.record(edit self, step: Step, edit played: List<Move>) {

@@ -1,12 +1,15 @@
 // What's saved in the browser.
 import json { Json }
+import ./history { History }
 import ./rules/moves { Move }
 
-// Both of these are filed under a grove's name.
+// All of these are filed under a grove's name.
 pub type Progress {
   played: Map<Text, List<Move>> = Map(),
   pub readonly fewest_tiles: Map<Text, Int> = Map(),
+  pub readonly histories: Map<Text, History> = Map(),
 }
+  claim every grove, _ in @histories { @played.has(grove) }
 
 pub Progress is Json
 
@@ -14,7 +17,10 @@ pub fn Progress.new() -> Progress { Progress {} }
 
 pub fn Progress.moves_in(self, grove: Str) -> List<Move> { @played.get(grove) else [] }
 
-pub fn Progress.set_moves(edit self, grove: Str, wanted: [Move]) { @played[grove] = wanted }
+pub fn Progress.set_moves(edit self, grove: Str, wanted: [Move], steps: History = History()) {
+  @played[grove] = wanted
+  @histories[grove] = steps
+}
 
 pub fn Progress.record_win(edit self, grove: Str, tiles: Int) {
   // The best win is kept, so no star is ever taken away.
@@ -38,7 +44,13 @@ fn salvaged(text: Str) -> Progress? {
   var kept = Progress {}
   for grove in members(saved.at("played")) {
     entries = grove.value.as_list() else continue
-    kept.played[grove.name] = entries.filter_map(entry => json.try_decode<Move>(entry.json()))
+    read = entries.map(entry => json.try_decode<Move>(entry.json()))
+    kept.played[grove.name] = read.filter_map(move => move)
+
+    // The steps count moves, so they're no good once one is missing.
+    if read.has(none) { continue }
+    steps = saved.at("histories").get(grove.name) else continue
+    kept.histories[grove.name] = json.try_decode<History>(steps.json()) else continue
   }
 
   for grove in members(saved.at("fewest_tiles")) {

@@ -16,28 +16,45 @@ const junk: List<Text> = [
   `{"place":["twig",1,-61]}`,
 ]
 
-test "a bad entry anywhere in a save costs only itself" (saved: Progress, grove: u8, at: u8) {
+test "a bad entry anywhere in a save costs only itself, and the Undo of any moves" (
+  saved: Progress,
+  grove: u8,
+  at: u8,
+) {
   bad = json.Tree.read_json(junk[each(0..junk.size)]) else panic("the junk is JSON")
   not_a_map: json.Tree = if bad is :object(_) { :list([bad]) } else { bad }
   var damaged = json.Tree.read_json(json.encode(saved)) else panic("a save is JSON")
   var expected = saved
   names = saved.played.keys() + saved.fewest_tiles.keys() + ["another"]
   name = names[Int(grove) % names.size]
-  match each("move", "canopy", "star", "canopies", "stars") {
-    "move" => _ = damaged.edit_at(["played", name], list => {
-      if edit list is :list(items) { items.insert(Int(at) % (items.size + 1), bad) }
-    })
+  match each("move", "canopy", "star", "history", "canopies", "histories", "stars") {
+    "move" => {
+      _ = damaged.edit_at(["played", name], list => {
+        if edit list is :list(items) { items.insert(Int(at) % (items.size + 1), bad) }
+      })
+
+      _ = expected.histories.swap_remove(name)
+    }
     "canopy" => {
       expect damaged.put_at(["played", name], bad)
+      _ = expected.histories.swap_remove(name)
       _ = expected.played.swap_remove(name)
     }
     "star" => {
       expect damaged.put_at(["fewest_tiles", name], bad)
       _ = expected.fewest_tiles.swap_remove(name)
     }
+    "history" => {
+      expect damaged.put_at(["histories", name], not_a_map)
+      _ = expected.histories.swap_remove(name)
+    }
+    "histories" => {
+      expect damaged.put("histories", not_a_map)
+      expected.histories = Map()
+    }
     "canopies" => {
       expect damaged.put("played", not_a_map)
-      expected.played = Map()
+      expected = Progress { fewest_tiles: saved.fewest_tiles }
     }
     else => {
       expect damaged.put("fewest_tiles", not_a_map)

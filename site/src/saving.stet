@@ -1,8 +1,8 @@
 // Keeps this tab's work in the browser, and holds on to it while there's no room there.
 import json
 import storage
+import ./history { Change }
 import ./progress { Progress }
-import ./rules/moves { Move }
 import ./session { Session }
 
 pub const save_key = "chameleon-progress"
@@ -26,12 +26,12 @@ pub fn catch_up() {
 
 // A tab that was frozen may not have heard of another's moves. If so, it shows those and returns
 // false.
-pub fn replace_moves(grove: Str, wanted: [Move]) -> Bool {
+pub fn make(change: Change, grove: Str) -> Bool {
   seen = @shown.moves_in(grove)
   catch_up()
-  is_replaced = @shown.replace_moves(grove, seen, wanted)
+  is_made = @shown.make(change, grove, seen)
   save()
-  is_replaced
+  is_made
 }
 
 pub fn record_win(grove: Str, tiles: Int) {
@@ -47,6 +47,6 @@ fn save() {
   whole = @shown.to_save()
   @progress_slot.set(whole)
   if @progress_slot.has_failed { return }
-  @shown = Session(whole)
+  @shown.mark_saved()
   @text_last_seen = json.encode(whole)
 }

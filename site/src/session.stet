@@ -1,4 +1,5 @@
 // What one tab shows, which is the save as it last saw it, and its own work that isn't there yet.
+import ./history { Change, History }
 import ./progress { Progress }
 import ./rules/moves { Move }
 
@@ -7,13 +8,17 @@ pub type Session {
   saved: Progress,
   unsaved_moves: Map<Text, List<Move>> = Map(),
   unsaved_wins: Map<Text, Int> = Map(),
+  // These began as the save's, and have none of the steps that other tabs have taken since.
+  histories: Map<Text, History>,
 }
 
-pub fn Session.new(saved: Progress) -> Session { Session { saved } }
+pub fn Session.new(saved: Progress) -> Session { Session { saved, histories: saved.histories } }
 
 pub fn Session.moves_in(self, grove: Str) -> List<Move> {
   @unsaved_moves.get(grove) else @saved.moves_in(grove)
 }
+
+pub fn Session.history_in(self, grove: Str) -> History { @histories.get(grove) else History() }
 
 pub fn Session.fewest_tiles(self, grove: Str) -> Int? {
   best_of(@saved.fewest_tiles.get(grove), @unsaved_wins.get(grove))
@@ -28,19 +33,21 @@ fn best_of(one: Int?, other: Int?) -> Int? {
   min(tiles, other else tiles)
 }
 
-// `seen` is the list that the player was looking at. Returns whether it was replaced.
-pub fn Session.replace_moves(edit self, grove: Str, seen: [Move], wanted: [Move]) -> Bool {
+// `seen` is the list that the player was looking at. Returns whether the change was made.
+pub fn Session.make(edit self, change: Change, grove: Str, seen: [Move]) -> Bool {
   // Nobody replaces moves that they haven't seen, or changes another grove or a star.
   claim result == (old @moves_in(grove) == seen)
-  claim if result { @moves_in(grove) == wanted } else { identical(self, old self) }
+  claim if result { (@history_in(grove), @moves_in(grove)) == (old @history_in(grove)).after(change, seen) } else { identical(self, old self) }
   claim every other: Text {
-    other == grove or @moves_in(other) == (old self).moves_in(other)
+    other == grove or (@moves_in(other) == (old self).moves_in(other) and @history_in(other) == (old self).history_in(other))
   }
 
   claim every name: Text { @fewest_tiles(name) == (old self).fewest_tiles(name) }
 
   if @moves_in(grove) != seen { return false }
-  @unsaved_moves[grove] = wanted
+  (steps, played) = @history_in(grove).after(change, seen)
+  @histories[grove] = steps
+  @unsaved_moves[grove] = played
   true
 }
 
@@ -57,12 +64,12 @@ pub fn Session.record_win(edit self, grove: Str, tiles: Int) {
 
 // Takes in what's saved now, which other tabs may have changed.
 pub fn Session.catch_up(edit self, newest: Progress) {
-  // Where another tab has changed a grove, its canopy stands. Every other grove is as it was.
+  // Where another tab has changed a grove, its canopy stands, and can't be undone from here. Every other grove is as it was.
   claim every grove: Text {
     if newest.moves_in(grove) == (old @saved).moves_in(grove) {
-      @moves_in(grove) == (old self).moves_in(grove)
+      @moves_in(grove) == (old self).moves_in(grove) and @history_in(grove) == (old self).history_in(grove)
     } else {
-      @moves_in(grove) == newest.moves_in(grove)
+      @moves_in(grove) == newest.moves_in(grove) and not @histories.has(grove)
     }
   }
 
@@ -73,6 +80,7 @@ pub fn Session.catch_up(edit self, newest: Progress) {
 
   before = replace(edit @saved, newest)
   @unsaved_moves.retain((grove, _) => newest.moves_in(grove) == before.moves_in(grove))
+  @histories.retain((grove, _) => newest.moves_in(grove) == before.moves_in(grove))
 }
 
 pub fn Session.to_save(self) -> Progress {
@@ -80,8 +88,20 @@ pub fn Session.to_save(self) -> Progress {
   claim every grove: Text { result.moves_in(grove) == @moves_in(grove) }
   claim every grove: Text { result.fewest_tiles.get(grove) == @fewest_tiles(grove) }
 
+  // A grove gets this tab's Undo and Redo with its moves, and otherwise keeps whoever's it has.
+  claim every grove: Text {
+    if @unsaved_moves.has(grove) {
+      result.histories.get(grove) == @history_in(grove)
+    } else {
+      result.histories.get(grove) == @saved.histories.get(grove)
+    }
+  }
+
   var whole = @saved
-  for grove, played in @unsaved_moves { whole.set_moves(grove, played) }
+  for grove, played in @unsaved_moves { whole.set_moves(grove, played, steps: @history_in(grove)) }
   for grove, tiles in @unsaved_wins { whole.record_win(grove, tiles) }
   whole
 }
+
+// Call this once `to_save` has been stored.
+pub fn Session.mark_saved(edit self) { self = Session { saved: @to_save(), histories: @histories } }

@@ -30,7 +30,7 @@ pub view HelpButton() {
       </p>
       <h3>"Saving"</h3>
       <p>
-        "Each grove is saved in this browser with its Undo and Redo, so even Start over can be undone after a reload. A tab loses a grove's Undo and Redo when another tab changes that grove. If there's no room to save, keep this tab open, make room, and make another move."
+        "Each grove is saved in this browser with its Undo and Redo, so even Start over can be undone after a reload. A tab loses a grove's Undo and Redo when another tab changes that grove. If there's no room to save, keep this tab open, make room, and make another move. If a save is damaged, a notice says what was lost."
       </p>
       <h3>"Keys"</h3>
       <p>

@@ -34,30 +34,58 @@ pub fn Progress.record_win(edit self, grove: Str, tiles: Int) {
   @fewest_tiles[grove] = min(@fewest_tiles.get(grove) else tiles, tiles)
 }
 
-pub fn from_text(text: Str) -> Progress? { json.try_decode<Progress>(text) else salvaged(text) }
+// What couldn't be read. A grove has lost some of its moves, or its record.
+pub type Loss = grove(Text) | all_canopies | all_records | everything
 
-// All nine groves share one save, so an entry that can't be read is left out and the rest is kept.
-fn salvaged(text: Str) -> Progress? {
-  saved = json.parse(text) catch _ { return none }
-  if saved.root().as_object() is none { return none }
+pub fn read(text: Str) -> (Progress, List<Loss>) {
+  saved = json.parse(text) catch _ { return (Progress {}, [:everything]) }
+  parts = saved.root().as_object() else return (Progress {}, [:everything])
 
-  var kept = Progress {}
-  for grove in members(saved.at("played")) {
-    entries = grove.value.as_list() else continue
-    read = entries.map(entry => json.try_decode<Move>(entry.json()))
-    kept.played[grove.name] = read.filter_map(move => move)
-
-    // The steps count moves, so they're no good once one is missing.
-    if read.has(none) { continue }
-    steps = saved.at("histories").get(grove.name) else continue
-    kept.histories[grove.name] = json.try_decode<History>(steps.json()) else continue
-  }
-
-  for grove in members(saved.at("fewest_tiles")) {
-    kept.fewest_tiles[grove.name] = grove.value.as_int() else continue
-  }
-
-  kept
+  // Decoding would take a null for an empty map, and so hide its loss.
+  has_null = parts.any(part => part.value.value() is :null)
+  if not has_null and json.try_decode<Progress>(text) is some(sound) { return (sound, []) }
+  salvaged(saved)
 }
 
-fn members(object: json.Node) -> List<json.Member> { object.as_object()?.list() else [] }
+// All nine groves share one save, so an entry that can't be read is left out and the rest is kept.
+fn salvaged(saved: json.Doc) -> (Progress, List<Loss>) {
+  var kept = Progress {}, losses = List<Loss>()
+  for grove in members(saved, "played", :all_canopies, edit losses) {
+    if not kept.read_moves(grove, saved.at("histories").at(grove.name)) {
+      losses.push(:grove(grove.name))
+    }
+  }
+
+  for grove in members(saved, "fewest_tiles", :all_records, edit losses) {
+    match grove.value.as_int() {
+      some(tiles) => kept.fewest_tiles[grove.name] = tiles
+      none => losses.push(:grove(grove.name))
+    }
+  }
+
+  (kept, losses)
+}
+
+// Returns whether every move could be read.
+fn Progress.read_moves(edit self, grove: json.Member, steps: json.Node) -> Bool {
+  entries = grove.value.as_list() else return false
+  found = entries.map(entry => json.try_decode<Move>(entry.json()))
+  @played[grove.name] = found.filter_map(move => move)
+
+  // The steps count moves, so they're no good once one is missing.
+  if found.has(none) { return false }
+  if json.try_decode<History>(steps.json()) is some(past) { @histories[grove.name] = past }
+  true
+}
+
+fn members(
+  saved: json.Doc,
+  part: Str,
+  if_unreadable: Loss,
+  edit losses: List<Loss>,
+) -> List<json.Member> {
+  object = saved.root().get(part) else return []
+  if object.as_object() is some(found) { return found.list() }
+  losses.push(if_unreadable)
+  []
+}

@@ -1,5 +1,5 @@
 test "a save reads back as it was written" (saved: Progress) {
-  expect from_text(json.encode(saved)) == saved
+  expect read(json.encode(saved)) == (saved, [])
 }
 
 // None of these is a move, a list of moves or a count of tiles.
@@ -24,11 +24,12 @@ test "a bad entry anywhere in a save costs only itself, and the Undo of any move
   bad = json.Tree.read_json(junk[each(0..junk.size)]) else panic("the junk is JSON")
   not_a_map: json.Tree = if bad is :object(_) { :list([bad]) } else { bad }
   var damaged = json.Tree.read_json(json.encode(saved)) else panic("a save is JSON")
-  var expected = saved
+  var expected = saved, losses = List<Loss>()
   names = saved.played.keys() + saved.fewest_tiles.keys() + ["another"]
   name = names[Int(grove) % names.size]
   match each("move", "canopy", "star", "history", "canopies", "histories", "stars") {
     "move" => {
+      if saved.played.has(name) { losses = [:grove(name)] }
       _ = damaged.edit_at(["played", name], list => {
         if edit list is :list(items) { items.insert(Int(at) % (items.size + 1), bad) }
       })
@@ -36,11 +37,13 @@ test "a bad entry anywhere in a save costs only itself, and the Undo of any move
       _ = expected.histories.swap_remove(name)
     }
     "canopy" => {
+      losses = [:grove(name)]
       expect damaged.put_at(["played", name], bad)
       _ = expected.histories.swap_remove(name)
       _ = expected.played.swap_remove(name)
     }
     "star" => {
+      losses = [:grove(name)]
       expect damaged.put_at(["fewest_tiles", name], bad)
       _ = expected.fewest_tiles.swap_remove(name)
     }
@@ -53,17 +56,20 @@ test "a bad entry anywhere in a save costs only itself, and the Undo of any move
       expected.histories = Map()
     }
     "canopies" => {
+      losses = [:all_canopies]
       expect damaged.put("played", not_a_map)
       expected = Progress { fewest_tiles: saved.fewest_tiles }
     }
     else => {
+      losses = [:all_records]
       expect damaged.put("fewest_tiles", not_a_map)
       expected.fewest_tiles = Map()
     }
   }
 
-  expect from_text(damaged.json()) == expected
+  expect read(damaged.json()) == (expected, losses)
 }
 
-// The slot sets such a text aside before it saves over it.
-expect ["", `{"played":{"First re`, "[]", "null"].all(text => from_text(text) is none)
+expect ["", `{"played":{"First re`, "[]", "null"].all(
+  text => read(text) == (Progress(), [:everything])
+)

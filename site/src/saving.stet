@@ -2,25 +2,33 @@
 import json
 import storage
 import ./history { Change }
+import ./inspection { inspect }
 import ./progress { Progress }
 import ./session { Session }
 
 pub const save_key = "chameleon-progress"
 
-// This is only written to, since a slot whose save has failed stops hearing of other tabs.
-live progress_slot = storage.slot(save_key, Progress(), from_text: progress.from_text)
+// This is only written to, since a slot whose save has failed stops hearing of other tabs. It sets
+// a damaged text aside before it saves over that.
+live progress_slot = storage.slot(save_key, Progress(), from_text: inspection.from_text)
 live grove_slot = storage.slot("chameleon-grove", 0)
 pub live last_opened = @grove_slot.value
 
 var text_last_seen = Storage.get(:local, save_key)
-pub var shown = Session(read(@text_last_seen))
+var first_reading = inspect(@text_last_seen)
+pub var shown = Session(@first_reading.0)
 
-fn read(text: Str?) -> Progress { progress.from_text(text else "") else Progress() }
+// What damaged saves have lost, until the player dismisses it.
+pub var losses = @first_reading.1
+
+pub fn dismiss_losses() { @losses = [] }
 
 pub fn catch_up() {
   text = Storage.get(:local, save_key)
   if text == @text_last_seen { return }
-  @shown.catch_up(read(text))
+  (newest, lost) = inspect(text)
+  @shown.catch_up(newest)
+  @losses += lost.filter(loss => not @losses.has(loss))
   @text_last_seen = text
 }
 

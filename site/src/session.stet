@@ -37,9 +37,16 @@ fn best_of(one: Int?, other: Int?) -> Int? {
 pub fn Session.make(edit self, change: Change, grove: Str, seen: [Move]) -> Bool {
   // Nobody replaces moves that they haven't seen, or changes another grove or a star.
   claim result == (old @moves_in(grove) == seen)
-  claim if result { (@history_in(grove), @moves_in(grove)) == (old @history_in(grove)).after(change, seen) } else { identical(self, old self) }
+  claim if result {
+    (@history_in(grove), @moves_in(grove)) == (old @history_in(grove)).after(change, seen)
+  } else {
+    identical(self, old self)
+  }
+
   claim every other: Text {
-    other == grove or (@moves_in(other) == (old self).moves_in(other) and @history_in(other) == (old self).history_in(other))
+    other == grove
+      or (@moves_in(other) == (old self).moves_in(other)
+        and @history_in(other) == (old self).history_in(other))
   }
 
   claim every name: Text { @fewest_tiles(name) == (old self).fewest_tiles(name) }
@@ -64,10 +71,12 @@ pub fn Session.record_win(edit self, grove: Str, tiles: Int) {
 
 // Takes in what's saved now, which other tabs may have changed.
 pub fn Session.catch_up(edit self, newest: Progress) {
-  // Where another tab has changed a grove, its canopy stands, and can't be undone from here. Every other grove is as it was.
+  // Where another tab has changed a grove, its canopy stands, and can't be undone from here. Every
+  // other grove is as it was.
   claim every grove: Text {
     if newest.moves_in(grove) == (old @saved).moves_in(grove) {
-      @moves_in(grove) == (old self).moves_in(grove) and @history_in(grove) == (old self).history_in(grove)
+      @moves_in(grove) == (old self).moves_in(grove)
+        and @history_in(grove) == (old self).history_in(grove)
     } else {
       @moves_in(grove) == newest.moves_in(grove) and not @histories.has(grove)
     }

@@ -1,5 +1,6 @@
 // What the page says about the game.
 import ./aiming { Tool }
+import ./progress { Loss }
 import ./rules/bending
 import ./rules/canopy { Canopy }
 import ./rules/grove { Grove }
@@ -34,6 +35,22 @@ pub table refusal(why: Refusal) -> Text {
 }
 
 pub const overtaken = "Another tab had changed this grove, so that wasn't done."
+
+pub fn damage(losses: [Loss]) -> Text {
+  if losses.has(:everything) {
+    return "Your save couldn't be read, so every grove starts afresh."
+  }
+
+  var news: Text = "Your save was damaged."
+  if losses.has(:all_canopies) { news += " Its canopies couldn't be read." }
+  if losses.has(:all_records) { news += " Its stars couldn't be read." }
+  names = losses.filter_map(loss => if loss is :grove(name) { some(name) } else { none })
+  if not names.is_empty() {
+    news += " A move or a record was lost in: {names.join(", ")}."
+  }
+
+  news
+}
 
 pub fn spot_name(puzzle: Grove, spot: Spot) -> Text {
   tree = puzzle.tree_name(spot.tree)

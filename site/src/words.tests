@@ -58,3 +58,9 @@ test "each perch of the largest canopy is said to move as far as the model moves
       .ends_with(" {travel.to_fixed(0)} mm under the chameleon.")
   }
 }
+
+test "a damaged save's notice gives each kind of loss" {
+  expect damage([:all_canopies, :grove("Ripe fruit"), :grove("Windfall")])
+    == "Your save was damaged. Its canopies couldn't be read. A move or a record was lost in: Ripe fruit, Windfall."
+  expect damage([:all_records]) == "Your save was damaged. Its stars couldn't be read."
+}

@@ -1,0 +1,35 @@
+// Holds a save up to the real groves, to find what the player has lost.
+import ./progress { Loss, Progress }
+import ./rules/grove { Grove }
+import ./rules/groves
+import ./rules/moves { Move }
+
+// What can be played of a save, and what can't. `text` is none on a first visit.
+pub fn inspect(text: Str?) -> (Progress, List<Loss>) {
+  (read, unread) = progress.read(text else return (Progress(), []))
+  var kept = read, losses = unread.filter(loss => loss is not :grove(_))
+  for puzzle in groves.all {
+    played = kept.moves_in(puzzle.name)
+    allowed = allowed_of(played, puzzle)
+    if allowed != played { kept.set_moves(puzzle.name, allowed) }
+    if allowed != played or unread.has(:grove(puzzle.name)) { losses.push(:grove(puzzle.name)) }
+  }
+
+  (kept, losses)
+}
+
+// A move that the rules refuse is as lost as one that can't be read.
+fn allowed_of(played: [Move], puzzle: Grove) -> List<Move> {
+  var grown = puzzle.start, allowed = List<Move>()
+  for move in played {
+    grown = moves.after(grown, move, puzzle.stock) catch _ { continue }
+    allowed.push(move)
+  }
+
+  allowed
+}
+
+pub fn from_text(text: Str) -> Progress? {
+  (kept, losses) = inspect(text)
+  if losses.has(:everything) { none } else { kept }
+}

@@ -1,0 +1,95 @@
+import json
+import test_tabs { BrowserTab, css, role }
+import ./player { grow_by_keys, open_game, open_grove, stock, win_first_grove }
+import ./rules/groves
+
+with test_tabs
+
+const screens = [
+  (320, 568), (390, 800), (568, 320), (844, 390), (761, 521), (1024, 700), (1280, 800),
+]
+
+fn check_notices(tab: BrowserTab) {
+  for (width, height) in screens {
+    tab.resize(width, height)
+    others = tab.bounding_boxes(css("button:not([role=alert] button)"))
+    for notice in tab.bounding_boxes(role(:alert)) {
+      expect notice.x >= 0.0 and notice.x + notice.width <= F64(width)
+      expect notice.y >= 0.0 and notice.y + notice.height <= F64(height)
+      expect not others.any(button => button.overlaps(notice))
+    }
+  }
+}
+
+test "no notice covers a button, whatever raised it and on any screen" {
+  set_time_limit(120s)
+  tab = open_game()
+  tab.set_frame_rate(1)
+  tab.set_storage_full(true)
+  match each("a win", "another grove") {
+    "a win" => win_first_grove(tab)
+    else => open_grove(tab, 9)
+  }
+
+  check_notices(tab)
+  tab.click("Dismiss")
+  expect player.notices(tab) == []
+}
+
+fn open_on(saved: Str) -> BrowserTab {
+  tab = open_game()
+  tab.store(:local, "chameleon-progress", saved, is_heard: false)
+  tab.reload()
+  tab
+}
+
+const bent_twig = `{"played":{"The way back":[{"place":["twig",4,61]},{"place":["twig",7,0]}]},"fewest_tiles":{"First reach":3}}`
+
+test "a damaged grove is named until that's dismissed, and not again once the game has saved" {
+  tab = open_on(bent_twig)
+  news: List<Text> = [
+    "Your save was damaged. A move or a record was lost in: The way back. Dismiss",
+  ]
+  expect player.notices(tab) == news and tab.is_visible("1. First reach, thrifty")
+  tab.click("Dismiss")
+  expect player.notices(tab) == []
+
+  tab.reload()
+  grow_by_keys(tab)
+  open_grove(tab, 3)
+  expect player.notices(tab) == news
+  tab.reload()
+  expect player.notices(tab) == [] and tab.is_visible("1. First reach, thrifty")
+}
+
+test "a save that's cut short is said to be unreadable, and is set aside" {
+  cut_short = `{"played":{"First re`
+  tab = open_on(cut_short)
+  expect player.notices(tab)
+    == ["Your save couldn't be read, so every grove starts afresh. Dismiss"]
+  expect stock(tab) == "3 0 0 0" and tab.count(css(".medal-unsolved")) == 9
+  tab.click("Dismiss")
+  grow_by_keys(tab)
+  expect player.notices(tab) == [] and tab.stored(:local, "chameleon-progress.unread") == cut_short
+  tab.reload()
+  expect player.notices(tab) == [] and stock(tab) == "2 0 0 0"
+}
+
+test "a first visit has no notice, but is told of damage that comes while it's open" {
+  tab = open_game()
+  expect player.notices(tab) == []
+  tab.store(:local, "chameleon-progress", bent_twig, is_heard: each(true, false))
+  grow_by_keys(tab)
+  expect tab.has_text(role(:alert), "The way back")
+}
+
+test "the longest notice and another fit together, clear of the buttons" {
+  set_time_limit(120s)
+  records = Map.of(groves.all, puzzle => (puzzle.name, "torn"))
+  tab = open_on(json.fill(`{"fewest_tiles": ?}`, records))
+  tab.set_frame_rate(1)
+  tab.set_storage_full(true)
+  grow_by_keys(tab)
+  expect player.notices(tab).size == 2
+  check_notices(tab)
+}

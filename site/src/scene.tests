@@ -1,5 +1,6 @@
 import test_tabs { BrowserTab, TestColor, wait }
 import ./player { choose, click_at, color, open_game, open_grove, point, win_first_grove }
+import ./rules/groves
 
 with test_tabs
 
@@ -65,4 +66,13 @@ test "a ring is dashed until there's a way there and a way back" {
   wait(2s)
   expect player.spots(tab) == ["Flies in the fig no way back"]
   expect is_dashed(tab, Vector(575.0, 150.0))
+}
+
+test "on a phone, no label hides the top of a ring in The grand tour" {
+  tab = open_game()
+  tab.resize(390, 800)
+  player.load(tab, 7, [])
+  for spot in groves.all[7].spots {
+    expect color(tab, spot.center.x, spot.center.y - 30.0).a < 255
+  }
 }

@@ -28,6 +28,10 @@ pub fn fit(puzzle: Grove, clearing: Clearing) -> Placement {
   }
 }
 
+pub fn pixel_of(camera: Placement, place: Vector) -> Vector {
+  Vector(camera.x, camera.y) + place * camera.scale
+}
+
 pub fn point_under(camera: Placement, x: F64, y: F64) -> Vector {
   (across, down) = camera.point_under(x, y)
   Vector(across, down)

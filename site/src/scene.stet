@@ -11,18 +11,19 @@ import ./paint/chameleon
 import ./paint/colors
 import ./paint/crossings
 import ./paint/cursor
+import ./paint/lettering
 import ./paint/limbs
 import ./paint/petals
 import ./paint/spots
 import ./posture
 import ./rules/bending { Arc }
-import ./rules/trip { spot_radius }
 import ./rules/vector { Vector }
-import ./words
 
-// Labels shrink with the grove only as far as they can still be read.
-live label_size = max(1.0, 0.85 / lens.placement.scale)
-live label_places = labels.places(hand.shown, hand.findings.crossings, @label_size)
+live is_inviting =
+  game.number == 0 and game.is_untouched and hand.grip is none and outing.stroll is none
+
+live laid_labels =
+  labels.lay_out(game.puzzle, hand.shown, hand.findings, @is_inviting, lens.placement)
 
 pub fn paint(pen: Pen, arcs: [Arc], seconds: F64) {
   if game.is_won {
@@ -35,11 +36,8 @@ pub fn paint(pen: Pen, arcs: [Arc], seconds: F64) {
 
   limbs.paint(pen, hand.shown, arcs, game.puzzle.trees, seconds)
   paint_ghosts(pen)
-  if hand.is_holding or not game.is_won { paint_labels(pen) }
-  if game.number == 0 and game.is_untouched and hand.grip is none and outing.stroll is none {
-    paint_invitation(pen, arcs[1].end, seconds)
-  }
-
+  if hand.is_holding or not game.is_won { lettering.paint(pen, @laid_labels, lens.placement) }
+  if @is_inviting { paint_invitation(pen, arcs[labels.first_bud].end, seconds) }
   chameleon.paint(pen, outing.figure, seconds)
   paint_grip(pen, arcs)
   paint_swarms(pen, seconds)
@@ -55,30 +53,10 @@ fn paint_ghosts(pen: Pen) {
   for crossing in hand.findings.crossings { crossings.paint(pen, hand.shown, crossing) }
 }
 
-fn paint_labels(pen: Pen) {
-  for i, crossing in hand.findings.crossings {
-    crossings.paint_label(pen, crossing, @label_places[i], @label_size)
-  }
-
-  for i, spot in game.puzzle.spots {
-    (status, has_candidate) = (hand.findings.statuses[i], hand.findings.perches[i] is not none)
-    need = words.ring_label(game.puzzle.tree_name(spot.tree), status, has_candidate) else continue
-    top = spot.center - Vector(0.0, spot_radius)
-    brush.label(pen, top, need, spots.ink(spot.treat), @label_size * 0.9)
-  }
-}
-
 // Shows a newcomer which bud to begin with.
 fn paint_invitation(pen: Pen, bud: Vector, seconds: F64) {
   brush.circle(pen, bud, 15.0 + 3.0 * (seconds * 4.0).sin())
-  brush.stroke(pen, 2.5, "#16423a")
-  brush.label(
-    pen,
-    bud + Vector(20.0, -34.0) * @label_size,
-    "Drag from here",
-    "#16423a",
-    @label_size,
-  )
+  brush.stroke(pen, 2.5, lettering.ink(:invitation))
 }
 
 fn paint_swarms(pen: Pen, seconds: F64) {

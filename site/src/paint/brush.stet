@@ -87,14 +87,3 @@ pub fn leaf(pen: Pen, stalk: Vector, heading: F64, length: F64, color: Str, brea
   pen.quadratic_curve_to(belly.x - across.x, belly.y - across.y, stalk.x, stalk.y)
   fill(pen, color)
 }
-
-// `size` is how many millimeters stand for a pixel of lettering.
-pub fn label(pen: Pen, center: Vector, text: Str, color: Str, size: F64) {
-  pen.font = "600 {12.0 * size}px system-ui, sans-serif"
-  pen.text_align = :center
-  pen.text_baseline = :middle
-  half = Vector(pen.measure_text(text).width / 2.0, 0.0)
-  line(pen, [center - half, center + half], 20.0 * size, color)
-  pen.fill_style = "white"
-  pen.fill_text(text, center.x, center.y + 0.5 * size)
-}

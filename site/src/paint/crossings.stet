@@ -5,11 +5,10 @@ import ../rules/canopy { Canopy }
 import ../rules/steps { reach }
 import ../rules/survey { Crossing, Passage }
 import ../rules/vector { Vector, toward }
-import ../words
 import ./brush { Pen }
 import ./limbs
 
-table color_of(passage: Passage) -> Str {
+pub table color_of(passage: Passage) -> Str {
   :closed  => "#b8352f"
   :one_way => "#a86200"
   :looped  => "#15773d"
@@ -19,10 +18,6 @@ pub fn paint(pen: Pen, grown: Canopy, crossing: Crossing) {
   loaded = bending.pose(grown, crossing.gap.from)
   paint_reach(pen, grown, loaded, crossing.gap.from, color_of(crossing.passage))
   paint_arrow(pen, loaded[crossing.gap.from].end, loaded[crossing.gap.to].end, crossing.passage)
-}
-
-pub fn paint_label(pen: Pen, crossing: Crossing, center: Vector, size: F64) {
-  brush.label(pen, center, words.crossing_label(crossing), color_of(crossing.passage), size)
 }
 
 // A ghost of the wood from the trunk to a perch, as it lies with the chameleon on that perch.

@@ -1,0 +1,24 @@
+import ./rules/vector { Vector }
+
+// A rectangle on the screen, in pixels.
+pub data Area { left: F64 = 0.0, top: F64 = 0.0, right: F64 = 0.0, bottom: F64 = 0.0 }
+
+pub fn around(center: Vector, half: Vector) -> Area {
+  Area {
+    left: center.x - half.x,
+    top: center.y - half.y,
+    right: center.x + half.x,
+    bottom: center.y + half.y,
+  }
+}
+
+pub fn Area.center(self) -> Vector { Vector(@left + @right, @top + @bottom) * 0.5 }
+pub fn Area.half(self) -> Vector { Vector(@right - @left, @bottom - @top) * 0.5 }
+
+pub fn Area.is_clear_of(self, other: Area) -> Bool {
+  @right < other.left or other.right < @left or @bottom < other.top or other.bottom < @top
+}
+
+pub fn Area.is_within(self, outer: Area) -> Bool {
+  outer.left <= @left and @right <= outer.right and outer.top <= @top and @bottom <= outer.bottom
+}

@@ -22,3 +22,11 @@ pub fn Area.is_clear_of(self, other: Area) -> Bool {
 pub fn Area.is_within(self, outer: Area) -> Bool {
   outer.left <= @left and @right <= outer.right and outer.top <= @top and @bottom <= outer.bottom
 }
+
+pub fn Area.grown_by(self, margin: F64) -> Area {
+  around(@center(), @half() + Vector(margin, margin))
+}
+
+pub fn Area.nearest_to(self, point: Vector) -> Vector {
+  Vector(max(@left, min(point.x, @right)), max(@top, min(point.y, @bottom)))
+}

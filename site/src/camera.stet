@@ -1,5 +1,6 @@
 // Which part of the grove is where on the screen.
 import extra/gestures { Placement }
+import ./area { Area }
 import ./rules/grove { Grove }
 import ./rules/vector { Vector }
 
@@ -26,6 +27,14 @@ pub fn fit(puzzle: Grove, clearing: Clearing) -> Placement {
     y: clearing.top + (clearing.height - grove.height * scale) / 2.0,
     scale,
   }
+}
+
+// Whether all that `fit` shows is in the window, to within a pixel.
+pub fn shows_whole(camera: Placement, puzzle: Grove, window: Area) -> Bool {
+  [Vector(left, 0.0), Vector(right_edge(puzzle), grove.height)].all(corner => {
+    at = pixel_of(camera, corner)
+    window.nearest_to(at).distance_to(at) < 1.0
+  })
 }
 
 pub fn pixel_of(camera: Placement, place: Vector) -> Vector {

@@ -46,7 +46,7 @@ view Rules() {
   <ul>
     <li>
       <strong>"It can't jump. "</strong>
-      "It reaches {reach.to_fixed(0)} mm, from the end of one limb to the end of another tree's. A dotted ghost shows where its weight takes a limb, and the circle is its reach from there."
+      "It reaches {reach.to_fixed(0)} mm, from the end of one limb to the end of another tree's. A dotted ghost shows where its weight takes a limb, and the circle is its reach from there. A line leads from each gap to its label."
     </li>
     <li>
       <strong>"The way there is seldom the way back. "</strong>

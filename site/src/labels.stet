@@ -1,10 +1,12 @@
 // What the labels on the canvas say, and where they go on the screen.
 import extra/gestures { Placement }
+import ./aiming { fruit_drop }
 import ./area { Area }
 import ./camera { pixel_of }
-import ./rules/grove { Grove }
+import ./room { Clutter, Room, Wish }
 import ./rules/bending
 import ./rules/canopy { Canopy }
+import ./rules/grove { Grove }
 import ./rules/steps { reach }
 import ./rules/survey { Crossing, Passage, Survey }
 import ./rules/trip { Treat, spot_radius }
@@ -12,7 +14,12 @@ import ./rules/vector { Vector }
 import ./words
 
 pub type Topic = crossing(Passage) | ring(Treat) | invitation
-pub data Label { topic: Topic, text: Text, area: Area }
+
+// A line joins a label to its `target`.
+pub data Label { topic: Topic, text: Text, area: Area, target: Vector? }
+
+// The panels are all that floats over the canvas.
+pub data Screen { lens: Placement, window: Area, panels: List<Area> }
 
 // The bud that a newcomer is asked to begin with.
 pub const first_bud = 1
@@ -21,73 +28,161 @@ pub const first_bud = 1
 // so that the layout is the same on every device.
 fn half_size(text: Str) -> Vector { Vector(3.5 * F64(text.char_count()) + 11.0, 10.0) }
 
+// Labels shrink with the grove only as far as they can still be read, or a little more in a crowd.
+const usual_size = 0.85
+const crowded_size = 0.72
+
+// This holds "140 mm short →" at that size, with a margin.
+const crowded_cell = Vector(90.0, 16.0)
+
 pub fn lay_out(
   puzzle: Grove,
   grown: Canopy,
   findings: Survey,
   is_inviting: Bool,
-  lens: Placement,
+  screen: Screen,
 ) -> List<Label> {
-  size = max(lens.scale, 0.85)
-  var laid = List<Label>()
-  for i, place in places(grown, findings.crossings, size / lens.scale) {
-    text = words.crossing_label(findings.crossings[i])
-    covered = area.around(pixel_of(lens, place), half_size(text) * size)
-    laid.push(Label { topic: :crossing(findings.crossings[i].passage), text, area: covered })
-  }
-
-  for i, spot in puzzle.spots {
-    text = words.ring_label(
-      puzzle.tree_name(spot.tree),
-      findings.statuses[i],
-      findings.perches[i] is not none,
-    ) else continue
-    top = pixel_of(lens, spot.center - Vector(0.0, spot_radius))
-    laid.push(Label {
-      topic: :ring(spot.treat),
-      text,
-      area: area.around(top, half_size(text) * size * 0.9),
+  is_whole = camera.shows_whole(screen.lens, puzzle, screen.window)
+  gaps = findings.crossings.map(crossing => crossing_subject(grown, crossing, findings.crossings))
+  var subjects = gaps + ring_subjects(puzzle, findings)
+  if is_inviting {
+    subjects.push(Subject {
+      topic: :invitation,
+      text: "Drag from here",
+      center: bending.pose(grown, trip.home)[first_bud].end,
+      radius: 20.0,
     })
   }
 
-  if is_inviting {
-    text = "Drag from here"
-    above =
-      pixel_of(lens, bending.pose(grown, trip.home)[first_bud].end) + Vector(20.0, -34.0) * size
-    laid.push(Label { topic: :invitation, text, area: area.around(above, half_size(text) * size) })
+  subjects.retain(
+    it => is_whole or not screen.square(it.center, it.radius).is_clear_of(screen.window)
+  )
+  rings = puzzle.spots.map(spot => screen.square(spot.center, ring_radius))
+  empty = Room(screen.window, screen.panels + rings, clutter(puzzle, grown, findings, screen))
+  (laid, has_fitted) = arrange(subjects, empty, screen.lens, is_crowded: false)
+  if has_fitted { laid } else { arrange(subjects, empty, screen.lens, is_crowded: true).0 }
+}
+
+// What a label is about, in the grove's millimeters.
+data Subject { topic: Topic, text: Text, center: Vector, radius: F64, target: Vector? = none }
+
+// The label points at the perch that's left, or well along its own arrow if others start there too.
+fn crossing_subject(grown: Canopy, crossing: Crossing, all: [Crossing]) -> Subject {
+  is_alone = all.count(other => other.gap.from == crossing.gap.from) == 1
+  (from, to) = ends_of(grown, crossing)
+  Subject {
+    topic: :crossing(crossing.passage),
+    text: words.crossing_label(crossing),
+    center: from,
+    radius: reach,
+    target: if is_alone { from } else { from.mixed_with(to, 0.75) },
+  }
+}
+
+// This takes in the ring's outline.
+const ring_radius = spot_radius + 2.0
+
+fn ring_subjects(puzzle: Grove, findings: Survey) -> List<Subject> {
+  var subjects = List<Subject>()
+  for i, spot in puzzle.spots {
+    (status, has_candidate) = (findings.statuses[i], findings.perches[i] is not none)
+    text = words.ring_label(puzzle.tree_name(spot.tree), status, has_candidate) else continue
+    subjects.push(Subject {
+      topic: :ring(spot.treat),
+      text,
+      center: spot.center,
+      radius: ring_radius,
+    })
   }
 
-  laid
+  subjects
 }
 
-// Half of the width and height of the longest label, in pixels.
-const half_label = Vector(58.0, 11.0)
+// Also returns whether every crossing found room. One that didn't is still labeled.
+fn arrange(
+  subjects: [Subject],
+  take free: Room,
+  lens: Placement,
+  is_crowded: Bool,
+) -> (List<Label>, Bool) {
+  size = if is_crowded { crowded_size } else { max(lens.scale, usual_size) }
+  var laid = List<Label>(), has_fitted = true
+  for subject in subjects {
+    share = if subject.topic is :ring(_) and not is_crowded { 0.9 } else { 1.0 }
+    wish = Wish {
+      half: half_size(subject.text) * size * share,
+      center: pixel_of(lens, subject.center),
+      radius: subject.radius * lens.scale,
+      target: subject.target.map(place => pixel_of(lens, place)),
+      cell: if is_crowded and subject.topic is :crossing(_) { crowded_cell } else { none },
+    }
 
-// The sides of a ring, in order of preference.
-const sides = [(0.0, 1.0), (-0.75, 0.75), (0.75, 0.75), (-1.0, 0.0), (1.0, 0.0), (0.0, -1.0)]
+    found = free.fit(wish)
+    if found is none {
+      if subject.topic is not :crossing(_) { continue }
+      has_fitted = false
+    }
 
-// `size` is how many millimeters stand for a pixel of a label.
-fn places(grown: Canopy, crossings: [Crossing], size: F64) -> List<Vector> {
-  half = half_label * size
-  rings = crossings.map(it => bending.pose(grown, it.gap.from)[it.gap.from].end)
-  clutter = rings + points_on_wood(grown)
-  var placed = List<Vector>()
-  for ring in rings {
-    choices = sides.map(((x, y)) => ring + Vector(x * (reach + half.x), y * (reach + half.y)))
-    best = choices.min_by(
-      place => (count_near(placed, place, half * 2.0), count_near(clutter, place, half * 1.3))
-    )
-    placed.push(best else panic("a ring has sides"))
+    covered = found else free.beside(wish, Vector(0.0, 1.0), 0.0)
+    laid.push(Label {
+      topic: subject.topic,
+      text: subject.text,
+      area: covered,
+      target: wish.target,
+    })
   }
 
-  placed
+  (laid, has_fitted)
 }
 
-fn points_on_wood(grown: Canopy) -> List<Vector> {
-  bending.pose(grown, trip.home)
-    .flat_map(arc => [0.0, 0.25, 0.5, 0.75, 1.0].map(share => arc.point_at(share)))
+// What a label should leave in sight if it can.
+fn clutter(puzzle: Grove, grown: Canopy, findings: Survey, screen: Screen) -> List<Clutter> {
+  arcs = bending.pose(grown, trip.home)
+  var sights: List<(Sight, Vector)> = [(:sleeper, arcs[trip.home].end - Vector(10.0, 10.0))]
+  for arc in arcs {
+    sights.push((:perch, arc.end))
+    sights.push((:room_for_fruit, arc.end + fruit_drop))
+    for share in [0.25, 0.6] { sights.push((:wood, arc.point_at(share))) }
+  }
+
+  for crossing in findings.crossings {
+    (from, to) = ends_of(grown, crossing)
+    sights.push((:reach, from))
+    for share in [0.4, 0.6, 0.8] { sights.push((:arrow, from.mixed_with(to, share))) }
+  }
+
+  for tree in puzzle.trees { sights.push((:tree_name, Vector(F64(tree.x), 42.0))) }
+  for spot in puzzle.spots {
+    if spot.treat == :flies { sights.push((:swarm, spot.center - Vector(0.0, 70.0))) }
+  }
+
+  sights.map(((sight, center)) => Clutter {
+    area: screen.area(center, Vector(sight.width, sight.height) * 0.5),
+    cost: sight.cost,
+  })
 }
 
-fn count_near(points: [Vector], center: Vector, half: Vector) -> Int {
-  points.count(point => (point.x - center.x).abs() < half.x and (point.y - center.y).abs() < half.y)
+// The sizes are roughly as they're painted, in millimeters.
+table Sight      | width: F64 | height: F64 | cost: F64 {
+  wood           | 24.0       | 24.0        | 8.0
+  swarm          | 112.0      | 40.0        | 10.0
+  room_for_fruit | 36.0       | 36.0        | 12.0
+  arrow          | 16.0       | 16.0        | 15.0
+  perch          | 24.0       | 24.0        | 25.0
+  sleeper        | 110.0      | 80.0        | 40.0
+  reach          | 80.0       | 80.0        | 150.0
+  tree_name      | 84.0       | 24.0        | 150.0
+}
+
+fn ends_of(grown: Canopy, crossing: Crossing) -> (Vector, Vector) {
+  loaded = bending.pose(grown, crossing.gap.from)
+  (loaded[crossing.gap.from].end, loaded[crossing.gap.to].end)
+}
+
+fn Screen.area(self, center: Vector, half: Vector) -> Area {
+  area.around(pixel_of(@lens, center), half * @lens.scale)
+}
+
+fn Screen.square(self, center: Vector, radius: F64) -> Area {
+  @area(center, Vector(radius, radius))
 }

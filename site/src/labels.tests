@@ -6,15 +6,19 @@ import ./player { canopy, load, open_game }
 import ./progress { Progress }
 import ./rules/groves
 import ./rules/moves { Move }
+import ./rules/samples
 import ./rules/spoilers
+import ./rules/steps { Gap }
 
 test "no grove starts with a label over another label, or over a perch" {
   puzzle = groves.all[each(0..groves.all.size)]
-  placed = places(puzzle.start, Survey(puzzle.start, puzzle.spots).crossings, 1.0)
-  perches = bending.pose(puzzle.start, none).map(arc => arc.end)
-  for place in placed {
-    expect count_near(placed, place, half_label * 2.0) == 1
-    expect count_near(perches, place, half_label) == 0
+  lens = Placement { x: 200.0, y: 100.0 }
+  screen = Screen { lens, window: Area { right: 1500.0, bottom: 800.0 }, panels: [] }
+  findings = Survey(puzzle.start, puzzle.spots)
+  laid = lay_out(puzzle, puzzle.start, findings, false, screen)
+  check_layout(laid, puzzle, findings, screen)
+  for arc in bending.pose(puzzle.start, none) {
+    expect laid.all(label => pixels_between(label.area, pixel_of(lens, arc.end)) > 0.0)
   }
 }
 
@@ -32,14 +36,8 @@ fn pixels_between(a: Area, point: Vector) -> F64 {
     .hypot(max(max(a.top - point.y, point.y - a.bottom), 0.0))
 }
 
-fn check_layout(
-  laid: [Label],
-  puzzle: Grove,
-  findings: Survey,
-  lens: Placement,
-  window: Area,
-  panels: [Area],
-) {
+fn check_layout(laid: [Label], puzzle: Grove, findings: Survey, screen: Screen) {
+  Screen { lens, window, panels } = screen
   expect laid.filter(label => label.topic is :crossing(_)).map(label => label.text)
     == findings.crossings.map(words.crossing_label)
   for i, label in laid {
@@ -54,17 +52,30 @@ fn check_layout(
   }
 }
 
-// Lays the labels out round the page's real panels, and finds each one's two ends on its canvas.
-fn check_page(tab: BrowserTab, puzzle: Grove, played: [Move]) -> ignorable List<Label> {
+fn screen_of(tab: BrowserTab, puzzle: Grove) -> Screen {
   box = tab.bounding_box(css(".clearing"))
   lens =
     camera.fit(puzzle, Clearing { left: box.x, top: box.y, width: box.width, height: box.height })
   window = area_of(tab.bounding_box(canopy()))
   panels = tab.bounding_boxes(css(".panel, .message, .clearing > :has(button)")).map(area_of)
+  Screen { lens, window, panels }
+}
+
+// Lays the labels out round the page's real panels, and finds each one's two ends on its canvas.
+fn check_page(tab: BrowserTab, puzzle: Grove, played: [Move]) -> ignorable List<Label> {
+  screen = screen_of(tab, puzzle)
   grown = moves.replay(puzzle.start, played, puzzle.stock)
   findings = Survey(grown, puzzle.spots)
-  laid = lay_out(puzzle, grown, findings, puzzle.name == "First reach" and played.is_empty(), lens)
-  check_layout(laid, puzzle, findings, lens, window, panels)
+  laid =
+    lay_out(puzzle, grown, findings, puzzle.name == "First reach" and played.is_empty(), screen)
+  check_layout(laid, puzzle, findings, screen)
+
+  // The line from a label to its gap can be followed all the way.
+  for label in laid {
+    end = label.target else continue
+    line = List.filled_by(20, i => end.mixed_with(label.area.nearest_to(end), F64(i) / 20.0))
+    expect laid.all(other => line.all(dot => pixels_between(other.area, dot) > 0.0))
+  }
 
   // A grove that's won shows its labels only while a move is in hand.
   if findings.statuses.all(status => status == :on_trip) { return laid }
@@ -93,4 +104,100 @@ test "no label is covered, cut off or over a ring, after any move of any answer"
       check_page(tab, puzzle, saved.moves_in(puzzle.name))
     }
   }
+}
+
+test "The grand tour's three gaps are labeled on a phone, and clear of a notice" with test_tabs {
+  (width, height) = each((320, 568), (390, 800), (568, 320))
+  tab = open_game()
+  tab.resize(width, height)
+  tab.set_storage_full(true)
+  player.open_grove(tab, 8)
+  wait(300ms)
+  expect player.notices(tab).size == 1
+  expect check_page(tab, groves.all[7], [])[..3].map(label => label.text)
+    == ["← 135 mm short", "128 mm short →", "← 122 mm short"]
+}
+
+// The panels of a phone that's 320 by 568, with three lines in its status.
+fn smallest_phone(puzzle: Grove, top: F64 = 198.0) -> Screen {
+  Screen {
+    lens: camera.fit(puzzle, Clearing { top: 228.0, width: 320.0, height: 168.0 }),
+    window: Area { right: 320.0, bottom: 568.0 },
+    panels: [
+      Area { right: 320.0, bottom: top },
+      Area { left: 208.0, top: 356.0, right: 312.0, bottom: 388.0 },
+      Area { top: 370.0, right: 320.0, bottom: 568.0 },
+    ],
+  }
+}
+
+// The same findings, with this many of the longest labels.
+fn crowded(grown: Canopy, puzzle: Grove, count: Size) -> Survey {
+  crossings = List.filled_by(count, i => Crossing {
+    gap: Gap { from: (1 + 7 * i) % grown.limbs.size, to: 0, width: 180.0 },
+    from_tree: 1,
+    to_tree: 0,
+    passage: :closed,
+  })
+
+  Survey { ..Survey(grown, puzzle.spots), crossings }
+}
+
+test "the smallest phone has room for 12 crossings in any grove" {
+  puzzle = groves.all[each(0..groves.all.size)]
+  (findings, screen) = (crowded(puzzle.start, puzzle, each(1..=12)), smallest_phone(puzzle))
+  check_layout(lay_out(puzzle, puzzle.start, findings, false, screen), puzzle, findings, screen)
+}
+
+test "so has that phone on its side" with test_tabs {
+  set_time_limit(120s)
+  tab = open_game()
+  tab.resize(568, 320)
+  for number, puzzle in groves.all {
+    load(tab, number, [])
+    (findings, screen) = (crowded(puzzle.start, puzzle, 12), screen_of(tab, puzzle))
+    check_layout(lay_out(puzzle, puzzle.start, findings, false, screen), puzzle, findings, screen)
+  }
+}
+
+test "each label points at its own gap, even one that has grown off the screen" {
+  (puzzle, grown) = (groves.all[8], samples.overgrown(u64(each(0..12))))
+  findings = if each(true, false) {
+    Survey(grown, puzzle.spots)
+  } else {
+    crowded(grown, puzzle, 12)
+  }
+
+  screen = smallest_phone(puzzle)
+  laid = lay_out(puzzle, grown, findings, false, screen)
+  check_layout(laid, puzzle, findings, screen)
+  for i, crossing in findings.crossings {
+    from = crossing.gap.from
+    if findings.crossings.count(it => it.gap.from == from) == 1 {
+      expect laid[i].target == pixel_of(screen.lens, bending.pose(grown, from)[from].end)
+    }
+
+    expect laid[i].target is not none and laid.count(label => label.target == laid[i].target) == 1
+  }
+}
+
+test "with no room at all, the rings' labels are left out, and the crossings' aren't" {
+  puzzle = groves.all[7]
+  screen = smallest_phone(puzzle, top: 568.0)
+  laid = lay_out(puzzle, puzzle.start, Survey(puzzle.start, puzzle.spots), false, screen)
+  expect laid.size == 3
+    and laid.all(it => it.topic == :crossing(:closed) and it.area.is_within(screen.window))
+}
+
+test "with room to spare each ring has its label, and a close view has none for what it leaves out" {
+  puzzle = groves.all[7]
+  (scale, count) = each((1.0, 6), (4.0, 2))
+  screen = Screen {
+    lens: Placement { x: 160.0, scale },
+    window: Area { right: 1280.0, bottom: 800.0 },
+    panels: [],
+  }
+
+  expect lay_out(puzzle, puzzle.start, Survey(puzzle.start, puzzle.spots), false, screen).size
+    == count
 }

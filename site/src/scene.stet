@@ -1,9 +1,10 @@
 // Paints one frame of everything that moves, from back to front.
 import browser
 import ./aiming { Grip }
+import ./area { Area }
 import ./game
 import ./hand
-import ./labels
+import ./labels { Screen }
 import ./lens
 import ./outing
 import ./paint/brush { Pen }
@@ -19,11 +20,21 @@ import ./posture
 import ./rules/bending { Arc }
 import ./rules/vector { Vector }
 
+var window_area = Area {}
+var panels: List<Area> = []
+
 live is_inviting =
   game.number == 0 and game.is_untouched and hand.grip is none and outing.stroll is none
 
-live laid_labels =
-  labels.lay_out(game.puzzle, hand.shown, hand.findings, @is_inviting, lens.placement)
+live screen = Screen { lens: lens.placement, window: @window_area, panels: @panels }
+
+live laid_labels = if hand.is_holding or not game.is_won {
+  labels.lay_out(game.puzzle, hand.shown, hand.findings, @is_inviting, @screen)
+} else {
+  []
+}
+
+pub fn set_bounds(whole: Area, covered: [Area]) { (@window_area, @panels) = (whole, covered) }
 
 pub fn paint(pen: Pen, arcs: [Arc], seconds: F64) {
   if game.is_won {
@@ -35,12 +46,13 @@ pub fn paint(pen: Pen, arcs: [Arc], seconds: F64) {
   }
 
   limbs.paint(pen, hand.shown, arcs, game.puzzle.trees, seconds)
+  lettering.paint_lines(pen, @laid_labels, lens.placement)
   paint_ghosts(pen)
-  if hand.is_holding or not game.is_won { lettering.paint(pen, @laid_labels, lens.placement) }
   if @is_inviting { paint_invitation(pen, arcs[labels.first_bud].end, seconds) }
   chameleon.paint(pen, outing.figure, seconds)
   paint_grip(pen, arcs)
   paint_swarms(pen, seconds)
+  lettering.paint_labels(pen, @laid_labels, lens.placement)
 }
 
 fn paint_ghosts(pen: Pen) {

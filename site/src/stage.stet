@@ -1,6 +1,7 @@
 // The two canvases: a still backdrop, and the canopy that moves in front of it.
 import browser
 import extra/zoomable/buttons
+import ./area { Area }
 import ./camera { Clearing }
 import ./game
 import ./hand
@@ -16,6 +17,17 @@ import ./scene
 fn measure(element: HTMLElement) {
   box = element.get_bounding_client_rect()
   lens.resize(Clearing { left: box.left, top: box.top, width: box.width, height: box.height })
+}
+
+fn area_of(element: Element) -> Area {
+  box = element.get_bounding_client_rect()
+  Area { left: box.left, top: box.top, right: box.right, bottom: box.bottom }
+}
+
+// A panel can move without being resized, so they're measured in each frame.
+fn measure_panels(canvas: HTMLCanvasElement) {
+  panels = document.query_selector_all(".panel, .message, .clearing > *").map(it => area_of(it))
+  scene.set_bounds(area_of(canvas), panels.filter(panel => panel.top < panel.bottom))
 }
 
 task paint_backdrop {
@@ -40,6 +52,7 @@ fn animate(canvas: HTMLCanvasElement) {
     is_lively = not Window.matches_media("(prefers-reduced-motion: reduce)")
     arcs = outing.advance(seconds, is_lively)
     pen = brush.begin(canvas, lens.placement) else return
+    measure_panels(canvas)
     scene.paint(pen, arcs, if is_lively { now / 1000.0 } else { 0.0 })
   }
 }

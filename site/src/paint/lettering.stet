@@ -15,12 +15,32 @@ pub fn ink(topic: Topic) -> Text {
   }
 }
 
-pub fn paint(pen: Pen, laid: [Label], lens: Placement) {
+// These go under the ghosts and the tool, and the labels go over everything.
+pub fn paint_lines(pen: Pen, laid: [Label], lens: Placement) {
+  in_pixels(pen, lens, () => {
+    for label in laid { paint_line(pen, label) }
+  })
+}
+
+pub fn paint_labels(pen: Pen, laid: [Label], lens: Placement) {
+  in_pixels(pen, lens, () => {
+    for label in laid { paint_label(pen, label) }
+  })
+}
+
+fn in_pixels(pen: Pen, lens: Placement, paint: fn()) {
   pen.save()
   pen.scale(1.0 / lens.scale, 1.0 / lens.scale)
   pen.translate(-lens.x, -lens.y)
-  for label in laid { paint_label(pen, label) }
+  paint()
   pen.restore()
+}
+
+// This starts far enough under the label to meet a rounded corner.
+fn paint_line(pen: Pen, label: Label) {
+  end = label.target else return
+  start = label.area.grown_by(-0.4 * label.area.half().y).nearest_to(end)
+  brush.line(pen, [start, end], 1.6, ink(label.topic))
 }
 
 fn paint_label(pen: Pen, label: Label) {

@@ -30,6 +30,7 @@ pub fn Progress.record_win(edit self, grove: Str, tiles: Int) {
   }
 
   claim identical(@played, old @played)
+  claim identical(@histories, old @histories)
 
   @fewest_tiles[grove] = min(@fewest_tiles.get(grove) else tiles, tiles)
 }

@@ -66,6 +66,8 @@ pub fn Session.record_win(edit self, grove: Str, tiles: Int) {
 
   claim every name: Text { @moves_in(name) == (old self).moves_in(name) }
 
+  claim identical(@histories, old @histories)
+
   @unsaved_wins[grove] = min(@unsaved_wins.get(grove) else tiles, tiles)
 }
 
@@ -113,4 +115,14 @@ pub fn Session.to_save(self) -> Progress {
 }
 
 // Call this once `to_save` has been stored.
-pub fn Session.mark_saved(edit self) { self = Session { saved: @to_save(), histories: @histories } }
+pub fn Session.mark_saved(edit self) {
+  // Saving changes nothing that the tab shows.
+  claim every grove: Text {
+    @moves_in(grove) == (old self).moves_in(grove)
+      and @fewest_tiles(grove) == (old self).fewest_tiles(grove)
+  }
+
+  claim identical(@histories, old @histories)
+
+  self = Session { saved: @to_save(), histories: @histories }
+}

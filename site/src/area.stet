@@ -12,6 +12,19 @@ pub fn around(center: Vector, half: Vector) -> Area {
   }
 }
 
+// The smallest area that has all the points.
+pub fn holding(points: [Vector]) -> Area {
+  require not points.is_empty()
+
+  var low = points[0], high = points[0]
+  for point in points {
+    low = Vector(min(low.x, point.x), min(low.y, point.y))
+    high = Vector(max(high.x, point.x), max(high.y, point.y))
+  }
+
+  Area { left: low.x, top: low.y, right: high.x, bottom: high.y }
+}
+
 pub fn Area.center(self) -> Vector { Vector(@left + @right, @top + @bottom) * 0.5 }
 pub fn Area.half(self) -> Vector { Vector(@right - @left, @bottom - @top) * 0.5 }
 

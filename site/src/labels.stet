@@ -59,8 +59,25 @@ pub fn lay_out(
   )
   rings = puzzle.spots.map(spot => screen.square(spot.center, ring_radius))
   empty = Room(screen.window, screen.panels + rings, clutter(puzzle, grown, findings, screen))
-  (laid, has_fitted) = arrange(subjects, empty, screen.lens, is_crowded: false)
-  if has_fitted { laid } else { arrange(subjects, empty, screen.lens, is_crowded: true).0 }
+  sleeper = sleeper_area(grown, screen.lens)
+  (laid, has_fitted) = arrange(subjects, empty, sleeper, screen.lens, is_crowded: false)
+  if has_fitted {
+    laid
+  } else {
+    arrange(subjects, empty, sleeper, screen.lens, is_crowded: true).0
+  }
+}
+
+// The corners of the chameleon as it's painted, from its feet, when it faces right on the level.
+const sleeper_corners = [(-62.0, -50.0), (46.0, -50.0), (46.0, 5.0), (-62.0, 38.0)]
+
+// It faces the trunk, and tilts with its bough.
+fn sleeper_area(grown: Canopy, lens: Placement) -> Area {
+  bough = bending.pose(grown, trip.home)[trip.home]
+  tilt = bough.end_heading() + 90.0.to_radians()
+  area.holding(
+    sleeper_corners.map(((x, y)) => pixel_of(lens, bough.end + Vector(x, y).rotated(tilt)))
+  )
 }
 
 // What a label is about, in the grove's millimeters.
@@ -102,6 +119,7 @@ fn ring_subjects(puzzle: Grove, findings: Survey) -> List<Subject> {
 fn arrange(
   subjects: [Subject],
   take free: Room,
+  sleeper: Area,
   lens: Placement,
   is_crowded: Bool,
 ) -> (List<Label>, Bool) {
@@ -115,6 +133,7 @@ fn arrange(
       radius: subject.radius * lens.scale,
       target: subject.target.map(place => pixel_of(lens, place)),
       cell: if is_crowded and subject.topic is :crossing(_) { crowded_cell } else { none },
+      keeps_off: if subject.topic is :ring(_) { sleeper } else { none },
     }
 
     found = free.fit(wish)

@@ -52,6 +52,24 @@ fn check_layout(laid: [Label], puzzle: Grove, findings: Survey, screen: Screen) 
   }
 }
 
+// Its snout, crest, back and tail, as it sleeps on a bare bough.
+const sleeper = [(-38.0, 188.0), (-65.0, 161.0), (-79.0, 160.0), (-135.0, 230.0)]
+
+test "in The grand tour, the rings' labels keep off the sleeping chameleon" with test_tabs {
+  tab = open_game()
+  player.open_grove(tab, 8)
+  for (width, height) in [(320, 568), (360, 740), (390, 800), (430, 900)] {
+    tab.resize(width, height)
+    wait(300ms)
+    lens = screen_of(tab, groves.all[7]).lens
+    rings = check_page(tab, groves.all[7], []).filter(label => label.topic is :ring(_))
+    expect rings.any(label => label.text == "no fig perch")
+    for (x, y) in sleeper {
+      expect rings.all(label => pixels_between(label.area, pixel_of(lens, Vector(x, y))) > 0.0)
+    }
+  }
+}
+
 fn screen_of(tab: BrowserTab, puzzle: Grove) -> Screen {
   box = tab.bounding_box(css(".clearing"))
   lens =

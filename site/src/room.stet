@@ -11,6 +11,8 @@ pub data Wish {
   target: Vector? = none,
   // In a crowd, labels keep to the cells of a grid, so that no room is wasted between them.
   cell: Vector? = none,
+  // This is an obstacle to this label alone.
+  keeps_off: Area? = none,
 }
 
 // A label would go `cost` pixels out of its way to leave this in sight.
@@ -58,12 +60,15 @@ pub fn Room.fit(edit self, wish: Wish) -> Area? {
     identical(self, old self)
   }
 
+  claim if result is some(place) and wish.keeps_off is some(spared) { place.is_clear_of(spared) }
+
   // A label that has to stay by its circle does without a place, sooner than hide a line.
   var least = if wish.target is none { hidden_line_cost } else { F64.infinity() }
   var best: Area? = none
   for place in @places_for(wish) {
     distance = place.nearest_to(wish.center).distance_to(wish.center)
     if distance >= least or not @is_free(place) or not @is_free(place.grown_by(margin)) { continue }
+    if wish.keeps_off is some(spared) and not place.is_clear_of(spared) { continue }
     cost = distance + @cost_of(place, wish)
     if cost < least { (best, least) = (place, cost) }
   }

@@ -50,6 +50,9 @@ pub fn pose(grown: Canopy, rider: Size?) -> List<Arc> {
   lay_out(grown, bends(grown, rider))
 }
 
+// Where the limbs would be if nothing weighed anything.
+pub fn unbent(grown: Canopy) -> List<Arc> { lay_out(grown, List.filled(grown.limbs.size, 0.0)) }
+
 // Joins the limbs end to end, with each one curved by its entry in `curves`.
 pub fn lay_out(grown: Canopy, curves: [F64]) -> List<Arc> {
   require curves.size >= grown.limbs.size
@@ -104,8 +107,7 @@ fn Load.add(edit self, other: Load, offset: Vector) {
 }
 
 fn loads(grown: Canopy, rider: Size?) -> List<Load> {
-  straight = lay_out(grown, List.filled(grown.limbs.size, 0.0))
-  spans = straight.map(arc => arc.end - arc.start)
+  spans = unbent(grown).map(arc => arc.end - arc.start)
   var carried = List.filled(grown.limbs.size, Load {})
   for i, limb in reverse grown.limbs {
     carried[i].add(Load { grams: wood_grams_per_mm * length(limb.wood) }, spans[i] * 0.5)

@@ -1,6 +1,6 @@
 // A grove is one puzzle: some trees with their ancient wood, the spots to visit and the tiles to
 // use.
-import ./canopy { Canopy, Limb }
+import ./canopy { Base, Canopy, Limb }
 import ./moves { Stock }
 import ./trip { Spot, Treat }
 import ./vector { Vector }
@@ -46,10 +46,15 @@ pub fn trees_at(places: [Int]) -> List<Tree> {
 // A bough starts this far from the middle of its trunk.
 const bark_offset = 12
 
-// Adds ancient wood to a trunk. A heading of 90 points right, and -90 points left.
+// A heading of 90 points right, and -90 points left.
+pub fn foot_of_bough(tree: Tree, y: Int, heading: Int) -> Base {
+  :trunk(tree.x + (if heading > 0 { bark_offset } else { -bark_offset }), y)
+}
+
+// Adds ancient wood to a trunk.
 pub fn Grove.bough(edit self, tree: Size, y: Int, heading: Int, length: Int) -> ignorable Size {
-  x = @trees[tree].x + (if heading > 0 { bark_offset } else { -bark_offset })
-  @start.add(Limb { tree, base: :trunk(x, y), wood: :ancient(length), turn: heading })
+  base = foot_of_bough(@trees[tree], y, heading)
+  @start.add(Limb { tree, base, wood: :ancient(length), turn: heading })
   @start.limbs.size - 1
 }
 

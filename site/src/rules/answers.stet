@@ -1,0 +1,56 @@
+// An answer is a winning canopy, kept as the moves that grow it with no tinkering.
+import ./canopy { Canopy, Limb }
+import ./design { Layout }
+import ./moves { Move, Turn }
+import ./trip
+
+pub fn grown_by(layout: Layout, played: [Move]) -> Canopy {
+  moves.replay(layout.start(), played, layout.stock)
+}
+
+pub fn tiles_after(layout: Layout, played: [Move]) -> Int {
+  moves.tile_count(grown_by(layout, played))
+}
+
+pub fn wins(layout: Layout, played: [Move]) -> Bool {
+  trip.round_trip(grown_by(layout, played), layout.spots()) is not none
+}
+
+// A list that has a wasted or a refused move isn't an answer, even if it wins.
+pub fn is_answer(layout: Layout, played: [Move]) -> Bool {
+  played == direct(layout, played) and wins(layout, played)
+}
+
+// The moves that lead straight to the same canopy, with its limbs in the same order. Whatever has
+// to come off goes first, so that it's back in stock.
+pub fn direct(layout: Layout, played: [Move]) -> List<Move> {
+  (start, grown) = (layout.start(), grown_by(layout, played))
+  var cuts = List<Move>(), wood = List<Move>(), trimmings = List<Move>()
+  for i, limb in grown.limbs {
+    var has_leaves = start.limbs.get(i)?.has_leaves == true
+    var has_fruit = start.limbs.get(i)?.has_fruit == true
+
+    // Pruning takes fruit before leaves, so it may have to be hung again.
+    loses_leaves = has_leaves and not limb.has_leaves
+    if has_fruit and (loses_leaves or not limb.has_fruit) {
+      cuts.push(:prune(i))
+      has_fruit = false
+    }
+
+    if loses_leaves { cuts.push(:prune(i)) }
+    if growing(limb) is some(move) { wood.push(move) }
+    if limb.has_leaves and not has_leaves { trimmings.push(:place(:leaves, i, 0)) }
+    if limb.has_fruit and not has_fruit { trimmings.push(:place(:fruit, i, 0)) }
+  }
+
+  cuts + wood + trimmings
+}
+
+// A fork's right prong comes with its left.
+fn growing(limb: Limb) -> Move? {
+  match limb.wood {
+    :twig => Move.place(:twig, try limb.parent(), limb.turn)
+    :left_prong => Move.place(:fork, try limb.parent(), limb.turn)
+    :right_prong | :ancient(_) => none
+  }
+}

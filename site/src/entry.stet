@@ -1,0 +1,185 @@
+// One of My groves. Its design and all that has been played on it are one value, which is saved
+// and merged whole, so that they can't drift apart.
+import ./history { Change, History }
+import ./link { Shared, can_be_shared }
+import ./rules/answers { is_answer, tiles_after }
+import ./rules/design { Design }
+import ./rules/design_rules { is_within_limits }
+import ./rules/edits { Edit }
+import ./rules/grove { Grove }
+import ./rules/moves { Move }
+import ./rules/trip
+
+pub type Entry {
+  pub readonly design: Design,
+  // When it was made or received, in milliseconds since 1970.
+  pub readonly added: Int,
+  // A grove that was received came with its maker's answer.
+  pub readonly given: List<Move>? = none,
+  // The player's own win with the fewest tiles.
+  pub readonly best: List<Move>? = none,
+  pub readonly played: List<Move> = [],
+  pub readonly history: History = History(),
+}
+  claim is_within_limits(@design)
+  // An answer or a medal is always backed by moves that win this very design.
+  claim if @best is some(win) { is_answer(@design.layout, win) }
+  claim if @given is some(answer) {
+    is_answer(@design.layout, answer) and not answers.wins(@design.layout, [])
+  }
+
+// It fails with a Breach.
+pub fn Entry.made(made: Design, added: Int) -> Entry {
+  claim succeeds == is_within_limits(made)
+  claim if succeeds {
+    result.design == made and result.given is none and result.is_unplayed()
+  }
+
+  if made.breach() is some(found) { fail found }
+  Entry { design: made, added }
+}
+
+pub fn Entry.received(shared: Shared, added: Int) -> Entry {
+  proved require can_be_shared(shared)
+  claim result.design == shared.design and result.given == shared.answer and result.is_unplayed()
+
+  Entry { design: shared.design, added, given: shared.answer }
+}
+
+pub spec fn Entry.is_unplayed(self) -> Bool {
+  @played.is_empty() and @best is none and @history == History()
+}
+
+pub fn Entry.is_received(self) -> Bool { @given is not none }
+
+pub fn Entry.answer(self) -> List<Move>? {
+  if @is_received() { @given } else { @best }
+}
+
+pub fn Entry.target(self) -> Int? { tiles_after(@design.layout, try @answer()) }
+pub fn Entry.fewest_tiles(self) -> Int? { tiles_after(@design.layout, try @best) }
+
+// A grove with no answer has no win to judge, so its par is never read.
+pub fn Entry.grove(self) -> Grove {
+  // Its answer wins it with a star.
+  claim if @answer() is some(answer) {
+    grown = moves.replay(result.start, answer, result.stock)
+    trip.round_trip(grown, result.spots) is not none and moves.tile_count(grown) == result.par
+  }
+
+  @design.grove(@target() else 0)
+}
+
+pub fn Entry.shared(self) -> Shared? {
+  claim (result is none) == (@answer() is none or answers.wins(@design.layout, []))
+  claim if result is some(shared) {
+    shared.design == @design and shared.answer == @answer() and can_be_shared(shared)
+  }
+
+  answer = try @answer()
+  if answers.wins(@design.layout, []) { none } else { Shared { design: @design, answer } }
+}
+
+// Whether a player who's looking at one would see no difference on the canvas in the other.
+pub fn Entry.looks_like(self, other: Entry) -> Bool {
+  @design.layout == other.design.layout and @played == other.played
+}
+
+pub fn Entry.set_moves(edit self, played: [Move], steps: History) {
+  (@played, @history) = (played, steps)
+}
+
+pub fn Entry.make(edit self, change: Change) {
+  claim (@history, @played) == (old @history).after(change, old @played)
+  claim @design == old @design and @given == old @given
+
+  (@history, @played) = (copy @history).after(change, @played)
+  if change is :play(_) { @record_if_won(copy @played) }
+}
+
+pub fn Entry.record_if_won(edit self, played: [Move]) {
+  // The fewest tiles are kept, and the earliest in a tie.
+  spec layout = old @design.layout
+  spec offered = answers.direct(layout, played)
+  spec is_better = is_answer(layout, offered) and match old @best {
+    some(best) => tiles_after(layout, offered) < tiles_after(layout, best)
+    none => true
+  }
+
+  claim if is_better { @best == offered } else { @best == old @best }
+  claim (@design, @given, @played, @history) == old (@design, @given, @played, @history)
+
+  win = answers.direct(@design.layout, played)
+  if @fewest_tiles() is some(fewest) and fewest <= tiles_after(@design.layout, win) { return }
+  if is_answer(@design.layout, win) { @best = win }
+}
+
+// It fails with a Breach.
+pub fn Entry.edited(self, change: Edit) -> Entry {
+  require not @is_received()
+  claim if succeeds {
+    result.design == edits.after(@design, change) and not result.is_received()
+  }
+
+  claim if succeeds {
+    if result.design.layout == @design.layout {
+      result.has_play_of(self)
+    } else {
+      result.is_unplayed()
+    }
+  }
+
+  now = edits.after(@design, change)
+  if now.layout == @design.layout { return Entry { ..self, design: now } }
+  Entry { design: now, added: @added }
+}
+
+pub spec fn Entry.has_play_of(self, other: Entry) -> Bool {
+  @design.layout == other.design.layout
+    and (@played, @history, @best) == (other.played, other.history, other.best)
+}
+
+// Goes to another version of the design. If only the words differ, what's been played since stays.
+pub fn Entry.turned_to(self, version: Entry) -> Entry {
+  claim result.design == version.design
+  claim result.has_play_of(if version.design.layout == @design.layout { self } else { version })
+
+  if version.design.layout != @design.layout { return version }
+  Entry { ..self, design: version.design }
+}
+
+// Adds this tab's work since `was` to what another tab has saved.
+pub fn Entry.merged_into(self, saved: Entry, was: Entry) -> Entry {
+  claim result.design.layout == saved.design.layout and result.given == saved.given
+
+  // Nothing that was played on another design gets in.
+  claim if @design.layout != saved.design.layout { result == saved }
+  claim if self == was { result == saved }
+
+  // Where both tabs moved, the saved canopy stands, and otherwise this tab's does.
+  claim if not saved.looks_like(was) { result.played == saved.played }
+  claim if saved.looks_like(was) and @design.layout == saved.design.layout {
+    result.played == @played
+  }
+
+  // No saved star is lost.
+  claim if saved.fewest_tiles() is some(tiles) {
+    result.fewest_tiles() is some(fewest) and fewest <= tiles
+  }
+
+  if @design.layout != saved.design.layout { return saved }
+  var whole = saved
+  if saved.design == was.design { whole.design = @design }
+  if saved.looks_like(was) and (@played, @history) != (was.played, was.history) {
+    whole.set_moves(@played, @history)
+  }
+
+  if @best is some(win) and (@design.layout, @best) != (was.design.layout, was.best) {
+    whole.record_if_won(win)
+  }
+
+  whole
+}
+
+// As it was when it was added, as far as play goes.
+pub fn Entry.unplayed(self) -> Entry { Entry { design: @design, added: @added, given: @given } }

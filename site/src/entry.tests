@@ -1,0 +1,63 @@
+import ./rules/groves
+import ./rules/spoilers
+
+// A copy of one of the nine, numbered from 0, that has had these moves.
+pub fn played_copy(number: Size, played: [Move]) -> Entry {
+  var made = Entry.made(design.copy_of(groves.all[number]), 0)
+  for move in played { made.make(:play(move)) }
+  made
+}
+
+const two_twigs = spoilers.answers[0]
+
+test "the answer is the win with fewest tiles, and outlasts Start over" {
+  var made = played_copy(0, [:place(:twig, 0, 0), :place(:twig, 1, 0)])
+  expect made.shared() is none and made.target() is none
+  made.make(:play(:place(:twig, 7, 0)))
+  expect made.target() == 4
+  made.make(:play(:prune(6)))
+  made.make(:start_over)
+  expect made.target() == 3 and made.shared()?.answer == two_twigs
+}
+
+test "of two wins with as many tiles, the earlier is the answer" {
+  made = played_copy(0, two_twigs + [Move.turn(7, 5)])
+  expect answers.wins(made.design.layout, made.played) and made.answer() == two_twigs
+}
+
+test "an edit clears the play, unless it's to the words or changes nothing" {
+  won = played_copy(0, two_twigs)
+  kept = won.edited(each(Edit.set_hint("Reach!"), Edit.set_name("Mine"), Edit.move_tree(1, 410)))
+  expect (kept.played, kept.history, kept.best) == (won.played, won.history, won.best)
+
+  cleared = won.edited(each(Edit.set_stock(:twig, 4), Edit.move_tree(1, 411)))
+  expect cleared == cleared.unplayed() and cleared.turned_to(won) == won
+}
+
+test "undoing a new name doesn't undo a win that came after it" {
+  first = played_copy(0, [])
+  var named = first.edited(:set_name("Mine"))
+  for move in two_twigs { named.make(:play(move)) }
+  expect named.turned_to(first) == played_copy(0, two_twigs)
+}
+
+test "a received grove keeps its maker's target, even if that's beaten" {
+  shared = played_copy(0, [:place(:twig, 0, 0), :place(:twig, 1, 0), :place(:twig, 7, 0)]).shared()
+    else panic("it's won")
+  var got = Entry.received(shared, 0)
+  expect got.fewest_tiles() is none
+  for move in two_twigs { got.make(:play(move)) }
+  expect (got.fewest_tiles(), got.target(), got.shared()) == (some(3), some(4), some(shared))
+}
+
+test "an unsaved star joins another tab's canopy or name, but not another design" {
+  (was, mine) = (played_copy(0, []), played_copy(0, two_twigs))
+  moved = mine.merged_into(played_copy(0, [:place(:twig, 0, 0)]), was)
+  expect moved.played == [:place(:twig, 0, 0)] and moved.target() == 3
+  expect mine.merged_into(was.edited(:set_name("Mine")), was) == mine.edited(:set_name("Mine"))
+  expect mine.edited(:set_name("Mine")).merged_into(mine, was) == mine.edited(:set_name("Mine"))
+
+  // The two twigs would win here too.
+  richer = was.edited(:set_stock(:twig, 4))
+  expect mine.merged_into(richer, was) == richer
+}

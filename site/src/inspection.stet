@@ -19,7 +19,7 @@ pub fn inspect(text: Str?) -> (Progress, List<Loss>) {
 }
 
 // A move that the rules refuse is as lost as one that can't be read.
-fn allowed_of(played: [Move], puzzle: Grove) -> List<Move> {
+pub fn allowed_of(played: [Move], puzzle: Grove) -> List<Move> {
   var grown = puzzle.start, allowed = List<Move>()
   for move in played {
     grown = moves.after(grown, move, puzzle.stock) catch _ { continue }

@@ -57,7 +57,8 @@ pub fn write(shared: Shared) -> Text {
   prefix + codec.base64_with(sealed, codec.base64_url_safe)
 }
 
-fn read(text: Str) -> Shared? {
+// This finds damage, and doesn't ask whether the grove is a fair one.
+pub fn read(text: Str) -> Shared? {
   sealed = try codec.from_base64_exact(try text.strip_prefix(prefix), codec.base64_url_safe)
   if (try sealed.be32(0)) != crc.crc32(0, sealed[4..]) { return none }
   unpack(sealed[4..])

@@ -1,0 +1,83 @@
+// How one of My groves is saved. Each has a text of its own, so damage to one costs no other.
+import json { Json }
+import ./entry { Entry }
+import ./history { History }
+import ./inspection
+import ./link { Shared }
+import ./progress { Loss }
+import ./rules/moves { Move }
+
+data Record {
+  // This is only for saying which grove was lost.
+  name: Text,
+  // It's written as a link is, with an answer only if it was received. A link has a checksum, so a
+  // damaged number can't pass for another design and take over this one's play.
+  design: Text,
+  added: Int,
+  best: List<Move>?,
+  played: List<Move>,
+  history: History,
+}
+
+Record is Json {
+  is_saved = true
+  writes_null = true
+}
+
+pub fn write(kept: Entry) -> Text {
+  json.encode(Record {
+    name: kept.design.name,
+    design: link.write(Shared { design: kept.design, answer: kept.given else [] }),
+    added: kept.added,
+    best: kept.best,
+    played: kept.played,
+    history: kept.history,
+  })
+}
+
+// What can be played of a record, and what can't.
+pub fn read(text: Str) -> (Entry?, Loss?) {
+  saved = json.parse(text) catch _ { return (none, :design(none)) }
+  var kept = designed(saved) else return (none, :design(name_in(saved)))
+  has_moves = read_moves(edit kept, saved)
+  has_best = read_best(edit kept, saved)
+  loss: Loss? = if has_moves and has_best { none } else { :grove(kept.design.name) }
+  (kept, loss)
+}
+
+fn name_in(saved: json.Doc) -> Text? {
+  name = try saved.at("name").as_text()
+  if 1 <= name.char_count() <= 30 { name } else { none }
+}
+
+fn designed(saved: json.Doc) -> Entry? {
+  shared = try link.read(try saved.at("design").as_text())
+
+  // This only orders the list, so it isn't worth a grove or a notice.
+  added = saved.at("added").as_int() else 0
+  if shared.answer.is_empty() {
+    return Entry.made(shared.design, added) catch _ { return none }
+  }
+
+  if shared.flaw() is none { Entry.received(shared, added) } else { none }
+}
+
+// Returns whether every move was kept. The steps of Undo count moves, so they go if one does.
+fn read_moves(edit kept: Entry, saved: json.Doc) -> Bool {
+  listed = saved.at("played").as_list() else return false
+  found = listed.map(item => json.try_decode<Move>(item.json()))
+  allowed = inspection.allowed_of(found.filter_map(move => move), kept.grove())
+  is_whole = allowed.size == found.size
+  steps = if is_whole { json.try_decode<History>(saved.at("history").json()) } else { none }
+  kept.set_moves(allowed, steps else History())
+  is_whole
+}
+
+// Returns false if there was a win that can't be read, or that doesn't win.
+fn read_best(edit kept: Entry, saved: json.Doc) -> Bool {
+  best = saved.root().get("best") else return false
+  if best.value() is :null { return true }
+  win = json.try_decode<List<Move>>(best.json()) else return false
+  kept.record_if_won(win)
+  kept.best is not none
+}

@@ -1,0 +1,61 @@
+import ./entry { played_copy }
+import ./rules/groves
+import ./rules/spoilers
+
+fn won() -> Entry { played_copy(0, spoilers.answers[0]) }
+
+fn with_part(kept: Entry, part: Str, value: Str?) -> Text {
+  var tree = json.Tree.read_json(write(kept)) else panic("a record is JSON")
+  if value is none { return tree.json().replace("\"{part}\"", "\"torn\"") }
+  expect tree.put(part, json.Tree.read_json(value else "") else panic("the value is JSON"))
+  tree.json()
+}
+
+test "a made or a received grove reads back as it was written" {
+  number = each(0..groves.all.size)
+  var got = Entry.received(link.sample(number), 7)
+  got.make(:play(spoilers.answers[number][0]))
+  got.make(:undo)
+  for kept in [played_copy(number, []), played_copy(number, spoilers.answers[number]), got] {
+    expect read(write(kept)) == (some(kept), none)
+  }
+}
+
+test "a design that's damaged, or that breaks a limit, is lost with its grove" {
+  var far = won().design
+  far.layout.trees[1].x = 701
+  sealed = link.write(Shared { design: won().design, answer: [] })
+  designs: List<Text> = [
+    sealed[..sealed.size - 1],
+    sealed[..40] + "AAAA" + sealed[44..],
+    link.write(Shared { design: far, answer: [] }),
+    link.write(Shared { design: won().design, answer: [:place(:twig, 1, 0)] }),
+  ]
+
+  for text in designs.map(it => json.quote(it)) + ["null", "7"] {
+    expect read(with_part(won(), "design", text)) == (none, some(:design("First reach")))
+  }
+
+  expect read(each("", "[]", write(won())[..300])) == (none, some(:design(none)))
+}
+
+test "a bad move costs that move and the Undo, and not the star" {
+  bad = each(`{"prune":99}`, `{"place":["twig",1,61]}`, "null")
+  var kept = won()
+  kept.set_moves([:place(:twig, 1, 0)], History())
+  expect read(with_part(won(), "played", `[{"place":["twig",1,0]},` + bad + "]"))
+    == (some(kept), some(:grove("First reach")))
+}
+
+test "an answer that doesn't win is lost, and the canopy is kept" {
+  bad: Str? = each(some(`[{"place":["twig",1,0]}]`), some("3"), none)
+  var kept = won().unplayed()
+  kept.set_moves(won().played, won().history)
+  expect read(with_part(won(), "best", bad)) == (some(kept), some(:grove("First reach")))
+}
+
+test "an Undo that can't be read is dropped with no notice" {
+  var kept = won()
+  kept.set_moves(won().played, History())
+  expect read(with_part(won(), "history", each(some("3"), none))) == (some(kept), none)
+}

@@ -1,0 +1,156 @@
+// My groves as one tab shows them, beside what it last saw of them in the save.
+import extra/undo
+import ./entry { Entry }
+import ./history { Change, History }
+import ./link { Shared }
+import ./rules/edits { Edit }
+
+pub const max_groves = 50
+
+pub type Revision = make(Edit) | undo | redo
+
+// Everything is filed under a grove's id, and never under its name.
+pub type Shelf {
+  pub readonly entries: Map<Text, Entry>,
+  pub readonly saved: Map<Text, Entry>,
+  // Another tab made the latest move in these, so their saved Undo isn't this tab's to use.
+  overtaken: Set<Text> = Set(),
+  versions: Map<Text, undo.History<Entry>> = Map(),
+}
+
+pub fn Shelf.new(saved: Map<Text, Entry>) -> Shelf { Shelf { entries: saved, saved } }
+
+spec fn Shelf.differs_only_in(self, id: Str, was: Shelf) -> Bool {
+  every other: Text {
+    other == id
+      or (@entries.get(other) == was.entries.get(other)
+        and @history_in(other) == was.history_in(other))
+  }
+}
+
+pub fn Shelf.oldest_first(self) -> List<Text> {
+  @entries.keys().sorted_by(id => (@entries[id].added, copy id))
+}
+
+pub fn Shelf.history_in(self, id: Str) -> History {
+  if @overtaken.has(id) { History() } else { @entries.get(id)?.history else History() }
+}
+
+pub fn Shelf.can_undo_edit(self, id: Str) -> Bool { @versions.get(id)?.can_undo() == true }
+pub fn Shelf.can_redo_edit(self, id: Str) -> Bool { @versions.get(id)?.can_redo() == true }
+
+// Returns false if there's no room.
+pub fn Shelf.add(edit self, id: Str, fresh: Entry) -> Bool {
+  require not @entries.has(id)
+  claim result == (old @entries.size < 50)
+  claim if result { @entries.get(id) == fresh } else { identical(self, old self) }
+  claim @differs_only_in(id, old self)
+
+  if @entries.size >= max_groves { return false }
+  @entries[id] = fresh
+  true
+}
+
+// The entry that this link has added already.
+pub fn Shelf.find(self, shared: Shared) -> Text? {
+  claim if result is some(id) {
+    @entries.get(id) is some(kept) and kept.design == shared.design and kept.given == shared.answer
+  } else {
+    every _, kept in @entries { kept.design != shared.design or kept.given != shared.answer }
+  }
+
+  for id, kept in @entries {
+    if kept.design == shared.design and kept.given == shared.answer { return id }
+  }
+
+  none
+}
+
+pub fn Shelf.remove(edit self, id: Str) {
+  claim not @entries.has(id) and @differs_only_in(id, old self)
+
+  _ = @entries.swap_remove(id)
+  _ = @versions.swap_remove(id)
+}
+
+// `seen` is what the player was looking at. Returns whether the change was made.
+pub fn Shelf.make(edit self, id: Str, change: Change, seen: Entry) -> Bool {
+  // No move lands on a design that the player hasn't seen, or brings back a deleted grove.
+  claim result == ((old @entries).get(id) is some(was) and was.looks_like(seen))
+  claim if not result { identical(self, old self) }
+  claim if result {
+    @entries.get(id) is some(now)
+      and now.design.layout == seen.design.layout
+      and (@history_in(id), now.played) == (old @history_in(id)).after(change, seen.played)
+  }
+
+  claim @differs_only_in(id, old self)
+
+  if @entries.get(id)?.looks_like(seen) != true { return false }
+  steps = @history_in(id)
+  @entries[id].set_moves(seen.played, steps)
+  @entries[id].make(change)
+  _ = @overtaken.swap_remove(id)
+  true
+}
+
+// Returns false if the grove isn't as it was seen, or was received. It fails with a Breach.
+pub fn Shelf.revise(edit self, id: Str, revision: Revision, seen: Entry) -> Bool {
+  claim if fails or not result { identical(self, old self) }
+  claim if succeeds {
+    result
+      == ((old @entries).get(id) is some(was) and was.looks_like(seen) and not was.is_received())
+  }
+
+  claim @differs_only_in(id, old self)
+
+  was = copy (@entries.get(id) else return false)
+  if not was.looks_like(seen) or was.is_received() { return false }
+  var version = if revision is :make(change) { was.edited(change) } else { copy was }
+  edit steps = @versions.get_or_insert(id, undo.History<Entry>.new(max_steps: Size.largest()))
+  match revision {
+    :make(_) => if version != was { steps.record(was) }
+    :undo => steps.undo(edit version)
+    :redo => steps.redo(edit version)
+  }
+
+  @entries[id] = was.turned_to(version)
+  true
+}
+
+// Takes in what's saved for a grove now, which another tab may have changed or deleted.
+pub fn Shelf.catch_up(edit self, id: Str, newest: Entry?) {
+  claim @saved.get(id) == newest and @differs_only_in(id, old self)
+  claim if newest == (old @saved).get(id) {
+    identical(self, old self)
+  } else {
+    @entries.get(id)?.design.layout == newest?.design.layout and not @can_undo_edit(id)
+  }
+
+  if newest == @saved.get(id) { return }
+  was = @saved.swap_remove(id)
+  mine = @entries.swap_remove(id)
+  _ = @versions.swap_remove(id)
+  theirs = newest else return
+  @saved[id] = theirs
+
+  // Two tabs may each have opened the same link, before either could save.
+  merged = if mine is some(own) { own.merged_into(theirs, was else own.unplayed()) } else { theirs }
+  if mine?.looks_like(merged) != true { _ = @overtaken.add(id) }
+  @entries[id] = merged
+}
+
+// The groves that have to be taken out of the save, which makes room, and then those to write.
+pub fn Shelf.unsaved(self) -> List<Text> {
+  claim every id: Text { result.has(id) == (@entries.get(id) != @saved.get(id)) }
+
+  @saved.keys().filter(id => not @entries.has(id))
+    + @entries.keys().filter(id => @entries.get(id) != @saved.get(id))
+}
+
+pub fn Shelf.mark_saved(edit self, id: Str) {
+  claim @saved.get(id) == @entries.get(id) and identical(@entries, old @entries)
+  claim every other: Text { other == id or @saved.get(other) == (old @saved).get(other) }
+
+  if @entries.get(id) is some(kept) { @saved[id] = kept } else { _ = @saved.swap_remove(id) }
+}

@@ -1,0 +1,85 @@
+import ./entry { played_copy }
+import ./rules/design { Layout }
+import ./rules/moves { Move }
+import ./rules/spoilers
+
+fn shelf_of(kept: Entry) -> Shelf { Shelf(Map.of([kept], it => ("a", copy it))) }
+fn Shelf.do(edit self, revision: Revision) { expect @revise("a", revision, copy @entries["a"]) }
+
+test "undoing an edit brings back the canopy, its Undo and the answer, and Redo clears them again" {
+  won = played_copy(0, spoilers.answers[0])
+  var mine = shelf_of(won)
+  mine.do(:make(:move_tree(1, 450)))
+  moved = copy mine.entries["a"]
+  expect moved.answer() is none and not mine.history_in("a").can_undo([])
+  mine.do(:undo)
+  expect mine.entries["a"] == won and not mine.can_undo_edit("a") and mine.unsaved() == []
+  mine.do(:redo)
+  expect mine.entries["a"] == moved and not mine.can_redo_edit("a") and mine.unsaved() == ["a"]
+}
+
+test "an edit that changes nothing leaves nothing to undo" {
+  var mine = shelf_of(played_copy(0, []))
+  mine.do(:make(:move_tree(1, 410)))
+  expect not mine.can_undo_edit("a")
+}
+
+test "a tab loses a grove's Undo to another's move, and doesn't save over theirs" {
+  var mine = shelf_of(played_copy(0, []))
+  mine.do(:make(:set_hint("")))
+  theirs = played_copy(0, [:place(:twig, 0, 0)])
+  mine.catch_up("a", theirs)
+  expect not mine.can_undo_edit("a") and not mine.history_in("a").can_undo(theirs.played)
+  expect mine.entries["a"] == theirs.edited(:set_hint(""))
+}
+
+test "there's room for 50" {
+  var mine = Shelf(Map())
+  for i in 0..=50 { expect mine.add("{i}", played_copy(0, [])) == (i < 50) }
+}
+
+type Deed = grow | start_over | undo_move | restock(Bool) | rename(Bool) | undo | redo | delete
+
+// A tab may be unable to save, and hears nothing until it next acts.
+data Turn { is_left: Bool, deed: Deed, has_room: Bool }
+
+// Every stock here wins by the same two twigs, so only this bookkeeping could tell their wins
+// apart.
+test "as two tabs edit and play, a canopy or an answer is only ever on the design it grew on" (
+  turns: List<Turn>,
+) {
+  first = played_copy(0, [:place(:twig, 1, 0)])
+  var tabs = [shelf_of(first), shelf_of(first)], stored: Entry? = first
+  var grown: List<(Layout, List<Move>)> = [(first.design.layout, first.played)]
+  for turn in turns {
+    edit tab = tabs[if turn.is_left { 0 } else { 1 }]
+    seen = copy (tab.entries.get("a") else continue)
+    was_deleted = stored is none
+    tab.catch_up("a", stored)
+    twig = Move.place(:twig, if seen.played.is_empty() { 1 } else { 6 }, 0)
+    is_done = match turn.deed {
+      :grow if seen.played.size < 2 => tab.make("a", :play(twig), seen)
+      :grow | :start_over => tab.make("a", :start_over, seen)
+      :undo_move => tab.make("a", :undo, seen)
+      :restock(more) => tab.revise("a", :make(:set_stock(:twig, if more { 5 } else { 4 })), seen)
+      :rename(is_long) => tab.revise("a", :make(:set_name(if is_long { "AA" } else { "A" })), seen)
+      :undo => tab.revise("a", :undo, seen)
+      :redo => tab.revise("a", :redo, seen)
+      :delete => {
+        if turn.is_left { tab.remove("a") }
+        false
+      }
+    }
+
+    if is_done and turn.deed == :grow { grown.push((seen.design.layout, seen.played + [twig])) }
+    if turn.has_room and tab.unsaved().has("a") {
+      stored = tab.entries.get("a")
+      tab.mark_saved("a")
+    }
+
+    expect not was_deleted or stored is none
+    now = tab.entries.get("a") else continue
+    expect now.played.is_empty() or grown.has((now.design.layout, now.played))
+    if now.best is some(win) { expect grown.has((now.design.layout, win)) }
+  }
+}

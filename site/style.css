@@ -18,7 +18,7 @@ main {
   position: fixed;
   inset: 0;
   display: grid;
-  grid-template: 8.25rem minmax(0, 1fr) 8.25rem / minmax(0, 1fr);
+  grid-template: var(--top-row, 8.25rem) minmax(0, 1fr) 8.25rem / minmax(0, 1fr);
   color: var(--cream);
   user-select: none;
 }
@@ -134,6 +134,16 @@ canvas {
 .brief.won p { color: var(--amber) }
 .brief button { flex: none }
 
+/* A maker's name and hint can be long, so they scroll, and leave the buttons in sight. */
+main.own { --top-row: 10.5rem }
+.own .brief { flex-flow: column; align-items: stretch; gap: 0.3rem; min-width: 0; min-height: 0; max-height: 100% }
+.own .brief h1 { position: absolute; clip-path: inset(50%) }
+.own .words { overflow: hidden auto; overflow-wrap: anywhere }
+.own-buttons { display: flex; flex: none; flex-wrap: wrap; align-items: center; gap: 0.25rem; font-size: 0.8rem }
+.own-buttons button { min-height: 1.75rem; padding: 0 0.55rem; font-size: inherit }
+.own-buttons span { flex: 1 1 4rem; line-height: 1.15 }
+.target { color: var(--amber); font-weight: 600; text-align: end; white-space: nowrap }
+
 .groves { display: flex; align-items: center; gap: 0.25rem; padding: 0.4rem 0.5rem }
 
 .grove {
@@ -157,9 +167,20 @@ canvas {
 #canopy:focus-visible { outline: 3px solid var(--lime); outline-offset: -3px }
 #canopy.poised { cursor: pointer }
 
-.help { background: #10322d; width: min(42rem, 100vw - 1.5rem); max-width: none; font-size: 0.92rem; user-select: text }
-.help header { display: flex; align-items: center; justify-content: space-between }
-.help h2 { font: 700 1.45rem var(--font-heading) }
+.leaflet { background: #10322d; width: min(30rem, 100vw - 1.5rem); max-width: none; font-size: 0.92rem; user-select: text }
+.leaflet header { display: flex; align-items: center; justify-content: space-between }
+.leaflet h2 { font: 700 1.45rem var(--font-heading) }
+.leaflet .complaint { padding: 0.25rem 0.6rem; border-radius: var(--radius); background: var(--amber); color: #3b2300 }
+dialog { overflow-wrap: anywhere }
+
+.shelf { margin: 0.75rem 0; padding: 0; list-style: none }
+.shelf li { display: flex; align-items: center; gap: 0.2rem; margin: 0; border-top: 1px solid rgb(255 255 255 / 0.1) }
+.shelf .name { flex: 1; min-width: 0; padding: 0.45rem 0; font-weight: 600; text-align: start; white-space: normal; cursor: pointer }
+.shelf small { display: block; font-weight: 400; color: var(--moss) }
+.shelf .medal { position: relative; flex: none; width: 1.1rem; height: 1.1rem; margin-right: 0.4rem; border-radius: 50%; box-shadow: inset 0 0 0 1px var(--moss) }
+.originals { --gap: 0.35rem }
+
+.help { width: min(42rem, 100vw - 1.5rem) }
 .help strong { color: var(--lime) }
 .help li + li { margin-top: 0.5rem }
 .help .shortcuts { display: grid; grid-template-columns: repeat(auto-fill, minmax(10.5rem, 1fr)); column-gap: 1.5rem }
@@ -189,12 +210,13 @@ canvas {
   background: var(--amber);
   color: #3b2300;
   line-height: 1.2;
+  overflow-wrap: anywhere;
 }
 
 .notice-board button { flex: none; margin: 0; padding: 0 0.5rem; background: var(--shade); color: var(--cream); font-size: inherit }
 
 @media (max-width: 1150px) {
-  main { grid-template-rows: 10rem minmax(0, 1fr) 8.25rem }
+  main { grid-template-rows: var(--top-row, 10rem) minmax(0, 1fr) 8.25rem }
   .checklist { display: grid; grid-template-columns: auto auto; white-space: nowrap }
 }
 
@@ -210,6 +232,8 @@ canvas {
 @media (max-width: 760px), (max-height: 520px) {
   .goals { display: contents }
   .groves { order: -1; justify-content: space-between; gap: 0; padding: 0.15rem 0.4rem }
+  .groves button { min-width: 0; flex: 0 1 auto }
+  .own-buttons { font-size: 0.72rem }
   .brief, .brief.won { max-width: none; justify-content: space-between; padding: 0.4rem 0.75rem }
   .brief h1 { font-size: 0.6rem }
   .brief h2 { font-size: 1.1rem }
@@ -226,7 +250,8 @@ canvas {
 @media (max-height: 520px) and (orientation: landscape) {
   main { grid-template: minmax(0, 1fr) / 12.5rem minmax(0, 1fr) 10.4rem }
   .top { flex-direction: column; align-items: stretch; justify-content: start; gap: 0.3rem; padding: 0.4rem }
-  .groves { display: grid; grid-template-columns: repeat(5, 1fr); place-items: center }
+  .groves { display: grid; grid-template-columns: repeat(6, minmax(0, 1fr)); place-items: center }
+  .groves button { width: 1.8rem; height: 1.8rem; min-height: 0; padding: 0 }
   .brief { flex-wrap: wrap; gap: 0.3rem }
   .checklist { grid-template-columns: auto; align-self: stretch }
   .bottom { padding: 0.4rem }

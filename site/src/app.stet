@@ -1,22 +1,28 @@
+import widgets/dialog
 import widgets/tooltips
 import ./checklist { Checklist }
+import ./game
 import ./heading { Brief, GroveButtons }
 import ./help { HelpButton }
 import ./keyboard
+import ./my_groves { MyGrovesButton }
 import ./stage { Stage }
 import ./tray { Tray }
 
 view Page() {
-  <main class="dark" on.keydown={keyboard.press_anywhere(event)}>
+  <main class="dark" class.own={game.own is not none} on.keydown={keyboard.press_anywhere(event)}>
     <header class="top">
       <Brief/>
       <div class="goals">
-        <nav class="panel groves" aria-label="Groves"><GroveButtons/><HelpButton/></nav>
+        <nav class="panel groves" aria-label="Groves">
+          <GroveButtons/><MyGrovesButton/><HelpButton/>
+        </nav>
         <Checklist/>
       </div>
     </header>
     <Stage/>
     <Tray/>
     <tooltips.Tooltips/>
+    <dialog.ConfirmDialog/>
   </main>
 }

@@ -1,8 +1,11 @@
 // The grove that's being played, and the moves that have been made in each.
+import page
 import storage
+import ./entry { Entry }
 import ./hand
 import ./history { Change }
 import ./outing
+import ./rules/design { Design }
 import ./rules/groves
 import ./rules/moves { Move }
 import ./rules/trip
@@ -10,28 +13,71 @@ import ./saving
 import ./words
 
 live other_tabs = storage.watch(saving.save_key, on.outside_change: catch_up())
+live other_makers = storage.watch(saving.record_prefix, on.outside_change: catch_up())
 
+// The latest of the nine to be opened. It's the grove that shows, unless one of My groves is open.
 pub var number: Size = saving.last_opened.clamp(0, groves.all.size - 1)
+pub var own_id: Text? = saving.own.entries.keys().first_where(id => id == saving.last_own_opened)
+pub live own: Entry? = if @own_id is some(id) { saving.own.entries.get(id) } else { none }
 
-pub live puzzle = groves.all[@number]
-live played = saving.shown.moves_in(@puzzle.name)
+// What the player has to be told about a grove or a link, until they dismiss it.
+pub var news: Text? = none
+
+pub live puzzle = @own?.grove() else groves.all[@number]
+live played = @own?.played else saving.shown.moves_in(@puzzle.name)
+
+live steps = match @own_id {
+  some(id) => saving.own.history_in(id)
+  none => saving.shown.history_in(@puzzle.name)
+}
+
 pub live grown = moves.replay(@puzzle.start, @played, @puzzle.stock)
 pub live is_won = trip.round_trip(@grown, @puzzle.spots) is not none
-pub live can_undo = saving.shown.history_in(@puzzle.name).can_undo(@played)
-pub live can_redo = saving.shown.history_in(@puzzle.name).can_redo(@played)
+pub live can_undo = @steps.can_undo(@played)
+pub live can_redo = @steps.can_redo(@played)
 pub live is_untouched = @played.is_empty()
 
 pub fn open(chosen: Size) {
-  if chosen == @number { return }
-  leave_the_canopy()
+  if chosen == @number and @own_id is none { return }
   @number = chosen
+  go_to(none)
   saving.remember_grove(chosen)
+}
+
+pub fn open_own(id: Str) {
+  if id == @own_id { return }
+  go_to(id)
+  saving.remember_own_grove(id)
+}
+
+fn go_to(id: Str?) {
+  leave_the_canopy()
+  @own_id = id
   hand.choose(none)
 }
 
+// Adds a grove to My groves, and opens it. Returns false if there's no room on the list.
+pub fn create(made: Design) -> Bool {
+  catch_up()
+  fresh = Entry.made(made, Clock.now().ms()) catch _ { panic("a new grove is within the limits") }
+  id = page.uuid()
+  if not saving.add(id, fresh) { return false }
+  open_own(id)
+  true
+}
+
+pub fn delete(id: Str) {
+  if id == @own_id { open(@number) }
+  catch_up()
+  saving.delete(id)
+}
+
+pub fn tell(latest: Str?) { @news = latest }
+
 pub fn play(move: Move) {
   if make(:play(move)) and @is_won {
-    saving.record_win(@puzzle.name, moves.tile_count(@grown))
+    // One of My groves has recorded its own win, along with the move.
+    if @own is none { saving.record_win(@puzzle.name, moves.tile_count(@grown)) }
     outing.set_off()
   }
 }
@@ -51,15 +97,30 @@ pub fn redo_move() {
 // Returns false if another tab got there first.
 fn make(change: Change) -> ignorable Bool {
   leave_the_canopy()
-  is_made = saving.make(change, @puzzle.name)
-  if not is_made { hand.complain(words.overtaken) }
+  place = @own_id
+  is_made = if (place, copy @own) is (some(id), some(seen)) {
+    catch_up()
+    saving.make_in_own(id, change, seen)
+  } else {
+    saving.make(change, @puzzle.name)
+  }
+
+  if not is_made and @own_id == place { hand.complain(words.overtaken) }
   is_made
 }
 
 fn catch_up() {
-  seen = @played
+  (seen, seen_own) = (@played, @own)
   saving.catch_up()
-  if @played != seen { leave_the_canopy() }
+  if @own_id is some(id) and @own is none {
+    // The notice of damage has its own words for a grove that can't be read.
+    if not saving.damaged.has(id) { tell(words.deleted(seen_own?.design.name else "")) }
+    go_to(none)
+  } else if @own?.design.layout != seen_own?.design.layout {
+    go_to(copy @own_id)
+  } else if @played != seen {
+    leave_the_canopy()
+  }
 }
 
 fn leave_the_canopy() {

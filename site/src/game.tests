@@ -1,13 +1,11 @@
-import test_tabs { BrowserTab, css, wait }
+import test_tabs { css, wait }
 import ./player {
-  choose, click_at, crossings, load, notices, open_game, open_grove, press_at, spots, stock,
+  brief, choose, click_at, crossings, load, notices, open_game, open_grove, press_at, spots, stock,
   win_first_grove,
 }
 import ./rules/spoilers
 
 with test_tabs
-
-fn brief(tab: BrowserTab) -> List<Text> { tab.texts(css(".brief h2, .brief p")) }
 
 test "a win earns a star, which outlasts a wasteful win, a reload and starting over" {
   tab = open_game()

@@ -1,5 +1,6 @@
 // The grove's name and hint, and the row of groves to choose from.
 import icons { Icon }
+import ./entry { Entry }
 import ./game
 import ./rules/grove { Grove }
 import ./rules/groves
@@ -7,20 +8,27 @@ import ./rules/moves
 import ./saving
 import ./words
 
+live verdict: Text? = if not game.is_won {
+  none
+} else if game.own is some(kept) and kept.answer() is none {
+  words.round_trip(moves.tile_count(game.grown))
+} else {
+  words.praise(game.puzzle, moves.tile_count(game.grown))
+}
+
 pub view Brief() {
   <div class="panel brief" class.won={game.is_won}>
-    <div>
+    <div class="words">
       <h1>"Branches for a Chameleon"</h1>
-      <h2>"{game.number + 1}. {game.puzzle.name}"</h2>
-      <p aria-live="polite">
-        if game.is_won {
-          {words.praise(game.puzzle, moves.tile_count(game.grown))}
-        } else {
-          {game.puzzle.hint}
-        }
-      </p>
+      <h2 dir="auto">
+        if game.own is none { "{game.number + 1}. " }
+        {game.puzzle.name}
+      </h2>
+      <p aria-live="polite" dir="auto">{@verdict else game.puzzle.hint}</p>
     </div>
-    if game.is_won and game.number + 1 < groves.all.size {
+    if game.own is some(kept) {
+      <OwnButtons kept={kept}/>
+    } else if game.is_won and game.number + 1 < groves.all.size {
       <button class="primary" on.click={game.open(game.number + 1)}>
         "Next grove"<Icon name={icons.arrow_right}/>
       </button>
@@ -28,12 +36,25 @@ pub view Brief() {
   </div>
 }
 
-type Medal = unsolved | solved | thrifty
+view OwnButtons(kept: Entry) {
+  <div class="own-buttons">
+    if kept.target() is some(tiles) {
+      <span class="target">
+        if medal_of(kept) == :thrifty { "★ " }
+        "Target: {tiles}"
+      </span>
+    }
+  </div>
+}
+
+pub type Medal = unsolved | solved | thrifty
 
 fn medal_for(puzzle: Grove, fewest_tiles: Int?) -> Medal {
   tiles = fewest_tiles else return :unsolved
   if tiles <= puzzle.par { :thrifty } else { :solved }
 }
+
+pub fn medal_of(kept: Entry) -> Medal { medal_for(kept.grove(), kept.fewest_tiles()) }
 
 pub view GroveButtons() {
   for number, puzzle in groves.all key number {
@@ -41,7 +62,7 @@ pub view GroveButtons() {
     <button
       class="plain grove medal-{medal.name}"
       aria-label="{number + 1}. {puzzle.name}, {medal.name}"
-      aria-pressed={number == game.number}
+      aria-pressed={game.own is none and number == game.number}
       data-tip={puzzle.name}
       on.click={game.open(number)}
     >

@@ -2,6 +2,7 @@ import icons { Icon }
 import widgets/dialog
 import widgets/shortcuts
 import ./keyboard
+import ./masthead { Masthead }
 import ./rules/steps { reach }
 
 pub view HelpButton() {
@@ -16,13 +17,8 @@ pub view HelpButton() {
     <Icon name={icons.circle_question_mark}/>
   </button>
   if @is_open {
-    <dialog.Dialog class="help" aria-label="The rules" on.close={@is_open = false}>
-      <header>
-        <h2>"How to play"</h2>
-        <button class="ghost icon" aria-label="Close" on.click={@is_open = false}>
-          <Icon name={icons.x}/>
-        </button>
-      </header>
+    <dialog.Dialog class="leaflet help" aria-label="The rules" on.close={@is_open = false}>
+      <Masthead title="How to play" on.close={@is_open = false}/>
       <Rules/>
       <h3>"Tools"</h3>
       <p>

@@ -22,7 +22,7 @@ pub live placement = @adjusted else @fitted
 pub live can_zoom_in = @placement.scale < @fitted.scale * most_zoom
 
 task refit {
-  restart on game.number, @clearing
+  restart on game.number, game.own_id, @clearing
 
   @adjusted = none
 }

@@ -1,5 +1,6 @@
 // Every notice goes here, since Stet would put its own over the tray.
 import notices { Notices }
+import ./game
 import ./saving
 import ./words
 
@@ -8,10 +9,19 @@ pub view NoticeBoard() {
     <Notices/>
     <Notices status/>
     if not saving.losses.is_empty() {
-      <div role="alert">
-        {words.damage(saving.losses)}
-        <button on.click={saving.dismiss_losses()}>"Dismiss"</button>
-      </div>
+      damage = words.damage(saving.losses, has_own_groves: not saving.own.entries.is_empty())
+      <Alert text={damage} on.dismiss={saving.dismiss_losses()}/>
     }
+
+    // Stet says the same when a slot can't be saved, and once is enough.
+    if saving.is_out_of_room and not notices.all.any(notice => notice.text == words.no_room) {
+      <Alert text={words.no_room} on.dismiss={saving.dismiss_lack_of_room()}/>
+    }
+
+    if game.news is some(news) { <Alert text={news} on.dismiss={game.tell(none)}/> }
   </div>
+}
+
+view Alert(text: Str, on.dismiss) {
+  <div role="alert">{text}<button on.click={on.dismiss()}>"Dismiss"</button></div>
 }

@@ -2,7 +2,10 @@
 import json
 import test_tabs { BrowserTab, TestColor, css, open_tab, role, wait }
 import ./camera { Clearing }
+import ./entry { Entry }
 import ./progress { Progress }
+import ./record
+import ./rules/grove { Grove }
 import ./rules/groves
 import ./rules/moves { Move }
 import ./rules/vector { Vector }
@@ -13,6 +16,14 @@ pub fn open_game() -> BrowserTab {
   tab = open_tab("/")
   tab.set_frame_rate(10)
   wait(300ms)
+  tab
+}
+
+// Frames take most of a test's time, so this is for those that read no pixels.
+pub fn open_still(address: Str = "/", browser: Str = "tab") -> BrowserTab {
+  tab = open_tab(address, browser: browser)
+  tab.set_frame_rate(1)
+  wait(100ms)
   tab
 }
 
@@ -40,10 +51,27 @@ pub fn replant(tab: BrowserTab, grove: Size, step: Size, is_heard: Bool) {
   wait(100ms)
 }
 
+// The storage's keys for My groves, oldest first.
+pub fn own_keys(tab: BrowserTab) -> List<Text> {
+  keys = tab.stored_keys(:local).filter(key => key.starts_with("chameleon-made/"))
+  keys.sorted_by(key => record.read(tab.stored(:local, key) else "").0?.added else 0)
+}
+
+// The one of My groves that was opened last, as it's saved.
+pub fn saved_own(tab: BrowserTab) -> Entry? {
+  id = json.decode<Text>(try tab.stored(:local, "chameleon-own-grove"))
+  record.read(try tab.stored(:local, "chameleon-made/{id}")).0
+}
+
+fn open_puzzle(tab: BrowserTab) -> Grove {
+  heading = tab.texts(css(".brief h2"))[0]
+  if saved_own(tab) is some(kept) and kept.design.name == heading { return kept.grove() }
+  groves.all.first_where(it => heading.ends_with(it.name)) else panic("no grove is named")
+}
+
 // Where a place in the grove is on the screen, as long as nobody has zoomed.
 pub fn pixel(tab: BrowserTab, x: F64, y: F64) -> Vector {
-  heading = tab.texts(css(".brief h2"))[0]
-  puzzle = groves.all.first_where(it => heading.ends_with(it.name)) else panic("no grove is named")
+  puzzle = open_puzzle(tab)
   box = tab.bounding_box(css(".clearing"))
   lens =
     camera.fit(puzzle, Clearing { left: box.x, top: box.y, width: box.width, height: box.height })
@@ -112,3 +140,30 @@ pub fn open_grove(tab: BrowserTab, number: Int) { tab.click(css(".grove", text: 
 pub fn notices(tab: BrowserTab) -> List<Text> { tab.texts(role(:alert)) }
 pub fn spots(tab: BrowserTab) -> List<Text> { tab.texts(css(".checklist li")) }
 pub fn crossings(tab: BrowserTab) -> List<Text> { tab.texts(css(".crossings li")) }
+pub fn brief(tab: BrowserTab) -> List<Text> { tab.texts(css(".brief h2, .brief p")) }
+pub fn target(tab: BrowserTab) -> List<Text> { tab.texts(css(".target")) }
+
+// Reloads the page on one of My groves.
+pub fn load_own(tab: BrowserTab, kept: Entry, id: Str = "loaded") {
+  tab.store(:local, "chameleon-made/{id}", record.write(kept), is_heard: false)
+  tab.store(:local, "chameleon-own-grove", json.quote(id), is_heard: false)
+  tab.reload()
+  wait(300ms)
+}
+
+pub fn listed(tab: BrowserTab) -> List<Text> {
+  tab.click("My groves")
+  rows = tab.texts(css(".shelf .name"))
+  tab.click("Close")
+  rows
+}
+
+// Clicks a button of My groves.
+pub fn pick(tab: BrowserTab, button: Str) {
+  tab.click("My groves")
+  tab.click(button)
+  wait(200ms)
+}
+
+// A button in a row of My groves, which are numbered from 1.
+pub fn in_list(row: Int, button: Str) -> Text { css(".shelf li:nth-child({row}) .{button}") }

@@ -35,6 +35,20 @@ pub fn write(kept: Entry) -> Text {
   })
 }
 
+// Both of these are filed under a grove's id.
+pub data Reading { entries: Map<Text, Entry> = Map(), losses: Map<Text, Loss> = Map() }
+
+pub fn read_all(texts: Map<Text, Text>) -> Reading {
+  var found = Reading {}
+  for id, text in texts {
+    (readable, lost) = read(text)
+    if readable is some(kept) { found.entries[id] = kept }
+    if lost is some(loss) { found.losses[id] = loss }
+  }
+
+  found
+}
+
 // What can be played of a record, and what can't.
 pub fn read(text: Str) -> (Entry?, Loss?) {
   saved = json.parse(text) catch _ { return (none, :design(none)) }

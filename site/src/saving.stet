@@ -1,12 +1,19 @@
 // Keeps this tab's work in the browser, and holds on to it while there's no room there.
 import json
 import storage
+import ./entry { Entry }
 import ./history { Change }
 import ./inspection { inspect }
 import ./progress { Progress }
+import ./record
 import ./session { Session }
+import ./shelf { Shelf }
 
 pub const save_key = "chameleon-progress"
+
+// Each of My groves is saved under this and its id.
+pub const record_prefix = "chameleon-made/"
+const set_aside_prefix = "chameleon-damaged/"
 
 // This is only written to, since a slot whose save has failed stops hearing of other tabs. It sets
 // a damaged text aside before it saves over that.
@@ -14,16 +21,67 @@ live progress_slot = storage.slot(save_key, Progress(), from_text: inspection.fr
 live grove_slot = storage.slot("chameleon-grove", 0)
 pub live last_opened = @grove_slot.value
 
+// This is empty if one of the nine was opened last.
+live own_slot = storage.slot("chameleon-own-grove", "")
+pub live last_own_opened = @own_slot.value
+
 var text_last_seen = Storage.get(:local, save_key)
 var first_reading = inspect(@text_last_seen)
 pub var shown = Session(@first_reading.0)
 
+var records_last_seen = stored_records()
+var first_records = record.read_all(@records_last_seen)
+pub var own = Shelf(@first_records.entries)
+
+// The records that the next save has to mend or take out.
+pub var damaged = @first_records.losses.keys()
+
+// Whether one of My groves couldn't be saved, until the player dismisses that.
+pub var is_out_of_room = false
+
 // What damaged saves have lost, until the player dismisses it.
-pub var losses = @first_reading.1
+pub var losses = @first_reading.1 + @first_records.losses.values()
 
 pub fn dismiss_losses() { @losses = [] }
+pub fn dismiss_lack_of_room() { @is_out_of_room = false }
+
+fn stored_records() -> Map<Text, Text> {
+  var texts = Map<Text, Text>()
+  for key in Storage.keys(:local) {
+    id = key.strip_prefix(record_prefix) else continue
+    texts[id] = Storage.get(:local, key) else continue
+  }
+
+  texts
+}
 
 pub fn catch_up() {
+  catch_up_with_progress()
+  catch_up_with_records()
+}
+
+fn catch_up_with_records() {
+  texts = stored_records()
+  for id in @records_last_seen.keys().filter(id => not texts.has(id)) {
+    @own.catch_up(id, none)
+    @damaged.retain(other => other != id)
+  }
+
+  for id, text in texts {
+    if @records_last_seen.get(id) == text { continue }
+    (newest, lost) = record.read(text)
+    @own.catch_up(id, newest)
+    @damaged.retain(other => other != id)
+    if lost is some(loss) {
+      @damaged.push(id)
+      @losses.push(loss)
+    }
+  }
+
+  @records_last_seen = texts
+}
+
+fn catch_up_with_progress() {
   text = Storage.get(:local, save_key)
   if text == @text_last_seen { return }
   (newest, lost) = inspect(text)
@@ -48,10 +106,60 @@ pub fn record_win(grove: Str, tiles: Int) {
   save()
 }
 
-pub fn remember_grove(number: Size) { @grove_slot.set(number) }
+// These two return false if they've changed nothing.
+pub fn make_in_own(id: Str, change: Change, seen: Entry) -> Bool {
+  catch_up()
+  is_made = @own.make(id, change, seen)
+  save()
+  is_made
+}
+
+pub fn add(id: Str, fresh: Entry) -> Bool {
+  catch_up()
+  is_added = @own.add(id, fresh)
+  if is_added { save() }
+  is_added
+}
+
+pub fn delete(id: Str) {
+  catch_up()
+  @own.remove(id)
+  save()
+}
+
+pub fn remember_grove(number: Size) {
+  @grove_slot.set(number)
+  @own_slot.set("")
+}
+
+pub fn remember_own_grove(id: Str) { @own_slot.set(id) }
 
 fn save() {
+  @is_out_of_room = false
+  unsaved = @own.unsaved()
+  for id in unsaved + @damaged.filter(other => not unsaved.has(other)) { save_record(id) }
   if @grove_slot.has_failed { @grove_slot.set(@last_opened) }
+  if @own_slot.has_failed { @own_slot.set(@last_own_opened) }
+  save_progress()
+}
+
+fn save_record(id: Str) {
+  text = @own.entries.get(id).map(kept => record.write(kept))
+  if not Storage.set(:local, "{record_prefix}{id}", text) {
+    @is_out_of_room = true
+    return
+  }
+
+  @own.mark_saved(id)
+  replaced = @records_last_seen.swap_remove(id)
+  if text is some(written) { @records_last_seen[id] = written }
+
+  // A damaged text is set aside if there's room, in case someone wants to mend it.
+  if @damaged.has(id) { _ = Storage.set(:local, "{set_aside_prefix}{id}", replaced) }
+  @damaged.retain(other => other != id)
+}
+
+fn save_progress() {
   whole = @shown.to_save()
   @progress_slot.set(whole)
   if @progress_slot.has_failed { return }

@@ -24,7 +24,7 @@ var window_area = Area {}
 var panels: List<Area> = []
 
 live is_inviting =
-  game.number == 0 and game.is_untouched and hand.grip is none and outing.stroll is none
+  game.own is none and game.number == 0 and game.is_untouched and hand.grip is none and outing.stroll is none
 
 live screen = Screen { lens: lens.placement, window: @window_area, panels: @panels }
 

@@ -30,15 +30,18 @@ fn measure_panels(canvas: HTMLCanvasElement) {
   scene.set_bounds(area_of(canvas), panels.filter(panel => panel.top < panel.bottom))
 }
 
+// My groves all have the first grove's sky and hills.
+live scenery: Size = if game.own is none { game.number } else { 0 }
+
 task paint_backdrop {
-  restart on lens.placement, lens.clearing, game.number
+  restart on lens.placement, lens.clearing, @scenery, game.puzzle.trees
 
   await next_draw()
   canvas = document.element("canvas#backdrop")
   pen = brush.begin(canvas, lens.placement) else return
   (left, top) = lens.placement.point_under(0.0, 0.0)
   (right, bottom) = lens.placement.point_under(F64(canvas.client_width), F64(canvas.client_height))
-  backdrop.paint(pen, game.puzzle, game.number, backdrop.Extent { left, top, right, bottom })
+  backdrop.paint(pen, game.puzzle, @scenery, backdrop.Extent { left, top, right, bottom })
 }
 
 fn animate(canvas: HTMLCanvasElement) {

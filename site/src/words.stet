@@ -36,17 +36,32 @@ pub table refusal(why: Refusal) -> Text {
 
 pub const overtaken = "Another tab had changed this grove, so that wasn't done."
 
-pub fn damage(losses: [Loss]) -> Text {
-  if losses.has(:everything) {
-    return "Your save couldn't be read, so every grove starts afresh."
+pub const no_room = "Your changes couldn't be saved on this device."
+pub const full_list = "My groves already has 50. Delete one to make room."
+
+pub fn deleted(name: Str) -> Text { "“{name}” was deleted in another tab." }
+
+// My groves are saved apart from the nine, and so outlast a save that can't be read at all.
+pub fn damage(losses: [Loss], has_own_groves: Bool = false) -> Text {
+  var news: Text = if not losses.has(:everything) {
+    "Your save was damaged."
+  } else if has_own_groves {
+    "Your save couldn't be read, so the nine groves start afresh."
+  } else {
+    "Your save couldn't be read, so every grove starts afresh."
   }
 
-  var news: Text = "Your save was damaged."
   if losses.has(:all_canopies) { news += " Its canopies couldn't be read." }
   if losses.has(:all_records) { news += " Its stars couldn't be read." }
   names = losses.filter_map(loss => if loss is :grove(name) { some(name) } else { none })
   if not names.is_empty() {
     news += " A move or a record was lost in: {names.join(", ")}."
+  }
+
+  for loss in losses {
+    if loss is not :design(name) { continue }
+    which = if name is some(known) { "“{known}”" } else { "one of your groves" }
+    news += " The design of {which} couldn't be read, so that grove is gone."
   }
 
   news
@@ -152,5 +167,9 @@ pub fn praise(puzzle: Grove, tiles: Int) -> Text {
     "Use just {puzzle.par} for a star."
   }
 
-  "A round trip, with {tiles.with_noun("tile", "tiles")} on the trees! {verdict}"
+  "{round_trip(tiles)} {verdict}"
+}
+
+pub fn round_trip(tiles: Int) -> Text {
+  "A round trip, with {tiles.with_noun("tile", "tiles")} on the trees!"
 }

@@ -1,0 +1,150 @@
+import test_tabs { BrowserTab, css, wait }
+import ./entry { played_copy }
+import ./player {
+  brief, grow_by_keys, in_list, listed, load_own, notices, open_grove, open_still, own_keys, pick,
+  stock, target, win_first_grove,
+}
+import ./record
+import ./rules/spoilers
+
+with test_tabs
+
+fn play_copy(tab: BrowserTab) { pick(tab, "Copy First reach") }
+
+fn delete_row(tab: BrowserTab, row: Int) {
+  pick(tab, in_list(row, "delete"))
+  tab.click(css(".confirm .danger"))
+  tab.click("Close")
+}
+
+test "a copy is won by itself, and leaves alone the groves that have its name" {
+  tab = open_still()
+  expect listed(tab) == []
+  play_copy(tab)
+  play_copy(tab)
+  win_first_grove(tab)
+  tab.reload()
+  expect brief(tab)
+    == ["First reach", "A round trip, with 3 tiles on the trees! That's thrifty, and earns a star."]
+  expect target(tab) == ["★ Target: 3"] and not tab.is_visible("Next grove")
+  expect listed(tab) == ["First reach made here, unsolved", "First reach made here, thrifty"]
+  tab.click("Undo")
+  expect stock(tab) == "2 0 0 0"
+  pick(tab, in_list(1, "name"))
+  expect stock(tab) == "3 0 0 0" and tab.is_disabled("Undo") and target(tab) == []
+  open_grove(tab, 1)
+  tab.reload()
+  expect brief(tab)[0] == "1. First reach" and tab.is_visible("1. First reach, unsolved")
+}
+
+test "a copy of a made grove has its start, and none of its play" {
+  tab = open_still()
+  load_own(tab, played_copy(0, spoilers.answers[0]))
+  pick(tab, in_list(1, "copy"))
+  expect listed(tab) == ["First reach made here, thrifty", "First reach made here, unsolved"]
+}
+
+test "deleting asks first, and takes just that grove" {
+  tab = open_still()
+  play_copy(tab)
+  win_first_grove(tab)
+  play_copy(tab)
+  pick(tab, in_list(2, "delete"))
+  expect tab.has_text(css(".confirm"), "Delete “First reach”?")
+  tab.click("Cancel")
+  tab.click("Close")
+  expect listed(tab).size == 2
+  delete_row(tab, 2)
+  expect brief(tab)[0] == "1. First reach" and notices(tab) == []
+  tab.reload()
+  expect listed(tab) == ["First reach made here, thrifty"]
+}
+
+test "there's no 51st grove until one is deleted" {
+  tab = open_still()
+  for i in 0..49 {
+    tab.store(:local, "chameleon-made/{i}", record.write(played_copy(0, [])), is_heard: false)
+  }
+
+  pick(tab, "New grove")
+  pick(tab, "New grove")
+  expect notices(tab) == ["My groves already has 50. Delete one to make room."]
+  expect own_keys(tab).size == 50
+  tab.click("Close")
+  delete_row(tab, 1)
+  pick(tab, "New grove")
+  expect notices(tab) == [] and listed(tab).count(row => row.starts_with("My grove")) == 2
+}
+
+test "two tabs each make a grove, and one deletes the grove that the other is playing" {
+  (tab, other) = (open_still(), open_still())
+  play_copy(tab)
+  pick(other, "Copy Windfall")
+  other.reload()
+  expect listed(other) == ["First reach made here, unsolved", "Windfall made here, unsolved"]
+  delete_row(other, 1)
+  wait(200ms)
+  expect notices(tab) == ["“First reach” was deleted in another tab. Dismiss"]
+  grow_by_keys(tab)
+  tab.reload()
+  expect listed(tab) == ["Windfall made here, unsolved"]
+}
+
+test "a tab that slept through a deletion or an edit doesn't make its move anywhere" {
+  tab = open_still()
+  play_copy(tab)
+  key = own_keys(tab)[0]
+  edited = played_copy(0, []).edited(:move_tree(1, 450))
+  newer: Text? = each(none, some(record.write(edited)))
+  tab.store(:local, key, newer, is_heard: false)
+  grow_by_keys(tab)
+  expect tab.stored(:local, key) == newer and stock(tab) == "3 0 0 0"
+  if newer is none {
+    expect notices(tab) == ["“First reach” was deleted in another tab. Dismiss"]
+  } else {
+    expect player.message(tab) == "Another tab had changed this grove, so that wasn't done."
+  }
+}
+
+test "a grove that's made and won while storage is full is saved by the next move anywhere" {
+  tab = open_still()
+  tab.set_storage_full(true)
+  play_copy(tab)
+  win_first_grove(tab)
+  expect notices(tab) == ["Your changes couldn't be saved on this device. Dismiss"]
+  tab.set_storage_full(false)
+  pick(open_still(), "Copy Windfall")
+  open_grove(tab, 2)
+  grow_by_keys(tab)
+  expect notices(tab) == []
+  tab.reload()
+  expect listed(tab) == ["First reach made here, thrifty", "Windfall made here, unsolved"]
+}
+
+test "a damaged design is reported and set aside, and every other grove and star is kept" {
+  tab = open_still()
+  win_first_grove(tab)
+  won = played_copy(0, spoilers.answers[0])
+  load_own(tab, won, id: "sound")
+  load_own(tab, won.edited(:set_name("Torn")))
+  whole = tab.stored(:local, "chameleon-made/loaded") else panic("it was just stored")
+  (torn, which) = each((whole[..99], "one of your groves"), (whole.replace("=", "=A"), "“Torn”"))
+  tab.store(:local, "chameleon-made/loaded", torn)
+  if each(true, false) { tab.reload() }
+  expect notices(tab) == [
+    "Your save was damaged. The design of {which} couldn't be read, so that grove is gone. Dismiss",
+  ]
+  tab.click("Start over")
+  tab.reload()
+  expect notices(tab) == [] and tab.stored(:local, "chameleon-damaged/loaded") == torn
+  expect listed(tab) == ["First reach made here, thrifty"]
+  expect tab.is_visible("1. First reach, thrifty")
+}
+
+test "My groves outlast a save of the nine that can't be read" {
+  tab = open_still()
+  tab.store(:local, "chameleon-progress", "[", is_heard: false)
+  load_own(tab, played_copy(0, spoilers.answers[0]))
+  expect notices(tab) == ["Your save couldn't be read, so the nine groves start afresh. Dismiss"]
+  expect target(tab) == ["★ Target: 3"]
+}

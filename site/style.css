@@ -120,6 +120,27 @@ canvas {
 
 .count.spent { background: #48635d; color: var(--cream) }
 
+.workbench { display: grid; grid-template-columns: auto auto; align-items: center; gap: 0.3rem 0.9rem; padding: 0.5rem; font-size: 0.8rem }
+.workbench > div { display: flex; gap: 0.25rem; min-width: 0 }
+.workbench > div > button, .workbench > div :is(select, label > input[type="number"]) { height: 2rem; min-height: 0; padding-block: 0 }
+.additions > button { flex: auto; padding-inline: 0.5rem; font-size: inherit; white-space: nowrap }
+.chooser select { flex: 1; width: 11rem; min-width: 0 }
+.chooser button { flex: none; width: 2rem; min-width: 0 }
+.workbench .fields { grid-column: 1 / -1; justify-content: center; height: 3rem }
+.fields p { flex: 0 1 auto; align-self: center; margin: 0; color: var(--moss) }
+.fields label { display: grid; grid-template: 1rem 2rem / minmax(0, 1fr); flex: 1 1 0; gap: 0; min-width: 0; max-width: 7rem; margin: 0; color: var(--moss); font-size: 0.72rem; line-height: 1rem; white-space: nowrap }
+.fields label:only-child, .fields .broad { flex-grow: 1.7; max-width: 10rem }
+.fields label:has(select) { flex-basis: 1.1rem }
+.fields .tick { flex: none; place-items: center }
+.fields .tick input { width: 1.4rem; height: 1.4rem; margin: 0 }
+.fields :is(select, input[type="number"]) { width: 100%; min-width: 0; padding-inline: 0.35rem 0.1rem; color: var(--cream) }
+
+:is(.additions, .own-buttons, .originals) > button:not(.primary) { background-color: rgb(255 255 255 / 0.11) }
+:is(.additions, .own-buttons, .originals) > button:not(.primary):hover:enabled { background-color: rgb(255 255 255 / 0.2) }
+
+.details > * + * { margin-top: 0.6rem }
+.stock { display: grid; grid-template-columns: 1fr 1fr; gap: 0.6rem }
+
 .goals { display: flex; flex-direction: column; align-items: end; gap: 0.4rem }
 .checklist { display: flex; gap: 0.2rem 1.1rem; margin: 0; padding: 0.5rem 0.9rem; list-style: none }
 .checklist li { display: flex; align-items: center; gap: 0.5rem; margin: 0; font-size: 0.85rem; line-height: 1.25; font-weight: 600 }
@@ -158,6 +179,9 @@ main.own { --top-row: 10.5rem }
   font-weight: 600;
   cursor: pointer;
 }
+
+.groves > .mine { color: var(--lime) }
+.own .groves > .mine { box-shadow: inset 0 0 0 2px var(--cream) }
 
 .grove:hover { filter: brightness(1.25) }
 .grove[aria-pressed="true"] { box-shadow: 0 0 0 2px var(--cream) }
@@ -215,6 +239,14 @@ dialog { overflow-wrap: anywhere }
 
 .notice-board button { flex: none; margin: 0; padding: 0 0.5rem; background: var(--shade); color: var(--cream); font-size: inherit }
 
+@media (min-width: 1151px) and (min-height: 521px) {
+  .groves > .mine { width: auto; padding-inline: 0.6rem; aspect-ratio: auto }
+}
+
+@media (max-width: 1150px), (max-height: 520px) {
+  .mine span { display: none }
+}
+
 @media (max-width: 1150px) {
   main { grid-template-rows: var(--top-row, 10rem) minmax(0, 1fr) 8.25rem }
   .checklist { display: grid; grid-template-columns: auto auto; white-space: nowrap }
@@ -232,7 +264,7 @@ dialog { overflow-wrap: anywhere }
 @media (max-width: 760px), (max-height: 520px) {
   .goals { display: contents }
   .groves { order: -1; justify-content: space-between; gap: 0; padding: 0.15rem 0.4rem }
-  .groves button { min-width: 0; flex: 0 1 auto }
+  .groves > button { min-width: 0; flex: 0 1 auto }
   .own-buttons { font-size: 0.72rem }
   .brief, .brief.won { max-width: none; justify-content: space-between; padding: 0.4rem 0.75rem }
   .brief h1 { font-size: 0.6rem }
@@ -243,6 +275,10 @@ dialog { overflow-wrap: anywhere }
   .checklist small { font-size: 0.7rem }
   .tray { flex-wrap: wrap; justify-content: space-between; width: 100% }
   .send { height: 2.5rem }
+  .workbench { grid-template-columns: minmax(0, 1fr); gap: 0.2rem; width: 100%; padding: 0.35rem 0.45rem; font-size: 0.72rem }
+  .additions > button { padding-inline: 0.2rem }
+  .fields input[type="number"] { appearance: textfield }
+  .fields input::-webkit-inner-spin-button { display: none }
   .notice-board { font-size: 0.72rem }
 }
 
@@ -251,18 +287,22 @@ dialog { overflow-wrap: anywhere }
   main { grid-template: minmax(0, 1fr) / 12.5rem minmax(0, 1fr) 10.4rem }
   .top { flex-direction: column; align-items: stretch; justify-content: start; gap: 0.3rem; padding: 0.4rem }
   .groves { display: grid; grid-template-columns: repeat(6, minmax(0, 1fr)); place-items: center }
-  .groves button { width: 1.8rem; height: 1.8rem; min-height: 0; padding: 0 }
+  .groves > button { width: 1.8rem; height: 1.8rem; min-height: 0; padding: 0 }
   .brief { flex-wrap: wrap; gap: 0.3rem }
   .checklist { grid-template-columns: auto; align-self: stretch }
   .bottom { padding: 0.4rem }
   .tools { display: grid; grid-template-columns: 1fr 1fr 1fr; width: 100% }
   .tool { width: auto; font-size: 0.7rem }
   .history { justify-content: space-between; gap: 0; width: 100% }
+  .workbench > div { flex-wrap: wrap; justify-content: space-between }
+  .chooser select { flex-basis: 100% }
+  .workbench .fields { height: auto; min-height: 3rem; row-gap: 0 }
+  .fields label:not(.tick) { flex-basis: 2.7rem }
 }
 
 /* The page can't scroll, so on the smallest phones the top panels shrink to fit. */
 @media (max-width: 359px), (max-height: 380px) {
-  .groves button { width: 1.7rem; height: 1.7rem; min-width: 0; min-height: 0; padding: 0 }
+  .groves > button { width: 1.7rem; height: 1.7rem; min-width: 0; min-height: 0; padding: 0 }
   .checklist li { font-size: 0.7rem; line-height: 1.15 }
 }
 

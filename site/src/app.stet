@@ -8,6 +8,7 @@ import ./keyboard
 import ./my_groves { MyGrovesButton }
 import ./stage { Stage }
 import ./tray { Tray }
+import ./workbench { Workbench }
 
 view Page() {
   <main class="dark" class.own={game.own is not none} on.keydown={keyboard.press_anywhere(event)}>
@@ -21,7 +22,7 @@ view Page() {
       </div>
     </header>
     <Stage/>
-    <Tray/>
+    if game.mode == :making { <Workbench/> } else { <Tray/> }
     <tooltips.Tooltips/>
     <dialog.ConfirmDialog/>
   </main>

@@ -50,6 +50,7 @@ pub spec fn Entry.is_unplayed(self) -> Bool {
   @played.is_empty() and @best is none and @history == History()
 }
 
+pub fn Entry.has_play(self) -> Bool { not @played.is_empty() or @best is not none }
 pub fn Entry.is_received(self) -> Bool { @given is not none }
 
 pub fn Entry.answer(self) -> List<Move>? {

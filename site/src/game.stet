@@ -4,12 +4,14 @@ import storage
 import ./entry { Entry }
 import ./hand
 import ./history { Change }
+import ./maker
 import ./outing
 import ./rules/design { Design }
 import ./rules/groves
 import ./rules/moves { Move }
 import ./rules/trip
 import ./saving
+import ./shelf { Revision }
 import ./words
 
 live other_tabs = storage.watch(saving.save_key, on.outside_change: catch_up())
@@ -19,6 +21,9 @@ live other_makers = storage.watch(saving.record_prefix, on.outside_change: catch
 pub var number: Size = saving.last_opened.clamp(0, groves.all.size - 1)
 pub var own_id: Text? = saving.own.entries.keys().first_where(id => id == saving.last_own_opened)
 pub live own: Entry? = if @own_id is some(id) { saving.own.entries.get(id) } else { none }
+
+pub type Mode = playing | making
+pub var mode = Mode.playing
 
 // What the player has to be told about a grove or a link, until they dismiss it.
 pub var news: Text? = none
@@ -31,11 +36,18 @@ live steps = match @own_id {
   none => saving.shown.history_in(@puzzle.name)
 }
 
-pub live grown = moves.replay(@puzzle.start, @played, @puzzle.stock)
+live shown_moves: List<Move> = match @mode {
+  :playing => @played
+  :making => []
+}
+
+pub live grown = moves.replay(@puzzle.start, @shown_moves, @puzzle.stock)
 pub live is_won = trip.round_trip(@grown, @puzzle.spots) is not none
 pub live can_undo = @steps.can_undo(@played)
 pub live can_redo = @steps.can_redo(@played)
 pub live is_untouched = @played.is_empty()
+pub live can_undo_edit = @own_id is some(id) and saving.own.can_undo_edit(id)
+pub live can_redo_edit = @own_id is some(id) and saving.own.can_redo_edit(id)
 
 pub fn open(chosen: Size) {
   if chosen == @number and @own_id is none { return }
@@ -51,18 +63,25 @@ pub fn open_own(id: Str) {
 }
 
 fn go_to(id: Str?) {
-  leave_the_canopy()
   @own_id = id
-  hand.choose(none)
+  switch_to(:playing)
 }
 
-// Adds a grove to My groves, and opens it. Returns false if there's no room on the list.
+pub fn switch_to(wanted: Mode) {
+  leave_the_canopy()
+  @mode = wanted
+  hand.choose(none)
+  maker.begin()
+}
+
+// Adds a grove to My groves, and opens it in the maker. Returns false if there's no room on the list.
 pub fn create(made: Design) -> Bool {
   catch_up()
   fresh = Entry.made(made, Clock.now().ms()) catch _ { panic("a new grove is within the limits") }
   id = page.uuid()
   if not saving.add(id, fresh) { return false }
   open_own(id)
+  switch_to(:making)
   true
 }
 
@@ -70,6 +89,13 @@ pub fn delete(id: Str) {
   if id == @own_id { open(@number) }
   catch_up()
   saving.delete(id)
+}
+
+// Returns false if another tab got there first. It fails with a Breach.
+pub fn revise(revision: Revision) -> Bool {
+  (some(id), some(seen)) = (copy @own_id, copy @own) else return false
+  catch_up()
+  saving.revise(id, revision, seen)
 }
 
 pub fn tell(latest: Str?) { @news = latest }
@@ -117,7 +143,7 @@ fn catch_up() {
     if not saving.damaged.has(id) { tell(words.deleted(seen_own?.design.name else "")) }
     go_to(none)
   } else if @own?.design.layout != seen_own?.design.layout {
-    go_to(copy @own_id)
+    switch_to(if @mode == :making { :making } else { :playing })
   } else if @played != seen {
     leave_the_canopy()
   }

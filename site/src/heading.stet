@@ -8,7 +8,7 @@ import ./rules/moves
 import ./saving
 import ./words
 
-live verdict: Text? = if not game.is_won {
+live verdict: Text? = if not game.is_won or game.mode == :making {
   none
 } else if game.own is some(kept) and kept.answer() is none {
   words.round_trip(moves.tile_count(game.grown))
@@ -17,7 +17,7 @@ live verdict: Text? = if not game.is_won {
 }
 
 pub view Brief() {
-  <div class="panel brief" class.won={game.is_won}>
+  <div class="panel brief" class.won={@verdict is not none}>
     <div class="words">
       <h1>"Branches for a Chameleon"</h1>
       <h2 dir="auto">
@@ -38,6 +38,15 @@ pub view Brief() {
 
 view OwnButtons(kept: Entry) {
   <div class="own-buttons">
+    if not kept.is_received() {
+      is_making = game.mode == :making
+      <button
+        class.primary={is_making}
+        on.click={game.switch_to(if is_making { :playing } else { :making })}
+      >
+        if is_making { "Play" } else { "Edit" }
+      </button>
+    }
     if kept.target() is some(tiles) {
       <span class="target">
         if medal_of(kept) == :thrifty { "★ " }

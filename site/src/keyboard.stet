@@ -4,7 +4,9 @@ import ./aiming { Grip, Tool }
 import ./game
 import ./hand
 import ./lens
+import ./maker
 import ./outing
+import ./parts { Addition }
 import ./pointer
 import ./rules/bending
 
@@ -22,9 +24,36 @@ pub const commands: List<Command<Shortcut>> = [
   Command { id: :redo, label: "Redo", keys: "mod+shift+z" },
 ]
 
+pub type MakerShortcut = add(Addition) | undo | redo
+
+pub const maker_commands: List<Command<MakerShortcut>> = [
+  Command { id: :add(:tree), label: "Add a tree", keys: "1" },
+  Command { id: :add(:bough), label: "Add a bough", keys: "2" },
+  Command { id: :add(:limb), label: "Add a limb", keys: "3" },
+  Command { id: :add(:ring), label: "Add a ring", keys: "4" },
+  Command { id: :undo, label: "Undo the edit", keys: "mod+z" },
+  Command { id: :redo, label: "Redo the edit", keys: "mod+shift+z" },
+]
+
 var listener = shortcuts.Listener()
 
 pub fn press_anywhere(event: KeyEvent) {
+  match game.mode {
+    :playing => press_in_play(event)
+    :making => press_in_maker(event)
+  }
+}
+
+fn press_in_maker(event: KeyEvent) {
+  shortcut = @listener.press(event, maker_commands) else return
+  match shortcut {
+    :add(kind) => maker.add(kind)
+    :undo => maker.undo_edit()
+    :redo => maker.redo_edit()
+  }
+}
+
+fn press_in_play(event: KeyEvent) {
   if event.key == "Escape" { hand.let_go() }
   shortcut = @listener.press(event, commands) else return
   match shortcut {
@@ -39,6 +68,7 @@ pub fn press_on_canvas(event: KeyEvent) {
   if event.alt or event.ctrl or event.meta or pointer.is_down { return }
   match event.key {
     "ArrowLeft" | "ArrowUp" | "ArrowRight" | "ArrowDown" if event.shift => lens.pan(event)
+    _ if game.mode != :playing => return
     "ArrowLeft" | "ArrowUp" => step(-1)
     "ArrowRight" | "ArrowDown" => step(1)
     "Enter" | " " => if not event.repeat { confirm() }

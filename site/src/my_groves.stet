@@ -18,12 +18,12 @@ var was_refused = false
 
 pub view MyGrovesButton() {
   <button
-    class="ghost icon"
+    class="ghost icon mine"
     aria-label="My groves"
     data-tip="My groves"
     on.click={(@is_open, @was_refused) = (true, false)}
   >
-    <Icon name={icons.trees}/>
+    <Icon name={icons.trees}/><span>"My groves"</span>
   </button>
   if @is_open { <MyGroves/> }
 }

@@ -9,7 +9,10 @@ import ./rules/spoilers
 
 with test_tabs
 
-fn play_copy(tab: BrowserTab) { pick(tab, "Copy First reach") }
+fn play_copy(tab: BrowserTab) {
+  pick(tab, "Copy First reach")
+  tab.click("Play")
+}
 
 fn delete_row(tab: BrowserTab, row: Int) {
   pick(tab, in_list(row, "delete"))

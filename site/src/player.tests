@@ -167,3 +167,17 @@ pub fn pick(tab: BrowserTab, button: Str) {
 
 // A button in a row of My groves, which are numbered from 1.
 pub fn in_list(row: Int, button: Str) -> Text { css(".shelf li:nth-child({row}) .{button}") }
+
+pub fn enter(tab: BrowserTab, field: Str, typed: Str) {
+  tab.type(role(:field, field), typed)
+  tab.press("enter")
+}
+
+pub fn select(tab: BrowserTab, field: Str, option: Str) { tab.type(role(:field, field), option) }
+
+// Types in the dialog that has the name, the hint and the stock.
+pub fn enter_detail(tab: BrowserTab, field: Str, typed: Str) {
+  tab.click("Name and stock")
+  enter(tab, field, typed)
+  tab.click("Close")
+}

@@ -23,6 +23,7 @@ var arcs: List<Arc> = []
 fn place_of(event: PointerEvent) -> Vector { camera.point_under(lens.placement, event.x, event.y) }
 
 fn grip_under(event: PointerEvent) -> Grip? {
+  if game.mode != :playing { return none }
   radius = max(grip_mm, grip_pixels / lens.placement.scale)
   @arcs = bending.lay_out(game.grown, outing.bends())
   aiming.grip_near(game.grown, @arcs, hand.tool, place_of(event), radius)

@@ -7,7 +7,7 @@ import ./inspection { inspect }
 import ./progress { Progress }
 import ./record
 import ./session { Session }
-import ./shelf { Shelf }
+import ./shelf { Revision, Shelf }
 
 pub const save_key = "chameleon-progress"
 
@@ -106,10 +106,18 @@ pub fn record_win(grove: Str, tiles: Int) {
   save()
 }
 
-// These two return false if they've changed nothing.
+// These three return false if they've changed nothing.
 pub fn make_in_own(id: Str, change: Change, seen: Entry) -> Bool {
   catch_up()
   is_made = @own.make(id, change, seen)
+  save()
+  is_made
+}
+
+// It fails with a Breach.
+pub fn revise(id: Str, revision: Revision, seen: Entry) -> Bool {
+  catch_up()
+  is_made = @own.revise(id, revision, seen)
   save()
   is_made
 }

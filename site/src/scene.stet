@@ -28,7 +28,7 @@ live is_inviting =
 
 live screen = Screen { lens: lens.placement, window: @window_area, panels: @panels }
 
-live laid_labels = if hand.is_holding or not game.is_won {
+live laid_labels = if hand.is_holding or game.mode == :making or not game.is_won {
   labels.lay_out(game.puzzle, hand.shown, hand.findings, @is_inviting, @screen)
 } else {
   []
@@ -37,7 +37,7 @@ live laid_labels = if hand.is_holding or not game.is_won {
 pub fn set_bounds(whole: Area, covered: [Area]) { (@window_area, @panels) = (whole, covered) }
 
 pub fn paint(pen: Pen, arcs: [Arc], seconds: F64) {
-  if game.is_won {
+  if game.is_won and game.mode != :making {
     for tree in game.puzzle.trees { petals.paint(pen, tree, seconds) }
   }
 

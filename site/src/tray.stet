@@ -26,37 +26,19 @@ pub view Tray() {
         for tool in Tool.all { <ToolButton tool={tool}/> }
       </div>
       <div class="history">
-        <button
-          class="ghost icon"
-          aria-label="Undo"
-          data-tip="Undo"
-          disabled={not game.can_undo}
-          on.click={game.undo_move()}
-        >
-          <Icon name={icons.undo_2}/>
-        </button>
-        <button
-          class="ghost icon"
-          aria-label="Redo"
-          data-tip="Redo"
-          disabled={not game.can_redo}
-          on.click={game.redo_move()}
-        >
-          <Icon name={icons.redo_2}/>
-        </button>
-        <button
-          class="ghost icon"
-          aria-label="Start over"
-          data-tip="Start over"
-          disabled={game.is_untouched}
-          on.click={game.start_over()}
-        >
-          <Icon name={icons.rotate_ccw}/>
-        </button>
+        <IconButton label="Undo" icon={icons.undo_2} is_enabled={game.can_undo} on.click={game.undo_move()}/>
+        <IconButton label="Redo" icon={icons.redo_2} is_enabled={game.can_redo} on.click={game.redo_move()}/>
+        <IconButton label="Start over" icon={icons.rotate_ccw} is_enabled={not game.is_untouched} on.click={game.start_over()}/>
       </div>
       <SendButton/>
     </div>
   </footer>
+}
+
+pub view IconButton(label: Str, icon: icons.Drawing, is_enabled: Bool = true, on.click) {
+  <button class="ghost icon" aria-label={label} data-tip={label} disabled={not is_enabled} on.click={on.click()}>
+    <Icon name={icon}/>
+  </button>
 }
 
 view SendButton() {

@@ -3,6 +3,7 @@ import ./aiming { Tool }
 import ./progress { Loss }
 import ./rules/bending
 import ./rules/canopy { Canopy }
+import ./rules/design { Breach, largest_stock }
 import ./rules/grove { Grove }
 import ./rules/itinerary { Ending }
 import ./rules/moves { Refusal }
@@ -32,6 +33,35 @@ pub table refusal(why: Refusal) -> Text {
   :none_left(:twig)  => "You have no twigs left. Prune one to use it again."
   :none_left(:fork)  => "You have no forks left. Prune one to use it again."
   :none_left(tile)   => "You have no {tile.name} left. Prune some to use again."
+}
+
+pub table breach(why: Breach) -> Text {
+  :name_length        => "A name needs 1 to 30 characters."
+  :hint_length        => "A hint can have up to 120 characters."
+  :tree_count         => "A grove has two to four trees."
+  :tree_spacing       => "Each tree has to be 300 to 700 mm right of the last."
+  :first_tree         => "The first tree stays where it is."
+  :home_bough         => "The home bough stays as it is."
+  :limb_count         => "A grove has up to 30 ancient limbs, counting home."
+  :limb_length        => "A limb has to be 40 to 220 mm long."
+  :bough_angle        => "A bough has to be 30° to 150° from straight up."
+  :limb_turn          => "A limb can turn up to 60° from the one behind."
+  :ring_count         => "A grove has one to four rings."
+  :too_high_or_low    => "Wood and rings have to stay 0 to 520 mm down."
+  :too_far_out        => "Wood and rings can be at most 200 mm outside the outer trunks."
+  :stock_size(:twig)  => "The stock can have 0 to {largest_stock.twigs} twigs."
+  :stock_size(:fork)  => "The stock can have 0 to {largest_stock.forks} forks."
+  :stock_size(tile)   => "The stock can have 0 to {largest_stock.total(tile)} {tile.name}."
+  :already_hung(tile) => "The stock has to include all the {tile.name} on the trees."
+  :muddled            => "Its trees, wood and rings don't fit together."
+}
+
+pub const not_whole = "Type a whole number."
+pub const no_parent = "Choose the bough or limb that it's to grow from."
+
+pub table making(has_play: Bool) -> Text {
+  false => "Add a part, or choose one to drag or type."
+  true  => "An edit clears your canopy and star. Undo brings them back."
 }
 
 pub const overtaken = "Another tab had changed this grove, so that wasn't done."

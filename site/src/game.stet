@@ -28,7 +28,9 @@ pub var mode = Mode.playing
 // What the player has to be told about a grove or a link, until they dismiss it.
 pub var news: Text? = none
 
-pub live puzzle = @own?.grove() else groves.all[@number]
+// The camera goes by this, so that it holds still while the maker drags something.
+pub live settled = @own?.grove() else groves.all[@number]
+pub live puzzle = maker.draft?.grove(0) else @settled
 live played = @own?.played else saving.shown.moves_in(@puzzle.name)
 
 live steps = match @own_id {

@@ -3,12 +3,14 @@ import widgets/shortcuts { Command }
 import ./aiming { Grip, Tool }
 import ./game
 import ./hand
+import ./handles
 import ./lens
 import ./maker
 import ./outing
 import ./parts { Addition }
 import ./pointer
 import ./rules/bending
+import ./rules/trip
 
 pub type Shortcut = pick(Tool) | undo | redo | send
 
@@ -45,6 +47,7 @@ pub fn press_anywhere(event: KeyEvent) {
 }
 
 fn press_in_maker(event: KeyEvent) {
+  if event.key == "Escape" { maker.let_go() }
   shortcut = @listener.press(event, maker_commands) else return
   match shortcut {
     :add(kind) => maker.add(kind)
@@ -68,7 +71,7 @@ pub fn press_on_canvas(event: KeyEvent) {
   if event.alt or event.ctrl or event.meta or pointer.is_down { return }
   match event.key {
     "ArrowLeft" | "ArrowUp" | "ArrowRight" | "ArrowDown" if event.shift => lens.pan(event)
-    _ if game.mode != :playing => return
+    _ if game.mode == :making => if not make_by_keys(event) { return }
     "ArrowLeft" | "ArrowUp" => step(-1)
     "ArrowRight" | "ArrowDown" => step(1)
     "Enter" | " " => if not event.repeat { confirm() }
@@ -76,6 +79,35 @@ pub fn press_on_canvas(event: KeyEvent) {
   }
 
   event.prevent_default()
+}
+
+// Returns false for a key that the maker has no use for.
+fn make_by_keys(event: KeyEvent) -> Bool {
+  match event.key {
+    "ArrowLeft" => steer(-1, 0)
+    "ArrowRight" => steer(1, 0)
+    "ArrowUp" => steer(0, -1)
+    "ArrowDown" => steer(0, 1)
+    "Enter" | " " | "Delete" | "Backspace" if event.repeat => {}
+    "Enter" | " " => if maker.is_holding { maker.finish() } else { maker.take_hold(maker.handle) }
+    "Delete" | "Backspace" => maker.remove()
+    else => return false
+  }
+
+  true
+}
+
+// Moves the handle that's held, or else goes on to the next.
+fn steer(right: Int, down: Int) {
+  if maker.is_holding {
+    maker.nudge(right, down)
+  } else {
+    listed = handles.all(maker.made.layout)
+    at = listed.find(maker.handle) else panic("the chosen handle is always there")
+    maker.choose_handle(listed[(at + right + down).floor_mod(listed.size)])
+  }
+
+  lens.show(maker.handle.place(maker.shown.layout, bending.pose(game.grown, trip.home)))
 }
 
 // Aims the wood that's in hand, or else goes on to the next limb from left to right.

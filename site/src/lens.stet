@@ -17,7 +17,7 @@ pub var clearing = Clearing {}
 var adjusted: Placement? = none
 
 live perches = bending.pose(game.grown, trip.home).map(arc => arc.end)
-live fitted = camera.fit(game.puzzle, @clearing)
+live fitted = camera.fit(game.settled, @clearing)
 pub live placement = @adjusted else @fitted
 pub live can_zoom_in = @placement.scale < @fitted.scale * most_zoom
 
@@ -32,17 +32,19 @@ pub fn resize(measured: Clearing) { @clearing = measured }
 pub fn follow(motion: Motion) {
   var moved = copy @placement
   moved.follow(motion, min_scale: @fitted.scale * least_zoom, max_scale: @fitted.scale * most_zoom)
-  @adjusted = camera.kept_on_grove(moved, game.puzzle, @perches, @clearing)
+  @adjusted = camera.kept_on_grove(moved, game.settled, @perches, @clearing)
 }
 
 pub fn pan(arrow: KeyEvent) {
   if gestures.key(arrow, @clearing.width, @clearing.height) is some(motion) { follow(motion) }
 }
 
-// Centers the camera on a perch, unless that's in plain sight already.
-pub fn bring_into_view(perch: Size) {
+pub fn bring_into_view(perch: Size) { show(@perches[perch]) }
+
+// Centers the camera on a place, unless that's in plain sight already.
+pub fn show(place: Vector) {
   middle = @clearing.middle()
-  slide = middle - Vector(@placement.x, @placement.y) - @perches[perch] * @placement.scale
+  slide = middle - Vector(@placement.x, @placement.y) - place * @placement.scale
   margin = cursor_mm * @placement.scale
   if slide.x.abs() + margin > @clearing.width / 2.0
       or slide.y.abs() + margin > @clearing.height / 2.0 {

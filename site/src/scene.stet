@@ -6,6 +6,7 @@ import ./game
 import ./hand
 import ./labels { Screen }
 import ./lens
+import ./maker
 import ./outing
 import ./paint/brush { Pen }
 import ./paint/chameleon
@@ -14,6 +15,7 @@ import ./paint/crossings
 import ./paint/cursor
 import ./paint/lettering
 import ./paint/limbs
+import ./paint/marking
 import ./paint/petals
 import ./paint/spots
 import ./posture
@@ -41,6 +43,7 @@ pub fn paint(pen: Pen, arcs: [Arc], seconds: F64) {
     for tree in game.puzzle.trees { petals.paint(pen, tree, seconds) }
   }
 
+  if game.mode == :making { marking.paint_room(pen, maker.shown.layout) }
   for i, spot in game.puzzle.spots {
     spots.paint_ring(pen, spot, hand.findings.statuses[i], seconds)
   }
@@ -50,7 +53,7 @@ pub fn paint(pen: Pen, arcs: [Arc], seconds: F64) {
   paint_ghosts(pen)
   if @is_inviting { paint_invitation(pen, arcs[labels.first_bud].end, seconds) }
   chameleon.paint(pen, outing.figure, seconds)
-  paint_grip(pen, arcs)
+  if game.mode == :making { paint_choice(pen, arcs) } else { paint_grip(pen, arcs) }
   paint_swarms(pen, seconds)
   lettering.paint_labels(pen, @laid_labels, lens.placement)
 }
@@ -79,13 +82,20 @@ fn paint_swarms(pen: Pen, seconds: F64) {
   }
 }
 
+fn paint_choice(pen: Pen, arcs: [Arc]) {
+  if maker.chosen is :stem(perch) { paint_reach(pen, perch) }
+  marking.paint_choice(pen, maker.handle, maker.shown.layout, arcs)
+}
+
+// A perch that a crossing leaves from has its reach painted already.
+fn paint_reach(pen: Pen, perch: Size) {
+  if hand.findings.crossings.any(crossing => crossing.gap.from == perch) { return }
+  crossings.paint_reach(pen, hand.shown, bending.pose(hand.shown, perch), perch, "#3f5f78")
+}
+
 fn paint_grip(pen: Pen, arcs: [Arc]) {
   grip = hand.grip else return
-  for perch in perches_in_hand(grip) {
-    if hand.findings.crossings.any(crossing => crossing.gap.from == perch) { continue }
-    crossings.paint_reach(pen, hand.shown, bending.pose(hand.shown, perch), perch, "#3f5f78")
-  }
-
+  for perch in perches_in_hand(grip) { paint_reach(pen, perch) }
   if hand.is_holding { return }
   tree = game.puzzle.trees[game.grown.limbs[grip.limb].tree]
   cursor.paint(pen, grip, game.grown, hand.preview, arcs, colors.of(tree.species))

@@ -7,6 +7,7 @@ import ./game
 import ./hand
 import ./keyboard
 import ./lens
+import ./maker
 import ./notice_board { NoticeBoard }
 import ./outing
 import ./paint/backdrop
@@ -70,7 +71,10 @@ pub view Stage() {
     aria-label="The canopy"
     on.mount={await animate(element)}
     on.keydown={keyboard.press_on_canvas(event)}
-    on.blur={hand.let_go()}
+    on.blur={
+      hand.let_go()
+      maker.let_go()
+    }
     on.pointerdown={pointer.press(event)}
     on.pointermove={pointer.move(event)}
     on.pointerup={pointer.lift(event)}

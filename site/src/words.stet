@@ -1,5 +1,6 @@
 // What the page says about the game.
 import ./aiming { Tool }
+import ./handles { Handle }
 import ./progress { Loss }
 import ./rules/bending
 import ./rules/canopy { Canopy }
@@ -62,6 +63,20 @@ pub const no_parent = "Choose the bough or limb that it's to grow from."
 pub table making(has_play: Bool) -> Text {
   false => "Add a part, or choose one to drag or type."
   true  => "An edit clears your canopy and star. Undo brings them back."
+}
+
+pub table dragging(handle: Handle) -> Str {
+  :end(0)    => "it can bear leaves, fruit and limbs."
+  :trunk(_)  => "drag its trunk to move it."
+  :ring(_)   => "drag it, or type its place in mm."
+  :middle(_) => "drag its middle up or down the trunk."
+  :end(_)    => "drag its end, or type mm and degrees."
+}
+
+pub table steering(handle: Handle) -> Text {
+  :trunk(_) or :ring(_) => "The arrows move it, and Enter keeps that."
+  :middle(_)            => "Up and down slide it, and left and right choose its side. Enter keeps that."
+  :end(_)               => "Left and right turn it, and up and down set its length. Enter keeps that."
 }
 
 pub const overtaken = "Another tab had changed this grove, so that wasn't done."

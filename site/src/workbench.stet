@@ -5,6 +5,7 @@ import ./game
 import ./maker
 import ./masthead { Masthead }
 import ./parts { Addition }
+import ./pointer
 import ./rules/design { Ring, Stem }
 import ./rules/edits { Number }
 import ./rules/moves { Tile }
@@ -12,10 +13,14 @@ import ./rules/trip { Treat }
 import ./tray { IconButton }
 import ./words
 
-live layout = maker.made.layout
+live layout = maker.shown.layout
 live listed = parts.all(@layout)
 
-live message = maker.complaint else words.making(game.own?.has_play() == true)
+live message = maker.complaint else match maker.handle {
+  _ if maker.is_holding and not pointer.is_down => words.steering(maker.handle)
+  :trunk(0) => words.making(game.own?.has_play() == true)
+  else => "{parts.name(@layout, maker.chosen)}: {words.dragging(maker.handle)}"
+}
 
 pub view Workbench() {
   <footer class="bottom">

@@ -3,6 +3,7 @@ import browser
 import ../aiming { Grip }
 import ../rules/bending { Arc }
 import ../rules/canopy { Canopy }
+import ../rules/vector { Vector }
 import ./brush { Pen }
 import ./colors { Colors }
 import ./limbs
@@ -28,7 +29,11 @@ pub fn paint(pen: Pen, grip: Grip, grown: Canopy, preview: Canopy?, arcs: [Arc],
     pen.global_alpha = 1
   }
 
-  brush.circle(pen, arc.end, 11.0)
+  paint_ring(pen, arc.end)
+}
+
+pub fn paint_ring(pen: Pen, center: Vector) {
+  brush.circle(pen, center, 11.0)
   brush.stroke(pen, 5.0, "#16423a")
   brush.stroke(pen, 2.5, "white")
 }

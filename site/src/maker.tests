@@ -1,0 +1,114 @@
+import test_tabs { BrowserTab, role, wait }
+import ./player {
+  canopy, crossings, open_game, open_still, pick, pixel, point, press_at, saved_own, select,
+}
+import ./rules/design { Layout, Stem }
+import ./rules/groves
+
+with test_tabs
+
+const first_reach = design.copy_of(groves.all[0]).layout
+
+fn layout_in(tab: BrowserTab) -> Layout { saved_own(tab)?.design.layout else panic("it's saved") }
+
+fn drag_by(tab: BrowserTab, from: Vector, by: Vector, is_finger: Bool) {
+  (start, end) = (pixel(tab, from.x, from.y), pixel(tab, from.x + by.x, from.y + by.y))
+  if is_finger {
+    tab.finger_down(canopy(), start.x, start.y)
+    tab.finger_move(canopy(), end.x, end.y)
+    tab.finger_up()
+  } else {
+    tab.point_at(canopy(), start.x, start.y)
+    tab.pointer_down()
+    tab.point_at(canopy(), end.x, end.y)
+    tab.pointer_up()
+  }
+}
+
+// A pixel of the phone is about 3 mm.
+fn is_near(found: Int, wanted: Int) -> Bool { (found - wanted).abs() <= 3 }
+
+test "a mouse or a finger drags a limb's end, a bough, a ring and a trunk, each as one edit" {
+  set_time_limit(120s)
+  is_finger = each(false, true)
+  tab = open_still()
+  if is_finger { tab.resize(320, 568) }
+  pick(tab, "Copy First reach")
+  drag_by(tab, Vector(102.0, 123.0), Vector(60.0, 8.0), is_finger)
+  expect is_near(layout_in(tab).stems[1].length, 150) and is_near(layout_in(tab).stems[1].turn, 90)
+  drag_by(tab, Vector(82.0, 480.0), Vector(20.0, -70.0), is_finger)
+  expect layout_in(tab).stems[4].root is :trunk(0, down) and is_near(down, 415)
+  drag_by(tab, Vector(577.0, 155.0), Vector(-45.0, 100.0), is_finger)
+  expect is_near(layout_in(tab).rings[0].x, 490) and is_near(layout_in(tab).rings[0].y, 255)
+  drag_by(tab, Vector(410.0, 80.0), Vector(60.0, 0.0), is_finger)
+  expect is_near(layout_in(tab).trees[1].x, 470)
+  for _ in 0..4 { tab.click("Undo the edit") }
+  expect layout_in(tab) == first_reach and tab.is_disabled("Undo the edit")
+}
+
+test "a drag shows its gaps as it goes, and changes nothing if it's dropped or breaks a limit" {
+  tab = open_game()
+  pick(tab, "Copy First reach")
+  press_at(tab, 410.0, 80.0)
+  point(tab, 450.0, 80.0)
+  wait(300ms)
+  expect crossings(tab)[0] == "From the tamarind to the fig: 135 mm short"
+  expect player.has_wood(tab, 398.0, 262.0) and not player.has_wood(tab, 225.0, 257.0)
+  if each(true, false) {
+    tab.press("escape")
+  } else {
+    point(tab, 290.0, 80.0)
+    expect player.message(tab) == "Each tree has to be 300 to 700 mm right of the last."
+  }
+
+  tab.pointer_up()
+  expect crossings(tab)[0] == "From the tamarind to the fig: 127 mm short"
+  expect layout_in(tab) == first_reach and tab.is_disabled("Undo the edit")
+}
+
+test "a tap only chooses a part, and a drag on the sky moves the view" {
+  tab = open_game()
+  pick(tab, "Copy First reach")
+  player.drag_from(tab, 213.0, 257.0, 3.0)
+  expect tab.value(role(:field, "Length")) == "185"
+  wait(300ms)
+  expect player.has_wood(tab, 30.0, 483.0)
+  drag_by(tab, Vector(280.0, 60.0), Vector(0.0, 40.0), false)
+  wait(300ms)
+  expect not player.has_wood(tab, 30.0, 483.0) and player.has_wood(tab, 30.0, 523.0)
+  expect tab.is_disabled("Undo the edit")
+}
+
+test "a number that's typed goes to its own part, though a press on another comes before Enter" {
+  tab = open_still()
+  pick(tab, "Copy First reach")
+  (typed, length) = each(("150", 150), ("221", 90))
+  select(tab, "Part", "Bough 1, tamarind")
+  tab.type(role(:field, "Length"), typed)
+  drag_by(tab, Vector(213.0, 257.0), Vector {}, each(true, false))
+  expect layout_in(tab).stems[1..3].map(stem => stem.length) == [length, 185]
+  expect (player.message(tab) == "A limb has to be 40 to 220 mm long.") == (typed == "221")
+}
+
+test "the keys choose, add, move and remove parts on the canvas, and stop at a limit" {
+  tab = open_still()
+  pick(tab, "New grove")
+  for key in ["right", "right", "enter", "left", "left", "enter", "2", "enter", "up", "right"] {
+    tab.press_in(canopy(), key)
+  }
+
+  for key in ["enter", "left", "enter", "down", "right", "enter", "3", "enter"] { tab.press(key) }
+  for _ in 0..5 { tab.press("down") }
+  expect player.message(tab) == "A limb has to be 40 to 220 mm long."
+  tab.press("enter")
+  expect layout_in(tab).trees[1].x == 430
+  expect layout_in(tab).stems[1..] == [
+    Stem { root: :trunk(1, 270), turn: 85, length: 110 },
+    Stem { root: :limb(1), turn: 0, length: 40 },
+  ]
+
+  for key in ["left", "delete"] { tab.press(key) }
+  expect layout_in(tab).stems.size == 1
+  tab.press("ctrl+z")
+  expect layout_in(tab).stems.size == 3
+}

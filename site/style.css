@@ -139,6 +139,7 @@ canvas {
 :is(.additions, .own-buttons, .originals) > button:not(.primary):hover:enabled { background-color: rgb(255 255 255 / 0.2) }
 
 .details > * + * { margin-top: 0.6rem }
+.address { max-height: 7rem; padding: 0.4rem 0.6rem; overflow-y: auto; border-radius: var(--radius); background: rgb(0 0 0 / 0.3); font: 0.78rem/1.3 monospace; word-break: break-all; user-select: all }
 .stock { display: grid; grid-template-columns: 1fr 1fr; gap: 0.6rem }
 
 .goals { display: flex; flex-direction: column; align-items: end; gap: 0.4rem }
@@ -163,7 +164,8 @@ main.own { --top-row: 10.5rem }
 .own-buttons { display: flex; flex: none; flex-wrap: wrap; align-items: center; gap: 0.25rem; font-size: 0.8rem }
 .own-buttons button { min-height: 1.75rem; padding: 0 0.55rem; font-size: inherit }
 .own-buttons span { flex: 1 1 4rem; line-height: 1.15 }
-.target { color: var(--amber); font-weight: 600; text-align: end; white-space: nowrap }
+.own-buttons .target { flex-basis: auto; color: var(--amber); font-weight: 600; text-align: end; white-space: nowrap }
+#standing { color: var(--moss) }
 
 .groves { display: flex; align-items: center; gap: 0.25rem; padding: 0.4rem 0.5rem }
 

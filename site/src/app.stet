@@ -6,6 +6,7 @@ import ./heading { Brief, GroveButtons }
 import ./help { HelpButton }
 import ./keyboard
 import ./my_groves { MyGrovesButton }
+import ./sharing { ShareDialog }
 import ./stage { Stage }
 import ./tray { Tray }
 import ./workbench { Workbench }
@@ -24,6 +25,7 @@ view Page() {
     <Stage/>
     if game.mode == :making { <Workbench/> } else { <Tray/> }
     <tooltips.Tooltips/>
+    <ShareDialog/>
     <dialog.ConfirmDialog/>
   </main>
 }

@@ -1,9 +1,12 @@
 // The grove that's being played, and the moves that have been made in each.
+import codec
 import page
+import sha256
 import storage
 import ./entry { Entry }
 import ./hand
 import ./history { Change }
+import ./link { Shared }
 import ./maker
 import ./outing
 import ./rules/design { Design }
@@ -84,6 +87,20 @@ pub fn create(made: Design) -> Bool {
   if not saving.add(id, fresh) { return false }
   open_own(id)
   switch_to(:making)
+  true
+}
+
+// Opens the grove of a link, and adds it if it's new. Returns false if there's no room on the list.
+pub fn receive(shared: Shared) -> Bool {
+  proved require link.can_be_shared(shared)
+
+  catch_up()
+  known = saving.own.find(shared)
+
+  // Two tabs that open one link while neither can save have to agree on its id.
+  id = known else codec.base64_url(sha256.sha256(link.write(shared))[..16])
+  if known is none and not saving.add(id, Entry.received(shared, Clock.now().ms())) { return false }
+  open_own(id)
   true
 }
 

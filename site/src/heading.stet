@@ -6,6 +6,7 @@ import ./rules/grove { Grove }
 import ./rules/groves
 import ./rules/moves
 import ./saving
+import ./sharing { ShareButton }
 import ./words
 
 live verdict: Text? = if not game.is_won or game.mode == :making {
@@ -47,7 +48,10 @@ view OwnButtons(kept: Entry) {
         if is_making { "Play" } else { "Edit" }
       </button>
     }
-    if kept.target() is some(tiles) {
+    <ShareButton kept={kept}/>
+    if words.why_not_shared(kept) is some(reason) {
+      <span id="standing">{reason}</span>
+    } else if kept.target() is some(tiles) {
       <span class="target">
         if medal_of(kept) == :thrifty { "★ " }
         "Target: {tiles}"

@@ -181,3 +181,21 @@ pub fn enter_detail(tab: BrowserTab, field: Str, typed: Str) {
   enter(tab, field, typed)
   tab.click("Close")
 }
+
+// Clicks Share, and returns the path and fragment of the link that it shows and copies.
+pub fn share(tab: BrowserTab) -> Text {
+  tab.click("Share")
+  copied = tab.copied() else panic("Share copies a link")
+  expect tab.texts(css(".address")) == [copied] and tab.is_visible("The link is copied.")
+  tab.click("Close")
+  (address, some(fragment)) = copied.cut('#') else panic("the grove is in the fragment")
+  expect address.starts_with("http") and address.ends_with("/")
+  "/#{fragment}"
+}
+
+// Why Share is unavailable.
+pub fn why_not_shared(tab: BrowserTab) -> Text? {
+  reason = tab.texts(css("#standing")).first()
+  expect tab.is_disabled("Share") == (reason is not none)
+  reason
+}

@@ -1,7 +1,10 @@
 // What the page says about the game.
 import ./aiming { Tool }
+import ./entry { Entry }
 import ./handles { Handle }
+import ./link { Flaw }
 import ./progress { Loss }
+import ./rules/answers
 import ./rules/bending
 import ./rules/canopy { Canopy }
 import ./rules/design { Breach, largest_stock }
@@ -83,6 +86,22 @@ pub const overtaken = "Another tab had changed this grove, so that wasn't done."
 
 pub const no_room = "Your changes couldn't be saved on this device."
 pub const full_list = "My groves already has 50. Delete one to make room."
+
+pub const no_room_for_link = "That link wasn't opened. {full_list}"
+
+pub table flaw(why: Flaw) -> Text {
+  :damaged       => "That link is damaged or cut short, so it wasn't opened."
+  :breach(limit) => "That link's grove breaks a limit, so it wasn't opened. {breach(limit)}"
+  :already_won   => "That link's grove is won before any move, so it wasn't opened."
+  :bad_answer    => "That link's answer doesn't win its grove from its stock, so it wasn't opened."
+}
+
+pub fn why_not_shared(kept: Entry) -> Text? {
+  claim (result is none) == (kept.shared() is not none)
+
+  if answers.wins(kept.design.layout, []) { return "It's won before any move, so it can't be shared." }
+  if kept.answer() is none { "Win it as it stands to share it." } else { none }
+}
 
 pub fn deleted(name: Str) -> Text { "“{name}” was deleted in another tab." }
 

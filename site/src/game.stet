@@ -25,7 +25,8 @@ pub var number: Size = saving.last_opened.clamp(0, groves.all.size - 1)
 pub var own_id: Text? = saving.own.entries.keys().first_where(id => id == saving.last_own_opened)
 pub live own: Entry? = if @own_id is some(id) { saving.own.entries.get(id) } else { none }
 
-pub type Mode = playing | making
+// The maker works on a grove's start. Watching shows its answer, and changes nothing.
+pub type Mode = playing | making | watching
 pub var mode = Mode.playing
 
 // What the player has to be told about a grove or a link, until they dismiss it.
@@ -44,13 +45,15 @@ live steps = match @own_id {
 live shown_moves: List<Move> = match @mode {
   :playing => @played
   :making => []
+  :watching => @own?.answer() else []
 }
 
 pub live grown = moves.replay(@puzzle.start, @shown_moves, @puzzle.stock)
 pub live is_won = trip.round_trip(@grown, @puzzle.spots) is not none
-pub live can_undo = @steps.can_undo(@played)
-pub live can_redo = @steps.can_redo(@played)
+pub live can_undo = @mode == :playing and @steps.can_undo(@played)
+pub live can_redo = @mode == :playing and @steps.can_redo(@played)
 pub live is_untouched = @played.is_empty()
+pub live can_start_over = @mode == :playing and not @is_untouched
 pub live can_undo_edit = @own_id is some(id) and saving.own.can_undo_edit(id)
 pub live can_redo_edit = @own_id is some(id) and saving.own.can_redo_edit(id)
 
@@ -77,6 +80,7 @@ pub fn switch_to(wanted: Mode) {
   @mode = wanted
   hand.choose(none)
   maker.begin()
+  if wanted == :watching { outing.set_off() }
 }
 
 // Adds a grove to My groves, and opens it in the maker. Returns false if there's no room on the list.
@@ -128,7 +132,7 @@ pub fn play(move: Move) {
 }
 
 pub fn start_over() {
-  if not @is_untouched { make(:start_over) }
+  if @can_start_over { make(:start_over) }
 }
 
 pub fn undo_move() {
@@ -155,7 +159,7 @@ fn make(change: Change) -> ignorable Bool {
 }
 
 fn catch_up() {
-  (seen, seen_own) = (@played, @own)
+  (seen, seen_own) = (@shown_moves, @own)
   saving.catch_up()
   if @own_id is some(id) and @own is none {
     // The notice of damage has its own words for a grove that can't be read.
@@ -163,8 +167,8 @@ fn catch_up() {
     go_to(none)
   } else if @own?.design.layout != seen_own?.design.layout {
     switch_to(if @mode == :making { :making } else { :playing })
-  } else if @played != seen {
-    leave_the_canopy()
+  } else if @shown_moves != seen {
+    if @mode == :watching { switch_to(:playing) } else { leave_the_canopy() }
   }
 }
 

@@ -11,6 +11,8 @@ import ./words
 
 live verdict: Text? = if not game.is_won or game.mode == :making {
   none
+} else if game.mode == :watching {
+  words.makers_answer(moves.tile_count(game.grown))
 } else if game.own is some(kept) and kept.answer() is none {
   words.round_trip(moves.tile_count(game.grown))
 } else {
@@ -18,7 +20,7 @@ live verdict: Text? = if not game.is_won or game.mode == :making {
 }
 
 pub view Brief() {
-  <div class="panel brief" class.won={@verdict is not none}>
+  <div class="panel brief" class.won={game.is_won and game.mode == :playing}>
     <div class="words">
       <h1>"Branches for a Chameleon"</h1>
       <h2 dir="auto">
@@ -52,6 +54,13 @@ view OwnButtons(kept: Entry) {
     if words.why_not_shared(kept) is some(reason) {
       <span id="standing">{reason}</span>
     } else if kept.target() is some(tiles) {
+      is_watching = game.mode == :watching
+      <button
+        class.primary={is_watching}
+        on.click={game.switch_to(if is_watching { :playing } else { :watching })}
+      >
+        if is_watching { "Leave the answer" } else { "Show the answer" }
+      </button>
       <span class="target">
         if medal_of(kept) == :thrifty { "★ " }
         "Target: {tiles}"

@@ -43,6 +43,8 @@ pub fn press_anywhere(event: KeyEvent) {
   match game.mode {
     :playing => press_in_play(event)
     :making => press_in_maker(event)
+    :watching if event.key == "Escape" => game.switch_to(:playing)
+    :watching => if @listener.press(event, commands) == :send { outing.urge() }
   }
 }
 
@@ -71,6 +73,7 @@ pub fn press_on_canvas(event: KeyEvent) {
   if event.alt or event.ctrl or event.meta or pointer.is_down { return }
   match event.key {
     "ArrowLeft" | "ArrowUp" | "ArrowRight" | "ArrowDown" if event.shift => lens.pan(event)
+    _ if game.mode == :watching => return
     _ if game.mode == :making => if not make_by_keys(event) { return }
     "ArrowLeft" | "ArrowUp" => step(-1)
     "ArrowRight" | "ArrowDown" => step(1)

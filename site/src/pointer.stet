@@ -89,8 +89,11 @@ pub fn move(event: PointerEvent) {
 pub fn lift(event: PointerEvent) {
   if not @is_down { return }
   was_tap = @pointers.lift(event)
-  if game.mode == :making { return maker.finish() }
-  if was_tap and not @is_using_tool { hand.miss() } else { hand.finish() }
+  match game.mode {
+    :playing => if was_tap and not @is_using_tool { hand.miss() } else { hand.finish() }
+    :making => maker.finish()
+    :watching => {}
+  }
 }
 
 pub fn cancel(event: PointerEvent) {

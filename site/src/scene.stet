@@ -39,7 +39,7 @@ live laid_labels = if hand.is_holding or game.mode == :making or not game.is_won
 pub fn set_bounds(whole: Area, covered: [Area]) { (@window_area, @panels) = (whole, covered) }
 
 pub fn paint(pen: Pen, arcs: [Arc], seconds: F64) {
-  if game.is_won and game.mode != :making {
+  if game.is_won and game.mode == :playing {
     for tree in game.puzzle.trees { petals.paint(pen, tree, seconds) }
   }
 

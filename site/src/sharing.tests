@@ -1,4 +1,4 @@
-import test_tabs { BrowserTab, css, wait }
+import test_tabs { BrowserTab, becomes_true, wait }
 import ./entry { played_copy }
 import ./link { Shared }
 import ./player {
@@ -6,6 +6,8 @@ import ./player {
   open_grove, open_still, pick, saved_own, select, stock, target, why_not_shared, win_first_grove,
 }
 import ./record
+import ./rules/bending
+import ./rules/groves
 import ./rules/moves { Move }
 import ./rules/spoilers
 
@@ -164,6 +166,58 @@ test "a link that two tabs open while storage is full is one grove, with either'
 
   other.reload()
   expect listed(other) == ["First reach received, thrifty"]
+}
+
+test "the answer is shown with its trip, earns nothing, and gives back the canopy and Undo" {
+  set_time_limit(180s)
+  tab = open_still()
+  load_own(tab, played_copy(5, spoilers.answers[5]))
+  friend = open_still(player.share(tab), browser: "friend")
+  tab.close()
+  start = groves.all[5].start
+  expect saved_own(friend)?.grove().start == start and target(friend) == ["Target: 4"]
+  expect stock(friend) == "0 1 1 0"
+  fruit = bending.pose(start, 0)[5].end
+  click_at(friend, fruit.x, fruit.y + 29.0)
+  expect stock(friend) == "0 1 1 1"
+  before = whole_save(friend)
+
+  friend.set_frame_rate(10)
+  friend.click("Show the answer")
+  expect brief(friend)[1] == "This is its maker's answer, with 4 tiles. Watching earns nothing."
+  expect stock(friend) == "0 0 0 1" and friend.is_disabled("Undo")
+  for key in ["ctrl+z", "6", "right", "enter"] { friend.press_in(player.canopy(), key) }
+  click_at(friend, fruit.x, fruit.y)
+  friend.click("Hurry")
+  for said in [
+    "It basks…",
+    "It hides in the leaves, and takes aim…",
+    "It's home again, and pink with pleasure.",
+  ] {
+    expect becomes_true(30s, () => player.message(friend) == said)
+  }
+
+  friend.set_frame_rate(1)
+  friend.click("Leave the answer")
+  expect stock(friend) == "0 1 1 1" and whole_save(friend) == before
+  friend.click("Undo")
+  expect stock(friend) == "0 1 1 0" and listed(friend) == ["Windfall received, unsolved"]
+  friend.reload()
+  expect listed(friend) == ["Windfall received, unsolved"]
+  open_grove(friend, 2)
+  friend.reload()
+  expect brief(friend)[0] == "2. The way back"
+}
+
+test "another tab's edit ends a look at the answer" {
+  tab = open_still()
+  won = played_copy(5, spoilers.answers[5])
+  load_own(tab, won)
+  tab.click("Show the answer")
+  wait(3s)
+  tab.store(:local, "chameleon-made/loaded", record.write(won.edited(:remove(:stem(3)))))
+  wait(2s)
+  expect why_not_shared(tab) == unwon and tab.is_visible("Send it out") and notices(tab) == []
 }
 
 // The tested answer's wood is numbered from 11, and here it comes after 81 other limbs.

@@ -28,7 +28,7 @@ pub view Tray() {
       <div class="history">
         <IconButton label="Undo" icon={icons.undo_2} is_enabled={game.can_undo} on.click={game.undo_move()}/>
         <IconButton label="Redo" icon={icons.redo_2} is_enabled={game.can_redo} on.click={game.redo_move()}/>
-        <IconButton label="Start over" icon={icons.rotate_ccw} is_enabled={not game.is_untouched} on.click={game.start_over()}/>
+        <IconButton label="Start over" icon={icons.rotate_ccw} is_enabled={game.can_start_over} on.click={game.start_over()}/>
       </div>
       <SendButton/>
     </div>
@@ -60,7 +60,7 @@ view ToolButton(tool: Tool) {
     class="plain tool tool-{tool.name}"
     aria-label={if @left is some(count) { "{tool.label}, {count} left" } else { "{tool.label}" }}
     aria-pressed={hand.tool == tool}
-    disabled={not tool.is_offered(game.puzzle.stock)}
+    disabled={game.mode == :watching or not tool.is_offered(game.puzzle.stock)}
     on.click={hand.choose(tool)}
   >
     <ToolPicture tool={tool}/>

@@ -234,6 +234,10 @@ pub fn praise(puzzle: Grove, tiles: Int) -> Text {
   "{round_trip(tiles)} {verdict}"
 }
 
+pub fn makers_answer(tiles: Int) -> Text {
+  "This is its maker's answer, with {tiles.with_noun("tile", "tiles")}. Watching earns nothing."
+}
+
 pub fn round_trip(tiles: Int) -> Text {
   "A round trip, with {tiles.with_noun("tile", "tiles")} on the trees!"
 }

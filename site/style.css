@@ -160,6 +160,7 @@ canvas {
 main.own { --top-row: 10.5rem }
 .own .brief { flex-flow: column; align-items: stretch; gap: 0.3rem; min-width: 0; min-height: 0; max-height: 100% }
 .own .brief h1 { position: absolute; clip-path: inset(50%) }
+.own .brief h2.long { font-size: 0.85rem }
 .own .words { overflow: hidden auto; overflow-wrap: anywhere }
 .own-buttons { display: flex; flex: none; flex-wrap: wrap; align-items: center; gap: 0.25rem; font-size: 0.8rem }
 .own-buttons button { min-height: 1.75rem; padding: 0 0.55rem; font-size: inherit }
@@ -203,6 +204,7 @@ dialog { overflow-wrap: anywhere }
 .shelf li { display: flex; align-items: center; gap: 0.2rem; margin: 0; border-top: 1px solid rgb(255 255 255 / 0.1) }
 .shelf .name { flex: 1; min-width: 0; padding: 0.45rem 0; font-weight: 600; text-align: start; white-space: normal; cursor: pointer }
 .shelf small { display: block; font-weight: 400; color: var(--moss) }
+.shelf .icon { width: 2.25rem; min-width: 0 }
 .shelf .medal { position: relative; flex: none; width: 1.1rem; height: 1.1rem; margin-right: 0.4rem; border-radius: 50%; box-shadow: inset 0 0 0 1px var(--moss) }
 .originals { --gap: 0.35rem }
 
@@ -299,13 +301,18 @@ dialog { overflow-wrap: anywhere }
   .workbench > div { flex-wrap: wrap; justify-content: space-between }
   .chooser select { flex-basis: 100% }
   .workbench .fields { height: auto; min-height: 3rem; row-gap: 0 }
-  .fields label:not(.tick) { flex-basis: 2.7rem }
+  .workbench > div > button, .workbench > div :is(select, label > input[type="number"]) { height: 1.75rem }
+  .fields label { grid-template-rows: 1rem 1.75rem }
+  .fields label:not(.tick) { flex-basis: 2.4rem }
+  .fields label:has(select) { flex-basis: 3.6rem }
 }
 
 /* The page can't scroll, so on the smallest phones the top panels shrink to fit. */
 @media (max-width: 359px), (max-height: 380px) {
   .groves > button { width: 1.7rem; height: 1.7rem; min-width: 0; min-height: 0; padding: 0 }
   .checklist li { font-size: 0.7rem; line-height: 1.15 }
+  .own .checklist { column-gap: 0.35rem; padding-inline: 0.4rem }
+  .tray { column-gap: 0.3rem }
 }
 
 @media (max-height: 380px) {

@@ -1,5 +1,6 @@
 // The grove's name and hint, and the row of groves to choose from.
 import icons { Icon }
+import unicode
 import ./entry { Entry }
 import ./game
 import ./rules/grove { Grove }
@@ -23,7 +24,7 @@ pub view Brief() {
   <div class="panel brief" class.won={game.is_won and game.mode == :playing}>
     <div class="words">
       <h1>"Branches for a Chameleon"</h1>
-      <h2 dir="auto">
+      <h2 dir="auto" class.long={unicode.display_width(game.puzzle.name) > 30}>
         if game.own is none { "{game.number + 1}. " }
         {game.puzzle.name}
       </h2>

@@ -1,9 +1,13 @@
 import json
-import test_tabs { BoundingBox, BrowserTab, css, wait }
+import random
+import test_tabs { BoundingBox, BrowserTab, css, open_blank_tab, wait }
 import ./camera { Clearing }
+import ./entry { Entry }
 import ./paint/lettering
 import ./player { canopy, load, open_game }
 import ./progress { Progress }
+import ./rules/design { Design, Ring, Stem }
+import ./rules/edits { Edit }
 import ./rules/groves
 import ./rules/moves { Move }
 import ./rules/samples
@@ -218,4 +222,68 @@ test "with room to spare each ring has its label, and a close view has none for 
 
   expect lay_out(puzzle, puzzle.start, Survey(puzzle.start, puzzle.spots), false, screen).size
     == count
+}
+
+// A design with as much as its limits let a run of random edits put in.
+fn random_design(seed: u64) -> Design {
+  var dice = random.new(seed), made = design.blank()
+  widest = if seed % 2 == 0 { 40 } else { 401 }
+  made = edits.after(made, :move_tree(1, i32(300 + dice.below(widest))))
+  for step in 0..80 {
+    (trees, length) = (made.layout.trees, 40 + dice.below(181))
+    (tree, down) = (dice.below(trees.size), dice.below(521))
+    change: Edit = match dice.below(6) {
+      _ if step < 2 => :add_tree(i32(trees[trees.size - 1].x + 300 + dice.below(widest)))
+      0 => :add_ring(Ring { treat: :sun, tree, x: trees[tree].x + dice.below(401) - 200, y: down })
+      1 | 2 => :add_stem(Stem { root: :trunk(tree, down), turn: dice.below(301) - 150, length })
+      else => {
+        parent = dice.below(made.layout.stems.size)
+        :add_stem(Stem { root: :limb(parent), turn: dice.below(121) - 60, length })
+      }
+    }
+
+    made = edits.after(made, change) catch _ { continue }
+  }
+
+  made
+}
+
+// A long hint takes the top panels of a made grove down to 222 pixels.
+test "on the smallest phone, a made grove's labels are as clear as the nine's" {
+  puzzle = random_design(u64(each(0..60))).grove(0)
+  screen = smallest_phone(puzzle, top: 222.0)
+  findings = if each(true, false) {
+    Survey(puzzle.start, puzzle.spots)
+  } else {
+    crowded(puzzle.start, puzzle, 12)
+  }
+
+  check_layout(lay_out(puzzle, puzzle.start, findings, false, screen), puzzle, findings, screen)
+}
+
+test "a made grove's panels fit a phone, and its labels keep clear of them" with test_tabs {
+  set_time_limit(180s)
+  var made = Design { ..random_design(2), name: "🦎".repeat(30), hint: "語".repeat(120) }
+  for edit ring in made.layout.rings { (ring.treat, ring.tree) = (:flies, 3) }
+  tab = open_blank_tab()
+  tab.add_touch_screen()
+  tab.visit("/")
+  tab.set_frame_rate(5)
+  player.load_own(tab, Entry.made(made, 0))
+  for mode in ["Edit", "Play"] {
+    tab.click(mode)
+    for (width, height) in [(320, 568), (390, 800), (568, 320), (761, 521), (1280, 800)] {
+      tab.resize(width, height)
+      if mode == "Edit" { player.select(tab, "Part", "Ring 1, flame tree") }
+      wait(500ms)
+      check_page(tab, made.grove(0), [])
+      window = area_of(tab.bounding_box(canopy()))
+      boxes = tab.bounding_boxes(css(".panel, .message, .clearing button"))
+      for i, box in boxes {
+        expect area_of(box).is_within(window) and not boxes[..i].any(other => other.overlaps(box))
+      }
+
+      expect not tab.overflows_horizontally(css(".panel"))
+    }
+  }
 }

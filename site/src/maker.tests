@@ -1,4 +1,4 @@
-import test_tabs { BrowserTab, role, wait }
+import test_tabs { BrowserTab, open_blank_tab, role, wait }
 import ./player {
   canopy, crossings, open_game, open_still, pick, pixel, point, press_at, saved_own, select,
 }
@@ -111,4 +111,91 @@ test "the keys choose, add, move and remove parts on the canvas, and stop at a l
   expect layout_in(tab).stems.size == 1
   tab.press("ctrl+z")
   expect layout_in(tab).stems.size == 3
+}
+
+type Means = keys | touch
+
+// Presses Tab until it comes round to the control.
+fn tab_to(tab: BrowserTab, control: Str) {
+  for _ in 0..40 {
+    if tab.is_focused(control) { return }
+    tab.press("tab")
+  }
+
+  expect tab.is_focused(control)
+}
+
+fn Means.reach(self, tab: BrowserTab, control: Str) {
+  if self == :keys { tab_to(tab, control) } else { tab.tap(control) }
+}
+
+fn Means.push(self, tab: BrowserTab, button: Str) {
+  @reach(tab, role(:button, button))
+  if self == :keys { tab.press("enter") }
+}
+
+// Neither presses Enter, so each number is sent by going on to the next control.
+fn Means.fill(self, tab: BrowserTab, fields: [(Str, Str)]) {
+  for (field, typed) in fields {
+    @reach(tab, role(:field, field))
+    tab.type(role(:field, field), typed)
+  }
+}
+
+// The keys go on by `steps` from the handle that's chosen, and a finger taps the place.
+fn Means.choose(self, tab: BrowserTab, steps: Int, place: Vector) {
+  if self == :keys {
+    tab_to(tab, canopy())
+    for _ in 0..steps { tab.press("right") }
+  } else {
+    // The first tap may only put the phone's keyboard away.
+    for _ in 0..2 { drag_by(tab, place, Vector {}, true) }
+  }
+}
+
+test "a whole grove is made and won by the keys alone, and by touch on the smallest phone" {
+  set_time_limit(240s)
+  means = each(Means.keys, Means.touch)
+  tab = open_blank_tab()
+  if means == :touch { tab.add_touch_screen() }
+  tab.resize(320, 568)
+  tab.visit("/")
+  tab.set_frame_rate(1)
+  for button in ["My groves", "New grove", "Name and stock"] { means.push(tab, button) }
+  means.fill(tab, [("Twigs in stock", "2"), ("Leaves in stock", "0")])
+  means.push(tab, "Close")
+  means.push(tab, "Add a bough")
+  means.fill(tab, [("Down", "200"), ("Length", "150")])
+  means.push(tab, "Add a bough")
+  means.fill(tab, [("Down", "380"), ("Length", "190")])
+  means.choose(tab, 1, Vector(450.0, 100.0))
+  means.fill(tab, [("Right of the tamarind, mm", "400")])
+  means.push(tab, "Add a bough")
+  means.fill(tab, [("Down", "260"), ("Length", "150")])
+  means.choose(tab, 1, Vector(510.0, 200.0))
+  if means == :keys {
+    tab_to(tab, role(:field, "For"))
+    tab.press("down")
+  } else {
+    select(tab, "For", "sun")
+  }
+
+  means.fill(tab, [("Down", "280"), ("Right", "240")])
+  means.reach(tab, role(:field, "Down"))
+  expect crossings(tab)
+    == ["From the tamarind to the fig: 46 mm short", "From the fig to the tamarind: 53 mm short"]
+
+  means.push(tab, "Play")
+  expect player.stock(tab) == "2 0 0 0"
+  if means == :keys {
+    tab_to(tab, canopy())
+    for key in ["right", "right", "right", "right", "enter", "enter"] { tab.press(key) }
+  } else {
+    drag_by(tab, Vector(238.0, 263.0), Vector {}, true)
+  }
+
+  expect player.spots(tab) == ["Sun on the fig there and back"]
+  expect player.target(tab) == ["★ Target: 1"]
+  means.push(tab, "Share")
+  expect tab.is_visible("The link is copied.")
 }

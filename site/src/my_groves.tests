@@ -124,6 +124,18 @@ test "a grove that's made and won while storage is full is saved by the next mov
   expect listed(tab) == ["First reach made here, thrifty", "Windfall made here, unsolved"]
 }
 
+test "full storage raises just one notice in a made grove, which one press dismisses" {
+  tab = open_still()
+  is_saved_already = each(true, false)
+  tab.set_storage_full(not is_saved_already)
+  play_copy(tab)
+  tab.set_storage_full(true)
+  grow_by_keys(tab)
+  expect notices(tab) == ["Your changes couldn't be saved on this device. Dismiss"]
+  tab.click("Dismiss")
+  expect notices(tab) == []
+}
+
 test "a damaged design is reported and set aside, and every other grove and star is kept" {
   tab = open_still()
   win_first_grove(tab)

@@ -13,8 +13,7 @@ pub view NoticeBoard() {
       <Alert text={damage} on.dismiss={saving.dismiss_losses()}/>
     }
 
-    // Stet says the same when a slot can't be saved, and once is enough.
-    if saving.is_out_of_room and not notices.all.any(notice => notice.text == words.no_room) {
+    if saving.is_out_of_room {
       <Alert text={words.no_room} on.dismiss={saving.dismiss_lack_of_room()}/>
     }
 

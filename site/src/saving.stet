@@ -37,13 +37,17 @@ pub var own = Shelf(@first_records.entries)
 pub var damaged = @first_records.losses.keys()
 
 // Whether one of My groves couldn't be saved, until the player dismisses that.
-pub var is_out_of_room = false
+var has_record_failed = false
+
+// A slot that fails raises a notice by itself, and one is enough.
+pub live is_out_of_room = @has_record_failed
+  and not (@progress_slot.has_failed or @grove_slot.has_failed or @own_slot.has_failed)
 
 // What damaged saves have lost, until the player dismisses it.
 pub var losses = @first_reading.1 + @first_records.losses.values()
 
 pub fn dismiss_losses() { @losses = [] }
-pub fn dismiss_lack_of_room() { @is_out_of_room = false }
+pub fn dismiss_lack_of_room() { @has_record_failed = false }
 
 fn stored_records() -> Map<Text, Text> {
   var texts = Map<Text, Text>()
@@ -143,7 +147,7 @@ pub fn remember_grove(number: Size) {
 pub fn remember_own_grove(id: Str) { @own_slot.set(id) }
 
 fn save() {
-  @is_out_of_room = false
+  @has_record_failed = false
   unsaved = @own.unsaved()
   for id in unsaved + @damaged.filter(other => not unsaved.has(other)) { save_record(id) }
   if @grove_slot.has_failed { @grove_slot.set(@last_opened) }
@@ -154,7 +158,7 @@ fn save() {
 fn save_record(id: Str) {
   text = @own.entries.get(id).map(kept => record.write(kept))
   if not Storage.set(:local, "{record_prefix}{id}", text) {
-    @is_out_of_room = true
+    @has_record_failed = true
     return
   }
 

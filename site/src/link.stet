@@ -12,7 +12,7 @@ pub data Shared { design: Design, answer: List<Move> }
 // Why a link doesn't open.
 pub type Flaw = damaged | breach(Breach) | already_won | bad_answer
 
-pub const prefix = "grove="
+const prefix = "grove="
 
 // This leaves one of the 2,000 characters for the #.
 const longest = 1999

@@ -11,8 +11,9 @@ import ./words
 task open_link {
   restart on router.fragment()
 
+  // The page has no other use for a fragment, so one that's strange is a damaged link.
   text = router.fragment()
-  if not text.starts_with(link.prefix) { return }
+  if text.is_empty() { return }
 
   // If it stayed in the address, a reload would come back to this grove from any other.
   router.replace(Href.on_this_site(page_path()) else "/")

@@ -116,6 +116,9 @@ test "a link that's refused raises a notice, and changes nothing" {
     expect whole_save(tab) == before and brief(tab)[0] == "First reach" and tab.address() == "/"
     tab.click("Dismiss")
   }
+
+  tab.visit(address_of(link.sample(0)).replace("grove", "grave"))
+  expect notices(tab) == ["{reasons[0]} Dismiss"]
 }
 
 test "a full list refuses a new link, and still opens one that it has" {

@@ -1,5 +1,7 @@
 import random
 import test_tabs { css, role, wait }
+import ./entry { played_copy }
+import ./record
 import ./player { canopy, has_chameleon, has_wood, load, open_game, pixel }
 import ./rules/spoilers
 import ./rules/moves
@@ -51,6 +53,48 @@ test "no jumble of drags, keys and outside saves breaks the page" {
       else => {
         saved = if dice.below(3) == 0 { none } else { answer }
         tab.store(:local, "chameleon-progress", saved, is_heard: dice.below(2) == 0)
+      }
+    }
+
+    wait(100ms)
+  }
+
+  expect tab.count(role(:alert)) == 0
+}
+
+const maker_keys: List<Text> = [
+  "1", "2", "3", "4", "left", "right", "up", "down", "enter", "enter", "delete", "escape", "ctrl+z",
+  "ctrl+shift+z",
+]
+
+// A part's number that's stale would panic too.
+test "nor does a jumble of them in a made grove, as it goes from the maker to play and back" {
+  set_time_limit(180s)
+  tab = open_game()
+  tab.set_frame_rate(5)
+  won = played_copy(5, spoilers.answers[5])
+  versions = [won, played_copy(0, spoilers.answers[0]), played_copy(7, [])]
+  player.load_own(tab, won)
+  places = bending.pose(groves.all[5].start, none).map(arc => pixel(tab, arc.end.x, arc.end.y))
+  var dice = random.new(3), is_down = false
+  tab.click("Edit")
+  for _ in 0..200 {
+    match dice.below(22) {
+      0..=10 => tab.press_in(canopy(), maker_keys[dice.below(maker_keys.size)])
+      11..=17 => {
+        at = places[dice.below(places.size)]
+        tab.point_at(canopy(), at.x, at.y)
+        if dice.below(2) == 0 { continue }
+        if is_down { tab.pointer_up() } else { tab.pointer_down() }
+        is_down = not is_down
+      }
+      18 | 19 => {
+        buttons = tab.texts(css(".own-buttons button")).filter(label => label != "Share")
+        tab.press_in(buttons[dice.below(buttons.size)], "enter")
+      }
+      else => {
+        saved = record.write(versions[dice.below(versions.size)])
+        tab.store(:local, "chameleon-made/loaded", saved, is_heard: dice.below(2) == 0)
       }
     }
 

@@ -93,3 +93,15 @@ test "the longest notice and another fit together, clear of the buttons" {
   expect player.notices(tab).size == 2
   check_notices(tab)
 }
+
+test "nor does one cover a button of a made grove, in the maker or in play" {
+  set_time_limit(120s)
+  tab = player.open_still()
+  tab.set_storage_full(true)
+  player.pick(tab, "Copy The grand tour")
+  tab.visit("/#grove=torn")
+  expect player.notices(tab).size == 2
+  check_notices(tab)
+  tab.click("Play")
+  check_notices(tab)
+}

@@ -7,6 +7,7 @@ import ./rules/design { Design }
 import ./rules/design_rules { is_within_limits }
 import ./rules/edits { Edit }
 import ./rules/grove { Grove }
+import ./rules/move_rules { is_all_ancient, is_in_stock }
 import ./rules/moves { Move }
 import ./rules/trip
 
@@ -62,10 +63,14 @@ pub fn Entry.fewest_tiles(self) -> Int? { tiles_after(@design.layout, try @best)
 
 // A grove with no answer has no win to judge, so its par is never read.
 pub fn Entry.grove(self) -> Grove {
-  // Its answer wins it with a star.
+  claim is_all_ancient(result.start) and is_in_stock(result.start, result.stock)
+
+  // Its answer wins it with a star, from its own stock.
   claim if @answer() is some(answer) {
     grown = moves.replay(result.start, answer, result.stock)
-    trip.round_trip(grown, result.spots) is not none and moves.tile_count(grown) == result.par
+    trip.round_trip(grown, result.spots) is not none
+      and moves.tile_count(grown) == result.par
+      and is_in_stock(grown, result.stock)
   }
 
   @design.grove(@target() else 0)

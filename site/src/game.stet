@@ -83,7 +83,8 @@ pub fn switch_to(wanted: Mode) {
   if wanted == :watching { outing.set_off() }
 }
 
-// Adds a grove to My groves, and opens it in the maker. Returns false if there's no room on the list.
+// Adds a grove to My groves, and opens it in the maker. Returns false if there's no room on the
+// list.
 pub fn create(made: Design) -> Bool {
   catch_up()
   fresh = Entry.made(made, Clock.now().ms()) catch _ { panic("a new grove is within the limits") }

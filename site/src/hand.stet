@@ -30,7 +30,9 @@ fn outcome(poised: Grip?) -> Canopy? {
 
 fn first_tool() -> Tool {
   if moves.placed(game.puzzle.start, :fruit) > 0 { return :prune }
-  [Tool.twig, Tool.fruit, Tool.fork, Tool.leaves].first_where(it => it.is_offered(game.puzzle.stock)) else :prune
+  [Tool.twig, Tool.fruit, Tool.fork, Tool.leaves].first_where(
+    it => it.is_offered(game.puzzle.stock)
+  ) else :prune
 }
 
 pub fn choose(chosen: Tool?) {

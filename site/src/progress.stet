@@ -35,8 +35,8 @@ pub fn Progress.record_win(edit self, grove: Str, tiles: Int) {
   @fewest_tiles[grove] = min(@fewest_tiles.get(grove) else tiles, tiles)
 }
 
-// What couldn't be read. A grove has lost some of its moves, or its record. One of My groves is gone
-// with its design, and perhaps its name.
+// What couldn't be read. A grove has lost some of its moves, or its record. One of My groves is
+// gone with its design, and perhaps its name.
 pub type Loss = grove(Text) | all_canopies | all_records | everything | design(name: Text?)
 
 pub fn read(text: Str) -> (Progress, List<Loss>) {

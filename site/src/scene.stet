@@ -25,8 +25,11 @@ import ./rules/vector { Vector }
 var window_area = Area {}
 var panels: List<Area> = []
 
-live is_inviting =
-  game.own is none and game.number == 0 and game.is_untouched and hand.grip is none and outing.stroll is none
+live is_inviting = game.own is none
+  and game.number == 0
+  and game.is_untouched
+  and hand.grip is none
+  and outing.stroll is none
 
 live screen = Screen { lens: lens.placement, window: @window_area, panels: @panels }
 

@@ -102,6 +102,18 @@ pub fn Shelf.revise(edit self, id: Str, revision: Revision, seen: Entry) -> Bool
       == ((old @entries).get(id) is some(was) and was.looks_like(seen) and not was.is_received())
   }
 
+  // An edit keeps the play if it's only to the words, and otherwise clears it all.
+  claim if succeeds and result and revision is :make(change) {
+    (old @entries).get(id) is some(was)
+      and @entries.get(id) is some(now)
+      and now.design == edits.after(was.design, change)
+      and if now.design.layout == was.design.layout {
+        now.has_play_of(was)
+      } else {
+        now.is_unplayed()
+      }
+  }
+
   claim @differs_only_in(id, old self)
 
   was = copy (@entries.get(id) else return false)

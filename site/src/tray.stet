@@ -26,9 +26,24 @@ pub view Tray() {
         for tool in Tool.all { <ToolButton tool={tool}/> }
       </div>
       <div class="history">
-        <IconButton label="Undo" icon={icons.undo_2} is_enabled={game.can_undo} on.click={game.undo_move()}/>
-        <IconButton label="Redo" icon={icons.redo_2} is_enabled={game.can_redo} on.click={game.redo_move()}/>
-        <IconButton label="Start over" icon={icons.rotate_ccw} is_enabled={game.can_start_over} on.click={game.start_over()}/>
+        <IconButton
+          label="Undo"
+          icon={icons.undo_2}
+          is_enabled={game.can_undo}
+          on.click={game.undo_move()}
+        />
+        <IconButton
+          label="Redo"
+          icon={icons.redo_2}
+          is_enabled={game.can_redo}
+          on.click={game.redo_move()}
+        />
+        <IconButton
+          label="Start over"
+          icon={icons.rotate_ccw}
+          is_enabled={game.can_start_over}
+          on.click={game.start_over()}
+        />
       </div>
       <SendButton/>
     </div>
@@ -36,7 +51,13 @@ pub view Tray() {
 }
 
 pub view IconButton(label: Str, icon: icons.Drawing, is_enabled: Bool = true, on.click) {
-  <button class="ghost icon" aria-label={label} data-tip={label} disabled={not is_enabled} on.click={on.click()}>
+  <button
+    class="ghost icon"
+    aria-label={label}
+    data-tip={label}
+    disabled={not is_enabled}
+    on.click={on.click()}
+  >
     <Icon name={icon}/>
   </button>
 }

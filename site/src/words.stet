@@ -99,7 +99,10 @@ pub table flaw(why: Flaw) -> Text {
 pub fn why_not_shared(kept: Entry) -> Text? {
   claim (result is none) == (kept.shared() is not none)
 
-  if answers.wins(kept.design.layout, []) { return "It's won before any move, so it can't be shared." }
+  if answers.wins(kept.design.layout, []) {
+    return "It's won before any move, so it can't be shared."
+  }
+
   if kept.answer() is none { "Win it as it stands to share it." } else { none }
 }
 

@@ -65,15 +65,15 @@ pub const no_parent = "Choose the bough or limb that it's to grow from."
 
 pub table making(has_play: Bool) -> Text {
   false => "Add a part, or choose one to drag or type."
-  true  => "An edit clears your canopy and star. Undo brings them back."
+  true  => "Edits clear your canopy and star, until undone."
 }
 
-pub table dragging(handle: Handle) -> Str {
-  :end(0)    => "it can bear leaves, fruit and limbs."
-  :trunk(_)  => "drag its trunk to move it."
-  :ring(_)   => "drag it, or type its place in mm."
-  :middle(_) => "drag its middle up or down the trunk."
-  :end(_)    => "drag its end, or type mm and degrees."
+pub table dragging(handle: Handle) -> Text {
+  :end(0)    => "It can bear leaves, fruit and limbs."
+  :trunk(_)  => "Drag its trunk to move it."
+  :ring(_)   => "Drag it, or type its place in mm."
+  :middle(_) => "Drag its middle up or down the trunk."
+  :end(_)    => "Drag its end, or type mm and degrees."
 }
 
 pub table steering(handle: Handle) -> Text {

@@ -19,12 +19,18 @@ live listed = parts.all(@layout)
 live message = maker.complaint else match maker.handle {
   _ if maker.is_holding and not pointer.is_down => words.steering(maker.handle)
   :trunk(0) => words.making(game.own?.has_play() == true)
-  else => "{parts.name(@layout, maker.chosen)}: {words.dragging(maker.handle)}"
+  else => words.dragging(maker.handle)
 }
 
 pub view Workbench() {
   <footer class="bottom">
-    <p class="message" class.complaint={maker.complaint is not none} role="status">{@message}</p>
+    <p class="message" class.complaint={maker.complaint is not none} role="status">
+      // The list of parts shows this, but a screen reader on the canvas wouldn't hear it change.
+      if maker.complaint is none {
+        <span class="sr-only">"{parts.name(@layout, maker.chosen)}. "</span>
+      }
+      {@message}
+    </p>
     <div class="panel workbench">
       <div class="additions" role="group" aria-label="Add">
         for kind in Addition.all {

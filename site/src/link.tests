@@ -71,3 +71,10 @@ test "the longest words, the largest numbers and the most moves add at most 2,00
   made = Design { name: "🦎".repeat(30), hint: "🦎".repeat(120), layout }
   expect "#{write(Shared { design: made, answer })}".size <= 2000
 }
+
+// Links and saved designs are out in the world, so this text must open for good.
+test "a link from the first release still opens" {
+  expect open(
+    "grove=k_esOoNgOv4-9YNCAQaD3zBwQj62S0ZpcnN0IHJlYWNoWF9BZGQgdHdvIHR3aWdzIHRvIHRoZSB0YW1hcmluZCdzIHRvcCBib3VnaC4gVGhlIGNoYW1lbGVvbidzIHdlaWdodCB3aWxsIGxvd2VyIHRoZW0gb250byB0aGUgZmlnLoTxOplB5HRx-aEEXlmLrfiyXdsBGRcCGJvApyWE-0arekyl8fwAAAMBpgW4LjFDxbVT1AH-wiOzABjXOE8YSAAAwiOzABiCGFUYWgAAwiOzARkJAThUGLkAAMIjswEZaAE4VxjXAADCI7MAGeUBGFQYrwAAwiOzARi-GEYYZAEAogJOc4utwBBwAMDxWxmaAUI8PA"
+  ) == sample(0)
+}

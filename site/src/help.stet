@@ -4,6 +4,7 @@ import widgets/shortcuts
 import ./keyboard
 import ./masthead { Masthead }
 import ./rules/steps { reach }
+import ./shelf { max_groves }
 
 pub view HelpButton() {
   var is_open = false
@@ -24,15 +25,21 @@ pub view HelpButton() {
       <p>
         "Drag to aim Twig, Fork or Turn, and drag the sky to move the view. Tap a limb to use Leaves, Fruit or Prune. With those, a drag moves the view wherever it starts."
       </p>
+      <Making/>
       <h3>"Saving"</h3>
       <p>
-        "Each grove is saved in this browser with its Undo and Redo, so even Start over can be undone after a reload. A tab loses a grove's Undo and Redo when another tab changes that grove. If there's no room to save, keep this tab open, make room, and make another move. If a save is damaged, a notice says what was lost."
+        "Each grove is saved in this browser with its Undo and Redo, so even Start over can be undone after a reload. A tab loses a grove's Undo and Redo when another tab changes that grove. If there's no room to save, keep this tab open, make room, and make another move. If a save is damaged, a notice says what was lost. All of this goes for My groves and their designs too."
       </p>
       <h3>"Keys"</h3>
       <p>
         "On the canopy, the arrow keys choose a limb and Enter uses the tool. The arrows then aim new wood, and Enter keeps it. Escape drops it. Shift and an arrow move the view."
       </p>
       <shortcuts.Sheet commands={keyboard.commands}/>
+      <h3>"Keys in the maker"</h3>
+      <p>
+        "On the canopy, the arrow keys choose a part and Enter takes hold of it. The arrows then move it, and Enter keeps that. Escape drops it, and Delete removes the part. Tab leads on to its numbers."
+      </p>
+      <shortcuts.Sheet commands={keyboard.maker_commands}/>
     </dialog.Dialog>
   }
 }
@@ -57,4 +64,18 @@ view Rules() {
       "That's the end of a limb in the ring's own tree, which is still inside the ring with the chameleon on it. It must have leaves for flies, and none for sun."
     </li>
   </ul>
+}
+
+view Making() {
+  <h3>"Making a grove"</h3>
+  <p>
+    "My groves, which is the button with the trees, holds up to {max_groves} that you've made or received. Start a new one, or copy any grove. Add trees, boughs, limbs and rings, and drag them, or choose one and type its numbers in whole millimeters or degrees. An edit that would break a limit is refused, with the reason. Edits have their own Undo and Redo, until you reload."
+  </p>
+  <h3>"Sharing it"</h3>
+  <p>
+    "Press Play and win your grove, and then Share copies a link to it. It can't be shared if it's won before any move. Your win with the fewest tiles is its answer, and sets the target for a star. Any edit but to the name or hint clears your canopy, the answer and the medal, and undoing the edit brings them back."
+  </p>
+  <p>
+    "A friend's link adds its grove to My groves, where you can play it or copy it. Show the answer lets you watch the maker's canopy, which earns nothing and leaves yours as it was."
+  </p>
 }

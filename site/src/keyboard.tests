@@ -44,6 +44,8 @@ test "the help gives the reach, and closes again" {
   tab = open_game()
   tab.click("How to play")
   expect tab.has_text(css("dialog"), "It reaches 40 mm")
+  expect tab.has_text(css("dialog"), "holds up to 50")
+    and tab.has_text(css("dialog"), "Add a bough")
   tab.click("Close")
   expect tab.count(css("dialog")) == 0
 }

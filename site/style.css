@@ -18,7 +18,7 @@ main {
   position: fixed;
   inset: 0;
   display: grid;
-  grid-template: var(--top-row, 8.25rem) minmax(0, 1fr) 8.25rem / minmax(0, 1fr);
+  grid-template: var(--top-row, 8.25rem) minmax(0, 1fr) var(--bottom-row, 8.25rem) / minmax(0, 1fr);
   color: var(--cream);
   user-select: none;
 }
@@ -157,7 +157,7 @@ canvas {
 .brief button { flex: none }
 
 /* A maker's name and hint can be long, so they scroll, and leave the buttons in sight. */
-main.own { --top-row: 10.5rem }
+main.own { --top-row: 10.5rem; --bottom-row: 9.25rem }
 .own .brief { flex-flow: column; align-items: stretch; gap: 0.3rem; min-width: 0; min-height: 0; max-height: 100% }
 .own .brief h1 { position: absolute; clip-path: inset(50%) }
 .own .brief h2.long { font-size: 0.85rem }
@@ -252,7 +252,7 @@ dialog { overflow-wrap: anywhere }
 }
 
 @media (max-width: 1150px) {
-  main { grid-template-rows: var(--top-row, 10rem) minmax(0, 1fr) 8.25rem }
+  main { grid-template-rows: var(--top-row, 10rem) minmax(0, 1fr) var(--bottom-row, 8.25rem) }
   .checklist { display: grid; grid-template-columns: auto auto; white-space: nowrap }
 }
 
@@ -304,7 +304,7 @@ dialog { overflow-wrap: anywhere }
   .workbench > div > button, .workbench > div :is(select, label > input[type="number"]) { height: 1.75rem }
   .fields label { grid-template-rows: 1rem 1.75rem }
   .fields label:not(.tick) { flex-basis: 2.4rem }
-  .fields label:has(select) { flex-basis: 3.6rem }
+  .fields label:not(.tick):has(select) { flex-basis: 3.8rem }
 }
 
 /* The page can't scroll, so on the smallest phones the top panels shrink to fit. */

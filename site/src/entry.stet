@@ -2,7 +2,7 @@
 // and merged whole, so that they can't drift apart.
 import ./history { Change, History }
 import ./link { Shared, can_be_shared }
-import ./rules/answers { is_answer, tiles_after }
+import ./rules/answers { grown_by, is_answer, tiles_after }
 import ./rules/design { Design }
 import ./rules/design_rules { is_within_limits }
 import ./rules/edits { Edit }
@@ -23,6 +23,8 @@ pub type Entry {
   pub readonly history: History = History(),
 }
   claim is_within_limits(@design)
+  // The canopy never overdraws the stock.
+  claim is_in_stock(grown_by(@design.layout, @played), @design.layout.stock)
   // An answer or a medal is always backed by moves that win this very design.
   claim if @best is some(win) { is_answer(@design.layout, win) }
   claim if @given is some(answer) {
@@ -91,15 +93,23 @@ pub fn Entry.looks_like(self, other: Entry) -> Bool {
   @design.layout == other.design.layout and @played == other.played
 }
 
+// It fails with a Shortage.
 pub fn Entry.set_moves(edit self, played: [Move], steps: History) {
+  if answers.shortage(@design.layout, played) is some(found) { fail found }
   (@played, @history) = (played, steps)
 }
 
+pub fn Entry.forget_steps(edit self) { @history = History() }
+
+// It fails with a Shortage, since Undo and Redo may lead back to the days of a larger stock.
 pub fn Entry.make(edit self, change: Change) {
-  claim (@history, @played) == (old @history).after(change, old @played)
+  spec wanted = (old @history).after(change, old @played)
+  claim succeeds == is_in_stock(grown_by(@design.layout, wanted.1), @design.layout.stock)
+  claim if succeeds { (@history, @played) == wanted } else { identical(self, old self) }
   claim @design == old @design and @given == old @given
 
-  (@history, @played) = (copy @history).after(change, @played)
+  (steps, played) = @history.after(change, @played)
+  @set_moves(played, steps)
   if change is :play(_) { @record_if_won(copy @played) }
 }
 
@@ -177,7 +187,7 @@ pub fn Entry.merged_into(self, saved: Entry, was: Entry) -> Entry {
   var whole = saved
   if saved.design == was.design { whole.design = @design }
   if saved.looks_like(was) and (@played, @history) != (was.played, was.history) {
-    whole.set_moves(@played, @history)
+    (whole.played, whole.history) = (@played, @history)
   }
 
   if @best is some(win) and (@design.layout, @best) != (was.design.layout, was.best) {

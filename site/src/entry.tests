@@ -25,6 +25,22 @@ test "of two wins with as many tiles, the earlier is the answer" {
   expect answers.wins(made.design.layout, made.played) and made.answer() == two_twigs
 }
 
+// This wins First reach with two twigs, and has had three on the way.
+pub const detour: List<Move> = [
+  :place(:twig, 0, 0), :place(:twig, 1, 0), :place(:twig, 7, 0), :prune(6),
+]
+
+test "a canopy has to be within the stock, though the moves that led to it needn't be" {
+  var tight = played_copy(0, []).edited(:set_stock(:twig, 2))
+  tight.set_moves(detour, played_copy(0, detour).history)
+  expect grown_by(tight.design.layout, tight.played) == grown_by(tight.design.layout, two_twigs)
+
+  before = copy tight
+  change = each(Change.undo, Change.play(:place(:twig, 0, 0)))
+  expect tight.make(change) fails moves.Shortage { tile: :twig, needed: 3 }
+  expect tight == before
+}
+
 test "an edit clears the play, unless it's to the words or changes nothing" {
   won = played_copy(0, two_twigs)
   kept = won.edited(each(Edit.set_hint("Reach!"), Edit.set_name("Mine"), Edit.move_tree(1, 410)))

@@ -9,6 +9,7 @@ import ./history { Change }
 import ./link { Shared }
 import ./maker
 import ./outing
+import ./rules/answers
 import ./rules/design { Design }
 import ./rules/groves
 import ./rules/moves { Move }
@@ -48,7 +49,11 @@ live shown_moves: List<Move> = match @mode {
   :watching => @own?.answer() else []
 }
 
-pub live grown = moves.replay(@puzzle.start, @shown_moves, @puzzle.stock)
+pub live grown = match @own {
+  some(kept) if @mode != :making => answers.grown_by(kept.design.layout, @shown_moves)
+  else => moves.replay(@puzzle.start, @shown_moves, @puzzle.stock)
+}
+
 pub live is_won = trip.round_trip(@grown, @puzzle.spots) is not none
 pub live can_undo = @mode == :playing and @steps.can_undo(@played)
 pub live can_redo = @mode == :playing and @steps.can_redo(@played)
@@ -144,13 +149,16 @@ pub fn redo_move() {
   if @can_redo { make(:redo) }
 }
 
-// Returns false if another tab got there first.
+// Returns false if another tab got there first, or if the stock is too small.
 fn make(change: Change) -> ignorable Bool {
   leave_the_canopy()
   place = @own_id
   is_made = if (place, copy @own) is (some(id), some(seen)) {
     catch_up()
-    saving.make_in_own(id, change, seen)
+    saving.make_in_own(id, change, seen) catch short {
+      hand.complain(words.shortage(short))
+      return false
+    }
   } else {
     saving.make(change, @puzzle.name)
   }

@@ -1,8 +1,8 @@
 // Holds a save up to the real groves, to find what the player has lost.
 import ./progress { Loss, Progress }
-import ./rules/grove { Grove }
+import ./rules/canopy { Canopy }
 import ./rules/groves
-import ./rules/moves { Move }
+import ./rules/moves { Move, Stock }
 
 // What can be played of a save, and what can't. `text` is none on a first visit.
 pub fn inspect(text: Str?) -> (Progress, List<Loss>) {
@@ -10,7 +10,7 @@ pub fn inspect(text: Str?) -> (Progress, List<Loss>) {
   var kept = read, losses = unread.filter(loss => loss is not :grove(_))
   for puzzle in groves.all {
     played = kept.moves_in(puzzle.name)
-    allowed = allowed_of(played, puzzle)
+    allowed = allowed_of(played, puzzle.start, puzzle.stock)
     if allowed != played { kept.set_moves(puzzle.name, allowed) }
     if allowed != played or unread.has(:grove(puzzle.name)) { losses.push(:grove(puzzle.name)) }
   }
@@ -19,10 +19,10 @@ pub fn inspect(text: Str?) -> (Progress, List<Loss>) {
 }
 
 // A move that the rules refuse is as lost as one that can't be read.
-pub fn allowed_of(played: [Move], puzzle: Grove) -> List<Move> {
-  var grown = puzzle.start, allowed = List<Move>()
+pub fn allowed_of(played: [Move], take start: Canopy, stock: Stock) -> List<Move> {
+  var grown = start, allowed = List<Move>()
   for move in played {
-    grown = moves.after(grown, move, puzzle.stock) catch _ { continue }
+    grown = moves.after(grown, move, stock) catch _ { continue }
     allowed.push(move)
   }
 

@@ -5,6 +5,7 @@ import ./history { History }
 import ./inspection
 import ./link { Shared }
 import ./progress { Loss }
+import ./rules/design { largest_stock }
 import ./rules/moves { Move }
 
 data Record {
@@ -80,11 +81,18 @@ fn designed(saved: json.Doc) -> Entry? {
 fn read_moves(edit kept: Entry, saved: json.Doc) -> Bool {
   listed = saved.at("played").as_list() else return false
   found = listed.map(item => json.try_decode<Move>(item.json()))
-  allowed = inspection.allowed_of(found.filter_map(move => move), kept.grove())
-  is_whole = allowed.size == found.size
-  steps = if is_whole { json.try_decode<History>(saved.at("history").json()) } else { none }
-  kept.set_moves(allowed, steps else History())
-  is_whole
+
+  // Moves may date from a larger stock. They're only held to this one if their canopy overdraws it.
+  for stock in [largest_stock, kept.design.layout.stock] {
+    allowed =
+      inspection.allowed_of(found.filter_map(move => move), kept.design.layout.start(), stock)
+    is_whole = allowed.size == found.size
+    steps = if is_whole { json.try_decode<History>(saved.at("history").json()) } else { none }
+    kept.set_moves(allowed, steps else History()) catch _ { continue }
+    return is_whole
+  }
+
+  panic("moves that a stock allows never overdraw it")
 }
 
 // Returns false if there was a win that can't be read, or that doesn't win.

@@ -1,4 +1,4 @@
-import ./entry { played_copy }
+import ./entry { detour, played_copy }
 import ./rules/groves
 import ./rules/spoilers
 
@@ -44,6 +44,20 @@ test "a bad move costs that move and the Undo, and not the star" {
   var kept = won()
   kept.set_moves([:place(:twig, 1, 0)], History())
   expect read(with_part(won(), "played", `[{"place":["twig",1,0]},` + bad + "]"))
+    == (some(kept), some(:grove("First reach")))
+}
+
+test "moves that date from a larger stock are all kept, with their Undo" {
+  var kept = played_copy(0, []).edited(:set_stock(:twig, 2))
+  kept.set_moves(detour, played_copy(0, detour).history)
+  expect read(write(kept)) == (some(kept), none)
+}
+
+test "a canopy that overdraws the stock loses the moves that do" {
+  played = won().played + [Move.place(:twig, 0, 0), :place(:twig, 4, 0), :place(:fork, 2, 0)]
+  var kept = won()
+  kept.set_moves(played[..3], History())
+  expect read(with_part(won(), "played", json.encode(played)))
     == (some(kept), some(:grove("First reach")))
 }
 

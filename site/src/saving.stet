@@ -110,7 +110,7 @@ pub fn record_win(grove: Str, tiles: Int) {
   save()
 }
 
-// These three return false if they've changed nothing.
+// These three return false if they've changed nothing. This one fails with a Shortage.
 pub fn make_in_own(id: Str, change: Change, seen: Entry) -> Bool {
   catch_up()
   is_made = @own.make(id, change, seen)

@@ -3,6 +3,7 @@ import extra/undo
 import ./entry { Entry }
 import ./history { Change, History }
 import ./link { Shared }
+import ./rules/answers
 import ./rules/edits { Edit }
 
 pub const max_groves = 50
@@ -73,23 +74,31 @@ pub fn Shelf.remove(edit self, id: Str) {
   _ = @versions.swap_remove(id)
 }
 
-// `seen` is what the player was looking at. Returns whether the change was made.
+// `seen` is what the player was looking at. Returns false if the grove isn't like that. It fails
+// with a Shortage.
 pub fn Shelf.make(edit self, id: Str, change: Change, seen: Entry) -> Bool {
   // No move lands on a design that the player hasn't seen, or brings back a deleted grove.
-  claim result == ((old @entries).get(id) is some(was) and was.looks_like(seen))
-  claim if not result { identical(self, old self) }
-  claim if result {
+  spec wanted = (old @history_in(id)).after(change, seen.played)
+  claim if (old @entries).get(id) is some(was) and was.looks_like(seen) {
+    if answers.shortage(was.design.layout, wanted.1) is none { succeeds and result } else { fails }
+  } else {
+    succeeds and not result
+  }
+
+  claim if fails or not result { identical(self, old self) }
+  claim if succeeds and result {
     @entries.get(id) is some(now)
       and now.design.layout == seen.design.layout
-      and (@history_in(id), now.played) == (old @history_in(id)).after(change, seen.played)
+      and (@history_in(id), now.played) == wanted
   }
 
   claim @differs_only_in(id, old self)
 
-  if @entries.get(id)?.looks_like(seen) != true { return false }
-  steps = @history_in(id)
-  @entries[id].set_moves(seen.played, steps)
-  @entries[id].make(change)
+  var now = copy (@entries.get(id) else return false)
+  if not now.looks_like(seen) { return false }
+  if @overtaken.has(id) { now.forget_steps() }
+  now.make(change)
+  @entries[id] = now
   _ = @overtaken.swap_remove(id)
   true
 }

@@ -10,7 +10,7 @@ import ./rules/canopy { Canopy }
 import ./rules/design { Breach, largest_stock }
 import ./rules/grove { Grove }
 import ./rules/itinerary { Ending }
-import ./rules/moves { Refusal }
+import ./rules/moves { Refusal, Shortage }
 import ./rules/survey { Crossing }
 import ./rules/trip { Spot, Status }
 import ./walk { Act }
@@ -37,6 +37,17 @@ pub table refusal(why: Refusal) -> Text {
   :none_left(:twig)  => "You have no twigs left. Prune one to use it again."
   :none_left(:fork)  => "You have no forks left. Prune one to use it again."
   :none_left(tile)   => "You have no {tile.name} left. Prune some to use again."
+}
+
+pub fn shortage(short: Shortage) -> Text { "That needs a stock of at least {needed(short)}." }
+
+fn needed(short: Shortage) -> Text {
+  match short.tile {
+    :twig => short.needed.with_noun("twig", "twigs")
+    :fork => short.needed.with_noun("fork", "forks")
+    :leaves => short.needed.with_noun("leaf", "leaves")
+    :fruit => "{short.needed} fruit"
+  }
 }
 
 pub table breach(why: Breach) -> Text {

@@ -1,11 +1,17 @@
 // An answer is a winning canopy, kept as the moves that grow it with no tinkering.
 import ./canopy { Canopy, Limb }
-import ./design { Layout }
-import ./moves { Move, Turn }
+import ./design { Layout, largest_stock }
+import ./moves { Move, Shortage, Turn }
 import ./trip
 
+// The stock may have been larger when a move was made, so it has no say in what the move grew. It
+// only has to cover what's left on the trees.
 pub fn grown_by(layout: Layout, played: [Move]) -> Canopy {
-  moves.replay(layout.start(), played, layout.stock)
+  moves.replay(layout.start(), played, largest_stock)
+}
+
+pub fn shortage(layout: Layout, played: [Move]) -> Shortage? {
+  layout.stock.shortage(grown_by(layout, played))
 }
 
 pub fn tiles_after(layout: Layout, played: [Move]) -> Int {
@@ -18,13 +24,19 @@ pub fn wins(layout: Layout, played: [Move]) -> Bool {
 
 // A list that has a wasted or a refused move isn't an answer, even if it wins.
 pub fn is_answer(layout: Layout, played: [Move]) -> Bool {
-  played == direct(layout, played) and wins(layout, played)
+  grown = grown_by(layout, played)
+  played == moves_between(layout.start(), grown)
+    and layout.stock.shortage(grown) is none
+    and trip.round_trip(grown, layout.spots()) is not none
 }
 
 // The moves that lead straight to the same canopy, with its limbs in the same order. Whatever has
 // to come off goes first, so that it's back in stock.
 pub fn direct(layout: Layout, played: [Move]) -> List<Move> {
-  (start, grown) = (layout.start(), grown_by(layout, played))
+  moves_between(layout.start(), grown_by(layout, played))
+}
+
+fn moves_between(start: Canopy, grown: Canopy) -> List<Move> {
   var cuts = List<Move>(), wood = List<Move>(), trimmings = List<Move>()
   for i, limb in grown.limbs {
     var has_leaves = start.limbs.get(i)?.has_leaves == true

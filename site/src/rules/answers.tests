@@ -1,4 +1,5 @@
 import random
+import ../inspection
 import ./design { copy_of }
 import ./groves
 import ./moves { Tile }
@@ -32,7 +33,7 @@ test "direct moves grow the very same canopy, whatever was hung, pruned or turne
     fruit: layout.stems.count(stem => stem.has_fruit),
   }
 
-  played = List.filled_by(dice.below(150), _ => {
+  tried = List.filled_by(dice.below(150), _ => {
     (limb, turn) = (dice.below(26), dice.below(121) - 60)
     match dice.below(7) {
       0 | 1 => Move.prune(limb)
@@ -41,7 +42,9 @@ test "direct moves grow the very same canopy, whatever was hung, pruned or turne
     }
   })
 
+  played = inspection.allowed_of(tried, layout.start(), layout.stock)
   shortest = direct(layout, played)
   expect grown_by(layout, shortest) == grown_by(layout, played)
+  expect moves.replay(layout.start(), shortest, layout.stock) == grown_by(layout, played)
   expect direct(layout, shortest) == shortest
 }

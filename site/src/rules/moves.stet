@@ -29,6 +29,19 @@ fn has_tile(limb: Limb, tile: Tile) -> Bool {
 pub fn placed(grown: Canopy, tile: Tile) -> Int { grown.limbs.count(limb => has_tile(limb, tile)) }
 pub fn Stock.left(self, grown: Canopy, tile: Tile) -> Int { @total(tile) - placed(grown, tile) }
 
+// A canopy has this many of a tile, and the stock has fewer.
+pub data Shortage { tile: Tile, needed: Int }
+
+pub fn Stock.shortage(self, grown: Canopy) -> Shortage? {
+  claim (result is none) == is_in_stock(grown, self)
+  claim if result is some(found) {
+    found.needed == placed(grown, found.tile) and found.needed > @total(found.tile)
+  }
+
+  tile = try Tile.all.first_where(it => @left(grown, it) < 0)
+  Shortage { tile, needed: placed(grown, tile) }
+}
+
 // A star is awarded by this count.
 pub fn tile_count(grown: Canopy) -> Int {
   claim result

@@ -3,7 +3,7 @@
 import ./history { Change, History }
 import ./link { Shared, can_be_shared }
 import ./rules/answers { grown_by, is_answer, tiles_after }
-import ./rules/design { Design }
+import ./rules/design { Breach, Design }
 import ./rules/design_rules { is_within_limits }
 import ./rules/edits { Edit }
 import ./rules/grove { Grove }
@@ -138,29 +138,53 @@ pub fn Entry.edited(self, change: Edit) -> Entry {
   }
 
   claim if succeeds {
-    if result.design.layout == @design.layout {
+    if result.design.layout.has_terrain_of(@design.layout) {
       result.has_play_of(self)
     } else {
       result.is_unplayed()
     }
   }
 
-  now = edits.after(@design, change)
-  if now.layout == @design.layout { return Entry { ..self, design: now } }
-  Entry { design: now, added: @added }
+  // A stock is refused just when it breaks a limit, or is too small for the work.
+  claim if change is :set_stock(..) {
+    succeeds == (@is_covered_by(edits.after(@design, change).layout.stock) catch _ { false })
+  }
+
+  @turned_to(Entry { design: edits.after(@design, change), added: @added })
 }
 
+// It has the same moves and steps, and the player sees the same canopy, answer and counts of tiles.
 pub spec fn Entry.has_play_of(self, other: Entry) -> Bool {
-  @design.layout == other.design.layout
+  @design.layout.has_terrain_of(other.design.layout)
     and (@played, @history, @best) == (other.played, other.history, other.best)
+    and grown_by(@design.layout, @played) == grown_by(other.design.layout, other.played)
+    and @fewest_tiles() == other.fewest_tiles()
 }
 
-// Goes to another version of the design. If only the words differ, what's been played since stays.
-pub fn Entry.turned_to(self, version: Entry) -> Entry {
-  claim result.design == version.design
-  claim result.has_play_of(if version.design.layout == @design.layout { self } else { version })
+pub spec fn Entry.is_covered_by(self, stock: moves.Stock) -> Bool {
+  is_in_stock(grown_by(@design.layout, @played), stock)
+    and (if @best is some(win) { is_in_stock(grown_by(@design.layout, win), stock) } else { true })
+    and if @given is some(win) { is_in_stock(grown_by(@design.layout, win), stock) } else { true }
+}
 
-  if version.design.layout != @design.layout { return version }
+// Goes to another version of the design. If only the words or the stock differ, what's been played
+// since stays. It fails with a Breach.
+pub fn Entry.turned_to(self, version: Entry) -> Entry {
+  spec keeps_play = version.design.layout.has_terrain_of(@design.layout)
+  claim succeeds == (not keeps_play or @is_covered_by(version.design.layout.stock))
+  claim if succeeds {
+    result.design == version.design and result.has_play_of(if keeps_play { self } else { version })
+  }
+
+  layout = version.design.layout
+  if not layout.has_terrain_of(@design.layout) { return version }
+
+  // The answer comes first, since pruning wouldn't help with that.
+  for win in [@given, @best].filter_map(it => it) {
+    if answers.shortage(layout, win) is some(short) { fail Breach.answer_needs(short) }
+  }
+
+  if answers.shortage(layout, @played) is some(short) { fail Breach.canopy_needs(short) }
   Entry { ..self, design: version.design }
 }
 

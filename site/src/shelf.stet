@@ -10,13 +10,16 @@ pub const max_groves = 50
 
 pub type Revision = make(Edit) | undo | redo
 
+// These are frozen so that it's cheap to try a step on a copy.
+type Versions = undo.History<Frozen<Entry>>
+
 // Everything is filed under a grove's id, and never under its name.
 pub type Shelf {
   pub readonly entries: Map<Text, Entry>,
   pub readonly saved: Map<Text, Entry>,
   // Another tab made the latest move in these, so their saved Undo isn't this tab's to use.
   overtaken: Set<Text> = Set(),
-  versions: Map<Text, undo.History<Entry>> = Map(),
+  versions: Map<Text, Versions> = Map(),
 }
 
 pub fn Shelf.new(saved: Map<Text, Entry>) -> Shelf { Shelf { entries: saved, saved } }
@@ -111,31 +114,36 @@ pub fn Shelf.revise(edit self, id: Str, revision: Revision, seen: Entry) -> Bool
       == ((old @entries).get(id) is some(was) and was.looks_like(seen) and not was.is_received())
   }
 
-  // An edit keeps the play if it's only to the words, and otherwise clears it all.
+  // An edit keeps the play if it's only to the words or the stock, and otherwise clears it all.
   claim if succeeds and result and revision is :make(change) {
     (old @entries).get(id) is some(was)
       and @entries.get(id) is some(now)
       and now.design == edits.after(was.design, change)
-      and if now.design.layout == was.design.layout {
-        now.has_play_of(was)
-      } else {
-        now.is_unplayed()
-      }
+      and (now.design.layout.has_terrain_of(was.design.layout) or now.is_unplayed())
+  }
+
+  // A change of stock never changes what's on the trees, whether it's made, undone or redone.
+  claim if (old @entries).get(id) is some(was) {
+    @entries.get(id) is some(now)
+      and if now.design.layout.has_terrain_of(was.design.layout) { now.has_play_of(was) }
   }
 
   claim @differs_only_in(id, old self)
 
   was = copy (@entries.get(id) else return false)
   if not was.looks_like(seen) or was.is_received() { return false }
-  var version = if revision is :make(change) { was.edited(change) } else { copy was }
-  edit steps = @versions.get_or_insert(id, undo.History<Entry>.new(max_steps: Size.largest()))
+  var version = Frozen.of(if revision is :make(change) { was.edited(change) } else { copy was })
+
+  // An Undo or Redo may be refused, and then its step has to stay.
+  var steps = copy (@versions.get(id) else Versions.new(max_steps: Size.largest()))
   match revision {
-    :make(_) => if version != was { steps.record(was) }
+    :make(_) => if version.value != was { steps.record(Frozen.of(was)) }
     :undo => steps.undo(edit version)
     :redo => steps.redo(edit version)
   }
 
-  @entries[id] = was.turned_to(version)
+  @entries[id] = was.turned_to(version.value)
+  @versions[id] = steps
   true
 }
 

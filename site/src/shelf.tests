@@ -1,5 +1,5 @@
 import ./entry { played_copy }
-import ./rules/design { Layout }
+import ./rules/design { Breach, Layout, Ring }
 import ./rules/moves { Move }
 import ./rules/spoilers
 
@@ -16,6 +16,26 @@ test "undoing an edit brings back the canopy, its Undo and the answer, and Redo 
   expect mine.entries["a"] == won and not mine.can_undo_edit("a") and mine.unsaved() == []
   mine.do(:redo)
   expect mine.entries["a"] == moved and not mine.can_redo_edit("a") and mine.unsaved() == ["a"]
+}
+
+fn Shelf.play(edit self, change: Change) { expect @make("a", change, copy @entries["a"]) }
+
+test "an Undo or Redo of the stock that wouldn't cover the canopy is refused, and can be tried again" {
+  var mine = shelf_of(played_copy(0, []))
+  is_redo = each(false, true)
+  mine.do(:make(:set_stock(:twig, if is_redo { 0 } else { 4 })))
+  if is_redo { mine.do(:undo) }
+  for perch in [0, 2, 3, 4][..if is_redo { 1 } else { 4 }] {
+    mine.play(:play(:place(:twig, perch, 0)))
+  }
+
+  (before, revision) = (copy mine, if is_redo { Revision.redo } else { Revision.undo })
+  expect mine.revise("a", revision, before.entries["a"]) fails Breach.canopy_needs(_)
+  expect mine == before
+  mine.play(:undo)
+  mine.do(revision)
+  expect mine.entries["a"].design.layout.stock.twigs == (if is_redo { 0 } else { 3 })
+  expect mine.entries["a"].played.size == (if is_redo { 0 } else { 3 })
 }
 
 test "an edit that changes nothing leaves nothing to undo" {
@@ -38,13 +58,13 @@ test "there's room for 50" {
   for i in 0..=50 { expect mine.add("{i}", played_copy(0, [])) == (i < 50) }
 }
 
-type Deed = grow | start_over | undo_move | restock(Bool) | rename(Bool) | undo | redo | delete
+type Deed = grow | start_over | undo_move | shift_ring(Bool) | rename(Bool) | undo | redo | delete
 
 // A tab may be unable to save, and hears nothing until it next acts.
 data Turn { is_left: Bool, deed: Deed, has_room: Bool }
 
-// Every stock here wins by the same two twigs, so only this bookkeeping could tell their wins
-// apart.
+// Every place of the ring here is won by the same two twigs, so only this bookkeeping could tell
+// their wins apart.
 test "as two tabs edit and play, a canopy or an answer is only ever on the design it grew on" (
   turns: List<Turn>,
 ) {
@@ -61,7 +81,10 @@ test "as two tabs edit and play, a canopy or an answer is only ever on the desig
       :grow if seen.played.size < 2 => tab.make("a", :play(twig), seen)
       :grow | :start_over => tab.make("a", :start_over, seen)
       :undo_move => tab.make("a", :undo, seen)
-      :restock(more) => tab.revise("a", :make(:set_stock(:twig, if more { 5 } else { 4 })), seen)
+      :shift_ring(is_up) => {
+        ring = Ring { ..seen.design.layout.rings[0], y: if is_up { 154 } else { 156 } }
+        tab.revise("a", :make(:set_ring(0, ring)), seen)
+      }
       :rename(is_long) => tab.revise("a", :make(:set_name(if is_long { "AA" } else { "A" })), seen)
       :undo => tab.revise("a", :undo, seen)
       :redo => tab.revise("a", :redo, seen)

@@ -68,6 +68,8 @@ pub table breach(why: Breach) -> Text {
   :stock_size(:fork)  => "The stock can have 0 to {largest_stock.forks} forks."
   :stock_size(tile)   => "The stock can have 0 to {largest_stock.total(tile)} {tile.name}."
   :already_hung(tile) => "The stock has to include all the {tile.name} on the trees."
+  :answer_needs(short) => "Your answer needs a stock of at least {needed(short)}."
+  :canopy_needs(short) => "Your canopy needs a stock of at least {needed(short)}. Prune it first."
   :muddled            => "Its trees, wood and rings don't fit together."
 }
 

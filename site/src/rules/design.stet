@@ -5,7 +5,7 @@ import ./canopy { Canopy }
 import ./design_rules { is_within_limits }
 import ./grove { Grove, Tree }
 import ./groves
-import ./moves { Stock, Tile }
+import ./moves { Shortage, Stock, Tile }
 import ./trip { Treat }
 import ./vector { Vector }
 
@@ -44,6 +44,9 @@ pub type Breach =
   | too_far_out
   | stock_size(Tile)
   | already_hung(Tile)
+  // A design alone never breaks these two, which come from the play that it has to keep.
+  | answer_needs(Shortage)
+  | canopy_needs(Shortage)
   // No edit can cause this, but a link or a save might hold it.
   | muddled
 
@@ -101,6 +104,11 @@ pub fn Design.grove(self, par: Int) -> Grove {
     start: @layout.start(),
     spots: @layout.spots(),
   }
+}
+
+// Whether the two differ in nothing but their stocks.
+pub fn Layout.has_terrain_of(self, other: Layout) -> Bool {
+  @trees == other.trees and @stems == other.stems and @rings == other.rings
 }
 
 pub fn Layout.start(self) -> Canopy {

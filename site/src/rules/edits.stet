@@ -34,6 +34,12 @@ pub fn has_part(layout: Layout, part: Part) -> Bool {
 pub fn after(was: Design, change: Edit) -> Design {
   claim if succeeds { is_within_limits(result) }
   claim if succeeds and change is :set_name(_) | :set_hint(_) { result.layout == was.layout }
+  claim if succeeds and change is :set_stock(tile, count) {
+    result.layout.has_terrain_of(was.layout) and every other: Tile {
+      result.layout.stock.total(other)
+        == (if other == tile { Int(count) } else { Int(was.layout.stock.total(other)) })
+    }
+  }
 
   var now = was
   match change {

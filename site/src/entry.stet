@@ -3,7 +3,7 @@
 import ./history { Change, History }
 import ./link { Shared, can_be_shared }
 import ./rules/answers { grown_by, is_answer, tiles_after }
-import ./rules/design { Breach, Design }
+import ./rules/design { Breach, Design, largest_stock }
 import ./rules/design_rules { is_within_limits }
 import ./rules/edits { Edit }
 import ./rules/grove { Grove }
@@ -90,7 +90,7 @@ pub fn Entry.shared(self) -> Shared? {
 
 // Whether a player who's looking at one would see no difference on the canvas in the other.
 pub fn Entry.looks_like(self, other: Entry) -> Bool {
-  @design.layout == other.design.layout and @played == other.played
+  @design.layout.has_terrain_of(other.design.layout) and @played == other.played
 }
 
 // It fails with a Shortage.
@@ -190,16 +190,20 @@ pub fn Entry.turned_to(self, version: Entry) -> Entry {
 
 // Adds this tab's work since `was` to what another tab has saved.
 pub fn Entry.merged_into(self, saved: Entry, was: Entry) -> Entry {
-  claim result.design.layout == saved.design.layout and result.given == saved.given
+  claim result.design.layout.has_terrain_of(saved.design.layout) and result.given == saved.given
+  claim result.design == saved.design or (saved.design == was.design and result.design == @design)
 
-  // Nothing that was played on another design gets in.
-  claim if @design.layout != saved.design.layout { result == saved }
+  // Nothing that was played on other trees, wood or rings gets in.
+  spec is_same_terrain = @design.layout.has_terrain_of(saved.design.layout)
+  claim if not is_same_terrain { result == saved }
   claim if self == was { result == saved }
 
-  // Where both tabs moved, the saved canopy stands, and otherwise this tab's does.
+  // Where both tabs moved, the saved canopy stands. Otherwise this tab's does, if the stock covers
+  // it.
   claim if not saved.looks_like(was) { result.played == saved.played }
-  claim if saved.looks_like(was) and @design.layout == saved.design.layout {
-    result.played == @played
+  claim if saved.looks_like(was) and is_same_terrain {
+    is_covered = answers.shortage(result.design.layout, @played) is none
+    result.played == (if is_covered { @played } else { saved.played })
   }
 
   // No saved star is lost.
@@ -207,17 +211,27 @@ pub fn Entry.merged_into(self, saved: Entry, was: Entry) -> Entry {
     result.fewest_tiles() is some(fewest) and fewest <= tiles
   }
 
-  if @design.layout != saved.design.layout { return saved }
+  if not @design.layout.has_terrain_of(saved.design.layout) { return saved }
+  if saved.design == was.design and @with_own_design(saved, was) is some(whole) { return whole }
+  @with_work_added(saved, was)
+}
+
+// This tab's stock may cover only the merged work, so there's plenty until that's all in.
+fn Entry.with_own_design(self, saved: Entry, was: Entry) -> Entry? {
+  var roomy = saved
+  roomy.design.layout.stock = largest_stock
+  @with_work_added(roomy, was).turned_to(self) catch _ { return none }
+}
+
+// A canopy or a win that the saved stock doesn't cover is left out.
+fn Entry.with_work_added(self, saved: Entry, was: Entry) -> Entry {
   var whole = saved
-  if saved.design == was.design { whole.design = @design }
   if saved.looks_like(was) and (@played, @history) != (was.played, was.history) {
-    (whole.played, whole.history) = (@played, @history)
+    whole.set_moves(@played, @history) catch _ {}
   }
 
-  if @best is some(win) and (@design.layout, @best) != (was.design.layout, was.best) {
-    whole.record_if_won(win)
-  }
-
+  is_new_win = @best != was.best or not @design.layout.has_terrain_of(was.design.layout)
+  if @best is some(win) and is_new_win { whole.record_if_won(win) }
   whole
 }
 

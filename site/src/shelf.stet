@@ -80,7 +80,7 @@ pub fn Shelf.remove(edit self, id: Str) {
 // `seen` is what the player was looking at. Returns false if the grove isn't like that. It fails
 // with a Shortage.
 pub fn Shelf.make(edit self, id: Str, change: Change, seen: Entry) -> Bool {
-  // No move lands on a design that the player hasn't seen, or brings back a deleted grove.
+  // No move lands on a canopy that the player hasn't seen, or brings back a deleted grove.
   spec wanted = (old @history_in(id)).after(change, seen.played)
   claim if (old @entries).get(id) is some(was) and was.looks_like(seen) {
     if answers.shortage(was.design.layout, wanted.1) is none { succeeds and result } else { fails }
@@ -91,7 +91,7 @@ pub fn Shelf.make(edit self, id: Str, change: Change, seen: Entry) -> Bool {
   claim if fails or not result { identical(self, old self) }
   claim if succeeds and result {
     @entries.get(id) is some(now)
-      and now.design.layout == seen.design.layout
+      and now.design == (old @entries).get(id)?.design
       and (@history_in(id), now.played) == wanted
   }
 
@@ -153,7 +153,10 @@ pub fn Shelf.catch_up(edit self, id: Str, newest: Entry?) {
   claim if newest == (old @saved).get(id) {
     identical(self, old self)
   } else {
-    @entries.get(id)?.design.layout == newest?.design.layout and not @can_undo_edit(id)
+    not @can_undo_edit(id) and match (@entries.get(id), newest) {
+      (some(now), some(theirs)) => now.design.layout.has_terrain_of(theirs.design.layout)
+      (now, theirs) => now is none and theirs is none
+    }
   }
 
   if newest == @saved.get(id) { return }

@@ -1,6 +1,6 @@
 import ./entry { played_copy }
 import ./rules/design { Breach, Layout, Ring }
-import ./rules/moves { Move }
+import ./rules/moves { Move, Shortage, Stock }
 import ./rules/spoilers
 
 fn shelf_of(kept: Entry) -> Shelf { Shelf(Map.of([kept], it => ("a", copy it))) }
@@ -53,24 +53,43 @@ test "a tab loses a grove's Undo to another's move, and doesn't save over theirs
   expect mine.entries["a"] == theirs.edited(:set_hint(""))
 }
 
+test "another tab's change of stock keeps the play's Undo, and holds the next move to that stock" {
+  seen = played_copy(0, spoilers.answers[0])
+  var mine = shelf_of(seen)
+  mine.catch_up("a", seen.edited(:set_stock(:twig, 2)))
+  expect mine.make("a", :play(:place(:twig, 0, 0)), seen) fails Shortage { tile: :twig, needed: 3 }
+  expect mine.make("a", :undo, seen) and mine.entries["a"].played == seen.played[..1]
+}
+
 test "there's room for 50" {
   var mine = Shelf(Map())
   for i in 0..=50 { expect mine.add("{i}", played_copy(0, [])) == (i < 50) }
 }
 
-type Deed = grow | start_over | undo_move | shift_ring(Bool) | rename(Bool) | undo | redo | delete
+type Deed =
+  | grow
+  | start_over
+  | undo_move
+  | shift_ring(Bool)
+  | restock(u8)
+  | rename(Bool)
+  | undo
+  | redo
+  | delete
 
 // A tab may be unable to save, and hears nothing until it next acts.
 data Turn { is_left: Bool, deed: Deed, has_room: Bool }
 
+fn terrain_of(kept: Entry) -> Layout { Layout { ..kept.design.layout, stock: Stock {} } }
+
 // Every place of the ring here is won by the same two twigs, so only this bookkeeping could tell
 // their wins apart.
-test "as two tabs edit and play, a canopy or an answer is only ever on the design it grew on" (
+test "as two tabs edit and play, a canopy or an answer is only ever on the terrain it grew on" (
   turns: List<Turn>,
 ) {
   first = played_copy(0, [:place(:twig, 1, 0)])
   var tabs = [shelf_of(first), shelf_of(first)], stored: Entry? = first
-  var grown: List<(Layout, List<Move>)> = [(first.design.layout, first.played)]
+  var grown: List<(Layout, List<Move>)> = [(terrain_of(first), first.played)]
   for turn in turns {
     edit tab = tabs[if turn.is_left { 0 } else { 1 }]
     seen = copy (tab.entries.get("a") else continue)
@@ -85,6 +104,7 @@ test "as two tabs edit and play, a canopy or an answer is only ever on the desig
         ring = Ring { ..seen.design.layout.rings[0], y: if is_up { 154 } else { 156 } }
         tab.revise("a", :make(:set_ring(0, ring)), seen)
       }
+      :restock(count) => tab.revise("a", :make(:set_stock(:twig, count % 4)), seen)
       :rename(is_long) => tab.revise("a", :make(:set_name(if is_long { "AA" } else { "A" })), seen)
       :undo => tab.revise("a", :undo, seen)
       :redo => tab.revise("a", :redo, seen)
@@ -92,9 +112,11 @@ test "as two tabs edit and play, a canopy or an answer is only ever on the desig
         if turn.is_left { tab.remove("a") }
         false
       }
+    } catch _ {
+      false
     }
 
-    if is_done and turn.deed == :grow { grown.push((seen.design.layout, seen.played + [twig])) }
+    if is_done and turn.deed == :grow { grown.push((terrain_of(seen), seen.played + [twig])) }
     if turn.has_room and tab.unsaved().has("a") {
       stored = tab.entries.get("a")
       tab.mark_saved("a")
@@ -102,7 +124,10 @@ test "as two tabs edit and play, a canopy or an answer is only ever on the desig
 
     expect not was_deleted or stored is none
     now = tab.entries.get("a") else continue
-    expect now.played.is_empty() or grown.has((now.design.layout, now.played))
-    if now.best is some(win) { expect grown.has((now.design.layout, win)) }
+    expect now.played.is_empty() or grown.has((terrain_of(now), now.played))
+    if now.best is some(win) { expect grown.has((terrain_of(now), win)) }
+
+    // Every move here is a twig.
+    expect max(now.played.size, now.best?.size else 0) <= now.design.layout.stock.twigs
   }
 }

@@ -73,7 +73,10 @@ view Making() {
   </p>
   <h3>"Sharing it"</h3>
   <p>
-    "Press Play and win your grove, and then Share copies a link to it. It can't be shared if it's won before any move. Your win with the fewest tiles is its answer, and sets the target for a star. Any edit but to the name or hint clears your canopy, the answer and the medal, and undoing the edit brings them back."
+    "Press Play and win your grove, and then Share copies a link to it. It can't be shared if it's won before any move. Your win with the fewest tiles is its answer, and sets the target for a star. An edit to the trees, wood or rings clears your canopy, the answer and the medal, and undoing the edit brings them back."
+  </p>
+  <p>
+    "Changing the name, the hint or the stock keeps them all, so you can win with plenty of tiles and then tighten the stock. It can't go below what your canopy or your answer uses, and an Undo or Redo that would need more tiles than it has is refused."
   </p>
   <p>
     "A friend's link adds its grove to My groves, where you can play it or copy it. Show the answer lets you watch the maker's canopy, which earns nothing and leaves yours as it was."

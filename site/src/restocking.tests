@@ -43,6 +43,7 @@ test "a won grove is tightened, and shared again beside its earlier link" {
   win_first_grove(tab)
   first_link = player.share(tab)
   tab.click("Edit")
+  expect player.message(tab).ends_with("Edits to trees, wood or rings clear your play.")
   enter_detail(tab, "Twigs in stock", "2")
   expect why_not_shared(tab) is none
   tab.click("Play")
@@ -159,7 +160,7 @@ test "neither kind of Undo overdraws the stock, and each says why and keeps its 
   expect stock(tab) == "1 0 0 0"
 
   for button in ["Edit", "Undo the edit"] { tab.click(button) }
-  expect player.message(tab) == "Your canopy needs a stock of at least 3 twigs. Prune it first."
+  expect player.message(tab) == "Your canopy needs a stock of at least 3 twigs."
   for button in ["Play", "Redo"] { tab.click(button) }
   check_won(tab, "2 0 0 0", 3)
   for button in ["Edit", "Undo the edit", "Play"] { tab.click(button) }

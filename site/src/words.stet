@@ -51,26 +51,26 @@ fn needed(short: Shortage) -> Text {
 }
 
 pub table breach(why: Breach) -> Text {
-  :name_length        => "A name needs 1 to 30 characters."
-  :hint_length        => "A hint can have up to 120 characters."
-  :tree_count         => "A grove has two to four trees."
-  :tree_spacing       => "Each tree has to be 300 to 700 mm right of the last."
-  :first_tree         => "The first tree stays where it is."
-  :home_bough         => "The home bough stays as it is."
-  :limb_count         => "A grove has up to 30 ancient limbs, counting home."
-  :limb_length        => "A limb has to be 40 to 220 mm long."
-  :bough_angle        => "A bough has to be 30° to 150° from straight up."
-  :limb_turn          => "A limb can turn up to 60° from the one behind."
-  :ring_count         => "A grove has one to four rings."
-  :too_high_or_low    => "Wood and rings have to stay 0 to 520 mm down."
-  :too_far_out        => "Wood and rings can be at most 200 mm outside the outer trunks."
-  :stock_size(:twig)  => "The stock can have 0 to {largest_stock.twigs} twigs."
-  :stock_size(:fork)  => "The stock can have 0 to {largest_stock.forks} forks."
-  :stock_size(tile)   => "The stock can have 0 to {largest_stock.total(tile)} {tile.name}."
-  :already_hung(tile) => "The stock has to include all the {tile.name} on the trees."
+  :name_length         => "A name needs 1 to 30 characters."
+  :hint_length         => "A hint can have up to 120 characters."
+  :tree_count          => "A grove has two to four trees."
+  :tree_spacing        => "Each tree has to be 300 to 700 mm right of the last."
+  :first_tree          => "The first tree stays where it is."
+  :home_bough          => "The home bough stays as it is."
+  :limb_count          => "A grove has up to 30 ancient limbs, counting home."
+  :limb_length         => "A limb has to be 40 to 220 mm long."
+  :bough_angle         => "A bough has to be 30° to 150° from straight up."
+  :limb_turn           => "A limb can turn up to 60° from the one behind."
+  :ring_count          => "A grove has one to four rings."
+  :too_high_or_low     => "Wood and rings have to stay 0 to 520 mm down."
+  :too_far_out         => "Wood and rings can be at most 200 mm outside the outer trunks."
+  :stock_size(:twig)   => "The stock can have 0 to {largest_stock.twigs} twigs."
+  :stock_size(:fork)   => "The stock can have 0 to {largest_stock.forks} forks."
+  :stock_size(tile)    => "The stock can have 0 to {largest_stock.total(tile)} {tile.name}."
+  :already_hung(tile)  => "The stock has to include all the {tile.name} on the trees."
   :answer_needs(short) => "Your answer needs a stock of at least {needed(short)}."
-  :canopy_needs(short) => "Your canopy needs a stock of at least {needed(short)}. Prune it first."
-  :muddled            => "Its trees, wood and rings don't fit together."
+  :canopy_needs(short) => "Your canopy needs a stock of at least {needed(short)}."
+  :muddled             => "Its trees, wood and rings don't fit together."
 }
 
 pub const not_whole = "Type a whole number."
@@ -78,7 +78,7 @@ pub const no_parent = "Choose the bough or limb that it's to grow from."
 
 pub table making(has_play: Bool) -> Text {
   false => "Add a part, or choose one to drag or type."
-  true  => "Edits clear your canopy and star, until undone."
+  true  => "Edits to trees, wood or rings clear your play."
 }
 
 pub table dragging(handle: Handle) -> Text {

@@ -215,7 +215,9 @@ view DetailsButton() {
           />
         }
       </div>
-      <p class="muted">"The stock includes the leaves and fruit that are already hung."</p>
+      <p class="muted">
+        "The stock includes the leaves and fruit that are already hung. Changing it keeps your canopy and star."
+      </p>
       if maker.complaint is some(reason) { <p class="complaint" role="alert">{reason}</p> }
     </dialog.Dialog>
   }

@@ -24,7 +24,7 @@ pub type Entry {
 }
   claim is_within_limits(@design)
   // The canopy never overdraws the stock.
-  claim is_in_stock(grown_by(@design.layout, @played), @design.layout.stock)
+  claim @played.is_empty() or is_in_stock(grown_by(@design.layout, @played), @design.layout.stock)
   // An answer or a medal is always backed by moves that win this very design.
   claim if @best is some(win) { is_answer(@design.layout, win) }
   claim if @given is some(answer) {
@@ -75,6 +75,7 @@ pub fn Entry.grove(self) -> Grove {
       and is_in_stock(grown, result.stock)
   }
 
+  proof if @answer() is some(answer) { answers.is_playable_from_stock(@design.layout, answer) }
   @design.grove(@target() else 0)
 }
 
@@ -173,7 +174,10 @@ pub fn Entry.turned_to(self, version: Entry) -> Entry {
   spec keeps_play = version.design.layout.has_terrain_of(@design.layout)
   claim succeeds == (not keeps_play or @is_covered_by(version.design.layout.stock))
   claim if succeeds {
-    result.design == version.design and result.has_play_of(if keeps_play { self } else { version })
+    source = if keeps_play { self } else { version }
+    result.design == version.design
+      and result.has_play_of(source)
+      and (result.given, result.added) == (source.given, source.added)
   }
 
   layout = version.design.layout
@@ -225,6 +229,18 @@ fn Entry.with_own_design(self, saved: Entry, was: Entry) -> Entry? {
 
 // A canopy or a win that the saved stock doesn't cover is left out.
 fn Entry.with_work_added(self, saved: Entry, was: Entry) -> Entry {
+  claim (result.design, result.given, result.added) == (saved.design, saved.given, saved.added)
+  claim if self == was { result == saved }
+  claim if not saved.looks_like(was) { result.played == saved.played }
+  claim if saved.looks_like(was) {
+    is_covered = answers.shortage(saved.design.layout, @played) is none
+    result.played == (if is_covered { @played } else { saved.played })
+  }
+
+  claim if saved.fewest_tiles() is some(tiles) {
+    result.fewest_tiles() is some(fewest) and fewest <= tiles
+  }
+
   var whole = saved
   if saved.looks_like(was) and (@played, @history) != (was.played, was.history) {
     whole.set_moves(@played, @history) catch _ {}

@@ -1,6 +1,8 @@
 // An answer is a winning canopy, kept as the moves that grow it with no tinkering.
 import ./canopy { Canopy, Limb }
 import ./design { Layout, largest_stock }
+import ./design_rules
+import ./move_rules { places_last }
 import ./moves { Move, Shortage, Turn }
 import ./trip
 
@@ -30,6 +32,28 @@ pub fn is_answer(layout: Layout, played: [Move]) -> Bool {
     and trip.round_trip(grown, layout.spots()) is not none
 }
 
+// An answer never has more on the trees along the way than its own stock allows.
+pub proof fn is_playable_from_stock(layout: Layout, answer: [Move]) {
+  require design_rules.is_fair_stock(layout)
+  claim if is_answer(layout, answer) returns true {
+    if moves.replay(layout.start(), answer, layout.stock) returns grown {
+      grown == grown_by(layout, answer)
+    }
+  }
+
+  if is_answer(layout, answer) returns true and layout.start() returns start {
+    if moves.replay(start, answer, layout.stock) returns tight
+        and moves.replay(start, answer, largest_stock) returns grown {
+      prove tight == move_rules.replayed(start, answer, layout.stock)
+      prove move_rules.is_played_out(start, answer, layout.stock)
+      prove move_rules.is_played_out(start, answer, largest_stock)
+      prove places_last(answer)
+      prove move_rules.is_in_stock(grown, layout.stock)
+      move_rules.needs_no_spare_tiles(start, answer, layout.stock, largest_stock)
+    }
+  }
+}
+
 // The moves that lead straight to the same canopy, with its limbs in the same order. Whatever has
 // to come off goes first, so that it's back in stock.
 pub fn direct(layout: Layout, played: [Move]) -> List<Move> {
@@ -37,6 +61,8 @@ pub fn direct(layout: Layout, played: [Move]) -> List<Move> {
 }
 
 fn moves_between(start: Canopy, grown: Canopy) -> List<Move> {
+  claim places_last(result)
+
   var cuts = List<Move>(), wood = List<Move>(), trimmings = List<Move>()
   for i, limb in grown.limbs {
     var has_leaves = start.limbs.get(i)?.has_leaves == true

@@ -111,9 +111,11 @@ pub fn Layout.has_terrain_of(self, other: Layout) -> Bool {
   @trees == other.trees and @stems == other.stems and @rings == other.rings
 }
 
-pub fn Layout.start(self) -> Canopy {
-  claim result.limbs.size == @stems.size
-  claim every i, stem in @stems {
+pub fn Layout.start(self) -> Canopy { ancient_wood(@trees, @stems) }
+
+fn ancient_wood(trees: [Tree], stems: [Stem]) -> Canopy {
+  claim result.limbs.size == stems.size
+  claim every i, stem in stems {
     limb = result.limbs[i]
     limb.wood == :ancient(stem.length)
       and (limb.turn, limb.has_leaves, limb.has_fruit)
@@ -121,9 +123,9 @@ pub fn Layout.start(self) -> Canopy {
   }
 
   var start = Canopy()
-  for stem in @stems {
+  for stem in stems {
     (tree, base): (Size, canopy.Base) = match stem.root {
-      :trunk(tree, down) => (tree, grove.foot_of_bough(@trees[tree], down, stem.turn))
+      :trunk(tree, down) => (tree, grove.foot_of_bough(trees[tree], down, stem.turn))
       :limb(parent) => (start.limbs[parent].tree, :limb(parent))
     }
 

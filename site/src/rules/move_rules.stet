@@ -143,3 +143,85 @@ proof fn cut_spares_ancient_wood(start: Canopy, was: Canopy, joint: Size, now: C
     }
   }
 }
+
+// Once a tile has been placed, nothing is pruned or turned.
+pub spec fn places_last(played: [Move]) -> Bool {
+  every j in 0..played.size {
+    every i in 0..j {
+      if played[i] is :place(..) { played[j] is :place(..) }
+    }
+  }
+}
+
+pub spec fn is_no_larger(stock: Stock, other: Stock) -> Bool {
+  stock.twigs <= other.twigs
+    and stock.forks <= other.forks
+    and stock.leaves <= other.leaves
+    and stock.fruit <= other.fruit
+}
+
+// Each move either has its outcome, or is refused and changes nothing.
+pub spec fn is_played_out(start: Canopy, played: [Move], stock: Stock) -> Bool {
+  last = played.last() else return true
+  earlier = played[..played.size - 1]
+  is_played_out(start, earlier, stock)
+    and is_step(replayed(start, earlier, stock), last, stock, replayed(start, played, stock))
+}
+
+spec fn is_step(was: Canopy, move: Move, stock: Stock, now: Canopy) -> Bool {
+  opaque
+  if is_allowed(was, move, stock) { is_outcome(was, move, now.limbs) } else { now == was }
+}
+
+// Moves that place their tiles last can be played from any stock that covers what they leave.
+pub proof fn needs_no_spare_tiles(start: Canopy, played: [Move], stock: Stock, plenty: Stock) {
+  require places_last(played) and is_no_larger(stock, plenty)
+  require is_played_out(start, played, stock) and is_played_out(start, played, plenty)
+  require played.all(move => move is not :place(..))
+    or is_in_stock(replayed(start, played, plenty), stock)
+  claim replayed(start, played, stock) == replayed(start, played, plenty)
+
+  if played.last() is some(last) {
+    earlier = played[..played.size - 1]
+    (was, now) = (replayed(start, earlier, plenty), replayed(start, played, plenty))
+    prove is_step(was, last, plenty, now)
+    if last is :place(..) {
+      placing_needs_no_spare(was, last, now, stock, plenty)
+    } else {
+      prove earlier.all(move => move is not :place(..))
+    }
+
+    needs_no_spare_tiles(start, earlier, stock, plenty)
+    prove is_allowed(was, last, stock) == is_allowed(was, last, plenty)
+    tight = replayed(start, played, stock)
+    prove is_step(was, last, stock, tight)
+    if is_allowed(was, last, stock) { has_one_outcome(was, last, tight, now) }
+  }
+}
+
+proof fn placing_needs_no_spare(was: Canopy, move: Move, now: Canopy, stock: Stock, plenty: Stock) {
+  require move is :place(..) and is_step(was, move, plenty, now)
+  require is_no_larger(stock, plenty) and is_in_stock(now, stock)
+  claim is_in_stock(was, stock) and is_allowed(was, move, stock) == is_allowed(was, move, plenty)
+
+  if move is :place(tile, perch, turn) and is_allowed(was, move, plenty) {
+    prove is_placed(was.limbs, tile, perch, turn, now.limbs)
+    prove is_in_stock(was, stock) and can_place(was, tile, perch, stock) by { cases tile }
+  }
+}
+
+proof fn has_one_outcome(was: Canopy, move: Move, one: Canopy, other: Canopy) {
+  require is_outcome(was, move, one.limbs) and is_outcome(was, move, other.limbs)
+  claim one == other
+
+  if move is :prune(limb) {
+    chosen = was.limbs[limb]
+    if not chosen.has_fruit and not chosen.has_leaves and chosen.base is :limb(joint) {
+      prove every count in 0..=was.limbs.size {
+        every i in 0..min(one.limbs.size, was.number_after_cut(joint, count)) {
+          one.limbs[i] == other.limbs[i]
+        }
+      }
+    }
+  }
+}

@@ -85,6 +85,7 @@ pub fn replay(take start: Canopy, moves: [Move], stock: Stock) -> Canopy {
 
   // It makes every move that's allowed, in order, however many there are.
   claim result == replayed(old start, moves, stock)
+  claim move_rules.is_played_out(old start, moves, stock)
 
   // No game, however long, overdraws the stock or harms the ancient wood.
   claim if is_in_stock(old start, stock) { is_in_stock(result, stock) }

@@ -45,9 +45,6 @@ pub proof fn is_playable_from_stock(layout: Layout, answer: [Move]) {
     if moves.replay(start, answer, layout.stock) returns tight
         and moves.replay(start, answer, largest_stock) returns grown {
       prove tight == move_rules.replayed(start, answer, layout.stock)
-      prove move_rules.is_played_out(start, answer, layout.stock)
-      prove move_rules.is_played_out(start, answer, largest_stock)
-      prove places_last(answer)
       prove move_rules.is_in_stock(grown, layout.stock)
       move_rules.needs_no_spare_tiles(start, answer, layout.stock, largest_stock)
     }

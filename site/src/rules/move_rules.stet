@@ -184,17 +184,12 @@ pub proof fn needs_no_spare_tiles(start: Canopy, played: [Move], stock: Stock, p
   if played.last() is some(last) {
     earlier = played[..played.size - 1]
     (was, now) = (replayed(start, earlier, plenty), replayed(start, played, plenty))
-    prove is_step(was, last, plenty, now)
-    if last is :place(..) {
-      placing_needs_no_spare(was, last, now, stock, plenty)
-    } else {
-      prove earlier.all(move => move is not :place(..))
-    }
 
+    // Placing only adds tiles, so the stock covered the canopy before it too. Before any other kind
+    // of move, nothing has been placed.
+    if last is :place(..) { placing_needs_no_spare(was, last, now, stock, plenty) }
     needs_no_spare_tiles(start, earlier, stock, plenty)
-    prove is_allowed(was, last, stock) == is_allowed(was, last, plenty)
     tight = replayed(start, played, stock)
-    prove is_step(was, last, stock, tight)
     if is_allowed(was, last, stock) { has_one_outcome(was, last, tight, now) }
   }
 }

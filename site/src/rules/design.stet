@@ -111,17 +111,19 @@ pub fn Layout.has_terrain_of(self, other: Layout) -> Bool {
   @trees == other.trees and @stems == other.stems and @rings == other.rings
 }
 
-pub fn Layout.start(self) -> Canopy { ancient_wood(@trees, @stems) }
-
-fn ancient_wood(trees: [Tree], stems: [Stem]) -> Canopy {
-  claim result.limbs.size == stems.size
-  claim every i, stem in stems {
+pub fn Layout.start(self) -> Canopy {
+  claim result.limbs.size == @stems.size
+  claim every i, stem in @stems {
     limb = result.limbs[i]
     limb.wood == :ancient(stem.length)
       and (limb.turn, limb.has_leaves, limb.has_fruit)
         == (stem.turn, stem.has_leaves, stem.has_fruit)
   }
 
+  ancient_wood(@trees, @stems)
+}
+
+fn ancient_wood(trees: [Tree], stems: [Stem]) -> Canopy {
   var start = Canopy()
   for stem in stems {
     (tree, base): (Size, canopy.Base) = match stem.root {

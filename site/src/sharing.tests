@@ -1,3 +1,4 @@
+import json
 import test_tabs { BrowserTab, becomes_true, wait }
 import ./entry { played_copy }
 import ./link { Shared }
@@ -249,4 +250,35 @@ test "a link with the longest words and the whole stock adds at most 2,000 chara
   friend = open_still(address, browser: "friend")
   expect brief(friend) == [name, hint]
   expect stock(friend) == "40 30 40 12" and target(friend) == ["Target: 122"]
+}
+
+// Its one twig wins when it's turned by -2 degrees, and at no notch.
+const unwinnable = "grove=F8iga4NgOv4-9YNBAYPfMHBCPrZDT2RkQITxOplB5HRx-aEEXlmLrfiyXdsAGNMYxMAv34T7Rqt6TKXx_AAAAQCiBbguMUPFtVPUAf7CI7MAGNc4TxhIAADCI7MAGIIYVRhaAACiAk5zi63AEHAAwPFbGZoBQTo"
+
+test "a link whose answer nobody could have aimed is refused, even if there's another way to win" {
+  tab = open_still("/#{unwinnable}")
+  refusal = "That link's answer has an angle that no player can aim, so it wasn't opened. Dismiss"
+  expect notices(tab) == [refusal] and listed(tab) == [] and whole_save(tab) == []
+  tab.click("Dismiss")
+
+  var crooked = link.sample(0)
+  crooked.answer[0] = :place(:twig, 1, 1)
+  tab.visit(address_of(crooked))
+  expect notices(tab) == [refusal] and listed(tab) == []
+  tab.visit(address_of(link.sample(0)))
+  expect notices(tab) == [] and target(tab) == ["Target: 3"]
+}
+
+test "a grove that was received from such a link counts as damaged" {
+  tab = open_still()
+  saved = json.fill(
+    `{"name":"Odd","design":?,"added":0,"best":null,"played":[],"history":{}}`,
+    unwinnable,
+  )
+  tab.store(:local, "chameleon-made/odd", saved, is_heard: false)
+  tab.reload()
+  expect listed(tab) == []
+    and notices(tab) == [
+      "Your save was damaged. The design of “Odd” couldn't be read, so that grove is gone. Dismiss",
+    ]
 }

@@ -112,6 +112,15 @@ pub fn Grip.nudged(self, notches: Int) -> Grip {
   Grip { ..self, turn: (@turn + notches * degrees_per_notch).clamp(-max_turn, max_turn) }
 }
 
+// Whether a player can point wood as this move does, by some presses of the arrow keys.
+pub spec fn can_be_aimed(move: Move) -> Bool {
+  match move {
+    :place(_, limb, turn) | :turn(limb, turn) =>
+      any notches in -100..=100 { Grip { tool: :twig, limb }.nudged(notches).turn == turn }
+    :prune(_) => true
+  }
+}
+
 // The direction of a point from the joint that's being aimed, in degrees clockwise from straight
 // on.
 fn Grip.bearing(self, grown: Canopy, arcs: [Arc], point: Vector) -> F64? {

@@ -1,5 +1,6 @@
 // One of My groves. Its design and all that has been played on it are one value, which is saved
 // and merged whole, so that they can't drift apart.
+import ./aiming
 import ./history { Change, History }
 import ./link { Shared, can_be_shared }
 import ./rules/answers { grown_by, is_answer, tiles_after }
@@ -67,12 +68,13 @@ pub fn Entry.fewest_tiles(self) -> Int? { tiles_after(@design.layout, try @best)
 pub fn Entry.grove(self) -> Grove {
   claim is_all_ancient(result.start) and is_in_stock(result.start, result.stock)
 
-  // Its answer wins it with a star, from its own stock.
+  // Its answer wins it with a star, from its own stock, by moves that a player can make.
   claim if @answer() is some(answer) {
     grown = moves.replay(result.start, answer, result.stock)
     trip.round_trip(grown, result.spots) is not none
       and moves.tile_count(grown) == result.par
       and is_in_stock(grown, result.stock)
+      and every move in answer { aiming.can_be_aimed(move) }
   }
 
   proof if @answer() is some(answer) { answers.is_playable_from_stock(@design.layout, answer) }

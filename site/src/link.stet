@@ -2,6 +2,7 @@
 import bytes { Bytes }
 import codec
 import crc
+import ./aiming
 import ./rules/answers
 import ./rules/design { Breach, Design }
 import ./rules/design_rules { is_within_limits }
@@ -39,6 +40,11 @@ pub fn Shared.flaw(self) -> Flaw? {
 pub fn open(text: Str) -> Shared {
   claim if succeeds { read(text) == result and can_be_shared(result) }
   claim if read(text) is some(shared) and can_be_shared(shared) and text.size <= 1999 { succeeds }
+
+  // A player can make each move of its answer.
+  claim if succeeds {
+    every move in result.answer { aiming.can_be_aimed(move) }
+  }
 
   if text.size > longest { fail Flaw.damaged }
   shared = read(text) else fail Flaw.damaged

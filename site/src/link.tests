@@ -1,3 +1,4 @@
+import ./aiming { Grip }
 import ./rules/design { Layout, Ring, Stem, copy_of }
 import ./rules/grove { Tree }
 import ./rules/groves
@@ -49,6 +50,19 @@ pub fn flawed() -> List<(Text, Flaw)> {
 
 test "a link that couldn't have been shared is refused, though it's whole" {
   for (text, flaw) in flawed() { expect flaw_of(text) == flaw }
+}
+
+// The wood on the home bough is no part of the trip, so the grove is won however that's turned.
+test "a link opens just when a player can aim its answer, at every angle of a twig or a fork" {
+  (tool, tile) = each((aiming.Tool.twig, moves.Tile.twig), (aiming.Tool.fork, moves.Tile.fork))
+  aimed = List.filled_by(61, i => Grip { tool, limb: 0 }.nudged(i - 30).move())
+  var shared = sample(0)
+  shared.design.layout.stock.forks = 1
+  for turn in -60..=60 {
+    spare = Move.place(tile, 0, turn)
+    shared.answer = spoilers.answers[0] + [spare]
+    expect (flaw_of(write(shared)) is none) == aimed.has(spare)
+  }
 }
 
 // No real grove has all of this at once.

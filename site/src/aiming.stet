@@ -2,7 +2,7 @@
 import ./rules/bending { Arc }
 import ./rules/canopy { Canopy }
 import ./rules/move_rules { is_outcome }
-import ./rules/moves { Move, Stock, Tile, Turn, max_turn }
+import ./rules/moves { Move, Stock, Tile, Turn, degrees_per_notch, max_turn }
 import ./rules/vector { Vector }
 
 pub table Tool | label: Str | tile: Tile? | is_aimed: Bool {
@@ -19,8 +19,6 @@ pub fn Tool.is_offered(self, stock: Stock) -> Bool {
   if @tile is some(tile) { return stock.total(tile) > 0 }
   self == :prune or stock.twigs > 0 or stock.forks > 0
 }
-
-pub const degrees_per_notch = 5
 
 // From a perch to the middle of the fruit that hangs on it.
 pub const fruit_drop = Vector(0.0, 29.0)
@@ -102,6 +100,8 @@ fn handles(arc: Arc, tool: Tool, has_fruit: Bool) -> List<Vector> {
 }
 
 pub fn Grip.aimed_at(self, grown: Canopy, arcs: [Arc], point: Vector) -> Grip {
+  claim if @move().is_on_a_notch() { result.move().is_on_a_notch() }
+
   if not @tool.is_aimed { return self }
   degrees = @bearing(grown, arcs, point) else return self
   notches = ((degrees + @slip) / F64(degrees_per_notch)).round().to_int_clamped(-100, 100)
@@ -109,15 +109,26 @@ pub fn Grip.aimed_at(self, grown: Canopy, arcs: [Arc], point: Vector) -> Grip {
 }
 
 pub fn Grip.nudged(self, notches: Int) -> Grip {
+  claim if @move().is_on_a_notch() { result.move().is_on_a_notch() }
+
   Grip { ..self, turn: (@turn + notches * degrees_per_notch).clamp(-max_turn, max_turn) }
 }
 
 // Whether a player can point wood as this move does, by some presses of the arrow keys.
 pub spec fn can_be_aimed(move: Move) -> Bool {
   match move {
-    :place(_, limb, turn) | :turn(limb, turn) =>
-      any notches in -100..=100 { Grip { tool: :twig, limb }.nudged(notches).turn == turn }
+    :place(_, limb, turn) | :turn(limb, turn) => any notches in -100..=100 {
+      Grip { tool: :twig, limb }.nudged(notches).turn == turn
+    }
     :prune(_) => true
+  }
+}
+
+pub proof fn reaches_each_notch(move: Move) {
+  claim can_be_aimed(move) == move.is_on_a_notch()
+
+  if move is :place(_, limb, turn) | :turn(limb, turn) and move.is_on_a_notch() {
+    prove Grip { tool: :twig, limb }.nudged(turn / degrees_per_notch).turn == turn
   }
 }
 

@@ -77,7 +77,11 @@ pub fn Entry.grove(self) -> Grove {
       and every move in answer { aiming.can_be_aimed(move) }
   }
 
-  proof if @answer() is some(answer) { answers.is_playable_from_stock(@design.layout, answer) }
+  proof if @answer() is some(answer) {
+    answers.is_playable_from_stock(@design.layout, answer)
+    prove every move in answer { aiming.can_be_aimed(move) } by { aiming.reaches_each_notch(move) }
+  }
+
   @design.grove(@target() else 0)
 }
 

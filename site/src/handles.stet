@@ -1,9 +1,9 @@
 // Turns a drag or an arrow key in the maker into an edit.
-import ./aiming
 import ./parts
 import ./rules/bending { Arc }
 import ./rules/design { Layout, Ring, Stem }
 import ./rules/edits { Edit, Part }
+import ./rules/moves
 import ./rules/trip { spot_radius }
 import ./rules/vector { Vector }
 
@@ -111,7 +111,7 @@ pub fn Handle.nudged(self, layout: Layout, right: Int, down: Int) -> Edit {
   match self {
     :end(number) => {
       stem = layout.stems[number]
-      turn = stem.turn + right * aiming.degrees_per_notch
+      turn = stem.turn + right * moves.degrees_per_notch
       :set_stem(number, Stem { ..stem, turn, length: stem.length - down * mm_per_press })
     }
     :middle(number) if right != 0 => {

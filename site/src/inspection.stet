@@ -18,10 +18,11 @@ pub fn inspect(text: Str?) -> (Progress, List<Loss>) {
   (kept, losses)
 }
 
-// A move that the rules refuse is as lost as one that can't be read.
+// A move that the rules refuse, or that no player could aim, is as lost as one that can't be read.
 pub fn allowed_of(played: [Move], take start: Canopy, stock: Stock) -> List<Move> {
   var grown = start, allowed = List<Move>()
   for move in played {
+    if not move.is_on_a_notch() { continue }
     grown = moves.after(grown, move, stock) catch _ { continue }
     allowed.push(move)
   }

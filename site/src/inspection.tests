@@ -22,15 +22,18 @@ test "each real grove is named once, in order" {
 }
 
 expect losses_in(`{"played":{"Windfall":[{"prune":99}]}}`) == [:grove("Windfall")]
+expect losses_in(`{"played":{"First reach":[{"place":["twig",1,2]}]}}`) == [:grove("First reach")]
 
-test "what's kept has the same canopy, and is sound when it's saved again" (drawn: List<Move>) {
+test "what's kept has the canopy of the moves that can be aimed, and is sound when it's saved again" (
+  drawn: List<Move>,
+) {
   puzzle = groves.all[each(0..groves.all.size)]
   played = drawn.map(move => samples.aimed_into(groves.all[5].start, move))
   var saved = Progress()
   saved.set_moves(puzzle.name, played)
   (kept, losses) = inspect(json.encode(saved))
   expect moves.replay(puzzle.start, kept.moves_in(puzzle.name), puzzle.stock)
-    == moves.replay(puzzle.start, played, puzzle.stock)
+    == moves.replay(puzzle.start, played.filter(move => move.is_on_a_notch()), puzzle.stock)
   expect losses.is_empty() == (kept == saved)
   expect inspect(json.encode(kept)) == (kept, [])
 }

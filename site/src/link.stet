@@ -11,7 +11,7 @@ import ./rules/moves { Move }
 pub data Shared { design: Design, answer: List<Move> }
 
 // Why a link doesn't open.
-pub type Flaw = damaged | breach(Breach) | already_won | bad_answer
+pub type Flaw = damaged | breach(Breach) | already_won | bad_aim | bad_answer
 
 const prefix = "grove="
 
@@ -33,6 +33,7 @@ pub fn Shared.flaw(self) -> Flaw? {
 
   if @design.breach() is some(found) { return :breach(found) }
   if answers.wins(@design.layout, []) { return :already_won }
+  if not @answer.all(move => move.is_on_a_notch()) { return :bad_aim }
   if answers.is_answer(@design.layout, @answer) { none } else { :bad_answer }
 }
 
@@ -49,6 +50,10 @@ pub fn open(text: Str) -> Shared {
   if text.size > longest { fail Flaw.damaged }
   shared = read(text) else fail Flaw.damaged
   if shared.flaw() is some(found) { fail found }
+  prove every move in shared.answer { aiming.can_be_aimed(move) } by {
+    aiming.reaches_each_notch(move)
+  }
+
   shared
 }
 

@@ -40,7 +40,7 @@ test "a design that's damaged, or that breaks a limit, is lost with its grove" {
 }
 
 test "a bad move costs that move and the Undo, and not the star" {
-  bad = each(`{"prune":99}`, `{"place":["twig",1,61]}`, "null")
+  bad = each(`{"prune":99}`, `{"place":["twig",1,61]}`, `{"turn":[6,2]}`, "null")
   var kept = won()
   kept.set_moves([:place(:twig, 1, 0)], History())
   expect read(with_part(won(), "played", `[{"place":["twig",1,0]},` + bad + "]"))
@@ -61,8 +61,9 @@ test "a canopy that overdraws the stock loses the moves that do" {
     == (some(kept), some(:grove("First reach")))
 }
 
-test "an answer that doesn't win is lost, and the canopy is kept" {
-  bad: Str? = each(some(`[{"place":["twig",1,0]}]`), some("3"), none)
+test "an answer that doesn't win or can't be aimed is lost, and the canopy is kept" {
+  crooked = `[{"place":["twig",1,1]},{"place":["twig",6,0]}]`
+  bad: Str? = each(some(`[{"place":["twig",1,0]}]`), some(crooked), some("3"), none)
   var kept = won().unplayed()
   kept.set_moves(won().played, won().history)
   expect read(with_part(won(), "best", bad)) == (some(kept), some(:grove("First reach")))

@@ -106,6 +106,7 @@ pub table flaw(why: Flaw) -> Text {
   :damaged       => "That link is damaged or cut short, so it wasn't opened."
   :breach(limit) => "That link's grove breaks a limit, so it wasn't opened. {breach(limit)}"
   :already_won   => "That link's grove is won before any move, so it wasn't opened."
+  :bad_aim       => "That link's answer has an angle that no player can aim, so it wasn't opened."
   :bad_answer    => "That link's answer doesn't win its grove from its stock, so it wasn't opened."
 }
 

@@ -24,10 +24,11 @@ pub fn wins(layout: Layout, played: [Move]) -> Bool {
   trip.round_trip(grown_by(layout, played), layout.spots()) is not none
 }
 
-// A list that has a wasted or a refused move isn't an answer, even if it wins.
+// A list isn't an answer, even if it wins, if a move is wasted, is refused or can't be aimed.
 pub fn is_answer(layout: Layout, played: [Move]) -> Bool {
   grown = grown_by(layout, played)
   played == moves_between(layout.start(), grown)
+    and played.all(move => move.is_on_a_notch())
     and layout.stock.shortage(grown) is none
     and trip.round_trip(grown, layout.spots()) is not none
 }

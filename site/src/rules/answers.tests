@@ -34,7 +34,7 @@ test "direct moves grow the very same canopy, whatever was hung, pruned or turne
   }
 
   tried = List.filled_by(dice.below(150), _ => {
-    (limb, turn) = (dice.below(26), dice.below(121) - 60)
+    (limb, turn) = (dice.below(26), dice.below(25) * 5 - 60)
     match dice.below(7) {
       0 | 1 => Move.prune(limb)
       2 => Move.turn(limb, turn)

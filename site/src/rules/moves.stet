@@ -64,6 +64,16 @@ pub type Move =
 
 pub Move is Json
 
+pub const degrees_per_notch = 5
+
+// A player aims in notches, but a link or a save has room for the angles between them.
+pub fn Move.is_on_a_notch(self) -> Bool {
+  match self {
+    :place(_, _, turn) | :turn(_, turn) => turn % degrees_per_notch == 0
+    :prune(_) => true
+  }
+}
+
 pub type Refusal = no_such_limb | none_left(Tile) | not_a_tip | already_has(Tile) | ancient_wood
 
 // The canopy after a move. It fails with a Refusal.

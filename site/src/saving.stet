@@ -67,14 +67,14 @@ pub fn catch_up() {
 fn catch_up_with_records() {
   texts = stored_records()
   for id in @records_last_seen.keys().filter(id => not texts.has(id)) {
-    @own.catch_up(id, none)
+    _ = @own.catch_up(id, none)
     @damaged.retain(other => other != id)
   }
 
   for id, text in texts {
     if @records_last_seen.get(id) == text { continue }
     (newest, lost) = record.read(text)
-    @own.catch_up(id, newest)
+    _ = @own.catch_up(id, newest)
     @damaged.retain(other => other != id)
     if lost is some(loss) {
       @damaged.push(id)
@@ -89,7 +89,7 @@ fn catch_up_with_progress() {
   text = Storage.get(:local, save_key)
   if text == @text_last_seen { return }
   (newest, lost) = inspect(text)
-  @shown.catch_up(newest)
+  _ = @shown.catch_up(newest)
   @losses += lost.filter(loss => not @losses.has(loss))
   @text_last_seen = text
 }

@@ -1,6 +1,9 @@
 // What one tab shows, which is the save as it last saw it, and its own work that isn't there yet.
 import ./history { Change, History }
 import ./progress { Progress }
+import ./rules/canopy { Canopy }
+import ./rules/grove { Grove }
+import ./rules/groves
 import ./rules/moves { Move }
 
 // The maps are filed under a grove's name.
@@ -71,8 +74,20 @@ pub fn Session.record_win(edit self, grove: Str, tiles: Int) {
   @unsaved_wins[grove] = min(@unsaved_wins.get(grove) else tiles, tiles)
 }
 
-// Takes in what's saved now, which other tabs may have changed.
-pub fn Session.catch_up(edit self, newest: Progress) {
+fn canopy_after(puzzle: Grove, played: [Move]) -> Canopy {
+  moves.replay(puzzle.start, played, puzzle.stock)
+}
+
+// Takes in what's saved now, which other tabs may have changed. Returns the groves that have lost
+// an unsaved canopy.
+pub fn Session.catch_up(edit self, newest: Progress) -> List<Text> {
+  // A grove is named just when the canopy that it showed wasn't saved, and no longer shows.
+  claim result == groves.all.filter(puzzle => {
+    shown = canopy_after(puzzle, (old self).moves_in(puzzle.name))
+    shown != canopy_after(puzzle, (old @saved).moves_in(puzzle.name))
+      and shown != canopy_after(puzzle, @moves_in(puzzle.name))
+  }).map(puzzle => puzzle.name)
+
   // Where another tab has changed a grove, its canopy stands, and can't be undone from here. Every
   // other grove is as it was.
   claim every grove: Text {
@@ -92,6 +107,7 @@ pub fn Session.catch_up(edit self, newest: Progress) {
   before = replace(edit @saved, newest)
   @unsaved_moves.retain((grove, _) => newest.moves_in(grove) == before.moves_in(grove))
   @histories.retain((grove, _) => newest.moves_in(grove) == before.moves_in(grove))
+  []
 }
 
 pub fn Session.to_save(self) -> Progress {

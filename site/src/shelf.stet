@@ -147,8 +147,9 @@ pub fn Shelf.revise(edit self, id: Str, revision: Revision, seen: Entry) -> Bool
   true
 }
 
-// Takes in what's saved for a grove now, which another tab may have changed or deleted.
-pub fn Shelf.catch_up(edit self, id: Str, newest: Entry?) {
+// Takes in what's saved for a grove now, which another tab may have changed or deleted. Returns
+// whether that cost any unsaved work.
+pub fn Shelf.catch_up(edit self, id: Str, newest: Entry?) -> Bool {
   claim @saved.get(id) == newest and @differs_only_in(id, old self)
   claim if newest == (old @saved).get(id) {
     identical(self, old self)
@@ -159,17 +160,35 @@ pub fn Shelf.catch_up(edit self, id: Str, newest: Entry?) {
     }
   }
 
-  if newest == @saved.get(id) { return }
+  // Only unsaved work can be lost, and only if the grove is no longer as it was.
+  claim if result {
+    old @entries.get(id) != old @saved.get(id) and @entries.get(id) != old @entries.get(id)
+  }
+
+  // Unless it's said to be lost, an unsaved edit still shows, and an unsaved win still counts.
+  claim if not result
+      and (old @entries).get(id) is some(mine)
+      and (old @saved).get(id) is some(was) {
+    now = @entries.get(id)
+    (mine.design.name == was.design.name or now?.design.name == mine.design.name)
+      and (mine.design.hint == was.design.hint or now?.design.hint == mine.design.hint)
+      and (mine.design.layout.has_terrain_of(was.design.layout)
+        or now?.design.layout.has_terrain_of(mine.design.layout) == true)
+      and (mine.best is none or was.best is not none or now?.best is not none)
+  }
+
+  if newest == @saved.get(id) { return false }
   was = @saved.swap_remove(id)
   mine = @entries.swap_remove(id)
   _ = @versions.swap_remove(id)
-  theirs = newest else return
+  theirs = newest else return false
   @saved[id] = theirs
 
   // Two tabs may each have opened the same link, before either could save.
   merged = if mine is some(own) { own.merged_into(theirs, was else own.unplayed()) } else { theirs }
   if mine?.looks_like(merged) != true { _ = @overtaken.add(id) }
   @entries[id] = merged
+  false
 }
 
 // The groves that have to be taken out of the save, which makes room, and then those to write.

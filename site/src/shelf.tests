@@ -1,5 +1,6 @@
+import random
 import ./entry { played_copy }
-import ./rules/design { Breach, Layout, Ring }
+import ./rules/design { Breach, Design, Layout, Ring }
 import ./rules/moves { Move, Shortage, Stock }
 import ./rules/spoilers
 
@@ -48,7 +49,7 @@ test "a tab loses a grove's Undo to another's move, and doesn't save over theirs
   var mine = shelf_of(played_copy(0, []))
   mine.do(:make(:set_hint("")))
   theirs = played_copy(0, [:place(:twig, 0, 0)])
-  mine.catch_up("a", theirs)
+  expect not mine.catch_up("a", theirs)
   expect not mine.can_undo_edit("a") and not mine.history_in("a").can_undo(theirs.played)
   expect mine.entries["a"] == theirs.edited(:set_hint(""))
 }
@@ -56,7 +57,7 @@ test "a tab loses a grove's Undo to another's move, and doesn't save over theirs
 test "another tab's change of stock keeps the play's Undo, and holds the next move to that stock" {
   seen = played_copy(0, spoilers.answers[0])
   var mine = shelf_of(seen)
-  mine.catch_up("a", seen.edited(:set_stock(:twig, 2)))
+  expect not mine.catch_up("a", seen.edited(:set_stock(:twig, 2)))
   expect mine.make("a", :play(:place(:twig, 0, 0)), seen) fails Shortage { tile: :twig, needed: 3 }
   expect mine.make("a", :undo, seen) and mine.entries["a"].played == seen.played[..1]
 }
@@ -94,7 +95,7 @@ test "as two tabs edit and play, a canopy or an answer is only ever on the terra
     edit tab = tabs[if turn.is_left { 0 } else { 1 }]
     seen = copy (tab.entries.get("a") else continue)
     was_deleted = stored is none
-    tab.catch_up("a", stored)
+    _ = tab.catch_up("a", stored)
     twig = Move.place(:twig, if seen.played.is_empty() { 1 } else { 6 }, 0)
     is_done = match turn.deed {
       :grow if seen.played.size < 2 => tab.make("a", :play(twig), seen)
@@ -130,4 +131,77 @@ test "as two tabs edit and play, a canopy or an answer is only ever on the terra
     // Every move here is a twig.
     expect max(now.played.size, now.best?.size else 0) <= now.design.layout.stock.twigs
   }
+}
+
+// All that a player could point to in a grove. Every win here has three tiles, and no move is
+// wasted.
+fn facts_of(kept: Entry) -> List<Text> {
+  Design { name, hint, layout } = kept.design
+  ring = "the ring at {layout.rings[0].y}"
+  var facts: List<Text> = [
+    "name {name}",
+    "hint {hint}",
+    "{layout.stock.twigs} twigs",
+    "{layout.stock.forks} forks",
+    ring,
+  ]
+  facts.push(if kept.played.is_empty() { "bare" } else { "{kept.played.size} grown with {ring}" })
+  if kept.best is not none { facts.push("won with {ring}") }
+  facts
+}
+
+// Moving the ring leaves the trees bare, and that's no work of its own.
+fn unsaved_facts(mine: Entry, saved: Entry) -> List<Text> {
+  is_moved = terrain_of(mine) != terrain_of(saved)
+  facts_of(mine).filter(fact => not facts_of(saved).has(fact) and not (is_moved and fact == "bare"))
+}
+
+fn Shelf.act_at_random(edit self, edit dice: random.Rng) {
+  seen = copy @entries["a"]
+  (few, ring) = (dice.below(3), seen.design.layout.rings[0])
+  twig = Move.place(:twig, if seen.played.is_empty() { 1 } else { 6 }, 0)
+  _ = match dice.below(12) {
+    0..=3 if seen.played.size < 2 => @make("a", :play(twig), seen)
+    0..=3 => @make("a", :start_over, seen)
+    4 => @make("a", :undo, seen)
+    5 => @revise("a", :make(:set_ring(0, Ring { ..ring, y: 154 + few })), seen)
+    6 => @revise("a", :make(:set_stock(:twig, i32(1 + few))), seen)
+    7 => @revise("a", :make(:set_stock(:fork, i32(few))), seen)
+    8 => @revise("a", :make(:set_name("{few}")), seen)
+    9 => @revise("a", :make(:set_hint("{few}")), seen)
+    10 => @revise("a", :undo, seen)
+    else => @revise("a", :redo, seen)
+  } catch _ {
+    false
+  }
+}
+
+test "as two tabs edit and play, each says that it has lost work just when it has" {
+  var dice = random.new(u64(each(0..10))), stored = played_copy(0, [])
+  var tabs = [shelf_of(stored), shelf_of(stored)], last_seen = [stored, stored]
+  var (losses, rescues) = (0, 0)
+  for _ in 0..400 {
+    side = dice.below(2)
+    edit tab = tabs[side]
+    at_stake = unsaved_facts(tab.entries["a"], last_seen[side])
+
+    // It would lose all of that if the grove were deleted.
+    var bereft = copy tab
+    expect bereft.catch_up("a", none) == not at_stake.is_empty()
+
+    is_told = tab.catch_up("a", stored)
+    expect is_told == at_stake.any(fact => not facts_of(tab.entries["a"]).has(fact))
+    if is_told { losses += 1 }
+    if not is_told and not at_stake.is_empty() and stored != last_seen[side] { rescues += 1 }
+
+    for _ in 0..=dice.below(3) { tab.act_at_random(edit dice) }
+    if dice.below(2) == 0 {
+      stored = tab.entries["a"]
+      tab.mark_saved("a")
+    }
+
+    last_seen[side] = stored
+  }
+
+  expect losses > 0 and rescues > 0
 }

@@ -9,7 +9,7 @@ import ./rules/design_rules { is_within_limits }
 import ./rules/edits { Edit }
 import ./rules/grove { Grove }
 import ./rules/move_rules { is_all_ancient, is_in_stock }
-import ./rules/moves { Move }
+import ./rules/moves { Move, Tile }
 import ./rules/trip
 
 pub type Entry {
@@ -255,6 +255,39 @@ fn Entry.with_work_added(self, saved: Entry, was: Entry) -> Entry {
   is_new_win = @best != was.best or not @design.layout.has_terrain_of(was.design.layout)
   if @best is some(win) and is_new_win { whole.record_if_won(win) }
   whole
+}
+
+// What a tab may have done to a grove. A merge can keep one of these and drop another.
+type Work = name | hint | stock(Tile) | terrain | canopy | win
+
+// Whether `now` lacks any of this tab's work since `was`. It's none if the grove is gone.
+pub fn Entry.loses_work(self, was: Entry, now: read Entry?) -> Bool {
+  if self == was { return false }
+
+  // An edit that clears the play leaves no work on the trees.
+  base = if @design.layout.has_terrain_of(was.design.layout) { was } else { was.unplayed() }
+  kinds = [Work.name, :hint, :terrain, :canopy, :win] + Tile.all.map(tile => Work.stock(tile))
+  kinds.any(work => not base.shows(work, self) and now?.shows(work, self) != true)
+}
+
+// Whether this has that work of another version's. A win that's as good will do.
+fn Entry.shows(self, work: Work, other: Entry) -> Bool {
+  (layout, wanted) = (@design.layout, other.design.layout)
+  match work {
+    :name => @design.name == other.design.name
+    :hint => @design.hint == other.design.hint
+    :stock(tile) => layout.stock.total(tile) == wanted.stock.total(tile)
+    :terrain => layout.has_terrain_of(wanted)
+    :canopy => {
+      grown = answers.direct(wanted, other.played)
+      answers.direct(layout, @played) == grown
+        and (grown.is_empty() or layout.has_terrain_of(wanted))
+    }
+    :win => {
+      tiles = other.fewest_tiles() else return true
+      layout.has_terrain_of(wanted) and @fewest_tiles() is some(fewest) and fewest <= tiles
+    }
+  }
 }
 
 // As it was when it was added, as far as play goes.

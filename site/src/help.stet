@@ -28,7 +28,7 @@ pub view HelpButton() {
       <Making/>
       <h3>"Saving"</h3>
       <p>
-        "Each grove is saved in this browser with its Undo and Redo, so even Start over can be undone after a reload. A tab loses a grove's Undo and Redo when another tab changes that grove. If there's no room to save, keep this tab open, make room, and make another move. If a save is damaged, a notice says what was lost. All of this goes for My groves and their designs too."
+        "Each grove is saved in this browser with its Undo and Redo, so even Start over can be undone after a reload. A tab loses a grove's Undo and Redo when another tab changes that grove. If there's no room to save, keep this tab open, make room, and make another move. If another tab changes that grove first, its work stands, and a notice says if yours was lost. If a save is damaged, a notice says what was lost. All of this goes for My groves and their designs too."
       </p>
       <h3>"Keys"</h3>
       <p>

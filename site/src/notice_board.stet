@@ -6,6 +6,11 @@ import ./words
 
 pub view NoticeBoard() {
   <div class="notice-board">
+    // This comes first, since a small screen may have room for only one.
+    if not saving.lost_work.is_empty() {
+      <Alert text={words.lost_work(saving.lost_work)} on.dismiss={saving.dismiss_lost_work()}/>
+    }
+
     <Notices/>
     <Notices status/>
     if not saving.losses.is_empty() {

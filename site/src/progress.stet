@@ -39,6 +39,9 @@ pub fn Progress.record_win(edit self, grove: Str, tiles: Int) {
 // gone with its design, and perhaps its name.
 pub type Loss = grove(Text) | all_canopies | all_records | everything | design(name: Text?)
 
+// A grove whose unsaved work gave way to another tab's, which may have changed its name too.
+pub data LostWork { name: Text, new_name: Text }
+
 pub fn read(text: Str) -> (Progress, List<Loss>) {
   saved = json.parse(text) catch _ { return (Progress {}, [:everything]) }
   parts = saved.root().as_object() else return (Progress {}, [:everything])

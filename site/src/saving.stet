@@ -4,7 +4,7 @@ import storage
 import ./entry { Entry }
 import ./history { Change }
 import ./inspection { inspect }
-import ./progress { Progress }
+import ./progress { LostWork, Progress }
 import ./record
 import ./session { Session }
 import ./shelf { Revision, Shelf }
@@ -46,7 +46,11 @@ pub live is_out_of_room = @has_record_failed
 // What damaged saves have lost, until the player dismisses it.
 pub var losses = @first_reading.1 + @first_records.losses.values()
 
+// The groves whose unsaved work has given way to another tab's, until the player dismisses them.
+pub var lost_work = List<LostWork>()
+
 pub fn dismiss_losses() { @losses = [] }
+pub fn dismiss_lost_work() { @lost_work = [] }
 pub fn dismiss_lack_of_room() { @has_record_failed = false }
 
 fn stored_records() -> Map<Text, Text> {
@@ -66,16 +70,12 @@ pub fn catch_up() {
 
 fn catch_up_with_records() {
   texts = stored_records()
-  for id in @records_last_seen.keys().filter(id => not texts.has(id)) {
-    _ = @own.catch_up(id, none)
-    @damaged.retain(other => other != id)
-  }
+  for id in @records_last_seen.keys().filter(id => not texts.has(id)) { take_in(id, none) }
 
   for id, text in texts {
     if @records_last_seen.get(id) == text { continue }
     (newest, lost) = record.read(text)
-    _ = @own.catch_up(id, newest)
-    @damaged.retain(other => other != id)
+    take_in(id, newest)
     if lost is some(loss) {
       @damaged.push(id)
       @losses.push(loss)
@@ -85,11 +85,24 @@ fn catch_up_with_records() {
   @records_last_seen = texts
 }
 
+fn take_in(id: Str, newest: Entry?) {
+  known_as: Text? = @own.entries.get(id)?.design.name
+  if @own.catch_up(id, newest) and known_as is some(name) {
+    report(LostWork { name, new_name: @own.entries.get(id)?.design.name else name })
+  }
+
+  @damaged.retain(other => other != id)
+}
+
+fn report(grove: LostWork) {
+  if not @lost_work.has(grove) { @lost_work.push(grove) }
+}
+
 fn catch_up_with_progress() {
   text = Storage.get(:local, save_key)
   if text == @text_last_seen { return }
   (newest, lost) = inspect(text)
-  _ = @shown.catch_up(newest)
+  for name in @shown.catch_up(newest) { report(LostWork { name, new_name: name }) }
   @losses += lost.filter(loss => not @losses.has(loss))
   @text_last_seen = text
 }

@@ -11,6 +11,15 @@ fn saved_twigs(tab: BrowserTab, grove: Size) -> Int {
   saved_in(tab).moves_in(groves.all[grove].name).count(move => move is :place(..))
 }
 
+// Expects a notice of lost work just if there should be one.
+fn dismiss_loss(tab: BrowserTab, grove: Size, is_lost: Bool) {
+  told = css("[role=alert]", showing: "unsaved work was lost in “{groves.all[grove].name}”.")
+  expect tab.is_visible(told) == is_lost
+  if is_lost {
+    tab.click(css(".notice-board > [role=alert]:first-child button"))
+  }
+}
+
 // Each canopy is known by how many twigs it has.
 test "as storage fills and empties, each move that has room saves all that nobody has overtaken" {
   set_time_limit(180s)
@@ -29,10 +38,12 @@ test "as storage fills and empties, each move that has room saves all that nobod
         grove = if dice.below(2) == 0 { here } else { there }
         tab.set_storage_full(false)
         replant(tab, grove, step, true)
+        dismiss_loss(tab, grove, grown[grove] != kept[grove])
         (grown[grove], kept[grove]) = (1, 1)
       }
       roll => {
         tab.set_storage_full(false)
+        is_overtaken = roll == 3 and grown[there] != kept[there]
         if roll == 3 {
           replant(tab, there, step, false)
           (grown[there], kept[there]) = (1, 1)
@@ -42,6 +53,7 @@ test "as storage fills and empties, each move that has room saves all that nobod
         if not is_full and grown[there] != kept[there] { rescues += 1 }
         tab.set_storage_full(is_full)
         grow_by_keys(tab)
+        dismiss_loss(tab, there, is_overtaken)
         grown[here] += 1
         if not is_full { kept = copy grown }
         expect notices(tab).is_empty() != is_full
@@ -64,7 +76,9 @@ test "if both tabs changed a grove, the saved canopy stands, and the unsaved sta
   replant(tab, 0, 0, is_heard)
   if is_heard { open_grove(tab, 2) }
   grow_by_keys(tab)
-  expect notices(tab) == []
+  expect notices(tab) == [
+    "Your unsaved work was lost in “First reach”. Another tab's changes took its place. Dismiss",
+  ]
   tab.reload()
   open_grove(tab, 1)
   expect stock(tab) == "2 0 0 0" and tab.is_visible("1. First reach, thrifty")

@@ -78,15 +78,25 @@ fn canopy_after(puzzle: Grove, played: [Move]) -> Canopy {
   moves.replay(puzzle.start, played, puzzle.stock)
 }
 
+// Other moves may have led to the same canopy, and then nothing is lost.
+fn Session.has_lost_canopy(self, puzzle: Grove, was: Session) -> Bool {
+  // The canopy that the grove showed wasn't saved, and no longer shows.
+  spec showed = canopy_after(puzzle, was.moves_in(puzzle.name))
+  claim result
+    == (showed != canopy_after(puzzle, was.saved.moves_in(puzzle.name))
+      and showed != canopy_after(puzzle, @moves_in(puzzle.name)))
+
+  mine = was.unsaved_moves.get(puzzle.name) else return false
+  others = [was.saved.moves_in(puzzle.name), @moves_in(puzzle.name)]
+  not others.has(mine)
+    and others.all(played => canopy_after(puzzle, played) != canopy_after(puzzle, mine))
+}
+
 // Takes in what's saved now, which other tabs may have changed. Returns the groves that have lost
 // an unsaved canopy.
 pub fn Session.catch_up(edit self, newest: Progress) -> List<Text> {
-  // A grove is named just when the canopy that it showed wasn't saved, and no longer shows.
-  claim result == groves.all.filter(puzzle => {
-    shown = canopy_after(puzzle, (old self).moves_in(puzzle.name))
-    shown != canopy_after(puzzle, (old @saved).moves_in(puzzle.name))
-      and shown != canopy_after(puzzle, @moves_in(puzzle.name))
-  }).map(puzzle => puzzle.name)
+  claim result
+    == groves.all.filter(puzzle => @has_lost_canopy(puzzle, old self)).map(puzzle => puzzle.name)
 
   // Where another tab has changed a grove, its canopy stands, and can't be undone from here. Every
   // other grove is as it was.
@@ -104,10 +114,11 @@ pub fn Session.catch_up(edit self, newest: Progress) -> List<Text> {
     @fewest_tiles(grove) == best_of(newest.fewest_tiles.get(grove), (old @unsaved_wins).get(grove))
   }
 
+  was = copy self
   before = replace(edit @saved, newest)
   @unsaved_moves.retain((grove, _) => newest.moves_in(grove) == before.moves_in(grove))
   @histories.retain((grove, _) => newest.moves_in(grove) == before.moves_in(grove))
-  []
+  groves.all.filter(puzzle => @has_lost_canopy(puzzle, was)).map(puzzle => puzzle.name)
 }
 
 pub fn Session.to_save(self) -> Progress {

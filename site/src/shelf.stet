@@ -181,14 +181,14 @@ pub fn Shelf.catch_up(edit self, id: Str, newest: Entry?) -> Bool {
   was = @saved.swap_remove(id)
   mine = @entries.swap_remove(id)
   _ = @versions.swap_remove(id)
-  theirs = newest else return false
+  theirs = newest else return mine is some(own) and was is some(base) and own.loses_work(base, none)
   @saved[id] = theirs
 
   // Two tabs may each have opened the same link, before either could save.
   merged = if mine is some(own) { own.merged_into(theirs, was else own.unplayed()) } else { theirs }
   if mine?.looks_like(merged) != true { _ = @overtaken.add(id) }
   @entries[id] = merged
-  false
+  mine is some(own) and own.loses_work(was else own.unplayed(), @entries.get(id))
 }
 
 // The groves that have to be taken out of the save, which makes room, and then those to write.

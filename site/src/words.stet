@@ -3,7 +3,7 @@ import ./aiming { Tool }
 import ./entry { Entry }
 import ./handles { Handle }
 import ./link { Flaw }
-import ./progress { Loss }
+import ./progress { Loss, LostWork }
 import ./rules/answers
 import ./rules/bending
 import ./rules/canopy { Canopy }
@@ -121,6 +121,16 @@ pub fn why_not_shared(kept: Entry) -> Text? {
 }
 
 pub fn deleted(name: Str) -> Text { "“{name}” was deleted in another tab." }
+
+pub fn lost_work(groves: [LostWork]) -> Text {
+  names = groves.map(it => if it.new_name == it.name {
+    "“{it.name}”"
+  } else {
+    "“{it.name}” (now “{it.new_name}”)"
+  })
+
+  "Your unsaved work was lost in {names.join(", ")}. Another tab's changes took its place."
+}
 
 // My groves are saved apart from the nine, and so outlast a save that can't be read at all.
 pub fn damage(losses: [Loss], has_own_groves: Bool = false) -> Text {

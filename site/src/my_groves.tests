@@ -163,3 +163,25 @@ test "My groves outlast a save of the nine that can't be read" {
   expect notices(tab) == ["Your save couldn't be read, so the nine groves start afresh. Dismiss"]
   expect target(tab) == ["★ Target: 3"]
 }
+
+test "a wrong letter in a made grove's own save is reported and set aside, and costs no star" {
+  set_time_limit(120s)
+  tab = open_still()
+  load_own(tab, played_copy(0, spoilers.answers[0]))
+  whole = tab.stored(:local, "chameleon-made/loaded") else panic("it was just stored")
+  (torn, news) = each(
+    (whole.replace("history", "historx"), "A move or a record was lost in: First reach."),
+    (
+      whole.replace("First reach", "First reacx"),
+      "The game never wrote the name “First reacx”, so that was left out.",
+    ),
+  )
+
+  tab.store(:local, "chameleon-made/loaded", torn, is_heard: false)
+  tab.reload()
+  expect notices(tab) == ["Your save was damaged. {news} Dismiss"]
+  expect stock(tab) == "1 0 0 0" and target(tab) == ["★ Target: 3"]
+  tab.click("Start over")
+  tab.reload()
+  expect notices(tab) == [] and tab.stored(:local, "chameleon-damaged/loaded") == torn
+}

@@ -105,3 +105,41 @@ test "nor does one cover a button of a made grove, in the maker or in play" {
   tab.click("Play")
   check_notices(tab)
 }
+
+test "one wrong letter in a name is reported and set aside, and the rest of the save is kept" {
+  set_time_limit(120s)
+  tab = open_game()
+  win_first_grove(tab)
+  open_grove(tab, 2)
+  grow_by_keys(tab)
+  (sound, torn, news, first_tray, first_medal) = each(
+    (
+      `"played":{"First reach"`,
+      `"played":{"First reacx"`,
+      "A move or a record was lost in: First reach. The game never wrote the name “First reacx”, so that was left out.",
+      "3 0 0 0",
+      "thrifty",
+    ),
+    (
+      "fewest_tiles",
+      "fewest_tilex",
+      "Its stars couldn't be read. The game never wrote the name “fewest_tilex”, so that was left out.",
+      "1 0 0 0",
+      "unsolved",
+    ),
+  )
+
+  damaged = (tab.stored(:local, "chameleon-progress") else panic("it's saved")).replace(sound, torn)
+  tab.store(:local, "chameleon-progress", damaged, is_heard: false)
+  tab.reload()
+  expect player.notices(tab) == ["Your save was damaged. {news} Dismiss"]
+  expect stock(tab) == "5 0 1 0" and tab.is_visible("1. First reach, {first_medal}")
+  open_grove(tab, 1)
+  expect stock(tab) == first_tray
+
+  open_grove(tab, 2)
+  grow_by_keys(tab)
+  tab.reload()
+  expect player.notices(tab) == [] and stock(tab) == "4 0 1 0"
+  expect tab.stored(:local, "chameleon-progress.replaced") == damaged
+}

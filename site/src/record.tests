@@ -74,3 +74,28 @@ test "an Undo that can't be read is dropped with no notice" {
   kept.set_moves(won().played, History())
   expect read(with_part(won(), "history", each(some("3"), none))) == (some(kept), none)
 }
+
+test "a wrong letter in any name is reported, and costs only what's under it" {
+  var busy = won()
+  busy.make(:start_over)
+  for change in inspection.busy_play { busy.make(change) }
+  for (text, name) in inspection.misspellings(write(busy)) {
+    (readable, lost) = read(text)
+    expect lost is not none
+    expect (readable is none) == (name == "design" or name.starts_with("grove="))
+    kept = readable else continue
+    expect kept.design == busy.design and read(write(kept)) == (some(kept), none)
+    match name {
+      "played" => expect kept.best == busy.best
+      "best" => expect (kept.played, kept.history) == (busy.played, busy.history)
+      "place" | "twig" => expect kept.played == busy.played or kept.best == busy.best
+      else => expect (kept.played, kept.best) == (busy.played, busy.best)
+    }
+  }
+}
+
+test "a name that's added anywhere is reported, and costs nothing" {
+  start = each(`{"name"`, `{"earlier"`, `{"kept"`)
+  (kept, lost) = read(write(won()).replace(start, "\{\"extra\":3,{start[1..]}"))
+  expect kept == won() and lost is not none
+}

@@ -14,6 +14,12 @@ pub History is Json
 
 pub fn History.new() -> History { History {} }
 
+// What can be read of a saved history, and whether that's all of it.
+pub fn read(saved: json.Node) -> (History?, Bool) {
+  whole = saved.decode_strict<History>() catch _ { return (json.try_decode<History>(saved.json()), false) }
+  (whole, true)
+}
+
 pub fn History.can_undo(self, played: [Move]) -> Bool { can_step(@earlier, played) }
 pub fn History.can_redo(self, played: [Move]) -> Bool { can_step(@later, played) }
 

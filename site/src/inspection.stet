@@ -15,6 +15,13 @@ pub fn inspect(text: Str?) -> (Progress, List<Loss>) {
     if allowed != played or unread.has(:grove(puzzle.name)) { losses.push(:grove(puzzle.name)) }
   }
 
+  unread_groves = unread.filter_map(loss => if loss is :grove(name) { some(name) } else { none })
+  for name in read.grove_names() + unread_groves {
+    if groves.all.any(puzzle => puzzle.name == name) or losses.has(:stray(name)) { continue }
+    kept.forget(name)
+    losses.push(:stray(name))
+  }
+
   (kept, losses)
 }
 

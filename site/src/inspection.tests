@@ -16,10 +16,10 @@ test "a first visit and a sound save have lost nothing" {
   expect inspect(json.encode(saved)) == (saved, [])
 }
 
-test "each real grove is named once, in order" {
+test "each real grove is named once, in order, and then any other" {
   text =
     `{"played":{"Windfall":[1,2],"Elsewhere":3},"fewest_tiles":{"Windfall":"","Ripe fruit":[]}}`
-  expect losses_in(text) == [:grove("Ripe fruit"), :grove("Windfall")]
+  expect losses_in(text) == [:grove("Ripe fruit"), :grove("Windfall"), :stray("Elsewhere")]
 }
 
 expect losses_in(`{"played":{"Windfall":[{"prune":99}]}}`) == [:grove("Windfall")]

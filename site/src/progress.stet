@@ -35,30 +35,57 @@ pub fn Progress.record_win(edit self, grove: Str, tiles: Int) {
   @fewest_tiles[grove] = min(@fewest_tiles.get(grove) else tiles, tiles)
 }
 
-// What couldn't be read. A grove has lost some of its moves, or its record. One of My groves is
-// gone with its design, and perhaps its name.
-pub type Loss = grove(Text) | all_canopies | all_records | everything | design(name: Text?)
+// Every grove that has anything filed under its name.
+pub fn Progress.grove_names(self) -> List<Text> { @played.keys() + @fewest_tiles.keys() }
+
+pub fn Progress.forget(edit self, grove: Str) {
+  _ = @played.swap_remove(grove)
+  _ = @fewest_tiles.swap_remove(grove)
+  _ = @histories.swap_remove(grove)
+}
+
+// What couldn't be read. A grove has lost some of its moves, its Undo or its record. One of My
+// groves is gone with its design, and perhaps its name. A stray name is one that the game never
+// wrote.
+pub type Loss =
+  | grove(Text)
+  | all_canopies
+  | all_records
+  | all_steps
+  | everything
+  | design(name: Text?)
+  | stray(name: Text)
 
 // A grove whose unsaved work gave way to another tab's, which may have changed its name too.
 pub data LostWork { name: Text, new_name: Text }
 
 pub fn read(text: Str) -> (Progress, List<Loss>) {
   saved = json.parse(text) catch _ { return (Progress {}, [:everything]) }
-  parts = saved.root().as_object() else return (Progress {}, [:everything])
+  if saved.root().as_object() is none { return (Progress {}, [:everything]) }
 
-  // Decoding would take a null for an empty map, and so hide its loss.
-  has_null = parts.any(part => part.value.value() is :null)
-  if not has_null and json.try_decode<Progress>(text) is some(sound) { return (sound, []) }
-  salvaged(saved)
+  // Plain decoding would skip a stray name, and take a null for an empty map.
+  (json.decode_strict<Progress>(text) catch _ { return salvaged(saved) }, [])
 }
+
+// The names at the top of a save that aren't among its parts.
+pub fn strays(saved: json.Doc, parts: [Str]) -> List<Loss> {
+  found = saved.root().as_object() else return []
+  found.list().filter(part => not parts.has(part.name)).map(part => Loss.stray(part.name))
+}
+
+const part_names: [Str] = ["played", "fewest_tiles", "histories"]
 
 // All nine groves share one save, so an entry that can't be read is left out and the rest is kept.
 fn salvaged(saved: json.Doc) -> (Progress, List<Loss>) {
-  var kept = Progress {}, losses = List<Loss>()
+  var kept = Progress {}, losses = strays(saved, part_names)
   for grove in members(saved, "played", :all_canopies, edit losses) {
-    if not kept.read_moves(grove, saved.at("histories").at(grove.name)) {
-      losses.push(:grove(grove.name))
-    }
+    if not kept.read_moves(grove) { losses.push(:grove(grove.name)) }
+  }
+
+  for grove in members(saved, "histories", :all_steps, edit losses) {
+    // The steps count moves, so they're no good once one is missing.
+    if losses.has(:all_canopies) or losses.has(:grove(grove.name)) { continue }
+    if not kept.read_steps(grove) { losses.push(:grove(grove.name)) }
   }
 
   for grove in members(saved, "fewest_tiles", :all_records, edit losses) {
@@ -71,16 +98,19 @@ fn salvaged(saved: json.Doc) -> (Progress, List<Loss>) {
   (kept, losses)
 }
 
-// Returns whether every move could be read.
-fn Progress.read_moves(edit self, grove: json.Member, steps: json.Node) -> Bool {
+// These two return whether all of the entry could be read.
+fn Progress.read_moves(edit self, grove: json.Member) -> Bool {
   entries = grove.value.as_list() else return false
   found = entries.map(entry => json.try_decode<Move>(entry.json()))
   @played[grove.name] = found.filter_map(move => move)
+  not found.has(none)
+}
 
-  // The steps count moves, so they're no good once one is missing.
-  if found.has(none) { return false }
-  if json.try_decode<History>(steps.json()) is some(past) { @histories[grove.name] = past }
-  true
+fn Progress.read_steps(edit self, grove: json.Member) -> Bool {
+  if not @played.has(grove.name) { return false }
+  (steps, is_whole) = history.read(grove.value)
+  if steps is some(past) { @histories[grove.name] = past }
+  is_whole
 }
 
 fn members(
@@ -89,8 +119,12 @@ fn members(
   if_unreadable: Loss,
   edit losses: List<Loss>,
 ) -> List<json.Member> {
-  object = saved.root().get(part) else return []
-  if object.as_object() is some(found) { return found.list() }
-  losses.push(if_unreadable)
+  if saved.at(part).as_object() is some(found) { return found.list() }
+
+  // An early save lacks a part, but beside a stray name it's likelier to have been misspelled.
+  if saved.root().get(part) is not none or losses.any(loss => loss is :stray(_)) {
+    losses.push(if_unreadable)
+  }
+
   []
 }

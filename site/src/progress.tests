@@ -48,10 +48,12 @@ test "a bad entry anywhere in a save costs only itself, and the Undo of any move
       _ = expected.fewest_tiles.swap_remove(name)
     }
     "history" => {
+      losses = [:grove(name)]
       expect damaged.put_at(["histories", name], not_a_map)
       _ = expected.histories.swap_remove(name)
     }
     "histories" => {
+      losses = [:all_steps]
       expect damaged.put("histories", not_a_map)
       expected.histories = Map()
     }

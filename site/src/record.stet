@@ -56,8 +56,18 @@ pub fn read(text: Str) -> (Entry?, Loss?) {
   var kept = designed(saved) else return (none, :design(name_in(saved)))
   has_moves = read_moves(edit kept, saved)
   has_best = read_best(edit kept, saved)
-  loss: Loss? = if has_moves and has_best { none } else { :grove(kept.design.name) }
+  loss: Loss? = if has_moves and has_best {
+    stray_in(saved, kept.design.name)
+  } else {
+    :grove(kept.design.name)
+  }
+
   (kept, loss)
+}
+
+fn stray_in(saved: json.Doc, true_name: Str) -> Loss? {
+  if saved.at("name").as_text() is some(name) and name != true_name { return :stray(name) }
+  progress.strays(saved, ["name", "design", "added", "best", "played", "history"]).first()
 }
 
 fn name_in(saved: json.Doc) -> Text? {
@@ -77,7 +87,8 @@ fn designed(saved: json.Doc) -> Entry? {
   if shared.flaw() is none { Entry.received(shared, added) } else { none }
 }
 
-// Returns whether every move was kept. The steps of Undo count moves, so they go if one does.
+// Returns whether every move and step was kept. The steps of Undo count moves, so they go if one
+// does.
 fn read_moves(edit kept: Entry, saved: json.Doc) -> Bool {
   listed = saved.at("played").as_list() else return false
   found = listed.map(item => json.try_decode<Move>(item.json()))
@@ -86,8 +97,12 @@ fn read_moves(edit kept: Entry, saved: json.Doc) -> Bool {
   for stock in [largest_stock, kept.design.layout.stock] {
     allowed =
       inspection.allowed_of(found.filter_map(move => move), kept.design.layout.start(), stock)
-    is_whole = allowed.size == found.size
-    steps = if is_whole { json.try_decode<History>(saved.at("history").json()) } else { none }
+    (steps, is_whole): (History?, Bool) = if allowed.size == found.size {
+      history.read(saved.at("history"))
+    } else {
+      (none, false)
+    }
+
     kept.set_moves(allowed, steps else History()) catch _ { continue }
     return is_whole
   }

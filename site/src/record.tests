@@ -69,10 +69,11 @@ test "an answer that doesn't win or can't be aimed is lost, and the canopy is ke
   expect read(with_part(won(), "best", bad)) == (some(kept), some(:grove("First reach")))
 }
 
-test "an Undo that can't be read is dropped with no notice" {
+test "an Undo that can't be read is dropped and reported" {
   var kept = won()
   kept.set_moves(won().played, History())
-  expect read(with_part(won(), "history", each(some("3"), none))) == (some(kept), none)
+  expect read(with_part(won(), "history", each(some("3"), none)))
+    == (some(kept), some(:grove("First reach")))
 }
 
 test "a wrong letter in any name is reported, and costs only what's under it" {

@@ -144,12 +144,17 @@ pub fn damage(losses: [Loss], has_own_groves: Bool = false) -> Text {
 
   if losses.has(:all_canopies) { news += " Its canopies couldn't be read." }
   if losses.has(:all_records) { news += " Its stars couldn't be read." }
+  if losses.has(:all_steps) { news += " Its Undo and Redo couldn't be read." }
   names = losses.filter_map(loss => if loss is :grove(name) { some(name) } else { none })
   if not names.is_empty() {
     news += " A move or a record was lost in: {names.join(", ")}."
   }
 
   for loss in losses {
+    if loss is :stray(name) {
+      news += " The game never wrote the name “{name}”, so that was left out."
+    }
+
     if loss is not :design(name) { continue }
     which = if name is some(known) { "“{known}”" } else { "one of your groves" }
     news += " The design of {which} couldn't be read, so that grove is gone."

@@ -63,4 +63,6 @@ test "a damaged save's notice gives each kind of loss" {
   expect damage([:all_canopies, :grove("Ripe fruit"), :grove("Windfall")])
     == "Your save was damaged. Its canopies couldn't be read. A move or a record was lost in: Ripe fruit, Windfall."
   expect damage([:all_records]) == "Your save was damaged. Its stars couldn't be read."
+  expect damage([:stray("historiex"), :all_steps])
+    == "Your save was damaged. Its Undo and Redo couldn't be read. The game never wrote the name “historiex”, so that was left out."
 }

@@ -1,7 +1,8 @@
-import test_tabs { BrowserTab, role }
+import test_tabs { BrowserTab, css, role }
 import ./entry { played_copy }
 import ./player { crossings, enter, load_own, open_still, pick, saved_own, select }
 import ./rules/design { Layout }
+import ./rules/groves
 
 with test_tabs
 
@@ -105,4 +106,37 @@ test "another tab's edit shows in the maker, and ends its Undo" {
   enter(other, "Right of the tamarind, mm", "450")
   expect crossings(tab)[0] == "From the tamarind to the fig: 135 mm short"
   expect tab.is_disabled("Undo the edit") and other.is_enabled("Undo the edit")
+}
+
+const long_hint = "A hint can have up to 120 characters."
+const bad_name = "A name needs 1 to 30 characters."
+
+fn counts(tab: BrowserTab) -> List<Text> { tab.texts(css(".details .length")) }
+
+test "a hint that's too long stays in its field to be trimmed, and a name is given up on closing" {
+  set_time_limit(120s)
+  tab = open_still()
+  pick(tab, "Copy First reach")
+  tab.click("Name and stock")
+  tab.type(role(:field, "Hint"), "a".repeat(121))
+  tab.press("tab")
+  expect tab.value(role(:field, "Hint")) == "a".repeat(121) and player.notices(tab) == [long_hint]
+  expect counts(tab) == ["11 of 30", "121 of 120"]
+  enter(tab, "Twigs in stock", "4")
+  expect tab.value(role(:field, "Hint")) == "a".repeat(121) and player.notices(tab) == [long_hint]
+  expect saved_layout(tab).stock.twigs == 4 and saved_own(tab)?.design.hint == groves.all[0].hint
+
+  for key in ["end", "backspace"] { tab.press_in(role(:field, "Hint"), key) }
+  expect counts(tab)[1] == "120 of 120"
+  tab.press("enter")
+  expect player.notices(tab) == []
+  enter(tab, "Name", "🦎".repeat(30))
+  expect counts(tab)[0] == "30 of 30" and player.notices(tab) == []
+  tab.type(role(:field, "Name"), "🦎".repeat(31))
+  expect counts(tab)[0] == "31 of 30"
+  tab.click("Close")
+  tab.click("Name and stock")
+  expect tab.value(role(:field, "Name")) == "🦎".repeat(30) and counts(tab)[0] == "30 of 30"
+  tab.reload()
+  expect player.brief(tab) == ["🦎".repeat(30), "a".repeat(120)]
 }

@@ -139,7 +139,16 @@ canvas {
 :is(.additions, .own-buttons, .originals) > button:not(.primary):hover:enabled { background-color: rgb(255 255 255 / 0.2) }
 
 .details > * + * { margin-top: 0.6rem }
+
+/* Its top stays put, since a press on Close can bring up a reason before the button is let go. */
+.naming { --above: max(0.4rem, 50dvh - 17.5rem); margin-top: var(--above); max-height: calc(100dvh - var(--above) - 0.4rem) }
+
 .address { max-height: 7rem; padding: 0.4rem 0.6rem; overflow-y: auto; border-radius: var(--radius); background: rgb(0 0 0 / 0.3); font: 0.78rem/1.3 monospace; word-break: break-all; user-select: all }
+.wording { display: grid; grid-template-columns: minmax(0, 1fr) auto; align-items: baseline; gap: 0.25rem 0.6rem }
+.wording > * { margin: 0 }
+.wording :is(input, .complaint) { grid-column: 1 / -1; width: 100% }
+.length { color: var(--moss); font-size: 0.8rem; font-variant-numeric: tabular-nums }
+.length.over { color: var(--amber); font-weight: 700 }
 .stock { display: grid; grid-template-columns: 1fr 1fr; gap: 0.6rem }
 
 .goals { display: flex; flex-direction: column; align-items: end; gap: 0.4rem }

@@ -90,7 +90,7 @@ test "an edit that's refused gives its reason, changes nothing, and leaves the f
   expect player.notices(tab) == ["The stock has to include all the leaves on the trees."]
   enter(tab, "Name", "")
   expect player.notices(tab) == ["A name needs 1 to 30 characters."]
-  expect tab.value(role(:field, "Name")) == "First reach"
+  expect tab.value(role(:field, "Name")) == ""
   tab.click("Close")
   expect saved_own(tab) == before and tab.is_disabled("Undo the edit")
 }

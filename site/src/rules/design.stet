@@ -52,6 +52,8 @@ pub type Breach =
 
 pub const largest_stock = groves.all[8].stock
 pub const max_overhang = 200
+pub const longest_name = 30
+pub const longest_hint = 120
 
 // A level limb's end can be off by a rounding error, which mustn't put it over a limit.
 const rounding = 0.000001
@@ -154,8 +156,8 @@ pub fn Ring.center(self) -> Vector { Vector(F64(@x), F64(@y)) }
 pub fn Design.breach(self) -> Breach? {
   claim (result is none) == is_within_limits(self)
 
-  if unicode.trim(@name).is_empty() or @name.char_count() > 30 { return :name_length }
-  if @hint.char_count() > 120 { return :hint_length }
+  if unicode.trim(@name).is_empty() or @name.char_count() > longest_name { return :name_length }
+  if @hint.char_count() > longest_hint { return :hint_length }
   if trees_breach(@layout.trees) is some(found) { return found }
   if @layout.stems_breach() is some(found) { return found }
   if not 1 <= @layout.rings.size <= 4 { return :ring_count }

@@ -177,8 +177,13 @@ test "so has that phone on its side" with test_tabs {
   tab.resize(568, 320)
   for number, puzzle in groves.all {
     load(tab, number, [])
-    (findings, screen) = (crowded(puzzle.start, puzzle, 12), screen_of(tab, puzzle))
-    check_layout(lay_out(puzzle, puzzle.start, findings, false, screen), puzzle, findings, screen)
+
+    // With Turn, an arrow key brings up a limb's facts, which are the longest status.
+    for keys in [List<Text>(), ["5", "right"]] {
+      for key in keys { tab.press_in(canopy(), key) }
+      (findings, screen) = (crowded(puzzle.start, puzzle, 12), screen_of(tab, puzzle))
+      check_layout(lay_out(puzzle, puzzle.start, findings, false, screen), puzzle, findings, screen)
+    }
   }
 }
 
@@ -285,5 +290,30 @@ test "a made grove's panels fit a phone, and its labels keep clear of them" with
 
       expect not tab.overflows_horizontally(css(".panel"))
     }
+  }
+}
+
+test "on that phone on its side, a made grove's labels are clear of the longest status"
+    with test_tabs {
+  set_time_limit(180s)
+  tab = open_game()
+  tab.resize(568, 320)
+  player.load_own(
+    tab,
+    Entry.made(Design { ..design.copy_of(groves.all[8]), hint: "語".repeat(120) }, 0),
+  )
+  if each(true, false) {
+    for key in ["5", "right"] { tab.press_in(canopy(), key) }
+  } else {
+    tab.click("Edit")
+    player.select(tab, "Part", "Bough 1, tamarind")
+    for key in ["left", "enter"] { tab.press_in(canopy(), key) }
+  }
+
+  expect player.message(tab).size >= 75
+  for seed in 0..60 {
+    puzzle = random_design(u64(seed)).grove(0)
+    (findings, screen) = (crowded(puzzle.start, puzzle, 12), screen_of(tab, puzzle))
+    check_layout(lay_out(puzzle, puzzle.start, findings, false, screen), puzzle, findings, screen)
   }
 }

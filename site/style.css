@@ -207,6 +207,7 @@ main.own { --top-row: 10.5rem; --bottom-row: 9.25rem }
 .leaflet header { display: flex; align-items: center; justify-content: space-between }
 .leaflet h2 { font: 700 1.45rem var(--font-heading) }
 .leaflet .complaint { padding: 0.25rem 0.6rem; border-radius: var(--radius); background: var(--amber); color: #3b2300 }
+.pinned { position: sticky; top: 0; z-index: 1 }
 dialog { overflow-wrap: anywhere }
 
 .shelf { margin: 0.75rem 0; padding: 0; list-style: none }
@@ -269,7 +270,7 @@ dialog { overflow-wrap: anywhere }
 @media (max-width: 760px) {
   main { grid-template-rows: 14.25rem minmax(0, 1fr) 10.75rem }
   .top { flex-direction: column; align-items: stretch; justify-content: start; gap: 0.3rem; padding: 0.4rem }
-  .bottom { padding: 0 0.4rem 0.4rem }
+  .bottom { gap: 0.25rem; padding: 0 0.4rem 0.4rem }
   .tools { width: 100% }
   .tool { flex: 1; width: auto }
 }
@@ -286,24 +287,47 @@ dialog { overflow-wrap: anywhere }
   .checklist { align-self: center; gap: 0.1rem 0.6rem; padding: 0.3rem 0.6rem }
   .checklist li { gap: 0.35rem; font-size: 0.75rem }
   .checklist small { font-size: 0.7rem }
-  .tray { flex-wrap: wrap; justify-content: space-between; width: 100% }
+  /* With these, a status of three lines stops short of the zoom buttons. */
+  .message { padding: 0.15rem 0.6rem; line-height: 1.2 }
+  .tray { flex-wrap: wrap; justify-content: space-between; row-gap: 0.3rem; width: 100%; padding-block: 0.35rem }
   .send { height: 2.5rem }
   .workbench { grid-template-columns: minmax(0, 1fr); gap: 0.2rem; width: 100%; padding: 0.35rem 0.45rem; font-size: 0.72rem }
   .additions > button { padding-inline: 0.2rem }
   .fields input[type="number"] { appearance: textfield }
   .fields input::-webkit-inner-spin-button { display: none }
   .notice-board { font-size: 0.72rem }
+  .naming { padding: 0.5rem 0.9rem 0.75rem }
+}
+
+/* Name and stock spreads sideways, so that a reason for each of its parts fits with no scrolling. */
+@media (max-height: 567px) and (orientation: landscape) {
+  .naming { width: min(40rem, 100vw - 1.5rem); padding: 0.3rem 0.9rem 0.5rem; font-size: 0.85rem }
+  .naming :is(header button, input) { height: 2rem; min-height: 0; padding-block: 0 }
+  .naming .complaint { padding-block: 0 }
+  .wording { grid-template-columns: auto minmax(0, 1fr) auto; row-gap: 0.15rem }
+  .wording .complaint { grid-area: 1 / 2; width: fit-content }
+  .length { grid-column: 3 }
+  .stock { grid-template-columns: repeat(4, 1fr) }
 }
 
 /* On its side, they go to the left and right. */
 @media (max-height: 520px) and (orientation: landscape) {
   main { grid-template: minmax(0, 1fr) / 12.5rem minmax(0, 1fr) 10.4rem }
-  .top { flex-direction: column; align-items: stretch; justify-content: start; gap: 0.3rem; padding: 0.4rem }
+
+  /* These sit a little to the left, so the smallest phone has room for two columns of labels. */
+  .top { flex-direction: column; align-items: stretch; justify-content: start; gap: 0.3rem; padding: 0.4rem 0.55rem 0.4rem 0.25rem }
   .groves { display: grid; grid-template-columns: repeat(6, minmax(0, 1fr)); place-items: center }
   .groves > button { width: 1.8rem; height: 1.8rem; min-height: 0; padding: 0 }
   .brief { flex-wrap: wrap; gap: 0.3rem }
   .checklist { grid-template-columns: auto; align-self: stretch }
   .bottom { padding: 0.4rem }
+
+  /* The side has too little height for the status line, so that changes places with the zoom
+     buttons. Notices leave room for five lines of it. */
+  .message { position: fixed; inset: auto 10.4rem 0.4rem 12.5rem; width: fit-content; margin-inline: auto }
+  .clearing > :not(.notice-board) { position: fixed; inset: 0.25rem 0.4rem auto auto }
+  .notice-board { max-height: calc(100% - 5.6rem) }
+
   .tools { display: grid; grid-template-columns: 1fr 1fr 1fr; width: 100% }
   .tool { width: auto; font-size: 0.7rem }
   .history { justify-content: space-between; gap: 0; width: 100% }

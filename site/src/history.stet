@@ -16,7 +16,10 @@ pub fn History.new() -> History { History {} }
 
 // What can be read of a saved history, and whether that's all of it.
 pub fn read(saved: json.Node) -> (History?, Bool) {
-  whole = saved.decode_strict<History>() catch _ { return (json.try_decode<History>(saved.json()), false) }
+  whole = saved.decode_strict<History>() catch _ {
+    return (json.try_decode<History>(saved.json()), false)
+  }
+
   (whole, true)
 }
 

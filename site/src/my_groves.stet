@@ -49,7 +49,9 @@ fn delete(id: Str, name: Str) {
 view MyGroves() {
   <dialog.Dialog class="leaflet" aria-label="Your groves" on.close={@is_open = false}>
     <Masthead title="My groves" on.close={@is_open = false}/>
-    if @was_refused { <p class="complaint pinned" role="alert">{words.full_list}</p> }
+    if @was_refused {
+      <p class="complaint pinned" role="alert">{words.full_list}</p>
+    }
     <div class="row">
       <button class="primary" on.click={create(design.blank())}>
         <Icon name={icons.plus}/>"New grove"

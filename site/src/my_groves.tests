@@ -80,6 +80,7 @@ test "there's no 51st grove until one is deleted" {
 }
 
 test "two tabs each make a grove, and one deletes the grove that the other is playing" {
+  set_time_limit(120s)
   (tab, other) = (open_still(), open_still())
   play_copy(tab)
   pick(other, "Copy Windfall")

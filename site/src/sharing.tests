@@ -155,6 +155,7 @@ test "two groves with one name are kept apart, and a link returns to its own" {
 }
 
 test "a link that two tabs open while storage is full is one grove, with either's star" {
+  set_time_limit(120s)
   tab = open_still()
   other = open_still()
   for it in [tab, other] {

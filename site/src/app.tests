@@ -2,7 +2,9 @@ import random
 import test_tabs { css, role, wait }
 import ./entry { played_copy }
 import ./record
-import ./player { canopy, has_chameleon, has_wood, load, open_game, pixel }
+import ./player {
+  canopy, has_chameleon, has_wood, load, loaded, open_game, own_key, pixel, progress_key,
+}
 import ./rules/spoilers
 import ./rules/moves
 import ./rules/groves
@@ -34,7 +36,7 @@ test "no jumble of drags, keys and outside saves breaks the page" {
   set_time_limit(180s)
   tab = open_game()
   load(tab, 8, spoilers.answers[8])
-  answer = tab.stored(:local, "chameleon-progress")
+  answer = tab.stored(:local, progress_key)
   grown = moves.replay(groves.all[8].start, spoilers.answers[8], groves.all[8].stock)
   places = bending.pose(grown, none).map(arc => pixel(tab, arc.end.x, arc.end.y))
   var dice = random.new(1), is_down = false
@@ -52,7 +54,7 @@ test "no jumble of drags, keys and outside saves breaks the page" {
       }
       else => {
         saved = if dice.below(3) == 0 { none } else { answer }
-        tab.store(:local, "chameleon-progress", saved, is_heard: dice.below(2) == 0)
+        tab.store(:local, progress_key, saved, is_heard: dice.below(2) == 0)
       }
     }
 
@@ -94,7 +96,7 @@ test "nor does a jumble of them in a made grove, as it goes from the maker to pl
       }
       else => {
         saved = record.write(versions[dice.below(versions.size)])
-        tab.store(:local, "chameleon-made/loaded", saved, is_heard: dice.below(2) == 0)
+        tab.store(:local, own_key(loaded), saved, is_heard: dice.below(2) == 0)
       }
     }
 

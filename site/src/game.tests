@@ -1,7 +1,7 @@
 import test_tabs { css, wait }
 import ./player {
-  brief, choose, click_at, crossings, load, notices, open_game, open_grove, press_at, spots, stock,
-  win_first_grove,
+  brief, choose, click_at, crossings, last_grove_key, load, notices, open_game, open_grove,
+  press_at, progress_key, saved_text, spots, stock, win_first_grove,
 }
 import ./rules/spoilers
 
@@ -67,8 +67,8 @@ test "another tab can prune the twig that the chameleon is on" {
 
 test "play goes on after a saved game with an impossible move and grove" {
   tab = open_game()
-  tab.store(:local, "chameleon-progress", `{"played":{"First reach":[{"prune":99}]}}`)
-  tab.store(:local, "chameleon-grove", "-4")
+  tab.store(:local, progress_key, `{"played":{"First reach":[{"prune":99}]}}`)
+  tab.store(:local, last_grove_key, "-4")
   tab.reload()
   wait(300ms)
   click_at(tab, 102.0, 123.0)
@@ -79,8 +79,8 @@ test "a saved twig is read if it's turned by 60 degrees, and not by 61" {
   (degrees, left) = each(("60", "2 0 0 0"), ("61", "3 0 0 0"))
   tab = open_game()
   load(tab, 0, [:place(:twig, 1, 45)])
-  saved = tab.stored(:local, "chameleon-progress") else panic("it was just stored")
-  tab.store(:local, "chameleon-progress", saved.replace("45", degrees))
+  saved = saved_text(tab, progress_key)
+  tab.store(:local, progress_key, saved.replace("45", degrees))
   tab.reload()
   expect stock(tab) == left
 }
@@ -90,8 +90,8 @@ test "a bad angle in one grove's save costs no other grove its canopy or its sta
   win_first_grove(tab)
   open_grove(tab, 2)
   click_at(tab, -84.0, 209.0)
-  saved = tab.stored(:local, "chameleon-progress") else panic("it was just stored")
-  tab.store(:local, "chameleon-progress", saved.replace(`"twig",0,0`, `"twig",0,61`))
+  saved = saved_text(tab, progress_key)
+  tab.store(:local, progress_key, saved.replace(`"twig",0,0`, `"twig",0,61`))
   tab.reload()
   expect stock(tab) == "6 0 1 0" and tab.is_visible("1. First reach, thrifty")
   open_grove(tab, 1)
@@ -99,7 +99,7 @@ test "a bad angle in one grove's save costs no other grove its canopy or its sta
 
   // The damaged text outlasts the next save, in case someone wants to mend it.
   click_at(tab, -84.0, 209.0)
-  expect tab.stored(:local, "chameleon-progress.replaced")?.contains(`"twig",0,61`) == true
+  expect tab.stored(:local, "{progress_key}.replaced")?.contains(`"twig",0,61`) == true
 }
 
 test "a grove can be won in a browser that won't save" {
@@ -176,7 +176,7 @@ test "two tabs that take turns keep each other's moves, in one grove and in two"
 test "a tab that slept through another's moves doesn't save over them" {
   tab = open_game()
   newer = `{"played":{"First reach":[{"place":["twig",0,0]},{"place":["twig",6,0]}]}}`
-  tab.store(:local, "chameleon-progress", newer, is_heard: false)
+  tab.store(:local, progress_key, newer, is_heard: false)
   click_at(tab, 102.0, 123.0)
   expect stock(tab) == "1 0 0 0"
   expect player.message(tab) == "Another tab had changed this grove, so that wasn't done."

@@ -1,6 +1,6 @@
 import random
 import test_tabs { css, wait }
-import ./player { grow_by_keys, open_game, open_grove, replant, stock }
+import ./player { grow_by_keys, open_game, open_grove, progress_key, replant, stock }
 import ./rules/groves
 import ./rules/spoilers
 import ./rules/bending
@@ -103,7 +103,7 @@ test "a save from before Undo was kept opens with nothing to undo" {
   tab = open_game()
   grow_by_keys(tab)
   saved = `{"played":{"First reach":[{"place":["twig",0,0]}]},"fewest_tiles":{"First reach":3}}`
-  tab.store(:local, "chameleon-progress", saved)
+  tab.store(:local, progress_key, saved)
   tab.reload()
   expect stock(tab) == "2 0 0 0" and tab.is_visible("1. First reach, thrifty")
   expect tab.is_disabled("Undo") and tab.is_disabled("Redo") and player.notices(tab) == []

@@ -1,5 +1,5 @@
 import test_tabs { BrowserTab, TestColor, css, wait }
-import ./player { canopy, load, message, open_game, pixel, point, press_at, spots, stock }
+import ./player { canopy, load, message, open_game, pixels_per_mm, point, press_at, spots, stock }
 import ./rules/groves
 import ./rules/moves
 import ./rules/vector { Vector }
@@ -72,7 +72,7 @@ fn zoom_right_in(tab: BrowserTab) {
   tab.focus(canopy())
 }
 
-fn closest_scale(tab: BrowserTab) -> F64 { 4.0 * (pixel(tab, 1.0, 0.0).x - pixel(tab, 0.0, 0.0).x) }
+fn closest_scale(tab: BrowserTab) -> F64 { 4.0 * pixels_per_mm(tab) }
 
 // Whether the tool's white ring shows this many millimeters from the middle, when zoomed right in.
 fn has_cursor(tab: BrowserTab, offset: Vector) -> Bool {

@@ -1,10 +1,10 @@
 import json
 import random
-import test_tabs { BoundingBox, BrowserTab, css, open_blank_tab, wait }
+import test_tabs { BoundingBox, BrowserTab, css, wait }
 import ./camera { Clearing }
 import ./entry { Entry }
 import ./paint/lettering
-import ./player { canopy, load, open_game }
+import ./player { canopy, load, open_device, open_game, progress_key }
 import ./progress { Progress }
 import ./rules/design { Design, Ring, Stem }
 import ./rules/edits { Edit }
@@ -121,7 +121,7 @@ test "no label is covered, cut off or over a ring, after any move of any answer"
     for count in 0..=spoilers.answers[number].size {
       var saved = Progress()
       saved.set_moves(puzzle.name, spoilers.answers[number][..count])
-      tab.store(:local, "chameleon-progress", json.encode(saved))
+      tab.store(:local, progress_key, json.encode(saved))
       wait(200ms)
       check_page(tab, puzzle, saved.moves_in(puzzle.name))
     }
@@ -270,9 +270,7 @@ test "a made grove's panels fit a phone, and its labels keep clear of them" with
   set_time_limit(180s)
   var made = Design { ..random_design(2), name: "🦎".repeat(30), hint: "語".repeat(120) }
   for edit ring in made.layout.rings { (ring.treat, ring.tree) = (:flies, 3) }
-  tab = open_blank_tab()
-  tab.add_touch_screen()
-  tab.visit("/")
+  tab = open_device(has_touch: true)
   tab.set_frame_rate(5)
   player.load_own(tab, Entry.made(made, 0))
   for mode in ["Edit", "Play"] {

@@ -1,29 +1,14 @@
-import test_tabs { BrowserTab, open_blank_tab, role, wait }
+import test_tabs { BrowserTab, role, wait }
 import ./player {
-  canopy, crossings, open_game, open_still, pick, pixel, point, press_at, saved_own, select,
+  canopy, crossings, drag_by, open_device, open_game, open_still, pick, point, press_at,
+  saved_layout, select,
 }
-import ./rules/design { Layout, Stem }
+import ./rules/design { Stem }
 import ./rules/groves
 
 with test_tabs
 
 const first_reach = design.copy_of(groves.all[0]).layout
-
-fn layout_in(tab: BrowserTab) -> Layout { saved_own(tab)?.design.layout else panic("it's saved") }
-
-fn drag_by(tab: BrowserTab, from: Vector, by: Vector, is_finger: Bool) {
-  (start, end) = (pixel(tab, from.x, from.y), pixel(tab, from.x + by.x, from.y + by.y))
-  if is_finger {
-    tab.finger_down(canopy(), start.x, start.y)
-    tab.finger_move(canopy(), end.x, end.y)
-    tab.finger_up()
-  } else {
-    tab.point_at(canopy(), start.x, start.y)
-    tab.pointer_down()
-    tab.point_at(canopy(), end.x, end.y)
-    tab.pointer_up()
-  }
-}
 
 // A pixel of the phone is about 3 mm.
 fn is_near(found: Int, wanted: Int) -> Bool { (found - wanted).abs() <= 3 }
@@ -34,16 +19,17 @@ test "a mouse or a finger drags a limb's end, a bough, a ring and a trunk, each 
   tab = open_still()
   if is_finger { tab.resize(320, 568) }
   pick(tab, "Copy First reach")
-  drag_by(tab, Vector(102.0, 123.0), Vector(60.0, 8.0), is_finger)
-  expect is_near(layout_in(tab).stems[1].length, 150) and is_near(layout_in(tab).stems[1].turn, 90)
-  drag_by(tab, Vector(82.0, 480.0), Vector(20.0, -70.0), is_finger)
-  expect layout_in(tab).stems[4].root is :trunk(0, down) and is_near(down, 415)
-  drag_by(tab, Vector(577.0, 155.0), Vector(-45.0, 100.0), is_finger)
-  expect is_near(layout_in(tab).rings[0].x, 490) and is_near(layout_in(tab).rings[0].y, 255)
-  drag_by(tab, Vector(410.0, 80.0), Vector(60.0, 0.0), is_finger)
-  expect is_near(layout_in(tab).trees[1].x, 470)
+  drag_by(tab, is_finger, Vector(102.0, 123.0), Vector(60.0, 8.0))
+  expect is_near(saved_layout(tab).stems[1].length, 150)
+    and is_near(saved_layout(tab).stems[1].turn, 90)
+  drag_by(tab, is_finger, Vector(82.0, 480.0), Vector(20.0, -70.0))
+  expect saved_layout(tab).stems[4].root is :trunk(0, down) and is_near(down, 415)
+  drag_by(tab, is_finger, Vector(577.0, 155.0), Vector(-45.0, 100.0))
+  expect is_near(saved_layout(tab).rings[0].x, 490) and is_near(saved_layout(tab).rings[0].y, 255)
+  drag_by(tab, is_finger, Vector(410.0, 80.0), Vector(60.0, 0.0))
+  expect is_near(saved_layout(tab).trees[1].x, 470)
   for _ in 0..4 { tab.click("Undo the edit") }
-  expect layout_in(tab) == first_reach and tab.is_disabled("Undo the edit")
+  expect saved_layout(tab) == first_reach and tab.is_disabled("Undo the edit")
 }
 
 test "a drag shows its gaps as it goes, and changes nothing if it's dropped or breaks a limit" {
@@ -63,7 +49,7 @@ test "a drag shows its gaps as it goes, and changes nothing if it's dropped or b
 
   tab.pointer_up()
   expect crossings(tab)[0] == "From the tamarind to the fig: 127 mm short"
-  expect layout_in(tab) == first_reach and tab.is_disabled("Undo the edit")
+  expect saved_layout(tab) == first_reach and tab.is_disabled("Undo the edit")
 }
 
 test "a tap only chooses a part, and a drag on the sky moves the view" {
@@ -73,7 +59,7 @@ test "a tap only chooses a part, and a drag on the sky moves the view" {
   expect tab.value(role(:field, "Length")) == "185"
   wait(300ms)
   expect player.has_wood(tab, 30.0, 483.0)
-  drag_by(tab, Vector(280.0, 60.0), Vector(0.0, 40.0), false)
+  drag_by(tab, false, Vector(280.0, 60.0), Vector(0.0, 40.0))
   wait(300ms)
   expect not player.has_wood(tab, 30.0, 483.0) and player.has_wood(tab, 30.0, 523.0)
   expect tab.is_disabled("Undo the edit")
@@ -85,8 +71,8 @@ test "a number that's typed goes to its own part, though a press on another come
   (typed, length) = each(("150", 150), ("221", 90))
   select(tab, "Part", "Bough 1, tamarind")
   tab.type(role(:field, "Length"), typed)
-  drag_by(tab, Vector(213.0, 257.0), Vector {}, each(true, false))
-  expect layout_in(tab).stems[1..3].map(stem => stem.length) == [length, 185]
+  drag_by(tab, each(true, false), Vector(213.0, 257.0), Vector {})
+  expect saved_layout(tab).stems[1..3].map(stem => stem.length) == [length, 185]
   expect (player.message(tab) == "A limb has to be 40 to 220 mm long.") == (typed == "221")
 }
 
@@ -101,16 +87,16 @@ test "the keys choose, add, move and remove parts on the canvas, and stop at a l
   for _ in 0..5 { tab.press("down") }
   expect player.message(tab) == "A limb has to be 40 to 220 mm long."
   tab.press("enter")
-  expect layout_in(tab).trees[1].x == 430
-  expect layout_in(tab).stems[1..] == [
+  expect saved_layout(tab).trees[1].x == 430
+  expect saved_layout(tab).stems[1..] == [
     Stem { root: :trunk(1, 270), turn: 85, length: 110 },
     Stem { root: :limb(1), turn: 0, length: 40 },
   ]
 
   for key in ["left", "delete"] { tab.press(key) }
-  expect layout_in(tab).stems.size == 1
+  expect saved_layout(tab).stems.size == 1
   tab.press("ctrl+z")
-  expect layout_in(tab).stems.size == 3
+  expect saved_layout(tab).stems.size == 3
 }
 
 type Means = keys | touch
@@ -149,18 +135,15 @@ fn Means.choose(self, tab: BrowserTab, steps: Int, place: Vector) {
     for _ in 0..steps { tab.press("right") }
   } else {
     // The first tap may only put the phone's keyboard away.
-    for _ in 0..2 { drag_by(tab, place, Vector {}, true) }
+    for _ in 0..2 { drag_by(tab, true, place, Vector {}) }
   }
 }
 
 test "a whole grove is made and won by the keys alone, and by touch on the smallest phone" {
   set_time_limit(240s)
   means = each(Means.keys, Means.touch)
-  tab = open_blank_tab()
-  if means == :touch { tab.add_touch_screen() }
+  tab = open_device(has_touch: means == :touch)
   tab.resize(320, 568)
-  tab.visit("/")
-  tab.set_frame_rate(1)
   for button in ["My groves", "New grove", "Name and stock"] { means.push(tab, button) }
   means.fill(tab, [("Twigs in stock", "2"), ("Leaves in stock", "0")])
   means.push(tab, "Close")
@@ -191,7 +174,7 @@ test "a whole grove is made and won by the keys alone, and by touch on the small
     tab_to(tab, canopy())
     for key in ["right", "right", "right", "right", "enter", "enter"] { tab.press(key) }
   } else {
-    drag_by(tab, Vector(238.0, 263.0), Vector {}, true)
+    drag_by(tab, true, Vector(238.0, 263.0), Vector {})
   }
 
   expect player.spots(tab) == ["Sun on the fig there and back"]

@@ -1,8 +1,9 @@
 import test_tabs { BrowserTab, css, wait }
 import ./entry { played_copy }
 import ./player {
-  brief, grow_by_keys, in_list, listed, load_own, notices, open_grove, open_still, own_keys, pick,
-  stock, target, win_first_grove,
+  brief, fill_my_groves, grow_by_keys, in_list, listed, load_own, loaded, notices, open_grove,
+  open_still, own_key, own_keys, pick, progress_key, saved_text, set_aside_key, stock, target,
+  win_first_grove,
 }
 import ./record
 import ./rules/spoilers
@@ -65,10 +66,7 @@ test "deleting asks first, and takes just that grove" {
 
 test "there's no 51st grove until one is deleted" {
   tab = open_still()
-  for i in 0..49 {
-    tab.store(:local, "chameleon-made/{i}", record.write(played_copy(0, [])), is_heard: false)
-  }
-
+  fill_my_groves(tab, 49)
   pick(tab, "New grove")
   pick(tab, "New grove")
   expect notices(tab) == ["My groves already has 50. Delete one to make room."]
@@ -143,23 +141,23 @@ test "a damaged design is reported and set aside, and every other grove and star
   won = played_copy(0, spoilers.answers[0])
   load_own(tab, won, id: "sound")
   load_own(tab, won.edited(:set_name("Torn")))
-  whole = tab.stored(:local, "chameleon-made/loaded") else panic("it was just stored")
+  whole = saved_text(tab, own_key(loaded))
   (torn, which) = each((whole[..99], "one of your groves"), (whole.replace("=", "=A"), "“Torn”"))
-  tab.store(:local, "chameleon-made/loaded", torn)
+  tab.store(:local, own_key(loaded), torn)
   if each(true, false) { tab.reload() }
   expect notices(tab) == [
     "Your save was damaged. The design of {which} couldn't be read, so that grove is gone. Dismiss",
   ]
   tab.click("Start over")
   tab.reload()
-  expect notices(tab) == [] and tab.stored(:local, "chameleon-damaged/loaded") == torn
+  expect notices(tab) == [] and tab.stored(:local, set_aside_key(loaded)) == torn
   expect listed(tab) == ["First reach made here, thrifty"]
   expect tab.is_visible("1. First reach, thrifty")
 }
 
 test "My groves outlast a save of the nine that can't be read" {
   tab = open_still()
-  tab.store(:local, "chameleon-progress", "[", is_heard: false)
+  tab.store(:local, progress_key, "[", is_heard: false)
   load_own(tab, played_copy(0, spoilers.answers[0]))
   expect notices(tab) == ["Your save couldn't be read, so the nine groves start afresh. Dismiss"]
   expect target(tab) == ["★ Target: 3"]
@@ -169,7 +167,7 @@ test "a wrong letter in a made grove's own save is reported and set aside, and c
   set_time_limit(120s)
   tab = open_still()
   load_own(tab, played_copy(0, spoilers.answers[0]))
-  whole = tab.stored(:local, "chameleon-made/loaded") else panic("it was just stored")
+  whole = saved_text(tab, own_key(loaded))
   (torn, news) = each(
     (whole.replace("history", "historx"), "A move or a record was lost in: First reach."),
     (
@@ -178,11 +176,11 @@ test "a wrong letter in a made grove's own save is reported and set aside, and c
     ),
   )
 
-  tab.store(:local, "chameleon-made/loaded", torn, is_heard: false)
+  tab.store(:local, own_key(loaded), torn, is_heard: false)
   tab.reload()
   expect notices(tab) == ["Your save was damaged. {news} Dismiss"]
   expect stock(tab) == "1 0 0 0" and target(tab) == ["★ Target: 3"]
   tab.click("Start over")
   tab.reload()
-  expect notices(tab) == [] and tab.stored(:local, "chameleon-damaged/loaded") == torn
+  expect notices(tab) == [] and tab.stored(:local, set_aside_key(loaded)) == torn
 }

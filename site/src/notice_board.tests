@@ -1,6 +1,8 @@
 import json
 import test_tabs { BrowserTab, css, role }
-import ./player { grow_by_keys, open_game, open_grove, stock, win_first_grove }
+import ./player {
+  grow_by_keys, open_game, open_grove, progress_key, saved_text, stock, win_first_grove,
+}
 import ./rules/groves
 
 with test_tabs
@@ -38,7 +40,7 @@ test "no notice covers a button, whatever raised it and on any screen" {
 
 fn open_on(saved: Str) -> BrowserTab {
   tab = open_game()
-  tab.store(:local, "chameleon-progress", saved, is_heard: false)
+  tab.store(:local, progress_key, saved, is_heard: false)
   tab.reload()
   tab
 }
@@ -70,7 +72,7 @@ test "a save that's cut short is said to be unreadable, and is set aside" {
   expect stock(tab) == "3 0 0 0" and tab.count(css(".medal-unsolved")) == 9
   tab.click("Dismiss")
   grow_by_keys(tab)
-  expect player.notices(tab) == [] and tab.stored(:local, "chameleon-progress.unread") == cut_short
+  expect player.notices(tab) == [] and tab.stored(:local, "{progress_key}.unread") == cut_short
   tab.reload()
   expect player.notices(tab) == [] and stock(tab) == "2 0 0 0"
 }
@@ -78,7 +80,7 @@ test "a save that's cut short is said to be unreadable, and is set aside" {
 test "a first visit has no notice, but is told of damage that comes while it's open" {
   tab = open_game()
   expect player.notices(tab) == []
-  tab.store(:local, "chameleon-progress", bent_twig, is_heard: each(true, false))
+  tab.store(:local, progress_key, bent_twig, is_heard: each(true, false))
   grow_by_keys(tab)
   expect tab.has_text(role(:alert), "The way back")
 }
@@ -129,8 +131,8 @@ test "one wrong letter in a name is reported and set aside, and the rest of the 
     ),
   )
 
-  damaged = (tab.stored(:local, "chameleon-progress") else panic("it's saved")).replace(sound, torn)
-  tab.store(:local, "chameleon-progress", damaged, is_heard: false)
+  damaged = saved_text(tab, progress_key).replace(sound, torn)
+  tab.store(:local, progress_key, damaged, is_heard: false)
   tab.reload()
   expect player.notices(tab) == ["Your save was damaged. {news} Dismiss"]
   expect stock(tab) == "5 0 1 0" and tab.is_visible("1. First reach, {first_medal}")
@@ -141,5 +143,5 @@ test "one wrong letter in a name is reported and set aside, and the rest of the 
   grow_by_keys(tab)
   tab.reload()
   expect player.notices(tab) == [] and stock(tab) == "4 0 1 0"
-  expect tab.stored(:local, "chameleon-progress.replaced") == damaged
+  expect tab.stored(:local, "{progress_key}.replaced") == damaged
 }

@@ -1,14 +1,25 @@
 // Steps for the page's tests, which take places in the grove's own millimeters.
 import json
-import test_tabs { BrowserTab, TestColor, css, open_tab, role, wait }
+import test_tabs { BrowserTab, TestColor, css, open_blank_tab, open_tab, role, wait }
 import ./camera { Clearing }
-import ./entry { Entry }
+import ./entry { Entry, played_copy }
 import ./progress { Progress }
 import ./record
+import ./rules/design { Layout }
 import ./rules/grove { Grove }
 import ./rules/groves
 import ./rules/moves { Move }
 import ./rules/vector { Vector }
+
+// These are written out here, and not imported, since old saves depend on them.
+pub const progress_key = "chameleon-progress"
+pub const last_grove_key = "chameleon-grove"
+const last_own_grove_key = "chameleon-own-grove"
+pub fn own_key(id: Str) -> Text { "chameleon-made/{id}" }
+pub fn set_aside_key(id: Str) -> Text { "chameleon-damaged/{id}" }
+
+// The id that `load_own` gives a grove, unless it's told another.
+pub const loaded = "loaded"
 
 pub fn canopy() -> Text { css("#canopy") }
 
@@ -27,18 +38,32 @@ pub fn open_still(address: Str = "/", browser: Str = "tab") -> BrowserTab {
   tab
 }
 
+// A phone's controls are larger than a desktop's.
+pub fn open_device(has_touch: Bool) -> BrowserTab {
+  tab = open_blank_tab()
+  if has_touch { tab.add_touch_screen() }
+  tab.visit("/")
+  tab.set_frame_rate(1)
+  wait(100ms)
+  tab
+}
+
 // Reloads the page on a grove that has had these moves. Groves are numbered from 0 here.
 pub fn load(tab: BrowserTab, number: Size, moves_made: [Move]) {
   var saved = Progress()
   saved.set_moves(groves.all[number].name, moves_made)
-  tab.store(:local, "chameleon-progress", json.encode(saved))
-  tab.store(:local, "chameleon-grove", "{number}")
+  tab.store(:local, progress_key, json.encode(saved))
+  tab.store(:local, last_grove_key, "{number}")
   tab.reload()
   wait(300ms)
 }
 
+pub fn saved_text(tab: BrowserTab, key: Str) -> Text {
+  tab.stored(:local, key) else panic("it's saved")
+}
+
 pub fn saved_in(tab: BrowserTab) -> Progress {
-  json.decode<Progress>(tab.stored(:local, "chameleon-progress") else "\{}")
+  json.decode<Progress>(tab.stored(:local, progress_key) else "\{}")
 }
 
 // Saves one twig as another tab would. Its turns make each step's list a new one.
@@ -47,20 +72,30 @@ pub fn replant(tab: BrowserTab, grove: Size, step: Size, is_heard: Bool) {
   planted = [Move.place(:twig, 1, 0)]
     + List.filled(step + 1, Move.turn(groves.all[grove].start.limbs.size, 0))
   saved.set_moves(groves.all[grove].name, planted)
-  tab.store(:local, "chameleon-progress", json.encode(saved), is_heard: is_heard)
+  tab.store(:local, progress_key, json.encode(saved), is_heard: is_heard)
   wait(100ms)
 }
 
 // The storage's keys for My groves, oldest first.
 pub fn own_keys(tab: BrowserTab) -> List<Text> {
-  keys = tab.stored_keys(:local).filter(key => key.starts_with("chameleon-made/"))
+  keys = tab.stored_keys(:local).filter(key => key.starts_with(own_key("")))
   keys.sorted_by(key => record.read(tab.stored(:local, key) else "").0?.added else 0)
 }
 
 // The one of My groves that was opened last, as it's saved.
 pub fn saved_own(tab: BrowserTab) -> Entry? {
-  id = json.decode<Text>(try tab.stored(:local, "chameleon-own-grove"))
-  record.read(try tab.stored(:local, "chameleon-made/{id}")).0
+  id = json.decode<Text>(try tab.stored(:local, last_own_grove_key))
+  record.read(try tab.stored(:local, own_key(id))).0
+}
+
+pub fn saved_layout(tab: BrowserTab) -> Layout {
+  saved_own(tab)?.design.layout else panic("it's saved")
+}
+
+// Saves this many copies of First reach, as a tab that this one doesn't hear from.
+pub fn fill_my_groves(tab: BrowserTab, count: Size) {
+  text = record.write(played_copy(0, []))
+  for i in 0..count { tab.store(:local, own_key("{i}"), text, is_heard: false) }
 }
 
 fn open_puzzle(tab: BrowserTab) -> Grove {
@@ -109,13 +144,31 @@ pub fn click_at(tab: BrowserTab, x: F64, y: F64) {
   tab.pointer_up()
 }
 
-// Presses at a place in the grove, moves this many pixels to the right, and lets go.
+// Presses at a pixel, visits each of these offsets from it, and lets go.
+pub fn stroke(tab: BrowserTab, is_finger: Bool, from: Vector, offsets: [Vector]) {
+  if is_finger {
+    tab.finger_down(canopy(), from.x, from.y)
+    for by in offsets { tab.finger_move(canopy(), from.x + by.x, from.y + by.y) }
+    tab.finger_up()
+  } else {
+    tab.point_at(canopy(), from.x, from.y)
+    tab.pointer_down()
+    for by in offsets { tab.point_at(canopy(), from.x + by.x, from.y + by.y) }
+    tab.pointer_up()
+  }
+
+  wait(100ms)
+}
+
+// The same from a place in the grove, by this many millimeters.
+pub fn drag_by(tab: BrowserTab, is_finger: Bool, from: Vector, by: Vector) {
+  stroke(tab, is_finger, pixel(tab, from.x, from.y), [by * pixels_per_mm(tab)])
+}
+
+// The same with the mouse, by this many pixels to the right. It then waits for the picture.
 pub fn drag_from(tab: BrowserTab, x: F64, y: F64, pixels: F64) {
-  at = pixel(tab, x, y)
-  press_at(tab, x, y)
-  tab.point_at(canopy(), at.x + pixels, at.y)
-  tab.pointer_up()
-  wait(200ms)
+  stroke(tab, false, pixel(tab, x, y), [Vector(pixels, 0.0)])
+  wait(100ms)
 }
 
 pub fn pixels_per_mm(tab: BrowserTab) -> F64 { pixel(tab, 1.0, 0.0).x - pixel(tab, 0.0, 0.0).x }
@@ -144,9 +197,9 @@ pub fn brief(tab: BrowserTab) -> List<Text> { tab.texts(css(".brief h2, .brief p
 pub fn target(tab: BrowserTab) -> List<Text> { tab.texts(css(".target")) }
 
 // Reloads the page on one of My groves.
-pub fn load_own(tab: BrowserTab, kept: Entry, id: Str = "loaded") {
-  tab.store(:local, "chameleon-made/{id}", record.write(kept), is_heard: false)
-  tab.store(:local, "chameleon-own-grove", json.quote(id), is_heard: false)
+pub fn load_own(tab: BrowserTab, kept: Entry, id: Str = loaded) {
+  tab.store(:local, own_key(id), record.write(kept), is_heard: false)
+  tab.store(:local, last_own_grove_key, json.quote(id), is_heard: false)
   tab.reload()
   wait(300ms)
 }
@@ -192,6 +245,8 @@ pub fn share(tab: BrowserTab) -> Text {
   expect address.starts_with("http") and address.ends_with("/")
   "/#{fragment}"
 }
+
+pub const unwon = "Win it as it stands to share it."
 
 // Why Share is unavailable.
 pub fn why_not_shared(tab: BrowserTab) -> Text? {

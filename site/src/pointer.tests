@@ -1,8 +1,8 @@
-import test_tabs { BrowserTab, css, wait }
+import test_tabs { css, wait }
 import ./aiming { Tool }
 import ./player {
   canopy, choose, click_at, drag_from, has_chameleon, load, open_game, open_grove, pixel,
-  pixels_per_mm, point, press_at, stock,
+  pixels_per_mm, point, press_at, stock, stroke,
 }
 import ./rules/bending
 import ./rules/groves
@@ -77,22 +77,6 @@ test "with Fruit, a drag from the home bough pans, and a tap hangs one" {
   expect has_chameleon(tab, -84.0 + slide, 209.0)
   click_at(tab, -60.0 + slide, 211.0)
   expect stock(tab) == "0 0 1 2"
-}
-
-// Presses at a pixel, visits each of these offsets from it, and lets go.
-fn stroke(tab: BrowserTab, is_finger: Bool, from: Vector, offsets: [Vector]) {
-  if is_finger {
-    tab.finger_down(canopy(), from.x, from.y)
-    for by in offsets { tab.finger_move(canopy(), from.x + by.x, from.y + by.y) }
-    tab.finger_up()
-  } else {
-    tab.point_at(canopy(), from.x, from.y)
-    tab.pointer_down()
-    for by in offsets { tab.point_at(canopy(), from.x + by.x, from.y + by.y) }
-    tab.pointer_up()
-  }
-
-  wait(100ms)
 }
 
 test "a tool that isn't aimed is used by a tap alone, and a drag pans from anywhere" {

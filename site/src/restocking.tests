@@ -2,8 +2,8 @@
 import test_tabs { BrowserTab, becomes_true, role }
 import ./entry { detour, played_copy }
 import ./player {
-  brief, click_at, crossings, enter, enter_detail, listed, load_own, notices, open_still, pick,
-  saved_own, select, stock, target, why_not_shared, win_first_grove,
+  brief, click_at, crossings, enter, enter_detail, listed, load_own, loaded, notices, open_still,
+  own_key, pick, saved_own, select, stock, target, unwon, why_not_shared, win_first_grove,
 }
 import ./rules/answers { grown_by }
 import ./rules/canopy { Canopy }
@@ -12,8 +12,6 @@ import ./rules/moves
 import ./rules/spoilers
 
 with test_tabs
-
-const unwon = "Win it as it stands to share it."
 
 // This goes from play to the maker, and back.
 fn restock(tab: BrowserTab, counts: [(Str, Str)]) {
@@ -93,11 +91,11 @@ test "more tiles are added halfway, and undoing that keeps the win that came aft
 test "Wild wood is tightened to just its answer's tiles, and no other grove changes" {
   set_time_limit(120s)
   tab = open_still()
-  for id in ["twin", "loaded"] { load_own(tab, played_copy(8, spoilers.answers[8]), id: id) }
-  (grown, twin) = (saved_canopy(tab), tab.stored(:local, "chameleon-made/twin"))
+  for id in ["twin", loaded] { load_own(tab, played_copy(8, spoilers.answers[8]), id: id) }
+  (grown, twin) = (saved_canopy(tab), tab.stored(:local, own_key("twin")))
   restock(tab, [("Twigs", "7"), ("Forks", "6"), ("Leaves", "2"), ("Fruit", "0")])
   check_won(tab, "0 0 0 0", 15)
-  expect saved_canopy(tab) == grown and tab.stored(:local, "chameleon-made/twin") == twin
+  expect saved_canopy(tab) == grown and tab.stored(:local, own_key("twin")) == twin
 
   friend = open_still(player.share(tab), browser: "friend")
   expect stock(friend) == "7 6 2 0" and target(friend) == ["Target: 15"]

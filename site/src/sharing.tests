@@ -3,8 +3,9 @@ import test_tabs { BrowserTab, becomes_true, wait }
 import ./entry { played_copy }
 import ./link { Shared }
 import ./player {
-  brief, choose, click_at, crossings, enter, enter_detail, in_list, listed, load_own, notices,
-  open_grove, open_still, pick, saved_own, select, stock, target, why_not_shared, win_first_grove,
+  brief, choose, click_at, crossings, enter, enter_detail, fill_my_groves, in_list, listed,
+  load_own, loaded, notices, open_grove, open_still, own_key, pick, saved_own, select, stock,
+  target, unwon, why_not_shared, win_first_grove,
 }
 import ./record
 import ./rules/bending
@@ -13,8 +14,6 @@ import ./rules/moves { Move }
 import ./rules/spoilers
 
 with test_tabs
-
-const unwon = "Win it as it stands to share it."
 
 fn address_of(shared: Shared) -> Text { "/#{link.write(shared)}" }
 
@@ -124,10 +123,7 @@ test "a link that's refused raises a notice, and changes nothing" {
 
 test "a full list refuses a new link, and still opens one that it has" {
   tab = open_still(address_of(link.sample(0)))
-  for i in 0..49 {
-    tab.store(:local, "chameleon-made/{i}", record.write(played_copy(0, [])), is_heard: false)
-  }
-
+  fill_my_groves(tab, 49)
   open_grove(tab, 2)
   before = whole_save(tab)
   tab.visit(address_of(link.sample(5)))
@@ -220,7 +216,7 @@ test "another tab's edit ends a look at the answer" {
   load_own(tab, won)
   tab.click("Show the answer")
   wait(3s)
-  tab.store(:local, "chameleon-made/loaded", record.write(won.edited(:remove(:stem(3)))))
+  tab.store(:local, own_key(loaded), record.write(won.edited(:remove(:stem(3)))))
   wait(2s)
   expect why_not_shared(tab) == unwon and tab.is_visible("Send it out") and notices(tab) == []
 }
@@ -276,7 +272,7 @@ test "a grove that was received from such a link counts as damaged" {
     `{"name":"Odd","design":?,"added":0,"best":null,"played":[],"history":{}}`,
     unwinnable,
   )
-  tab.store(:local, "chameleon-made/odd", saved, is_heard: false)
+  tab.store(:local, own_key("odd"), saved, is_heard: false)
   tab.reload()
   expect listed(tab) == []
     and notices(tab) == [

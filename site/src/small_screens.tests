@@ -1,10 +1,11 @@
 // Whether the status line and the reasons for refusals can be read, on any screen that has room.
-import test_tabs { BoundingBox, BrowserTab, css, open_blank_tab, role, wait }
+import test_tabs { BoundingBox, BrowserTab, css, role, wait }
 import ./aiming { Tool }
 import ./entry { played_copy }
 import ./handles { Handle }
-import ./player { canopy, enter, message, open_still, pick, select }
-import ./record
+import ./player {
+  canopy, enter, fill_my_groves, message, open_device, open_still, own_key, pick, select,
+}
 import ./rules/design { Breach }
 import ./rules/moves { Move, Refusal, Shortage }
 import ./words
@@ -71,16 +72,6 @@ const screens = [
   (359, 568), (360, 568), (390, 800), (568, 568), (1280, 800),
 ]
 
-// A phone's controls are larger.
-fn open_device(has_touch: Bool) -> BrowserTab {
-  tab = open_blank_tab()
-  if has_touch { tab.add_touch_screen() }
-  tab.visit("/")
-  tab.set_frame_rate(1)
-  wait(100ms)
-  tab
-}
-
 fn check_status(tab: BrowserTab) {
   for (width, height) in screens {
     tab.resize(width, height)
@@ -144,7 +135,7 @@ test "on any screen, the status line is in the window, and clear of every button
   var bushy = played_copy(7, []).edited(:set_stock(:fork, 9))
   for move in forks(9) { bushy.make(:play(move)) }
   player.load_own(tab, bushy)
-  tab.store(:local, "chameleon-made/torn", "[")
+  tab.store(:local, own_key("torn"), "[")
   tab.visit("/#grove=torn")
   expect player.notices(tab).size == 2
   ask_about_the_bough(tab)
@@ -187,10 +178,7 @@ test "on any screen, Name and stock shows three reasons at once, and Close stays
 test "on any screen, a full list's refusal is in sight of the button at its foot" {
   set_time_limit(120s)
   tab = open_still()
-  for i in 0..50 {
-    tab.store(:local, "chameleon-made/{i}", record.write(played_copy(0, [])), is_heard: false)
-  }
-
+  fill_my_groves(tab, 50)
   tab.reload()
   for (width, height) in [(568, 320), (320, 568), (1280, 800)] {
     tab.resize(width, height)

@@ -1,16 +1,14 @@
 import random
 import test_tabs { BrowserTab, css, role }
 import ./entry { played_copy }
-import ./player { crossings, enter, load_own, open_still, pick, saved_own, select }
+import ./player {
+  crossings, enter, load_own, loaded, open_still, own_key, pick, saved_layout, saved_own, select,
+}
 import ./record
-import ./rules/design { Layout }
+import ./rules/design
 import ./rules/groves
 
 with test_tabs
-
-fn saved_layout(tab: BrowserTab) -> Layout {
-  saved_own(tab)?.design.layout else panic("it's saved")
-}
 
 test "each kind of part can be added, typed and removed" {
   set_time_limit(120s)
@@ -209,7 +207,7 @@ test "a name that's refused since another tab got there first stays too, and can
   load_own(tab, played_copy(0, []))
   for button in ["Edit", "Name and stock"] { tab.click(button) }
   newer = record.write(played_copy(0, [:place(:twig, 1, 0)]))
-  tab.store(:local, "chameleon-made/loaded", newer, is_heard: false)
+  tab.store(:local, own_key(loaded), newer, is_heard: false)
   enter(tab, "Name", "Mine")
   expect tab.value(role(:field, "Name")) == "Mine" and player.notices(tab) == [words.overtaken]
   tab.press("enter")

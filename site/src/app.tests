@@ -35,7 +35,7 @@ const keys: List<Text> = [
 test "no jumble of drags, keys and outside saves breaks the page" {
   set_time_limit(180s)
   tab = open_game()
-  load(tab, 8, spoilers.answers[8])
+  load(tab, "Wild wood", spoilers.answers[8])
   answer = tab.stored(:local, progress_key)
   grown = moves.replay(groves.all[8].start, spoilers.answers[8], groves.all[8].stock)
   places = bending.pose(grown, none).map(arc => pixel(tab, arc.end.x, arc.end.y))
@@ -70,7 +70,7 @@ const maker_keys: List<Text> = [
 ]
 
 // A part's number that's stale would panic too.
-test "nor does a jumble of them in a made grove, as it goes from the maker to play and back" {
+test "no jumble of drags, keys and outside saves breaks a made grove, in the maker or in play" {
   set_time_limit(180s)
   tab = open_game()
   tab.set_frame_rate(5)

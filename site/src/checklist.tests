@@ -49,7 +49,7 @@ fn drawn_thickness(tab: BrowserTab, x: F64, top: Int) -> Int {
 
 test "each fork thickens the bough behind it, in words and on the canvas" {
   tab = open_game()
-  open_grove(tab, 7)
+  open_grove(tab, "The long span")
   expect 6 <= drawn_thickness(tab, 75.0, 282) <= 8
   choose(tab, "fork")
   for (x, y) in [(100.0, 292.0), (141.0, 260.0), (150.0, 305.0)] { click_at(tab, x, y) }
@@ -62,7 +62,7 @@ test "each fork thickens the bough behind it, in words and on the canvas" {
 
 test "fruit opens a crossing, and more of it closes the crossing again" {
   tab = open_game()
-  open_grove(tab, 4)
+  open_grove(tab, "Ripe fruit")
   expect crossings(tab)[0].ends_with("mm short")
   click_at(tab, 312.0, 112.0)
   expect crossings(tab)[0] == "From the tamarind to the fig: one way"
@@ -72,7 +72,7 @@ test "fruit opens a crossing, and more of it closes the crossing again" {
 
 test "a perch that sags out of the sun is mended by a fork, and spoiled by leaves" {
   tab = open_game()
-  open_grove(tab, 3)
+  open_grove(tab, "Thick and thin")
   expect spots(tab)[0] == "Sun on the fig the perch sags too far"
   click_at(tab, 230.0, 129.0)
   expect spots(tab)[0] == "Sun on the fig no way there"

@@ -30,7 +30,7 @@ test "a win with a tile too many has no star" {
 
 test "a tile that has been pruned doesn't count against the star" {
   tab = open_game()
-  load(tab, 0, [:place(:twig, 0, 0), :prune(6)])
+  load(tab, "First reach", [:place(:twig, 0, 0), :prune(6)])
   win_first_grove(tab)
   expect tab.is_visible("1. First reach, thrifty")
 }
@@ -44,13 +44,13 @@ test "each grove keeps its own canopy, and Undo doesn't reach from one into anot
   expect stock(tab) == "6 0 1 0" and tab.is_disabled("Undo") and tab.is_visible("Send it out")
   tab.reload()
   expect brief(tab)[0] == "2. The way back"
-  open_grove(tab, 1)
+  open_grove(tab, "First reach")
   expect stock(tab) == "1 0 0 0"
 }
 
 test "a grove with no twigs opens with a tool that it does have" {
   tab = open_game()
-  open_grove(tab, 4)
+  open_grove(tab, "Ripe fruit")
   expect tab.texts(css(".tool[aria-pressed=true]")) == ["Fruit 3"]
 }
 
@@ -78,7 +78,7 @@ test "play goes on after a saved game with an impossible move and grove" {
 test "a saved twig is read if it's turned by 60 degrees, and not by 61" {
   (degrees, left) = each(("60", "2 0 0 0"), ("61", "3 0 0 0"))
   tab = open_game()
-  load(tab, 0, [:place(:twig, 1, 45)])
+  load(tab, "First reach", [:place(:twig, 1, 45)])
   saved = saved_text(tab, progress_key)
   tab.store(:local, progress_key, saved.replace("45", degrees))
   tab.reload()
@@ -88,13 +88,13 @@ test "a saved twig is read if it's turned by 60 degrees, and not by 61" {
 test "a bad angle in one grove's save costs no other grove its canopy or its star" {
   tab = open_game()
   win_first_grove(tab)
-  open_grove(tab, 2)
+  open_grove(tab, "The way back")
   click_at(tab, -84.0, 209.0)
   saved = saved_text(tab, progress_key)
   tab.store(:local, progress_key, saved.replace(`"twig",0,0`, `"twig",0,61`))
   tab.reload()
   expect stock(tab) == "6 0 1 0" and tab.is_visible("1. First reach, thrifty")
-  open_grove(tab, 1)
+  open_grove(tab, "First reach")
   expect stock(tab) == "1 0 0 0"
 
   // The damaged text outlasts the next save, in case someone wants to mend it.
@@ -117,13 +117,13 @@ test "once there's room, the next move saves the twig and the star, and keeps an
   expect notices(tab)[0].starts_with("Your changes couldn't be saved on this device.")
   tab.set_storage_full(false)
   other = open_game()
-  open_grove(other, 2)
+  open_grove(other, "The way back")
   click_at(other, -84.0, 209.0)
   click_at(tab, 182.0, 121.0)
   expect notices(tab) == []
   tab.reload()
   expect stock(tab) == "5 0 1 0" and tab.is_visible("1. First reach, thrifty")
-  open_grove(tab, 1)
+  open_grove(tab, "First reach")
   expect stock(tab) == "1 0 0 0"
 }
 
@@ -132,11 +132,11 @@ test "each grove's answer wins in the page, with every crossing open, and not a 
   set_time_limit(120s)
   tab = open_game()
   for number, answer in spoilers.answers {
-    load(tab, number, answer[..answer.size - 1])
+    load(tab, groves.all[number].name, answer[..answer.size - 1])
     expect tab.count(css(".brief.won")) == 0
     expect not spots(tab).all(line => line.ends_with("there and back"))
 
-    load(tab, number, answer)
+    load(tab, groves.all[number].name, answer)
     expect tab.count(css(".brief.won")) == 1
     expect spots(tab).count(line => line.ends_with("there and back"))
       == groves.all[number].spots.size
@@ -163,13 +163,13 @@ test "two tabs that take turns keep each other's moves, in one grove and in two"
   click_at(tab, 102.0, 123.0)
   wait(500ms)
   click_at(other, 182.0, 121.0)
-  open_grove(other, 2)
+  open_grove(other, "The way back")
   click_at(other, -84.0, 209.0)
   click_at(tab, -84.0, 209.0)
   wait(500ms)
   tab.reload()
   expect stock(tab) == "5 0 1 0" and tab.is_visible("1. First reach, thrifty")
-  open_grove(tab, 1)
+  open_grove(tab, "First reach")
   expect stock(tab) == "0 0 0 0"
 }
 
@@ -189,9 +189,9 @@ test "Start over can be undone after a look at another grove, or another tab's m
   click_at(tab, 102.0, 123.0)
   tab.click("Start over")
   visitor = if each(true, false) { tab } else { open_game() }
-  open_grove(visitor, 2)
+  open_grove(visitor, "The way back")
   click_at(visitor, -84.0, 209.0)
-  open_grove(tab, 1)
+  open_grove(tab, "First reach")
   expect tab.is_enabled("Undo")
   tab.click("Undo")
   expect stock(tab) == "2 0 0 0"
@@ -200,7 +200,7 @@ test "Start over can be undone after a look at another grove, or another tab's m
 test "a twig still grows, and wins, after hundreds or thousands of turns" {
   tab = open_game()
   turns = List.filled_by(each(200, 5000), i => Move.turn(6, if i % 2 == 0 { 5 } else { 0 }))
-  load(tab, 0, [Move.place(:twig, 1, 0)] + turns)
+  load(tab, "First reach", [Move.place(:twig, 1, 0)] + turns)
   click_at(tab, 182.0, 121.0)
   expect stock(tab) == "1 0 0 0" and tab.is_visible("Next grove")
   tab.reload()

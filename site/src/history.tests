@@ -20,7 +20,7 @@ test "a grove keeps its Undo and Redo, through reloads, until another tab change
   tab.set_frame_rate(1)
   var dice = random.new(1), here = 7, there = 8
   var timelines = List.filled(groves.all.size, Timeline {})
-  open_grove(tab, here + 1)
+  open_grove(tab, groves.all[here].name)
   for step in 0..100 {
     grove = if dice.below(3) == 0 { here } else { there }
     match dice.below(10) {
@@ -43,18 +43,18 @@ test "a grove keeps its Undo and Redo, through reloads, until another tab change
         timelines[here].go_to(0)
       }
       7 => {
-        replant(tab, grove, step, true)
+        replant(tab, groves.all[grove].name, step, true)
         timelines[grove] = Timeline { now: 1 }
       }
       8 => {
-        replant(tab, grove, step, false)
+        replant(tab, groves.all[grove].name, step, false)
         grow_by_keys(tab)
         timelines[here].go_to(timelines[here].now + 1)
         timelines[grove] = Timeline { now: 1 }
       }
       else => {
         (here, there) = (there, here)
-        open_grove(tab, here + 1)
+        open_grove(tab, groves.all[here].name)
       }
     }
 
@@ -69,17 +69,17 @@ test "a grove keeps its Undo and Redo, through reloads, until another tab change
 test "another tab's move in another grove neither drops a twig nor ends an outing" {
   tab = open_game()
   player.press_at(tab, 102.0, 123.0)
-  replant(tab, 8, 0, true)
+  replant(tab, "Wild wood", 0, true)
   tab.pointer_up()
   tab.click("Send it out")
-  replant(tab, 8, 1, true)
+  replant(tab, "Wild wood", 1, true)
   expect stock(tab) == "2 0 0 0" and tab.is_visible("Hurry")
 }
 
 test "Start over can be undone after a reload, and redone after the tab is closed" {
   first = open_game()
   answer = spoilers.answers[8]
-  player.load(first, 8, answer[..answer.size - 1])
+  player.load(first, "Wild wood", answer[..answer.size - 1])
   hide = bending.pose(
     moves.replay(groves.all[8].start, answer[..answer.size - 1], groves.all[8].stock),
     0,
@@ -115,10 +115,10 @@ test "a tab that has lost a grove's Undo doesn't save over the other tab's" {
   other.click("Start over")
   wait(500ms)
   expect stock(tab) == "3 0 0 0" and tab.is_disabled("Undo")
-  open_grove(tab, 2)
+  open_grove(tab, "The way back")
   grow_by_keys(tab)
   other.reload()
-  open_grove(other, 1)
+  open_grove(other, "First reach")
   other.click("Undo")
   expect stock(other) == "2 0 0 0"
 }
@@ -127,7 +127,7 @@ test "Undo doesn't take back moves that a sleeping tab hasn't shown" {
   tab = open_game()
   for _ in 0..3 { grow_by_keys(tab) }
   tab.reload()
-  replant(tab, 0, 0, false)
+  replant(tab, "First reach", 0, false)
   newer = player.saved_in(tab)
   tab.click("Undo")
   expect player.saved_in(tab) == newer and tab.is_disabled("Undo") and tab.is_disabled("Redo")

@@ -62,7 +62,7 @@ test "Enter leaves a twig alone while the pointer is holding it" {
 
 test "one Enter too many with Prune cuts nothing in another tree" {
   tab = open_game()
-  load(tab, 0, [:place(:twig, 0, 0), :place(:twig, 5, 0)])
+  load(tab, "First reach", [:place(:twig, 0, 0), :place(:twig, 5, 0)])
   for key in ["6", "right", "enter", "enter"] { tab.press_in(canopy(), key) }
   expect stock(tab) == "2 0 0 0" and message(tab) == "Ancient wood can't be cut or turned."
 }

@@ -61,7 +61,7 @@ const sleeper = [(-38.0, 188.0), (-65.0, 161.0), (-79.0, 160.0), (-135.0, 230.0)
 
 test "in The grand tour, the rings' labels keep off the sleeping chameleon" with test_tabs {
   tab = open_game()
-  player.open_grove(tab, 8)
+  player.open_grove(tab, "The grand tour")
   for (width, height) in [(320, 568), (360, 740), (390, 800), (430, 900)] {
     tab.resize(width, height)
     wait(300ms)
@@ -117,7 +117,7 @@ test "no label is covered, cut off or over a ring, after any move of any answer"
   tab = open_game()
   tab.resize(width, height)
   for number, puzzle in groves.all {
-    load(tab, number, [])
+    load(tab, puzzle.name, [])
     for count in 0..=spoilers.answers[number].size {
       var saved = Progress()
       saved.set_moves(puzzle.name, spoilers.answers[number][..count])
@@ -133,7 +133,7 @@ test "The grand tour's three gaps are labeled on a phone, and clear of a notice"
   tab = open_game()
   tab.resize(width, height)
   tab.set_storage_full(true)
-  player.open_grove(tab, 8)
+  player.open_grove(tab, "The grand tour")
   wait(300ms)
   expect player.notices(tab).size == 1
   expect check_page(tab, groves.all[7], [])[..3].map(label => label.text)
@@ -171,12 +171,12 @@ test "the smallest phone has room for 12 crossings in any grove" {
   check_layout(lay_out(puzzle, puzzle.start, findings, false, screen), puzzle, findings, screen)
 }
 
-test "so has that phone on its side" with test_tabs {
+test "the smallest phone on its side has room for 12 crossings in any grove" with test_tabs {
   set_time_limit(120s)
   tab = open_game()
   tab.resize(568, 320)
-  for number, puzzle in groves.all {
-    load(tab, number, [])
+  for puzzle in groves.all {
+    load(tab, puzzle.name, [])
 
     // With Turn, an arrow key brings up a limb's facts, which are the longest status.
     for keys in [List<Text>(), ["5", "right"]] {
@@ -291,7 +291,7 @@ test "a made grove's panels fit a phone, and its labels keep clear of them" with
   }
 }
 
-test "on that phone on its side, a made grove's labels are clear of the longest status"
+test "on the smallest phone on its side, a made grove's labels are clear of the longest status"
     with test_tabs {
   set_time_limit(180s)
   tab = open_game()

@@ -36,7 +36,7 @@ test "a copy is won by itself, and leaves alone the groves that have its name" {
   expect stock(tab) == "2 0 0 0"
   pick(tab, in_list(1, "name"))
   expect stock(tab) == "3 0 0 0" and tab.is_disabled("Undo") and target(tab) == []
-  open_grove(tab, 1)
+  open_grove(tab, "First reach")
   tab.reload()
   expect brief(tab)[0] == "1. First reach" and tab.is_visible("1. First reach, unsolved")
 }
@@ -116,7 +116,7 @@ test "a grove that's made and won while storage is full is saved by the next mov
   expect notices(tab) == ["Your changes couldn't be saved on this device. Dismiss"]
   tab.set_storage_full(false)
   pick(open_still(), "Copy Windfall")
-  open_grove(tab, 2)
+  open_grove(tab, "The way back")
   grow_by_keys(tab)
   expect notices(tab) == []
   tab.reload()

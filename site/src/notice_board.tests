@@ -30,7 +30,7 @@ test "no notice covers a button, whatever raised it and on any screen" {
   tab.set_storage_full(true)
   match each("a win", "another grove") {
     "a win" => win_first_grove(tab)
-    else => open_grove(tab, 9)
+    else => open_grove(tab, "Wild wood")
   }
 
   check_notices(tab)
@@ -58,7 +58,7 @@ test "a damaged grove is named until that's dismissed, and not again once the ga
 
   tab.reload()
   grow_by_keys(tab)
-  open_grove(tab, 3)
+  open_grove(tab, "Thick and thin")
   expect player.notices(tab) == news
   tab.reload()
   expect player.notices(tab) == [] and tab.is_visible("1. First reach, thrifty")
@@ -96,7 +96,7 @@ test "the longest notice and another fit together, clear of the buttons" {
   check_notices(tab)
 }
 
-test "nor does one cover a button of a made grove, in the maker or in play" {
+test "no notice covers a button of a made grove, in the maker or in play" {
   set_time_limit(120s)
   tab = player.open_still()
   tab.set_storage_full(true)
@@ -112,7 +112,7 @@ test "one wrong letter in a name is reported and set aside, and the rest of the 
   set_time_limit(120s)
   tab = open_game()
   win_first_grove(tab)
-  open_grove(tab, 2)
+  open_grove(tab, "The way back")
   grow_by_keys(tab)
   (sound, torn, news, first_tray, first_medal) = each(
     (
@@ -136,10 +136,10 @@ test "one wrong letter in a name is reported and set aside, and the rest of the 
   tab.reload()
   expect player.notices(tab) == ["Your save was damaged. {news} Dismiss"]
   expect stock(tab) == "5 0 1 0" and tab.is_visible("1. First reach, {first_medal}")
-  open_grove(tab, 1)
+  open_grove(tab, "First reach")
   expect stock(tab) == first_tray
 
-  open_grove(tab, 2)
+  open_grove(tab, "The way back")
   grow_by_keys(tab)
   tab.reload()
   expect player.notices(tab) == [] and stock(tab) == "4 0 1 0"

@@ -55,7 +55,7 @@ test "taking away the twig that it's standing on puts it safely at home" {
 
 test "a one-way crossing feeds it, strands it, and doesn't win the grove" {
   tab = open_game()
-  open_grove(tab, 2)
+  open_grove(tab, "The way back")
   click_at(tab, 540.0, 168.0)
   choose(tab, "leaves")
   click_at(tab, 565.0, 145.0)

@@ -1,4 +1,5 @@
-// Steps for the page's tests, which take places in the grove's own millimeters.
+// Steps for the page's tests. They take one of the nine by its name, and places in the grove's own
+// millimeters.
 import json
 import test_tabs { BrowserTab, TestColor, css, open_blank_tab, open_tab, role, wait }
 import ./camera { Clearing }
@@ -48,12 +49,20 @@ pub fn open_device(has_touch: Bool) -> BrowserTab {
   tab
 }
 
-// Reloads the page on a grove that has had these moves. Groves are numbered from 0 here.
-pub fn load(tab: BrowserTab, number: Size, moves_made: [Move]) {
+fn position_of(grove: Str) -> Size {
+  groves.all.find_where(puzzle => puzzle.name == grove) else panic("it's one of the nine")
+}
+
+pub fn open_grove(tab: BrowserTab, grove: Str) {
+  tab.click(css(".grove", text: "{position_of(grove) + 1}"))
+}
+
+// Reloads the page on a grove that has had these moves.
+pub fn load(tab: BrowserTab, grove: Str, moves_made: [Move]) {
   var saved = Progress()
-  saved.set_moves(groves.all[number].name, moves_made)
+  saved.set_moves(grove, moves_made)
   tab.store(:local, progress_key, json.encode(saved))
-  tab.store(:local, last_grove_key, "{number}")
+  tab.store(:local, last_grove_key, "{position_of(grove)}")
   tab.reload()
   wait(300ms)
 }
@@ -67,11 +76,10 @@ pub fn saved_in(tab: BrowserTab) -> Progress {
 }
 
 // Saves one twig as another tab would. Its turns make each step's list a new one.
-pub fn replant(tab: BrowserTab, grove: Size, step: Size, is_heard: Bool) {
+pub fn replant(tab: BrowserTab, grove: Str, step: Size, is_heard: Bool) {
   var saved = saved_in(tab)
-  planted = [Move.place(:twig, 1, 0)]
-    + List.filled(step + 1, Move.turn(groves.all[grove].start.limbs.size, 0))
-  saved.set_moves(groves.all[grove].name, planted)
+  twig = groves.all[position_of(grove)].start.limbs.size
+  saved.set_moves(grove, [Move.place(:twig, 1, 0)] + List.filled(step + 1, Move.turn(twig, 0)))
   tab.store(:local, progress_key, json.encode(saved), is_heard: is_heard)
   wait(100ms)
 }
@@ -188,8 +196,6 @@ pub fn win_first_grove(tab: BrowserTab) {
   click_at(tab, 182.0, 121.0)
 }
 
-// Groves are numbered from 1 here, as they are on the page.
-pub fn open_grove(tab: BrowserTab, number: Int) { tab.click(css(".grove", text: "{number}")) }
 pub fn notices(tab: BrowserTab) -> List<Text> { tab.texts(role(:alert)) }
 pub fn spots(tab: BrowserTab) -> List<Text> { tab.texts(css(".checklist li")) }
 pub fn crossings(tab: BrowserTab) -> List<Text> { tab.texts(css(".crossings li")) }

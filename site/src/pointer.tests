@@ -35,7 +35,7 @@ test "dragging the sky moves the grove, until another grove is opened" {
   tab.pointer_up()
   wait(200ms)
   expect has_chameleon(tab, -184.0, 239.0) and tab.count(css(".complaint")) == 0
-  open_grove(tab, 2)
+  open_grove(tab, "The way back")
   wait(200ms)
   expect has_chameleon(tab, -84.0, 209.0)
 }
@@ -43,7 +43,7 @@ test "dragging the sky moves the grove, until another grove is opened" {
 test "the sky can be dragged to the end of a long vine, to grow it further" {
   tab = open_game()
   vine = List.filled_by(12, i => Move.place(:twig, if i == 0 { 7 } else { 10 + i }, 0))
-  load(tab, 8, vine)
+  load(tab, "Wild wood", vine)
   grown = moves.replay(groves.all[8].start, vine, groves.all[8].stock)
   bud = bending.pose(grown, none)[22].end
   for _ in 0..4 {
@@ -58,7 +58,7 @@ test "the sky can be dragged to the end of a long vine, to grow it further" {
 
 test "with Prune, a drag from just above a twig pans, and a wobbly tap cuts" {
   tab = open_game()
-  load(tab, 0, spoilers.answers[0])
+  load(tab, "First reach", spoilers.answers[0])
   choose(tab, "prune")
   drag_from(tab, 142.0, 65.0, 200.0)
   slide = 200.0 / pixels_per_mm(tab)
@@ -70,7 +70,7 @@ test "with Prune, a drag from just above a twig pans, and a wobbly tap cuts" {
 
 test "with Fruit, a drag from the home bough pans, and a tap hangs one" {
   tab = open_game()
-  open_grove(tab, 4)
+  open_grove(tab, "Ripe fruit")
   drag_from(tab, -60.0, 211.0, 200.0)
   slide = 200.0 / pixels_per_mm(tab)
   expect stock(tab) == "0 0 1 3" and tab.is_disabled("Undo")
@@ -84,7 +84,7 @@ test "a tool that isn't aimed is used by a tap alone, and a drag pans from anywh
   tools = Tool.all.filter(tool => not tool.is_aimed)
   (tab, tool, is_finger) = (open_game(), tools[each(0..tools.size)], each(false, true))
   twig: List<Move> = [:place(:twig, 1, 0)]
-  load(tab, 8, twig)
+  load(tab, "Wild wood", twig)
   choose(tab, tool.name)
   shape = bending.pose(moves.replay(groves.all[8].start, twig, groves.all[8].stock), none)
   (young, ancient) = (shape[11].point_at(0.6), shape[1].point_at(0.5))
@@ -110,7 +110,7 @@ test "the panels fit a small screen, and leave the clearing clear" {
   (width, height) = each((360, 740), (844, 390), (768, 1024), (1024, 700))
   tab = open_game()
   tab.resize(width, height)
-  open_grove(tab, 9)
+  open_grove(tab, "Wild wood")
   clearing = tab.bounding_box(css(".clearing"))
   for box in tab.bounding_boxes(css(".panel")) {
     expect box.x >= 0.0 and box.x + box.width <= F64(width) and box.y + box.height <= F64(height)
@@ -131,7 +131,7 @@ test "every button and each line of the checklist is on the screen, won or not" 
   tab.set_frame_rate(1)
   for number, answer in spoilers.answers {
     for played in [answer[..0], answer[..]] {
-      load(tab, number, played)
+      load(tab, groves.all[number].name, played)
       for (width, height) in [(320, 568), (568, 320), (667, 331), (761, 521)] {
         tab.resize(width, height)
         for box in tab.bounding_boxes(css("button, .checklist li")) {

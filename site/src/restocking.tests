@@ -99,7 +99,7 @@ test "Wild wood is tightened to just its answer's tiles, and no other grove chan
 
   friend = open_still(player.share(tab), browser: "friend")
   expect stock(friend) == "7 6 2 0" and target(friend) == ["Target: 15"]
-  player.open_grove(tab, 9)
+  player.open_grove(tab, "Wild wood")
   expect stock(tab) == "40 30 40 12"
 }
 

@@ -27,17 +27,17 @@ test "as storage fills and empties, each move that has room saves all that nobod
   tab.set_frame_rate(1)
   var dice = random.new(2), here = 7, there = 8, rescues = 0
   var grown = List.filled(groves.all.size, 0), kept = List.filled(groves.all.size, 0)
-  open_grove(tab, here + 1)
+  open_grove(tab, groves.all[here].name)
   for step in 0..70 {
     match dice.below(8) {
       0 | 1 => {
         (here, there) = (there, here)
-        open_grove(tab, here + 1)
+        open_grove(tab, groves.all[here].name)
       }
       2 => {
         grove = if dice.below(2) == 0 { here } else { there }
         tab.set_storage_full(false)
-        replant(tab, grove, step, true)
+        replant(tab, groves.all[grove].name, step, true)
         dismiss_loss(tab, grove, grown[grove] != kept[grove])
         (grown[grove], kept[grove]) = (1, 1)
       }
@@ -45,7 +45,7 @@ test "as storage fills and empties, each move that has room saves all that nobod
         tab.set_storage_full(false)
         is_overtaken = roll == 3 and grown[there] != kept[there]
         if roll == 3 {
-          replant(tab, there, step, false)
+          replant(tab, groves.all[there].name, step, false)
           (grown[there], kept[there]) = (1, 1)
         }
 
@@ -73,14 +73,14 @@ test "if both tabs changed a grove, the saved canopy stands, and the unsaved sta
   win_first_grove(tab)
   tab.set_storage_full(false)
   is_heard = each(true, false)
-  replant(tab, 0, 0, is_heard)
-  if is_heard { open_grove(tab, 2) }
+  replant(tab, "First reach", 0, is_heard)
+  if is_heard { open_grove(tab, "The way back") }
   grow_by_keys(tab)
   expect notices(tab) == [
     "Your unsaved work was lost in “First reach”. Another tab's changes took its place. Dismiss",
   ]
   tab.reload()
-  open_grove(tab, 1)
+  open_grove(tab, "First reach")
   expect stock(tab) == "2 0 0 0" and tab.is_visible("1. First reach, thrifty")
 }
 

@@ -13,7 +13,7 @@ test "the reach is drawn 40 mm round a sunken perch, and a spot's ring 42 mm rou
 // In the fourth grove, the bough by the flies ends at (526, 226), or at (529, 238) with a fruit.
 test "fruit and leaves are drawn at the end of the limb that was chosen" {
   tab = open_game()
-  open_grove(tab, 4)
+  open_grove(tab, "Ripe fruit")
   wait(2s)
   expect color(tab, 529.0, 274.0).a < 255 and color(tab, 529.0, 220.0).a < 255
   click_at(tab, 500.0, 236.0)
@@ -42,7 +42,7 @@ test "a ghost shows where a perch sinks to, if it's by a ring or under the point
   wait(200ms)
   expect color(tab, 224.0, 328.0) == TestColor { r: 63, g: 95, b: 120, a: 255 }
 
-  open_grove(tab, 3)
+  open_grove(tab, "Thick and thin")
   wait(200ms)
   expect color(tab, 235.0, 211.0) == TestColor { r: 184, g: 92, b: 0, a: 255 }
 }
@@ -59,7 +59,7 @@ test "a ring is dashed until there's a way there and a way back" {
   wait(200ms)
   expect not is_dashed(tab, Vector(535.0, 155.0))
 
-  open_grove(tab, 2)
+  open_grove(tab, "The way back")
   click_at(tab, 540.0, 168.0)
   choose(tab, "leaves")
   click_at(tab, 565.0, 145.0)
@@ -71,7 +71,7 @@ test "a ring is dashed until there's a way there and a way back" {
 test "on a phone, no label hides the top of a ring in The grand tour" {
   tab = open_game()
   tab.resize(390, 800)
-  player.load(tab, 7, [])
+  player.load(tab, "The grand tour", [])
   for spot in groves.all[7].spots {
     expect color(tab, spot.center.x, spot.center.y - 30.0).a < 255
   }

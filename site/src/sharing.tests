@@ -124,7 +124,7 @@ test "a link that's refused raises a notice, and changes nothing" {
 test "a full list refuses a new link, and still opens one that it has" {
   tab = open_still(address_of(link.sample(0)))
   fill_my_groves(tab, 49)
-  open_grove(tab, 2)
+  open_grove(tab, "The way back")
   before = whole_save(tab)
   tab.visit(address_of(link.sample(5)))
   expect notices(tab)
@@ -142,7 +142,7 @@ test "two groves with one name are kept apart, and a link returns to its own" {
   expect stock(tab) == "4 0 0 0"
   pick(tab, in_list(1, "name"))
   win_first_grove(tab)
-  open_grove(tab, 1)
+  open_grove(tab, "First reach")
   tab.close()
 
   again = open_still(address_of(link.sample(0)))
@@ -205,7 +205,7 @@ test "the answer is shown with its trip, earns nothing, and gives back the canop
   expect stock(friend) == "0 1 1 0" and listed(friend) == ["Windfall received, unsolved"]
   friend.reload()
   expect listed(friend) == ["Windfall received, unsolved"]
-  open_grove(friend, 2)
+  open_grove(friend, "The way back")
   friend.reload()
   expect brief(friend)[0] == "2. The way back"
 }

@@ -48,7 +48,7 @@ fn check_dialog(tab: BrowserTab) {
   }
 }
 
-test "so is the reason in Name and stock, with no scrolling" {
+test "on a phone on its side, a reason in Name and stock can be read with no scrolling" {
   set_time_limit(120s)
   (width, height) = each((568, 320), (800, 390))
   tab = open_still()
@@ -128,7 +128,7 @@ fn ask_about_the_bough(tab: BrowserTab) {
 test "on any screen, the status line is in the window, and clear of every button, panel and notice" {
   set_time_limit(240s)
   tab = open_device(each(false, true))
-  player.load(tab, 7, forks(7))
+  player.load(tab, "The grand tour", forks(7))
   ask_about_the_bough(tab)
   check_status(tab)
 

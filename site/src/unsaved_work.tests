@@ -61,7 +61,7 @@ test "an unsaved canopy in one of the nine is said to be lost, just once" {
   expect tab.count(css(".brief.won")) == 1 and notices(tab) == []
 }
 
-test "so are an unsaved bough and name, by both of the grove's names, through later saves and links" {
+test "a lost bough and name are reported by both of the grove's names, through later saves and links" {
   set_time_limit(120s)
   (tab, other) = two_tabs_on_a_copy()
   without_room(tab, () => {
@@ -76,18 +76,18 @@ test "so are an unsaved bough and name, by both of the grove's names, through la
   expect notices(tab) == [lost_in("“Mine” (now “First reach”)")]
 }
 
-test "so is the work in groves that aren't open, even one that's deleted" {
+test "unsaved work is said to be lost in groves that aren't open, even one that's deleted" {
   set_time_limit(120s)
   (tab, other) = two_tabs_on_a_copy()
   without_room(tab, () => {
     win_first_grove(tab)
-    player.open_grove(tab, 9)
+    player.open_grove(tab, "Wild wood")
     player.grow_by_keys(tab)
-    player.open_grove(tab, 3)
+    player.open_grove(tab, "Thick and thin")
   })
 
   pick(other, in_list(1, "delete"))
   other.click(css(".confirm .danger"))
-  player.replant(tab, 8, 0, true)
+  player.replant(tab, "Wild wood", 0, true)
   expect notices(tab) == [lost_in("“First reach”, “Wild wood”")]
 }

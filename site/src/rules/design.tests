@@ -46,7 +46,7 @@ test "a limb's length and angle may be at their limits, and not past them" {
   }
 }
 
-test "so may the counts of limbs, rings and trees" {
+test "the counts of limbs, rings and trees may be at their limits, and not past them" {
   stub = Stem { root: :limb(0), turn: 0, length: 40 }
   expect [29, 30].map(more => breach_after(it => it.stems += List.filled(more, stub)))
     == [none, :limb_count]

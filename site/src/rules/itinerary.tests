@@ -77,7 +77,7 @@ test "the walk and its ending agree with the plain model" (position: Position) {
   check_plan(position)
 }
 
-test "they agree in 400 glades, which have every ending among them" {
+test "the plan and the slow model agree in 400 glades, which have every ending among them" {
   seen = List.filled_by(400, seed => check_plan(:made_up(u64(seed))))
   expect seen.count(it => it == :content) >= 5 and seen.count(it => it == :hungry) >= 5
   expect seen.count(it => it is :blocked(_)) >= 5 and seen.count(it => it is :stranded(_)) >= 5

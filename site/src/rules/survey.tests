@@ -99,11 +99,11 @@ test "the crossings that are shown agree with the plain model" (position: Positi
   check_crossings(position)
 }
 
-test "they agree for each grove's answer" {
+test "the survey and the slow model agree for each grove's answer" {
   check_crossings(:real(Attempt { number: u8(each(0..9)), changes: [] }))
 }
 
-test "they agree in 200 glades, which have every kind of passage among them" {
+test "the survey and the slow model agree in 200 glades, which have every kind of passage among them" {
   seen = List.filled_by(200, seed => check_crossings(:made_up(u64(seed))))
   expect Passage.all.all(wanted => seen.count(found => found.has(wanted)) >= 5)
 }

@@ -83,7 +83,7 @@ test "the checklist and the win agree with the plain model" (position: Position)
   check_statuses(position)
 }
 
-test "they agree in 200 glades, which have every status among them" {
+test "the statuses and the slow model agree in 200 glades, which have every status among them" {
   seen = List.filled_by(200, seed => check_statuses(:made_up(u64(seed))))
   expect Status.all.all(wanted => seen.count(found => found.has(wanted)) >= 5)
 }

@@ -4,6 +4,7 @@ import ./player {
   press_at, progress_key, saved_text, spots, stock, win_first_grove,
 }
 import ./rules/spoilers
+import ./screens
 
 with test_tabs
 
@@ -111,7 +112,7 @@ test "a grove can be won in a browser that won't save" {
 
 test "once there's room, the next move saves the twig and the star, and keeps another tab's work" {
   tab = open_game()
-  tab.resize(390, 800)
+  screens.resize(tab, screens.phone)
   tab.set_storage_full(true)
   click_at(tab, 102.0, 123.0)
   expect notices(tab)[0].starts_with("Your changes couldn't be saved on this device.")

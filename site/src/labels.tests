@@ -13,6 +13,7 @@ import ./rules/moves { Move }
 import ./rules/samples
 import ./rules/spoilers
 import ./rules/steps { Gap }
+import ./screens
 
 test "no grove starts with a label over another label, or over a perch" {
   puzzle = groves.all[each(0..groves.all.size)]
@@ -62,8 +63,8 @@ const sleeper = [(-38.0, 188.0), (-65.0, 161.0), (-79.0, 160.0), (-135.0, 230.0)
 test "in The grand tour, the rings' labels keep off the sleeping chameleon" with test_tabs {
   tab = open_game()
   player.open_grove(tab, "The grand tour")
-  for (width, height) in [(320, 568), (360, 740), (390, 800), (430, 900)] {
-    tab.resize(width, height)
+  for size in screens.upright_phones {
+    screens.resize(tab, size)
     wait(300ms)
     lens = screen_of(tab, groves.all[7]).lens
     rings = check_page(tab, groves.all[7], []).filter(label => label.topic is :ring(_))
@@ -113,9 +114,8 @@ fn check_page(tab: BrowserTab, puzzle: Grove, played: [Move]) -> ignorable List<
 
 test "no label is covered, cut off or over a ring, after any move of any answer" with test_tabs {
   set_time_limit(300s)
-  (width, height) = each((320, 568), (390, 800), (1280, 800))
   tab = open_game()
-  tab.resize(width, height)
+  screens.resize(tab, each(screens.smallest, screens.phone, screens.desktop))
   for number, puzzle in groves.all {
     load(tab, puzzle.name, [])
     for count in 0..=spoilers.answers[number].size {
@@ -129,9 +129,8 @@ test "no label is covered, cut off or over a ring, after any move of any answer"
 }
 
 test "The grand tour's three gaps are labeled on a phone, and clear of a notice" with test_tabs {
-  (width, height) = each((320, 568), (390, 800), (568, 320))
   tab = open_game()
-  tab.resize(width, height)
+  screens.resize(tab, each(screens.smallest, screens.phone, screens.smallest_on_its_side))
   tab.set_storage_full(true)
   player.open_grove(tab, "The grand tour")
   wait(300ms)
@@ -174,7 +173,7 @@ test "the smallest phone has room for 12 crossings in any grove" {
 test "the smallest phone on its side has room for 12 crossings in any grove" with test_tabs {
   set_time_limit(120s)
   tab = open_game()
-  tab.resize(568, 320)
+  screens.resize(tab, screens.smallest_on_its_side)
   for puzzle in groves.all {
     load(tab, puzzle.name, [])
 
@@ -266,27 +265,25 @@ test "on the smallest phone, a made grove's labels are as clear as the nine's" {
   check_layout(lay_out(puzzle, puzzle.start, findings, false, screen), puzzle, findings, screen)
 }
 
-test "a made grove's panels fit a phone, and its labels keep clear of them" with test_tabs {
-  set_time_limit(180s)
+// It has the longest name and hint, and the longest lines in its checklist.
+pub fn wordiest_design() -> Design {
   var made = Design { ..random_design(2), name: "🦎".repeat(30), hint: "語".repeat(120) }
   for edit ring in made.layout.rings { (ring.treat, ring.tree) = (:flies, 3) }
-  tab = open_device(has_touch: true)
+  made
+}
+
+test "the wordiest made grove's labels keep clear of its panels" with test_tabs {
+  set_time_limit(180s)
+  (tab, made) = (open_device(has_touch: true), wordiest_design())
   tab.set_frame_rate(5)
   player.load_own(tab, Entry.made(made, 0))
   for mode in ["Edit", "Play"] {
     tab.click(mode)
-    for (width, height) in [(320, 568), (390, 800), (568, 320), (761, 521), (1280, 800)] {
-      tab.resize(width, height)
+    for size in screens.each_layout {
+      screens.resize(tab, size)
       if mode == "Edit" { player.select(tab, "Part", "Ring 1, flame tree") }
       wait(500ms)
       check_page(tab, made.grove(0), [])
-      window = area_of(tab.bounding_box(canopy()))
-      boxes = tab.bounding_boxes(css(".panel, .message, .clearing button"))
-      for i, box in boxes {
-        expect area_of(box).is_within(window) and not boxes[..i].any(other => other.overlaps(box))
-      }
-
-      expect not tab.overflows_horizontally(css(".panel"))
     }
   }
 }
@@ -295,7 +292,7 @@ test "on the smallest phone on its side, a made grove's labels are clear of the 
     with test_tabs {
   set_time_limit(180s)
   tab = open_game()
-  tab.resize(568, 320)
+  screens.resize(tab, screens.smallest_on_its_side)
   player.load_own(
     tab,
     Entry.made(Design { ..design.copy_of(groves.all[8]), hint: "語".repeat(120) }, 0),

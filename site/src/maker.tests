@@ -5,6 +5,7 @@ import ./player {
 }
 import ./rules/design { Stem }
 import ./rules/groves
+import ./screens
 
 with test_tabs
 
@@ -17,7 +18,7 @@ test "a mouse or a finger drags a limb's end, a bough, a ring and a trunk, each 
   set_time_limit(120s)
   is_finger = each(false, true)
   tab = open_still()
-  if is_finger { tab.resize(320, 568) }
+  if is_finger { screens.resize(tab, screens.smallest) }
   pick(tab, "Copy First reach")
   drag_by(tab, is_finger, Vector(102.0, 123.0), Vector(60.0, 8.0))
   expect is_near(saved_layout(tab).stems[1].length, 150)
@@ -143,7 +144,7 @@ test "a whole grove is made and won by the keys alone, and by touch on the small
   set_time_limit(240s)
   means = each(Means.keys, Means.touch)
   tab = open_device(has_touch: means == :touch)
-  tab.resize(320, 568)
+  screens.resize(tab, screens.smallest)
   for button in ["My groves", "New grove", "Name and stock"] { means.push(tab, button) }
   means.fill(tab, [("Twigs in stock", "2"), ("Leaves in stock", "0")])
   means.push(tab, "Close")

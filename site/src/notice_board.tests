@@ -1,49 +1,9 @@
-import json
-import test_tabs { BrowserTab, css, role }
+import test_tabs { css, role }
 import ./player {
-  grow_by_keys, open_game, open_grove, progress_key, saved_text, stock, win_first_grove,
+  grow_by_keys, open_game, open_grove, open_on, progress_key, saved_text, stock, win_first_grove,
 }
-import ./rules/groves
 
 with test_tabs
-
-const screens = [
-  (320, 568), (390, 800), (568, 320), (844, 390), (761, 521), (1024, 700), (1280, 800),
-]
-
-fn check_notices(tab: BrowserTab) {
-  for (width, height) in screens {
-    tab.resize(width, height)
-    others = tab.bounding_boxes(css("button:not([role=alert] button)"))
-    for notice in tab.bounding_boxes(role(:alert)) {
-      expect notice.x >= 0.0 and notice.x + notice.width <= F64(width)
-      expect notice.y >= 0.0 and notice.y + notice.height <= F64(height)
-      expect not others.any(button => button.overlaps(notice))
-    }
-  }
-}
-
-test "no notice covers a button, whatever raised it and on any screen" {
-  set_time_limit(120s)
-  tab = open_game()
-  tab.set_frame_rate(1)
-  tab.set_storage_full(true)
-  match each("a win", "another grove") {
-    "a win" => win_first_grove(tab)
-    else => open_grove(tab, "Wild wood")
-  }
-
-  check_notices(tab)
-  tab.click("Dismiss")
-  expect player.notices(tab) == []
-}
-
-fn open_on(saved: Str) -> BrowserTab {
-  tab = open_game()
-  tab.store(:local, progress_key, saved, is_heard: false)
-  tab.reload()
-  tab
-}
 
 const bent_twig = `{"played":{"The way back":[{"place":["twig",4,61]},{"place":["twig",7,0]}]},"fewest_tiles":{"First reach":3}}`
 
@@ -83,29 +43,6 @@ test "a first visit has no notice, but is told of damage that comes while it's o
   tab.store(:local, progress_key, bent_twig, is_heard: each(true, false))
   grow_by_keys(tab)
   expect tab.has_text(role(:alert), "The way back")
-}
-
-test "the longest notice and another fit together, clear of the buttons" {
-  set_time_limit(120s)
-  records = Map.of(groves.all, puzzle => (puzzle.name, "torn"))
-  tab = open_on(json.fill(`{"fewest_tiles": ?}`, records))
-  tab.set_frame_rate(1)
-  tab.set_storage_full(true)
-  grow_by_keys(tab)
-  expect player.notices(tab).size == 2
-  check_notices(tab)
-}
-
-test "no notice covers a button of a made grove, in the maker or in play" {
-  set_time_limit(120s)
-  tab = player.open_still()
-  tab.set_storage_full(true)
-  player.pick(tab, "Copy The grand tour")
-  tab.visit("/#grove=torn")
-  expect player.notices(tab).size == 2
-  check_notices(tab)
-  tab.click("Play")
-  check_notices(tab)
 }
 
 test "one wrong letter in a name is reported and set aside, and the rest of the save is kept" {

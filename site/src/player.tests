@@ -39,6 +39,14 @@ pub fn open_still(address: Str = "/", browser: Str = "tab") -> BrowserTab {
   tab
 }
 
+// Opens the page on this text as the save of the nine.
+pub fn open_on(saved: Str) -> BrowserTab {
+  tab = open_game()
+  tab.store(:local, progress_key, saved, is_heard: false)
+  tab.reload()
+  tab
+}
+
 // A phone's controls are larger than a desktop's.
 pub fn open_device(has_touch: Bool) -> BrowserTab {
   tab = open_blank_tab()

@@ -105,40 +105,3 @@ test "a tool that isn't aimed is used by a tap alone, and a drag pans from anywh
   stroke(tab, is_finger, pixel(tab, young.x, young.y), [tremor])
   expect stock(tab) != untouched
 }
-
-test "the panels fit a small screen, and leave the clearing clear" {
-  (width, height) = each((360, 740), (844, 390), (768, 1024), (1024, 700))
-  tab = open_game()
-  tab.resize(width, height)
-  open_grove(tab, "Wild wood")
-  clearing = tab.bounding_box(css(".clearing"))
-  for box in tab.bounding_boxes(css(".panel")) {
-    expect box.x >= 0.0 and box.x + box.width <= F64(width) and box.y + box.height <= F64(height)
-    expect not box.overlaps(clearing)
-  }
-}
-
-test "the help button is on the screen of a phone that's 320 pixels wide" {
-  tab = open_game()
-  tab.resize(320, 568)
-  button = tab.bounding_box("How to play")
-  expect button.x + button.width <= 320.0
-}
-
-test "every button and each line of the checklist is on the screen, won or not" {
-  set_time_limit(120s)
-  tab = open_game()
-  tab.set_frame_rate(1)
-  for number, answer in spoilers.answers {
-    for played in [answer[..0], answer[..]] {
-      load(tab, groves.all[number].name, played)
-      for (width, height) in [(320, 568), (568, 320), (667, 331), (761, 521)] {
-        tab.resize(width, height)
-        for box in tab.bounding_boxes(css("button, .checklist li")) {
-          expect box.x >= 0.0 and box.x + box.width <= F64(width)
-          expect box.y >= 0.0 and box.y + box.height <= F64(height)
-        }
-      }
-    }
-  }
-}

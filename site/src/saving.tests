@@ -83,12 +83,3 @@ test "if both tabs changed a grove, the saved canopy stands, and the unsaved sta
   open_grove(tab, "First reach")
   expect stock(tab) == "2 0 0 0" and tab.is_visible("1. First reach, thrifty")
 }
-
-test "on a phone, the notice about saving leaves the tools and Send it out clear" {
-  tab = open_game()
-  tab.resize(390, 800)
-  tab.set_storage_full(true)
-  player.click_at(tab, 102.0, 123.0)
-  notice = tab.bounding_box(role(:alert))
-  expect not tab.bounding_boxes(css(".tray button")).any(button => button.overlaps(notice))
-}

@@ -1,6 +1,7 @@
 import test_tabs { BrowserTab, TestColor, wait }
 import ./player { choose, click_at, color, open_game, open_grove, point, win_first_grove }
 import ./rules/groves
+import ./screens
 
 with test_tabs
 
@@ -70,7 +71,7 @@ test "a ring is dashed until there's a way there and a way back" {
 
 test "on a phone, no label hides the top of a ring in The grand tour" {
   tab = open_game()
-  tab.resize(390, 800)
+  screens.resize(tab, screens.phone)
   player.load(tab, "The grand tour", [])
   for spot in groves.all[7].spots {
     expect color(tab, spot.center.x, spot.center.y - 30.0).a < 255

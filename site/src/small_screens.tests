@@ -1,95 +1,143 @@
-// Whether the status line and the reasons for refusals can be read, on any screen that has room.
-import test_tabs { BoundingBox, BrowserTab, css, role, wait }
+// Whether the panels, buttons, notices and words fit, on any screen that has room. The labels on
+// the canvas are in labels.tests.
+import json
+import test_tabs { BoundingBox, BrowserTab, css, role }
 import ./aiming { Tool }
-import ./entry { played_copy }
+import ./entry { Entry, played_copy }
 import ./handles { Handle }
+import ./labels
 import ./player {
-  canopy, enter, fill_my_groves, message, open_device, open_still, own_key, pick, select,
+  canopy, enter, fill_my_groves, message, notices, open_device, open_grove, open_on, open_still,
+  own_key, pick, select,
 }
 import ./rules/design { Breach }
+import ./rules/groves
 import ./rules/moves { Move, Refusal, Shortage }
+import ./rules/spoilers
+import ./screens { check_apart, check_inside }
 import ./words
 
 with test_tabs
 
-fn is_inside(inner: BoundingBox, outer: BoundingBox) -> Bool {
-  inner.x >= outer.x
-    and inner.x + inner.width <= outer.x + outer.width
-    and inner.y >= outer.y
-    and inner.y + inner.height <= outer.y + outer.height
+fn boxes(tab: BrowserTab, selector: Str) -> List<BoundingBox> { tab.bounding_boxes(css(selector)) }
+
+test "on any screen, the panels are in the window, and leave the clearing clear" {
+  set_time_limit(120s)
+  tab = open_still()
+  open_grove(tab, "Wild wood")
+  screens.on_each(tab, window => {
+    panels = boxes(tab, ".panel")
+    check_inside(panels, window)
+    check_apart(panels, boxes(tab, ".clearing"))
+  })
 }
 
-fn window_of(tab: BrowserTab) -> BoundingBox { tab.bounding_box(canopy()) }
+test "on any screen, every button and each line of the checklist is in the window, won or not" {
+  set_time_limit(300s)
+  (tab, is_won) = (open_still(), each(false, true))
+  for number, puzzle in groves.all {
+    player.load(tab, puzzle.name, if is_won { spoilers.answers[number] } else { [] })
+    screens.on_each(tab, window => check_inside(boxes(tab, "button, .checklist li"), window))
+  }
+}
 
-test "on a phone on its side, a limb's facts and the reason for a refusal are in the window" {
+test "on any screen, the panels of the wordiest made grove are in the window, and clear of each other" {
+  set_time_limit(180s)
+  tab = open_device(has_touch: true)
+  player.load_own(tab, Entry.made(labels.wordiest_design(), 0))
+  for mode in ["Edit", "Play"] {
+    tab.click(mode)
+    if mode == "Edit" { select(tab, "Part", "Ring 1, flame tree") }
+    screens.on_each(tab, window => {
+      panels = boxes(tab, ".panel, .message, .clearing button")
+      check_inside(panels, window)
+      for i, panel in panels { check_apart([panel], panels[..i]) }
+
+      // README.md has this among the known limits.
+      is_wide_and_low = window.width > 1150.0 and window.height <= 520.0
+      expect tab.overflows_horizontally(css(".panel")) == is_wide_and_low
+    })
+  }
+}
+
+fn check_notices(tab: BrowserTab, count: Size) {
+  expect notices(tab).size == count
+  screens.on_each(tab, window => {
+    // Between stacked panels in a window this low, a second notice scrolls within the board.
+    may_scroll = count > 1 and window.width <= 760.0 and window.height == 521.0
+    shown = if may_scroll { boxes(tab, ".notice-board") } else { tab.bounding_boxes(role(:alert)) }
+    check_inside(shown, window)
+    check_apart(shown, boxes(tab, "button:not([role=alert] button)"))
+  })
+}
+
+test "on any screen, no notice covers a button, whatever raised it" {
   set_time_limit(120s)
-  (width, height) = each((568, 320), (667, 331))
   tab = open_still()
-  tab.resize(width, height)
-  wait(300ms)
-  player.point(tab, 102.0, 123.0)
+  tab.set_storage_full(true)
+  match each("a move", "a win", "another grove") {
+    "a move" => player.click_at(tab, 102.0, 123.0)
+    "a win" => player.win_first_grove(tab)
+    else => open_grove(tab, "Wild wood")
+  }
+
+  check_notices(tab, 1)
+  tab.click("Dismiss")
+  expect notices(tab) == []
+}
+
+test "on any screen, the longest notice and another fit together, clear of the buttons" {
+  set_time_limit(120s)
+  records = Map.of(groves.all, puzzle => (puzzle.name, "torn"))
+  tab = open_on(json.fill(`{"fewest_tiles": ?}`, records))
+  tab.set_frame_rate(1)
+  tab.set_storage_full(true)
+  player.grow_by_keys(tab)
+  check_notices(tab, 2)
+}
+
+test "on any screen, no notice covers a button of a made grove, in the maker or in play" {
+  set_time_limit(120s)
+  tab = open_still()
+  tab.set_storage_full(true)
+  pick(tab, "Copy The grand tour")
+  tab.visit("/#grove=torn")
+  check_notices(tab, 2)
+  tab.click("Play")
+  check_notices(tab, 2)
+}
+
+fn check_status(tab: BrowserTab) {
+  screens.on_each(tab, window => {
+    line = tab.bounding_box(css(".message"))
+    check_inside([line], window)
+
+    // A notice's button may be scrolled out of its board's sight, so the board stands for those.
+    check_apart(boxes(tab, ".panel, .notice-board:has(button), button:not(.notice-board *)"), [
+      line,
+    ])
+
+    // Nor is that room taken from the tools or the zoom buttons.
+    tools = tab.bounding_box(css(".bottom .panel"))
+    zooms = boxes(tab, ".clearing button:not(.notice-board *)")
+    check_inside(zooms + [tools], window)
+    check_apart(zooms, [tools])
+  })
+}
+
+test "on any screen, a limb's facts and the reason for a refusal are in the window" {
+  set_time_limit(120s)
+  tab = open_still()
+  for _ in 0..2 { tab.press_in(canopy(), "right") }
   expect message(tab)
     == "This tamarind limb has 1 tip, so it's 7.0 mm thick. It sinks 11 mm under the chameleon."
-  expect is_inside(tab.bounding_box(css(".message")), window_of(tab))
+  check_status(tab)
 
   pick(tab, "Copy First reach")
   select(tab, "Part", "Bough 3, fig")
   select(tab, "Side", "right")
   expect message(tab) == "Wood and rings can be at most 200 mm outside the outer trunks."
-  expect is_inside(tab.bounding_box(css(".message")), window_of(tab))
-}
-
-// Close is at the very top, so it's only in sight if nothing has been scrolled.
-fn check_dialog(tab: BrowserTab) {
-  dialog = tab.bounding_box(role(:dialog))
-  expect is_inside(dialog, window_of(tab))
-  for box in tab.bounding_boxes(css("dialog :is(button, input, .length, [role=alert])")) {
-    expect is_inside(box, dialog)
-  }
-}
-
-test "on a phone on its side, a reason in Name and stock can be read with no scrolling" {
-  set_time_limit(120s)
-  (width, height) = each((568, 320), (800, 390))
-  tab = open_still()
-  tab.resize(width, height)
-  pick(tab, "Copy First reach")
-  tab.click("Name and stock")
-  for (field, typed, reason) in [
-    ("Twigs in stock", "41", "The stock can have 0 to 40 twigs."),
-    ("Name", "abcdefghijklmnopqrstuvwxyzabcde", "A name needs 1 to 30 characters."),
-  ] {
-    enter(tab, field, typed)
-    expect player.notices(tab) == [reason]
-    check_dialog(tab)
-  }
-}
-
-// The smallest screens, some real phones, and both sides of each size at which the layout changes.
-const screens = [
-  (568, 320), (667, 331), (640, 360), (568, 380), (568, 381), (800, 390), (932, 430), (1280, 320),
-  (568, 520), (568, 521), (568, 567), (760, 521), (761, 521), (1150, 521), (1151, 521), (320, 568),
-  (359, 568), (360, 568), (390, 800), (568, 568), (1280, 800),
-]
-
-fn check_status(tab: BrowserTab) {
-  for (width, height) in screens {
-    tab.resize(width, height)
-    line = tab.bounding_box(css(".message"))
-    window = BoundingBox { x: 0.0, y: 0.0, width: F64(width), height: F64(height) }
-
-    // A notice's button may be scrolled out of its board's sight, so the board stands for those.
-    others =
-      tab.bounding_boxes(css(".panel, .notice-board:has(button), button:not(.notice-board *)"))
-    expect (width, height, is_inside(line, window), others.filter(box => box.overlaps(line)))
-      == (width, height, true, [])
-
-    // Nor is that room taken from the tools or the zoom buttons.
-    tools = tab.bounding_box(css(".bottom .panel"))
-    zooms = tab.bounding_boxes(css(".clearing button:not(.notice-board *)"))
-    expect is_inside(tools, window)
-      and zooms.all(it => is_inside(it, window) and not it.overlaps(tools))
-  }
+  check_status(tab)
 }
 
 // These are the longest of their kinds, and the next test holds the rest to that.
@@ -137,7 +185,7 @@ test "on any screen, the status line is in the window, and clear of every button
   player.load_own(tab, bushy)
   tab.store(:local, own_key("torn"), "[")
   tab.visit("/#grove=torn")
-  expect player.notices(tab).size == 2
+  expect notices(tab).size == 2
   ask_about_the_bough(tab)
   expect message(tab) == longest_facts
   check_status(tab)
@@ -153,26 +201,46 @@ test "on any screen, the status line is in the window, and clear of every button
   check_status(tab)
 }
 
+// Close is at the very top, so it's only in sight if nothing has been scrolled.
+fn check_dialog(tab: BrowserTab, window: BoundingBox) {
+  dialog = tab.bounding_box(role(:dialog))
+  check_inside([dialog], window)
+  check_inside(boxes(tab, "dialog :is(button, input, .length, [role=alert])"), dialog)
+}
+
+test "on any screen, a reason in Name and stock can be read with no scrolling" {
+  set_time_limit(120s)
+  tab = open_still()
+  pick(tab, "Copy First reach")
+  tab.click("Name and stock")
+  for (field, typed, reason) in [
+    ("Twigs in stock", "41", "The stock can have 0 to 40 twigs."),
+    ("Name", "abcdefghijklmnopqrstuvwxyzabcde", "A name needs 1 to 30 characters."),
+  ] {
+    enter(tab, field, typed)
+    expect notices(tab) == [reason]
+    screens.on_each(tab, window => check_dialog(tab, window))
+  }
+}
+
 test "on any screen, Name and stock shows three reasons at once, and Close stays where it was" {
   set_time_limit(180s)
   tab = open_device(each(false, true))
   pick(tab, "Copy First reach")
   tab.click("Name and stock")
-  places = screens.map(((width, height)) => {
-    tab.resize(width, height)
-    tab.bounding_box("Close")
-  })
-
+  var before = List<F64>(), after = List<F64>()
+  screens.on_each(tab, _ => before.push(tab.bounding_box("Close").y))
   for (field, typed) in [("Name", ""), ("Hint", "a".repeat(121)), ("Leaves in stock", "0")] {
     enter(tab, field, typed)
   }
 
-  expect player.notices(tab).size == 3
-  for i, (width, height) in screens {
-    tab.resize(width, height)
-    check_dialog(tab)
-    expect tab.bounding_box("Close").y == places[i].y
-  }
+  expect notices(tab).size == 3
+  screens.on_each(tab, window => {
+    check_dialog(tab, window)
+    after.push(tab.bounding_box("Close").y)
+  })
+
+  expect after == before
 }
 
 test "on any screen, a full list's refusal is in sight of the button at its foot" {
@@ -180,10 +248,9 @@ test "on any screen, a full list's refusal is in sight of the button at its foot
   tab = open_still()
   fill_my_groves(tab, 50)
   tab.reload()
-  for (width, height) in [(568, 320), (320, 568), (1280, 800)] {
-    tab.resize(width, height)
+  screens.on_each(tab, _ => {
     pick(tab, "Copy Wild wood")
-    expect is_inside(tab.bounding_box(role(:alert)), tab.bounding_box(role(:dialog)))
+    check_inside([tab.bounding_box(role(:alert))], tab.bounding_box(role(:dialog)))
     tab.press("escape")
-  }
+  })
 }

@@ -207,3 +207,10 @@ test "a twig still grows, and wins, after hundreds or thousands of turns" {
   tab.reload()
   expect stock(tab) == "1 0 0 0" and tab.is_visible("Next grove")
 }
+
+test "a won grove offers the next one, unless it's the last" {
+  (chosen, has_next) = each((7, true), (8, false))
+  tab = player.open_still()
+  load(tab, groves.all[chosen].name, spoilers.answers[chosen])
+  expect tab.count(css(".brief.won")) == 1 and tab.is_visible("Next grove") == has_next
+}

@@ -1,25 +1,14 @@
-import test_tabs { BrowserTab, css, wait }
+import test_tabs { css, wait }
 import ./entry { played_copy }
 import ./player {
-  brief, fill_my_groves, grow_by_keys, in_list, listed, load_own, loaded, notices, open_grove,
-  open_still, own_key, own_keys, pick, progress_key, saved_text, set_aside_key, stock, target,
-  win_first_grove,
+  brief, delete_row, fill_my_groves, grow_by_keys, in_list, listed, load_own, loaded, notices,
+  open_grove, open_still, own_key, own_keys, pick, play_copy, progress_key, saved_text,
+  set_aside_key, stock, target, win_first_grove,
 }
 import ./record
 import ./rules/spoilers
 
 with test_tabs
-
-fn play_copy(tab: BrowserTab) {
-  pick(tab, "Copy First reach")
-  tab.click("Play")
-}
-
-fn delete_row(tab: BrowserTab, row: Int) {
-  pick(tab, in_list(row, "delete"))
-  tab.click(css(".confirm .danger"))
-  tab.click("Close")
-}
 
 test "a copy is won by itself, and leaves alone the groves that have its name" {
   tab = open_still()
@@ -183,4 +172,33 @@ test "a wrong letter in a made grove's own save is reported and set aside, and c
   tab.click("Start over")
   tab.reload()
   expect notices(tab) == [] and tab.stored(:local, set_aside_key(loaded)) == torn
+}
+
+test "another tab's new name for a grove doesn't drop the twig that's in hand, or end its Undo" {
+  set_time_limit(120s)
+  tab = open_still()
+  play_copy(tab)
+  player.click_at(tab, 102.0, 123.0)
+  other = open_still()
+  other.click("Edit")
+  player.press_at(tab, 182.0, 121.0)
+  player.enter_detail(other, "Name", "Mine")
+  tab.pointer_up()
+  expect brief(tab)[0] == "Mine" and tab.count(css(".brief.won")) == 1
+  expect target(tab) == ["★ Target: 3"] and notices(tab) == []
+  for _ in 0..2 { tab.click("Undo") }
+  expect stock(tab) == "3 0 0 0"
+}
+
+test "deleting another grove leaves the maker open, and deleting its own goes back to the nine" {
+  set_time_limit(120s)
+  tab = open_still()
+  open_grove(tab, "Windfall")
+  for button in ["Copy First reach", "New grove"] { pick(tab, button) }
+  delete_row(tab, 1)
+  expect brief(tab)[0] == "My grove" and tab.is_visible("Name and stock")
+  delete_row(tab, 1)
+  expect brief(tab)[0] == "6. Windfall" and notices(tab) == []
+  tab.reload()
+  expect brief(tab)[0] == "6. Windfall" and notices(tab) == []
 }

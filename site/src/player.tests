@@ -235,6 +235,18 @@ pub fn pick(tab: BrowserTab, button: Str) {
 // A button in a row of My groves, which are numbered from 1.
 pub fn in_list(row: Int, button: Str) -> Text { css(".shelf li:nth-child({row}) .{button}") }
 
+// Makes a copy of First reach, and goes from the maker to play.
+pub fn play_copy(tab: BrowserTab) {
+  pick(tab, "Copy First reach")
+  tab.click("Play")
+}
+
+pub fn delete_row(tab: BrowserTab, row: Int) {
+  pick(tab, in_list(row, "delete"))
+  tab.click(css(".confirm .danger"))
+  tab.click("Close")
+}
+
 pub fn enter(tab: BrowserTab, field: Str, typed: Str) {
   tab.type(role(:field, field), typed)
   tab.press("enter")

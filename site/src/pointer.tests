@@ -8,6 +8,7 @@ import ./rules/bending
 import ./rules/groves
 import ./rules/moves { Move }
 import ./rules/spoilers
+import ./screens
 
 with test_tabs
 
@@ -104,4 +105,19 @@ test "a tool that isn't aimed is used by a tap alone, and a drag pans from anywh
   tremor = if is_finger { Vector(6.0, -5.0) } else { Vector(2.0, -2.0) }
   stroke(tab, is_finger, pixel(tab, young.x, young.y), [tremor])
   expect stock(tab) != untouched
+}
+
+test "Zoom in stops after two presses, and Show all brings back the first view" {
+  tab = open_game()
+  screens.resize(tab, screens.desktop)
+  for _ in 0..2 {
+    expect tab.is_enabled("Zoom in")
+    tab.click("Zoom in")
+  }
+
+  wait(200ms)
+  expect tab.is_disabled("Zoom in") and not has_chameleon(tab, -84.0, 209.0)
+  tab.click("Show all")
+  wait(200ms)
+  expect tab.is_enabled("Zoom in") and has_chameleon(tab, -84.0, 209.0)
 }

@@ -3,7 +3,7 @@ import test_tabs { BrowserTab, becomes_true, role }
 import ./entry { detour, played_copy }
 import ./player {
   brief, click_at, crossings, enter, enter_detail, listed, load_own, loaded, notices, open_still,
-  own_key, pick, saved_own, select, stock, target, unwon, why_not_shared, win_first_grove,
+  own_key, play_copy, saved_own, select, stock, target, unwon, why_not_shared, win_first_grove,
 }
 import ./rules/answers { grown_by }
 import ./rules/canopy { Canopy }
@@ -36,8 +36,7 @@ fn saved_canopy(tab: BrowserTab) -> Canopy {
 test "a won grove is tightened, and shared again beside its earlier link" {
   set_time_limit(180s)
   tab = open_still()
-  pick(tab, "Copy First reach")
-  tab.click("Play")
+  play_copy(tab)
   win_first_grove(tab)
   first_link = player.share(tab)
   tab.click("Edit")

@@ -1,7 +1,8 @@
 import random
 import test_tabs { BrowserTab, css, role }
 import ./player {
-  grow_by_keys, notices, open_game, open_grove, replant, saved_in, stock, win_first_grove,
+  click_at, grow_by_keys, notices, open_game, open_grove, open_still, pick, progress_key, replant,
+  saved_in, saved_text, stock, win_first_grove,
 }
 import ./rules/groves
 
@@ -82,4 +83,34 @@ test "if both tabs changed a grove, the saved canopy stands, and the unsaved sta
   tab.reload()
   open_grove(tab, "First reach")
   expect stock(tab) == "2 0 0 0" and tab.is_visible("1. First reach, thrifty")
+}
+
+test "damage to one of the nine and to one of My groves is told in one notice, and mended by a move" {
+  set_time_limit(120s)
+  tab = open_still()
+  open_grove(tab, "The way back")
+  click_at(tab, -84.0, 209.0)
+  pick(tab, "Copy First reach")
+  player.enter_detail(tab, "Name", "Mine")
+  tab.click("Play")
+  win_first_grove(tab)
+
+  // The answer has the same two twigs, so this takes in what comes after the played ones.
+  for (key, straight, crooked) in [
+    (progress_key, `"twig",0,0`, `"twig",0,2`),
+    (player.own_keys(tab)[0], `6,0]}],"history"`, `6,2]}],"history"`),
+  ] {
+    tab.store(:local, key, saved_text(tab, key).replace(straight, crooked), is_heard: false)
+  }
+
+  tab.reload()
+  expect notices(tab)
+    == ["Your save was damaged. A move or a record was lost in: The way back, Mine. Dismiss"]
+  expect stock(tab) == "2 0 0 0" and player.crossings(tab)[0].ends_with(": 47 mm short")
+  expect player.target(tab) == ["★ Target: 3"] and tab.is_disabled("Undo")
+  open_grove(tab, "The way back")
+  expect stock(tab) == "6 0 1 0"
+  grow_by_keys(tab)
+  tab.reload()
+  expect notices(tab) == []
 }

@@ -4,8 +4,8 @@ import ./entry { played_copy }
 import ./link { Shared }
 import ./player {
   brief, choose, click_at, crossings, enter, enter_detail, fill_my_groves, in_list, listed,
-  load_own, loaded, notices, open_grove, open_still, own_key, pick, saved_own, select, stock,
-  target, unwon, why_not_shared, win_first_grove,
+  load_own, loaded, notices, open_grove, open_still, own_key, pick, play_copy, saved_own, select,
+  stock, target, unwon, why_not_shared, win_first_grove,
 }
 import ./record
 import ./rules/bending
@@ -278,4 +278,30 @@ test "a grove that was received from such a link counts as damaged" {
     and notices(tab) == [
       "Your save was damaged. The design of “Odd” couldn't be read, so that grove is gone. Dismiss",
     ]
+}
+
+test "Escape leaves the answer, and gives back the canopy and its Undo" {
+  set_time_limit(120s)
+  tab = open_still()
+  play_copy(tab)
+  win_first_grove(tab)
+  tab.click("Start over")
+  click_at(tab, -84.0, 209.0)
+  tab.click("Show the answer")
+  expect stock(tab) == "1 0 0 0" and tab.is_disabled("Undo")
+  tab.press("escape")
+  expect stock(tab) == "2 0 0 0"
+  tab.click("Undo")
+  expect stock(tab) == "3 0 0 0"
+}
+
+test "a copy of a received grove opens in the maker, with no answer and none of its play" {
+  set_time_limit(120s)
+  tab = open_still(address_of(link.sample(0)))
+  win_first_grove(tab)
+  pick(tab, in_list(1, "copy"))
+  expect tab.is_visible("Name and stock") and why_not_shared(tab) == unwon
+  expect listed(tab) == ["First reach received, thrifty", "First reach made here, unsolved"]
+  tab.click("Play")
+  expect stock(tab) == "3 0 0 0" and target(tab) == []
 }

@@ -3,7 +3,7 @@ import test_tabs { BrowserTab, css, wait }
 import ./entry { played_copy }
 import ./link
 import ./player {
-  click_at, crossings, enter_detail, in_list, load_own, notices, open_still, pick, stock, target,
+  click_at, crossings, delete_row, enter_detail, load_own, notices, open_still, stock, target,
   win_first_grove,
 }
 
@@ -86,8 +86,7 @@ test "unsaved work is said to be lost in groves that aren't open, even one that'
     player.open_grove(tab, "Thick and thin")
   })
 
-  pick(other, in_list(1, "delete"))
-  other.click(css(".confirm .danger"))
+  delete_row(other, 1)
   player.replant(tab, "Wild wood", 0, true)
   expect notices(tab) == [lost_in("“First reach”, “Wild wood”")]
 }

@@ -66,3 +66,26 @@ test "a damaged save's notice gives each kind of loss" {
   expect damage([:stray("historiex"), :all_steps])
     == "Your save was damaged. Its Undo and Redo couldn't be read. The game never wrote the name “historiex”, so that was left out."
 }
+
+// These are written out, since the sentences take their numbers from the limits.
+test "a refusal gives the limit that was broken" {
+  for (why, sentence) in [
+    (Breach.name_length, "A name needs 1 to 30 characters."),
+    (:hint_length, "A hint can have up to 120 characters."),
+    (:tree_count, "A grove has two to four trees."),
+    (:tree_spacing, "Each tree has to be 300 to 700 mm right of the last."),
+    (:limb_count, "A grove has up to 30 ancient limbs, counting home."),
+    (:limb_length, "A limb has to be 40 to 220 mm long."),
+    (:bough_angle, "A bough has to be 30° to 150° from straight up."),
+    (:limb_turn, "A limb can turn up to 60° from the one behind."),
+    (:ring_count, "A grove has one to four rings."),
+    (:too_high_or_low, "Wood and rings have to stay 0 to 520 mm down."),
+    (:too_far_out, "Wood and rings can be at most 200 mm outside the outer trunks."),
+    (:stock_size(:twig), "The stock can have 0 to 40 twigs."),
+    (:stock_size(:fork), "The stock can have 0 to 30 forks."),
+    (:stock_size(:leaves), "The stock can have 0 to 40 leaves."),
+    (:stock_size(:fruit), "The stock can have 0 to 12 fruit."),
+  ] {
+    expect breach(why) == sentence
+  }
+}

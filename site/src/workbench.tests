@@ -213,3 +213,39 @@ test "a name that's refused since another tab got there first stays too, and can
   tab.press("enter")
   expect saved_own(tab)?.design.name == "Mine" and player.notices(tab) == []
 }
+
+test "a refusal in the maker doesn't follow the player into play, or the other way round" {
+  set_time_limit(120s)
+  tab = open_still()
+  pick(tab, "Copy First reach")
+  select(tab, "Part", "Bough 1, tamarind")
+  enter(tab, "Length", "221")
+  expect player.message(tab) == "A limb has to be 40 to 220 mm long."
+  tab.click("Play")
+  expect player.message(tab) == "Drag out from a green bud to grow a twig."
+  player.choose(tab, "prune")
+  player.click_at(tab, 60.0, 127.0)
+  expect player.message(tab) == "Ancient wood can't be cut or turned."
+  tab.click("Edit")
+  expect player.message(tab) == "The tamarind. Add a part, or choose one to drag or type."
+}
+
+test "Name and stock opens with the maker's last refusal, and never shows a reason twice" {
+  set_time_limit(120s)
+  tab = open_still()
+  load_own(tab, played_copy(0, []))
+  for button in ["Edit", "Name and stock"] { tab.click(button) }
+  enter(tab, "Name", "")
+  for button in ["Close", "Name and stock"] { tab.click(button) }
+  expect player.notices(tab) == [bad_name] and tab.value(role(:field, "Name")) == "First reach"
+  enter(tab, "Name", " ")
+  expect player.notices(tab) == [bad_name]
+
+  for (perch, field, typed) in [(0, "Name", "Mine"), (1, "Twigs in stock", "4")] {
+    newer = record.write(played_copy(0, [:place(:twig, perch, 0)]))
+    tab.store(:local, own_key(loaded), newer, is_heard: false)
+    tab.type(role(:field, field), typed)
+    tab.press("tab")
+    expect player.notices(tab) == [words.overtaken]
+  }
+}

@@ -4,10 +4,11 @@ import ./aiming
 import ./history { Change, History }
 import ./link { Shared, can_be_shared }
 import ./rules/answers { grown_by, is_answer, tiles_after }
-import ./rules/design { Breach, Design, largest_stock }
+import ./rules/design { Breach, Design }
 import ./rules/design_rules { is_within_limits }
 import ./rules/edits { Edit }
 import ./rules/grove { Grove }
+import ./rules/limits { largest_stock }
 import ./rules/move_rules { is_all_ancient, is_in_stock }
 import ./rules/moves { Move, Tile }
 import ./rules/trip

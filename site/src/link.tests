@@ -2,6 +2,7 @@ import ./aiming { Grip }
 import ./rules/design { Layout, Ring, Stem, copy_of }
 import ./rules/grove { Tree }
 import ./rules/groves
+import ./rules/limits
 import ./rules/spoilers
 
 // One of the nine, numbered from 0, with its tested answer.
@@ -77,7 +78,7 @@ test "the longest words, the largest numbers and the most moves add at most 2,00
       has_fruit: true,
     }),
     rings: List.filled(4, Ring { treat: :flies, tree: 3, x: 2300, y: 520 }),
-    stock: design.largest_stock,
+    stock: limits.largest_stock,
   }
 
   // Every leaf and fruit comes off the ancient wood, and then the whole stock goes on.

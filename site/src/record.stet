@@ -5,7 +5,7 @@ import ./history { History }
 import ./inspection
 import ./link { Shared }
 import ./progress { Loss }
-import ./rules/design { largest_stock }
+import ./rules/limits { largest_stock }
 import ./rules/moves { Move }
 
 data Record {
@@ -72,7 +72,7 @@ fn stray_in(saved: json.Doc, true_name: Str) -> Loss? {
 
 fn name_in(saved: json.Doc) -> Text? {
   name = try saved.at("name").as_text()
-  if 1 <= name.char_count() <= 30 { name } else { none }
+  if limits.name_length.has(name.char_count()) { name } else { none }
 }
 
 fn designed(saved: json.Doc) -> Entry? {

@@ -7,12 +7,14 @@ import ./progress { Loss, LostWork }
 import ./rules/answers
 import ./rules/bending
 import ./rules/canopy { Canopy }
-import ./rules/design { Breach, largest_stock }
+import ./rules/design { Breach }
 import ./rules/grove { Grove }
 import ./rules/itinerary { Ending }
+import ./rules/limits { Span, largest_stock }
 import ./rules/moves { Refusal, Shortage }
 import ./rules/survey { Crossing }
 import ./rules/trip { Spot, Status }
+import ./shelf { max_groves }
 import ./walk { Act }
 
 pub table advice(tool: Tool) -> Text {
@@ -50,20 +52,31 @@ fn needed(short: Shortage) -> Text {
   }
 }
 
+fn span(limit: Span) -> Text { "{limit.least} to {limit.most}" }
+fn spelled(limit: Span) -> Text { "{count_word(limit.least)} to {count_word(limit.most)}" }
+
+table count_word(count: Int) -> Text {
+  1    => "one"
+  2    => "two"
+  3    => "three"
+  4    => "four"
+  else => "{count}"
+}
+
 pub table breach(why: Breach) -> Text {
-  :name_length         => "A name needs 1 to 30 characters."
-  :hint_length         => "A hint can have up to 120 characters."
-  :tree_count          => "A grove has two to four trees."
-  :tree_spacing        => "Each tree has to be 300 to 700 mm right of the last."
+  :name_length         => "A name needs {span(limits.name_length)} characters."
+  :hint_length         => "A hint can have up to {limits.hint_length.most} characters."
+  :tree_count          => "A grove has {spelled(limits.tree_count)} trees."
+  :tree_spacing        => "Each tree has to be {span(limits.tree_spacing)} mm right of the last."
   :first_tree          => "The first tree stays where it is."
   :home_bough          => "The home bough stays as it is."
-  :limb_count          => "A grove has up to 30 ancient limbs, counting home."
-  :limb_length         => "A limb has to be 40 to 220 mm long."
-  :bough_angle         => "A bough has to be 30° to 150° from straight up."
-  :limb_turn           => "A limb can turn up to 60° from the one behind."
-  :ring_count          => "A grove has one to four rings."
-  :too_high_or_low     => "Wood and rings have to stay 0 to 520 mm down."
-  :too_far_out         => "Wood and rings can be at most 200 mm outside the outer trunks."
+  :limb_count          => "A grove has up to {limits.limb_count.most} ancient limbs, counting home."
+  :limb_length         => "A limb has to be {span(limits.limb_length)} mm long."
+  :bough_angle         => "A bough has to be {limits.bough_angle.least}° to {limits.bough_angle.most}° from straight up."
+  :limb_turn           => "A limb can turn up to {limits.limb_turn.most}° from the one behind."
+  :ring_count          => "A grove has {spelled(limits.ring_count)} rings."
+  :too_high_or_low     => "Wood and rings have to stay {span(limits.depth)} mm down."
+  :too_far_out         => "Wood and rings can be at most {limits.overhang.most} mm outside the outer trunks."
   :stock_size(:twig)   => "The stock can have 0 to {largest_stock.twigs} twigs."
   :stock_size(:fork)   => "The stock can have 0 to {largest_stock.forks} forks."
   :stock_size(tile)    => "The stock can have 0 to {largest_stock.total(tile)} {tile.name}."
@@ -98,7 +111,7 @@ pub table steering(handle: Handle) -> Text {
 pub const overtaken = "Another tab had changed this grove, so that wasn't done."
 
 pub const no_room = "Your changes couldn't be saved on this device."
-pub const full_list = "My groves already has 50. Delete one to make room."
+pub const full_list = "My groves already has {max_groves}. Delete one to make room."
 
 pub const no_room_for_link = "That link wasn't opened. {full_list}"
 

@@ -8,6 +8,7 @@ import ./parts { Addition }
 import ./pointer
 import ./rules/design { Ring, Stem }
 import ./rules/edits { Number }
+import ./rules/limits
 import ./rules/moves { Tile }
 import ./rules/trip { Treat }
 import ./tray { IconButton }
@@ -225,8 +226,8 @@ view Details(on.close) {
 }
 
 table Wording | label: Str | longest: Int {
-  name        | "Name"     | design.longest_name
-  hint        | "Hint"     | design.longest_hint
+  name        | "Name"     | limits.name_length.most
+  hint        | "Hint"     | limits.hint_length.most
 }
 
 // Text that's refused stays here with its reason, so that it can be put right.

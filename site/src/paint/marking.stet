@@ -2,8 +2,9 @@
 import browser
 import ../handles { Handle }
 import ../rules/bending { Arc }
-import ../rules/design { Layout, max_overhang }
+import ../rules/design { Layout }
 import ../rules/grove
+import ../rules/limits { overhang }
 import ../rules/trip { spot_radius }
 import ../rules/vector { Vector }
 import ./brush { Pen }
@@ -13,9 +14,9 @@ import ./limbs
 const tint = "rgb(255 255 255 / 0.55)"
 
 pub fn paint_room(pen: Pen, layout: Layout) {
-  width = layout.trees[layout.trees.size - 1].x + 2 * max_overhang
+  width = layout.trees[layout.trees.size - 1].x + 2 * overhang.most
   pen.begin_path()
-  pen.rect(-F64(max_overhang), 0, F64(width), grove.height)
+  pen.rect(-F64(overhang.most), 0, F64(width), grove.height)
   pen.set_line_dash([10.0, 10.0])
   brush.stroke(pen, 2.0, "rgb(22 66 58 / 0.45)")
   pen.set_line_dash(List<F64>())

@@ -1,7 +1,8 @@
 // An answer is a winning canopy, kept as the moves that grow it with no tinkering.
 import ./canopy { Canopy, Limb }
-import ./design { Layout, largest_stock }
+import ./design { Layout }
 import ./design_rules
+import ./limits { largest_stock }
 import ./move_rules { places_last }
 import ./moves { Move, Shortage, Turn }
 import ./trip

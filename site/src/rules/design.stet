@@ -1,10 +1,10 @@
-// What a maker decides about a grove, in whole millimeters and degrees, and the limits on that.
+// What a maker decides about a grove, in whole millimeters and degrees, and which limit it breaks.
 import unicode
 import ./bending
 import ./canopy { Canopy }
 import ./design_rules { is_within_limits }
 import ./grove { Grove, Tree }
-import ./groves
+import ./limits { home_bough, largest_stock }
 import ./moves { Shortage, Stock, Tile }
 import ./trip { Treat }
 import ./vector { Vector }
@@ -50,10 +50,11 @@ pub type Breach =
   // No edit can cause this, but a link or a save might hold it.
   | muddled
 
-pub const largest_stock = groves.all[8].stock
-pub const max_overhang = 200
-pub const longest_name = 30
-pub const longest_hint = 120
+const home = Stem {
+  root: :trunk(0, home_bough.down),
+  turn: home_bough.turn,
+  length: home_bough.length,
+}
 
 // A level limb's end can be off by a rounding error, which mustn't put it over a limit.
 const rounding = 0.000001
@@ -64,7 +65,7 @@ pub fn blank() -> Design {
     hint: "",
     layout: Layout {
       trees: grove.trees_at([0, 450]),
-      stems: copy_of(groves.all[0]).layout.stems[..1],
+      stems: [home],
       rings: [Ring { treat: :flies, tree: 1, x: 560, y: 200 }],
       stock: Stock { twigs: 6, leaves: 1 },
     },
@@ -156,11 +157,14 @@ pub fn Ring.center(self) -> Vector { Vector(F64(@x), F64(@y)) }
 pub fn Design.breach(self) -> Breach? {
   claim (result is none) == is_within_limits(self)
 
-  if unicode.trim(@name).is_empty() or @name.char_count() > longest_name { return :name_length }
-  if @hint.char_count() > longest_hint { return :hint_length }
+  if unicode.trim(@name).is_empty() or not limits.name_length.has(@name.char_count()) {
+    return :name_length
+  }
+
+  if not limits.hint_length.has(@hint.char_count()) { return :hint_length }
   if trees_breach(@layout.trees) is some(found) { return found }
   if @layout.stems_breach() is some(found) { return found }
-  if not 1 <= @layout.rings.size <= 4 { return :ring_count }
+  if not limits.ring_count.has(@layout.rings.size) { return :ring_count }
   if @layout.rings.any(ring => ring.tree >= @layout.trees.size) { return :muddled }
   if @layout.stock_breach() is some(found) { return found }
   @layout.room_breach()
@@ -169,10 +173,10 @@ pub fn Design.breach(self) -> Breach? {
 fn trees_breach(trees: [Tree]) -> Breach? {
   claim (result is none) == design_rules.are_fair_trees(trees)
 
-  if not 2 <= trees.size <= 4 { return :tree_count }
+  if not limits.tree_count.has(trees.size) { return :tree_count }
   if trees[0] != (Tree { species: :tamarind, x: 0 }) { return :first_tree }
   for i in 1..trees.size {
-    if not trees[i - 1].x + 300 <= trees[i].x <= trees[i - 1].x + 700 { return :tree_spacing }
+    if not limits.tree_spacing.moved_by(trees[i - 1].x).has(trees[i].x) { return :tree_spacing }
     if trees[..i].any(other => other.species == trees[i].species) { return :muddled }
   }
 
@@ -182,20 +186,23 @@ fn trees_breach(trees: [Tree]) -> Breach? {
 fn Layout.stems_breach(self) -> Breach? {
   claim (result is none) == design_rules.are_fair_stems(self)
 
-  home = @stems.first() else return :home_bough
-  if (home.root, home.turn, home.length) != (:trunk(0, 215), -80, 72) { return :home_bough }
-  if @stems.size > 30 { return :limb_count }
+  first = @stems.first() else return :home_bough
+  if (first.root, first.turn, first.length) != (home.root, home.turn, home.length) {
+    return :home_bough
+  }
+
+  if not limits.limb_count.has(@stems.size) { return :limb_count }
   for i, stem in @stems {
-    if not 40 <= stem.length <= 220 { return :limb_length }
+    if not limits.limb_length.has(stem.length) { return :limb_length }
     match stem.root {
       :trunk(tree, down) => {
         if tree >= @trees.size { return :muddled }
-        if stem.turn is not (-150..=-30 | 30..=150) { return :bough_angle }
-        if not 0 <= down <= 520 { return :too_high_or_low }
+        if not limits.bough_angle.has_to_either_side(stem.turn) { return :bough_angle }
+        if not limits.depth.has(down) { return :too_high_or_low }
       }
       :limb(parent) => {
         if parent >= i { return :muddled }
-        if not -60 <= stem.turn <= 60 { return :limb_turn }
+        if not limits.limb_turn.has_to_either_side(stem.turn) { return :limb_turn }
       }
     }
   }
@@ -220,11 +227,13 @@ fn Layout.room_breach(self) -> Breach? {
   proved require design_rules.are_fair_trees(@trees)
   claim (result is none) == design_rules.is_in_its_room(self)
 
-  right = F64(@trees[@trees.size - 1].x + max_overhang)
+  (top, bottom) = (F64(limits.depth.least), F64(limits.depth.most))
+  left = -F64(limits.overhang.most)
+  right = F64(@trees[@trees.size - 1].x + limits.overhang.most)
   ends = bending.unbent(@start()).map(arc => arc.end)
   for place in ends + @rings.map(ring => ring.center()) {
-    if not -rounding <= place.y <= grove.height + rounding { return :too_high_or_low }
-    if not -F64(max_overhang) - rounding <= place.x <= right + rounding { return :too_far_out }
+    if not top - rounding <= place.y <= bottom + rounding { return :too_high_or_low }
+    if not left - rounding <= place.x <= right + rounding { return :too_far_out }
   }
 
   none

@@ -1,4 +1,5 @@
 import ./grove { Species }
+import ./groves
 
 test "each of the nine is within the limits, and its copy starts just as it does" {
   puzzle = groves.all[each(0..groves.all.size)]

@@ -1,6 +1,7 @@
 // A grove is one puzzle: some trees with their ancient wood, the spots to visit and the tiles to
 // use.
 import ./canopy { Base, Canopy, Limb }
+import ./limits { Bough }
 import ./moves { Stock }
 import ./trip { Spot, Treat }
 import ./vector { Vector }
@@ -15,7 +16,7 @@ pub table Species | title: Str {
 pub data Tree { species: Species, x: Int }
 
 // All of a grove's boughs and spots are between 0 and this far down, in millimeters.
-pub const height = 520.0
+pub const height = F64(limits.depth.most)
 
 pub data Grove {
   // Saved games are filed under the name.
@@ -29,13 +30,12 @@ pub data Grove {
   spots: List<Spot> = [],
 }
 
-// Every grove begins with the stub where the chameleon sleeps. That's on the far side of the first
-// trunk, so that its weight doesn't bend what the player is building.
 const only_home = sleeping_stub()
 
 fn sleeping_stub() -> Canopy {
+  Bough { down, turn, length } = limits.home_bough
   var start = Canopy()
-  start.add(Limb { tree: 0, base: :trunk(-bark_offset, 215), wood: :ancient(72), turn: -80 })
+  start.add(Limb { tree: 0, base: :trunk(-bark_offset, down), wood: :ancient(length), turn })
   start
 }
 

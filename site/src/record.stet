@@ -5,7 +5,7 @@ import ./history { History }
 import ./inspection
 import ./link { Shared }
 import ./progress { Loss }
-import ./rules/limits { largest_stock }
+import ./rules/limits
 import ./rules/moves { Move }
 
 data Record {
@@ -92,22 +92,30 @@ fn designed(saved: json.Doc) -> Entry? {
 fn read_moves(edit kept: Entry, saved: json.Doc) -> Bool {
   listed = saved.at("played").as_list() else return false
   found = listed.map(item => json.try_decode<Move>(item.json()))
+  readable = found.filter_map(move => move)
 
-  // Moves may date from a larger stock. They're only held to this one if their canopy overdraws it.
-  for stock in [largest_stock, kept.design.layout.stock] {
-    allowed =
-      inspection.allowed_of(found.filter_map(move => move), kept.design.layout.start(), stock)
-    (steps, is_whole): (History?, Bool) = if allowed.size == found.size {
-      history.read(saved.at("history"))
-    } else {
-      (none, false)
-    }
-
-    kept.set_moves(allowed, steps else History()) catch _ { continue }
-    return is_whole
+  // Moves may date from the days of a larger stock, so only their canopy is held to this one.
+  allowed = inspection.allowed_of(readable, kept.design.layout.start(), limits.largest_stock)
+  (steps, is_whole): (History?, Bool) = if allowed.size == found.size {
+    history.read(saved.at("history"))
+  } else {
+    (none, false)
   }
 
-  panic("moves that a stock allows never overdraw it")
+  kept.set_moves(allowed, steps else History()) catch _ {
+    keep_within_stock(edit kept, readable)
+    return false
+  }
+
+  is_whole
+}
+
+// Leaves out each move that the grove's own stock refuses.
+fn keep_within_stock(edit kept: Entry, played: [Move]) {
+  allowed = inspection.allowed_of(played, kept.design.layout.start(), kept.design.layout.stock)
+  kept.set_moves(allowed, History()) catch _ {
+    panic("moves that a stock allows never overdraw it")
+  }
 }
 
 // Returns false if there was a win that can't be read, or that doesn't win.

@@ -1,5 +1,5 @@
 // One of My groves. Its design and all that has been played on it are one value, which is saved
-// and merged whole, so that they can't drift apart.
+// and merged whole, so that they can't drift apart. Only the moves and edits here can change it.
 import ./aiming
 import ./history { Change, History }
 import ./link { Shared, can_be_shared }
@@ -8,9 +8,8 @@ import ./rules/design { Breach, Design }
 import ./rules/design_rules { is_within_limits }
 import ./rules/edits { Edit }
 import ./rules/grove { Grove }
-import ./rules/limits { largest_stock }
 import ./rules/move_rules { is_all_ancient, is_in_stock }
-import ./rules/moves { Move, Tile }
+import ./rules/moves { Move }
 import ./rules/trip
 
 pub type Entry {
@@ -50,6 +49,9 @@ pub fn Entry.received(shared: Shared, added: Int) -> Entry {
 
   Entry { design: shared.design, added, given: shared.answer }
 }
+
+// As it was when it was added, as far as play goes.
+pub fn Entry.unplayed(self) -> Entry { Entry { design: @design, added: @added, given: @given } }
 
 pub spec fn Entry.is_unplayed(self) -> Bool {
   @played.is_empty() and @best is none and @history == History()
@@ -187,109 +189,29 @@ pub fn Entry.turned_to(self, version: Entry) -> Entry {
       and (result.given, result.added) == (source.given, source.added)
   }
 
-  layout = version.design.layout
-  if not layout.has_terrain_of(@design.layout) { return version }
+  if not version.design.layout.has_terrain_of(@design.layout) { return version }
+  @combining(design_of: version, moves_of: self, win_of: self)
+}
+
+// Takes the words and stock, the moves and the player's win from three versions that have this
+// one's trees, wood and rings. It fails with a Breach, if that stock doesn't cover the rest.
+pub fn Entry.combining(self, design_of: Entry, moves_of: Entry, win_of: Entry) -> Entry {
+  proved require design_of.design.layout.has_terrain_of(@design.layout)
+  proved require moves_of.design.layout.has_terrain_of(@design.layout)
+  proved require win_of.design.layout.has_terrain_of(@design.layout)
 
   // The answer comes first, since pruning wouldn't help with that.
-  for win in [@given, @best].filter_map(it => it) {
+  layout = design_of.design.layout
+  for win in [@given, win_of.best].filter_map(it => it) {
     if answers.shortage(layout, win) is some(short) { fail Breach.answer_needs(short) }
   }
 
-  if answers.shortage(layout, @played) is some(short) { fail Breach.canopy_needs(short) }
-  Entry { ..self, design: version.design }
-}
-
-// Adds this tab's work since `was` to what another tab has saved.
-pub fn Entry.merged_into(self, saved: Entry, was: Entry) -> Entry {
-  claim result.design.layout.has_terrain_of(saved.design.layout) and result.given == saved.given
-  claim result.design == saved.design or (saved.design == was.design and result.design == @design)
-
-  // Nothing that was played on other trees, wood or rings gets in.
-  spec is_same_terrain = @design.layout.has_terrain_of(saved.design.layout)
-  claim if not is_same_terrain { result == saved }
-  claim if self == was { result == saved }
-
-  // Where both tabs moved, the saved canopy stands. Otherwise this tab's does, if the stock covers
-  // it.
-  claim if not saved.looks_like(was) { result.played == saved.played }
-  claim if saved.looks_like(was) and is_same_terrain {
-    is_covered = answers.shortage(result.design.layout, @played) is none
-    result.played == (if is_covered { @played } else { saved.played })
-  }
-
-  // No saved star is lost.
-  claim if saved.fewest_tiles() is some(tiles) {
-    result.fewest_tiles() is some(fewest) and fewest <= tiles
-  }
-
-  if not @design.layout.has_terrain_of(saved.design.layout) { return saved }
-  if saved.design == was.design and @with_own_design(saved, was) is some(whole) { return whole }
-  @with_work_added(saved, was)
-}
-
-// This tab's stock may cover only the merged work, so there's plenty until that's all in.
-fn Entry.with_own_design(self, saved: Entry, was: Entry) -> Entry? {
-  var roomy = saved
-  roomy.design.layout.stock = largest_stock
-  @with_work_added(roomy, was).turned_to(self) catch _ { return none }
-}
-
-// A canopy or a win that the saved stock doesn't cover is left out.
-fn Entry.with_work_added(self, saved: Entry, was: Entry) -> Entry {
-  claim (result.design, result.given, result.added) == (saved.design, saved.given, saved.added)
-  claim if self == was { result == saved }
-  claim if not saved.looks_like(was) { result.played == saved.played }
-  claim if saved.looks_like(was) {
-    is_covered = answers.shortage(saved.design.layout, @played) is none
-    result.played == (if is_covered { @played } else { saved.played })
-  }
-
-  claim if saved.fewest_tiles() is some(tiles) {
-    result.fewest_tiles() is some(fewest) and fewest <= tiles
-  }
-
-  var whole = saved
-  if saved.looks_like(was) and (@played, @history) != (was.played, was.history) {
-    whole.set_moves(@played, @history) catch _ {}
-  }
-
-  is_new_win = @best != was.best or not @design.layout.has_terrain_of(was.design.layout)
-  if @best is some(win) and is_new_win { whole.record_if_won(win) }
-  whole
-}
-
-// What a tab may have done to a grove. A merge can keep one of these and drop another.
-type Work = name | hint | stock(Tile) | terrain | canopy | win
-
-// Whether `now` lacks any of this tab's work since `was`. It's none if the grove is gone.
-pub fn Entry.loses_work(self, was: Entry, now: read Entry?) -> Bool {
-  if self == was { return false }
-
-  // An edit that clears the play leaves no work on the trees.
-  base = if @design.layout.has_terrain_of(was.design.layout) { was } else { was.unplayed() }
-  kinds = [Work.name, :hint, :terrain, :canopy, :win] + Tile.all.map(tile => Work.stock(tile))
-  kinds.any(work => not base.shows(work, self) and now?.shows(work, self) != true)
-}
-
-// Whether this has that work of another version's. A win that's as good will do.
-fn Entry.shows(self, work: Work, other: Entry) -> Bool {
-  (layout, wanted) = (@design.layout, other.design.layout)
-  match work {
-    :name => @design.name == other.design.name
-    :hint => @design.hint == other.design.hint
-    :stock(tile) => layout.stock.total(tile) == wanted.stock.total(tile)
-    :terrain => layout.has_terrain_of(wanted)
-    :canopy => {
-      grown = answers.direct(wanted, other.played)
-      answers.direct(layout, @played) == grown
-        and (grown.is_empty() or layout.has_terrain_of(wanted))
-    }
-    :win => {
-      tiles = other.fewest_tiles() else return true
-      layout.has_terrain_of(wanted) and @fewest_tiles() is some(fewest) and fewest <= tiles
-    }
+  if answers.shortage(layout, moves_of.played) is some(short) { fail Breach.canopy_needs(short) }
+  Entry {
+    ..self,
+    design: design_of.design,
+    best: win_of.best,
+    played: moves_of.played,
+    history: moves_of.history,
   }
 }
-
-// As it was when it was added, as far as play goes.
-pub fn Entry.unplayed(self) -> Entry { Entry { design: @design, added: @added, given: @given } }

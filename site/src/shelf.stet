@@ -3,6 +3,8 @@ import extra/undo
 import ./entry { Entry }
 import ./history { Change, History }
 import ./link { Shared }
+import ./lost_work { is_any_lost }
+import ./merging { merge }
 import ./rules/answers
 import ./rules/edits { Edit }
 
@@ -178,17 +180,20 @@ pub fn Shelf.catch_up(edit self, id: Str, newest: Entry?) -> Bool {
   }
 
   if newest == @saved.get(id) { return false }
-  was = @saved.swap_remove(id)
-  mine = @entries.swap_remove(id)
   _ = @versions.swap_remove(id)
-  theirs = newest else return mine is some(own) and was is some(base) and own.loses_work(base, none)
-  @saved[id] = theirs
+  shown = @entries.swap_remove(id)
 
   // Two tabs may each have opened the same link, before either could save.
-  merged = if mine is some(own) { own.merged_into(theirs, was else own.unplayed()) } else { theirs }
-  if mine?.looks_like(merged) != true { _ = @overtaken.add(id) }
-  @entries[id] = merged
-  mine is some(own) and own.loses_work(was else own.unplayed(), @entries.get(id))
+  was = @saved.swap_remove(id) else shown?.unplayed()
+  if newest is some(theirs) {
+    var merged = copy theirs
+    if shown is some(mine) and was is some(base) { merged = merge(mine, theirs, base) }
+    if shown?.looks_like(merged) != true { _ = @overtaken.add(id) }
+    @saved[id] = theirs
+    @entries[id] = merged
+  }
+
+  shown is some(mine) and was is some(base) and is_any_lost(mine, base, @entries.get(id))
 }
 
 // The groves that have to be taken out of the save, which makes room, and then those to write.

@@ -1,6 +1,7 @@
-// What's saved in the browser.
+// What's saved of the nine, which is one text for them all, and how that's read back.
 import json { Json }
 import ./history { History }
+import ./mishaps { Damage, strays }
 import ./rules/moves { Move }
 
 // All of these are filed under a grove's name.
@@ -44,22 +45,7 @@ pub fn Progress.forget(edit self, grove: Str) {
   _ = @histories.swap_remove(grove)
 }
 
-// What couldn't be read. A grove has lost some of its moves, its Undo or its record. One of My
-// groves is gone with its design, and perhaps its name. A stray name is one that the game never
-// wrote.
-pub type Loss =
-  | grove(Text)
-  | all_canopies
-  | all_records
-  | all_steps
-  | everything
-  | design(name: Text?)
-  | stray(name: Text)
-
-// A grove whose unsaved work gave way to another tab's, which may have changed its name too.
-pub data LostWork { name: Text, new_name: Text }
-
-pub fn read(text: Str) -> (Progress, List<Loss>) {
+pub fn read(text: Str) -> (Progress, List<Damage>) {
   saved = json.parse(text) catch _ { return (Progress {}, [:everything]) }
   if saved.root().as_object() is none { return (Progress {}, [:everything]) }
 
@@ -67,35 +53,29 @@ pub fn read(text: Str) -> (Progress, List<Loss>) {
   (json.decode_strict<Progress>(text) catch _ { return salvaged(saved) }, [])
 }
 
-// The names at the top of a save that aren't among its parts.
-pub fn strays(saved: json.Doc, parts: [Str]) -> List<Loss> {
-  found = saved.root().as_object() else return []
-  found.list().filter(part => not parts.has(part.name)).map(part => Loss.stray(part.name))
-}
-
 const part_names: [Str] = ["played", "fewest_tiles", "histories"]
 
 // All nine groves share one save, so an entry that can't be read is left out and the rest is kept.
-fn salvaged(saved: json.Doc) -> (Progress, List<Loss>) {
-  var kept = Progress {}, losses = strays(saved, part_names)
-  for grove in members(saved, "played", :all_canopies, edit losses) {
-    if not kept.read_moves(grove) { losses.push(:grove(grove.name)) }
+fn salvaged(saved: json.Doc) -> (Progress, List<Damage>) {
+  var kept = Progress {}, damage = strays(saved, part_names)
+  for grove in members(saved, "played", :all_canopies, edit damage) {
+    if not kept.read_moves(grove) { damage.push(:grove(grove.name)) }
   }
 
-  for grove in members(saved, "histories", :all_steps, edit losses) {
+  for grove in members(saved, "histories", :all_steps, edit damage) {
     // The steps count moves, so they're no good once one is missing.
-    if losses.has(:all_canopies) or losses.has(:grove(grove.name)) { continue }
-    if not kept.read_steps(grove) { losses.push(:grove(grove.name)) }
+    if damage.has(:all_canopies) or damage.has(:grove(grove.name)) { continue }
+    if not kept.read_steps(grove) { damage.push(:grove(grove.name)) }
   }
 
-  for grove in members(saved, "fewest_tiles", :all_records, edit losses) {
+  for grove in members(saved, "fewest_tiles", :all_records, edit damage) {
     match grove.value.as_int() {
       some(tiles) => kept.fewest_tiles[grove.name] = tiles
-      none => losses.push(:grove(grove.name))
+      none => damage.push(:grove(grove.name))
     }
   }
 
-  (kept, losses)
+  (kept, damage)
 }
 
 // These two return whether all of the entry could be read.
@@ -116,14 +96,14 @@ fn Progress.read_steps(edit self, grove: json.Member) -> Bool {
 fn members(
   saved: json.Doc,
   part: Str,
-  if_unreadable: Loss,
-  edit losses: List<Loss>,
+  if_unreadable: Damage,
+  edit damage: List<Damage>,
 ) -> List<json.Member> {
   if saved.at(part).as_object() is some(found) { return found.list() }
 
   // An early save lacks a part, but beside a stray name it's likelier to have been misspelled.
-  if saved.root().get(part) is not none or losses.any(loss => loss is :stray(_)) {
-    losses.push(if_unreadable)
+  if saved.root().get(part) is not none or damage.any(harm => harm is :stray(_)) {
+    damage.push(if_unreadable)
   }
 
   []

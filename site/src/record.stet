@@ -2,9 +2,8 @@
 import json { Json }
 import ./entry { Entry }
 import ./history { History }
-import ./inspection
 import ./link { Shared }
-import ./progress { Loss }
+import ./mishaps { Damage, allowed_of, strays }
 import ./rules/limits
 import ./rules/moves { Move }
 
@@ -37,37 +36,37 @@ pub fn write(kept: Entry) -> Text {
 }
 
 // Both of these are filed under a grove's id.
-pub data Reading { entries: Map<Text, Entry> = Map(), losses: Map<Text, Loss> = Map() }
+pub data Reading { entries: Map<Text, Entry> = Map(), damage: Map<Text, Damage> = Map() }
 
 pub fn read_all(texts: Map<Text, Text>) -> Reading {
   var found = Reading {}
   for id, text in texts {
-    (readable, lost) = read(text)
+    (readable, damage) = read(text)
     if readable is some(kept) { found.entries[id] = kept }
-    if lost is some(loss) { found.losses[id] = loss }
+    if damage is some(harm) { found.damage[id] = harm }
   }
 
   found
 }
 
 // What can be played of a record, and what can't.
-pub fn read(text: Str) -> (Entry?, Loss?) {
+pub fn read(text: Str) -> (Entry?, Damage?) {
   saved = json.parse(text) catch _ { return (none, :design(none)) }
   var kept = designed(saved) else return (none, :design(name_in(saved)))
   has_moves = read_moves(edit kept, saved)
   has_best = read_best(edit kept, saved)
-  loss: Loss? = if has_moves and has_best {
+  damage: Damage? = if has_moves and has_best {
     stray_in(saved, kept.design.name)
   } else {
     :grove(kept.design.name)
   }
 
-  (kept, loss)
+  (kept, damage)
 }
 
-fn stray_in(saved: json.Doc, true_name: Str) -> Loss? {
+fn stray_in(saved: json.Doc, true_name: Str) -> Damage? {
   if saved.at("name").as_text() is some(name) and name != true_name { return :stray(name) }
-  progress.strays(saved, ["name", "design", "added", "best", "played", "history"]).first()
+  strays(saved, ["name", "design", "added", "best", "played", "history"]).first()
 }
 
 fn name_in(saved: json.Doc) -> Text? {
@@ -95,7 +94,7 @@ fn read_moves(edit kept: Entry, saved: json.Doc) -> Bool {
   readable = found.filter_map(move => move)
 
   // Moves may date from the days of a larger stock, so only their canopy is held to this one.
-  allowed = inspection.allowed_of(readable, kept.design.layout.start(), limits.largest_stock)
+  allowed = allowed_of(readable, kept.design.layout.start(), limits.largest_stock)
   (steps, is_whole): (History?, Bool) = if allowed.size == found.size {
     history.read(saved.at("history"))
   } else {
@@ -112,7 +111,7 @@ fn read_moves(edit kept: Entry, saved: json.Doc) -> Bool {
 
 // Leaves out each move that the grove's own stock refuses.
 fn keep_within_stock(edit kept: Entry, played: [Move]) {
-  allowed = inspection.allowed_of(played, kept.design.layout.start(), kept.design.layout.stock)
+  allowed = allowed_of(played, kept.design.layout.start(), kept.design.layout.stock)
   kept.set_moves(allowed, History()) catch _ {
     panic("moves that a stock allows never overdraw it")
   }

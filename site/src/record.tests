@@ -79,8 +79,8 @@ test "an Undo that can't be read is dropped and reported" {
 test "a wrong letter in any name is reported, and costs only what's under it" {
   var busy = won()
   busy.make(:start_over)
-  for change in inspection.busy_play { busy.make(change) }
-  for (text, name) in inspection.misspellings(write(busy)) {
+  for change in mishaps.busy_play { busy.make(change) }
+  for (text, name) in mishaps.misspellings(write(busy)) {
     (readable, lost) = read(text)
     expect lost is not none
     expect (readable is none) == (name == "design" or name.starts_with("grove="))

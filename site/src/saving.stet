@@ -4,7 +4,8 @@ import storage
 import ./entry { Entry }
 import ./history { Change }
 import ./inspection { inspect }
-import ./progress { LostWork, Progress }
+import ./mishaps { LostWork }
+import ./progress { Progress }
 import ./record
 import ./session { Session }
 import ./shelf { Revision, Shelf }
@@ -34,7 +35,7 @@ var first_records = record.read_all(@records_last_seen)
 pub var own = Shelf(@first_records.entries)
 
 // The records that the next save has to mend or take out.
-pub var damaged = @first_records.losses.keys()
+pub var damaged = @first_records.damage.keys()
 
 // Whether one of My groves couldn't be saved, until the player dismisses that.
 var has_record_failed = false
@@ -44,7 +45,7 @@ pub live is_out_of_room = @has_record_failed
   and not (@progress_slot.has_failed or @grove_slot.has_failed or @own_slot.has_failed)
 
 // What damaged saves have lost, until the player dismisses it.
-pub var losses = @first_reading.1 + @first_records.losses.values()
+pub var losses = @first_reading.1 + @first_records.damage.values()
 
 // The groves whose unsaved work has given way to another tab's, until the player dismisses them.
 pub var lost_work = List<LostWork>()

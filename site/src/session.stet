@@ -1,4 +1,5 @@
-// What one tab shows, which is the save as it last saw it, and its own work that isn't there yet.
+// The nine as one tab shows them, which is their save as it last saw it, and its own work that
+// isn't there yet.
 import ./history { Change, History }
 import ./progress { Progress }
 import ./rules/canopy { Canopy }

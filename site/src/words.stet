@@ -3,7 +3,7 @@ import ./aiming { Tool }
 import ./entry { Entry }
 import ./handles { Handle }
 import ./link { Flaw }
-import ./progress { Loss, LostWork }
+import ./mishaps { Damage, LostWork }
 import ./rules/answers
 import ./rules/bending
 import ./rules/canopy { Canopy }
@@ -146,8 +146,8 @@ pub fn lost_work(groves: [LostWork]) -> Text {
 }
 
 // My groves are saved apart from the nine, and so outlast a save that can't be read at all.
-pub fn damage(losses: [Loss], has_own_groves: Bool = false) -> Text {
-  var news: Text = if not losses.has(:everything) {
+pub fn damage(found: [Damage], has_own_groves: Bool = false) -> Text {
+  var news: Text = if not found.has(:everything) {
     "Your save was damaged."
   } else if has_own_groves {
     "Your save couldn't be read, so the nine groves start afresh."
@@ -155,20 +155,20 @@ pub fn damage(losses: [Loss], has_own_groves: Bool = false) -> Text {
     "Your save couldn't be read, so every grove starts afresh."
   }
 
-  if losses.has(:all_canopies) { news += " Its canopies couldn't be read." }
-  if losses.has(:all_records) { news += " Its stars couldn't be read." }
-  if losses.has(:all_steps) { news += " Its Undo and Redo couldn't be read." }
-  names = losses.filter_map(loss => if loss is :grove(name) { some(name) } else { none })
+  if found.has(:all_canopies) { news += " Its canopies couldn't be read." }
+  if found.has(:all_records) { news += " Its stars couldn't be read." }
+  if found.has(:all_steps) { news += " Its Undo and Redo couldn't be read." }
+  names = found.filter_map(harm => if harm is :grove(name) { some(name) } else { none })
   if not names.is_empty() {
     news += " A move or a record was lost in: {names.join(", ")}."
   }
 
-  for loss in losses {
-    if loss is :stray(name) {
+  for harm in found {
+    if harm is :stray(name) {
       news += " The game never wrote the name “{name}”, so that was left out."
     }
 
-    if loss is not :design(name) { continue }
+    if harm is not :design(name) { continue }
     which = if name is some(known) { "“{known}”" } else { "one of your groves" }
     news += " The design of {which} couldn't be read, so that grove is gone."
   }

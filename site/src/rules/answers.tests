@@ -1,5 +1,5 @@
 import random
-import ../inspection
+import ../mishaps
 import ./design { copy_of }
 import ./groves
 import ./moves { Tile }
@@ -42,7 +42,7 @@ test "direct moves grow the very same canopy, whatever was hung, pruned or turne
     }
   })
 
-  played = inspection.allowed_of(tried, layout.start(), layout.stock)
+  played = mishaps.allowed_of(tried, layout.start(), layout.stock)
   shortest = direct(layout, played)
   expect grown_by(layout, shortest) == grown_by(layout, played)
   expect moves.replay(layout.start(), shortest, layout.stock) == grown_by(layout, played)

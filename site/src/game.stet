@@ -1,15 +1,18 @@
-// The grove that's being played, and the moves that have been made in each.
+// The grove that's open, whether it's one of the nine or of My groves, and all that the player can
+// do to it or to the list.
 import codec
 import page
 import sha256
 import storage
+import ./bookmark
 import ./entry { Entry }
 import ./hand
 import ./history { Change }
 import ./link { Shared }
 import ./maker
+import ./nine_save
 import ./outing
-import ./rules/answers
+import ./own_save
 import ./rules/design { Design }
 import ./rules/groves
 import ./rules/moves { Move }
@@ -18,13 +21,13 @@ import ./saving
 import ./shelf { Revision }
 import ./words
 
-live other_tabs = storage.watch(saving.save_key, on.outside_change: catch_up())
-live other_makers = storage.watch(saving.record_prefix, on.outside_change: catch_up())
+live nine_watch = storage.watch(nine_save.key, on.outside_change: catch_up())
+live own_watch = storage.watch(own_save.key_prefix, on.outside_change: catch_up())
 
 // The latest of the nine to be opened. It's the grove that shows, unless one of My groves is open.
-pub var number: Size = saving.last_opened.clamp(0, groves.all.size - 1)
-pub var own_id: Text? = saving.own.entries.keys().first_where(id => id == saving.last_own_opened)
-pub live own: Entry? = if @own_id is some(id) { saving.own.entries.get(id) } else { none }
+pub var number: Size = bookmark.number.clamp(0, groves.all.size - 1)
+pub var own_id: Text? = own_save.shown.entries.keys().first_where(id => id == bookmark.own_id)
+pub live own: Entry? = if @own_id is some(id) { own_save.shown.entries.get(id) } else { none }
 
 // The maker works on a grove's start. Watching shows its answer, and changes nothing.
 pub type Mode = playing | making | watching
@@ -33,15 +36,12 @@ pub var mode = Mode.playing
 // What the player has to be told about a grove or a link, until they dismiss it.
 pub var news: Text? = none
 
-// The camera goes by this, so that it holds still while the maker drags something.
-pub live settled = @own?.grove() else groves.all[@number]
-pub live puzzle = maker.draft?.grove(0) else @settled
-live played = @own?.played else saving.shown.moves_in(@puzzle.name)
+live snapshot = saving.snapshot(@own_id, @number)
 
-live steps = match @own_id {
-  some(id) => saving.own.history_in(id)
-  none => saving.shown.history_in(@puzzle.name)
-}
+// The camera goes by this, so that it holds still while the maker drags something.
+pub live settled = @snapshot.puzzle
+pub live puzzle = maker.draft?.grove(0) else @settled
+live played = @snapshot.played
 
 live shown_moves: List<Move> = match @mode {
   :playing => @played
@@ -49,30 +49,26 @@ live shown_moves: List<Move> = match @mode {
   :watching => @own?.answer() else []
 }
 
-pub live grown = match @own {
-  some(kept) if @mode != :making => answers.grown_by(kept.design.layout, @shown_moves)
-  else => moves.replay(@puzzle.start, @shown_moves, @puzzle.stock)
-}
-
+pub live grown = moves.replay(@puzzle.start, @shown_moves, @snapshot.replay_stock)
 pub live is_won = trip.round_trip(@grown, @puzzle.spots) is not none
-pub live can_undo = @mode == :playing and @steps.can_undo(@played)
-pub live can_redo = @mode == :playing and @steps.can_redo(@played)
+pub live can_undo = @mode == :playing and @snapshot.steps.can_undo(@played)
+pub live can_redo = @mode == :playing and @snapshot.steps.can_redo(@played)
 pub live is_untouched = @played.is_empty()
 pub live can_start_over = @mode == :playing and not @is_untouched
-pub live can_undo_edit = @own_id is some(id) and saving.own.can_undo_edit(id)
-pub live can_redo_edit = @own_id is some(id) and saving.own.can_redo_edit(id)
+pub live can_undo_edit = @own_id is some(id) and own_save.shown.can_undo_edit(id)
+pub live can_redo_edit = @own_id is some(id) and own_save.shown.can_redo_edit(id)
 
 pub fn open(chosen: Size) {
   if chosen == @number and @own_id is none { return }
   @number = chosen
   go_to(none)
-  saving.remember_grove(chosen)
+  bookmark.mark_nine(chosen)
 }
 
 pub fn open_own(id: Str) {
   if id == @own_id { return }
   go_to(id)
-  saving.remember_own_grove(id)
+  bookmark.mark_own(id)
 }
 
 fn go_to(id: Str?) {
@@ -105,7 +101,7 @@ pub fn receive(shared: Shared) -> Bool {
   proved require link.can_be_shared(shared)
 
   catch_up()
-  known = saving.own.find(shared)
+  known = own_save.shown.find(shared)
 
   // Two tabs that open one link while neither can save have to agree on its id.
   id = known else codec.base64_url(sha256.sha256(link.write(shared))[..16])
@@ -122,17 +118,16 @@ pub fn delete(id: Str) {
 
 // Returns false if another tab got there first. It fails with a Breach.
 pub fn revise(revision: Revision) -> Bool {
-  (some(id), some(seen)) = (copy @own_id, copy @own) else return false
+  seen = copy @snapshot
   catch_up()
-  saving.revise(id, revision, seen)
+  saving.revise(revision, seen)
 }
 
 pub fn tell(latest: Str?) { @news = latest }
 
 pub fn play(move: Move) {
   if make(:play(move)) and @is_won {
-    // One of My groves has recorded its own win, along with the move.
-    if @own is none { saving.record_win(@puzzle.name, moves.tile_count(@grown)) }
+    saving.record_win(@snapshot, moves.tile_count(@grown))
     outing.set_off()
   }
 }
@@ -152,27 +147,25 @@ pub fn redo_move() {
 // Returns false if another tab got there first, or if the stock is too small.
 fn make(change: Change) -> ignorable Bool {
   leave_the_canopy()
-  place = @own_id
-  is_made = if (place, copy @own) is (some(id), some(seen)) {
-    catch_up()
-    saving.make_in_own(id, change, seen) catch short {
-      hand.complain(words.shortage(short))
-      return false
-    }
-  } else {
-    saving.make(change, @puzzle.name)
+  (place, seen) = (copy @own_id, copy @snapshot)
+  catch_up()
+  is_made = saving.make(change, seen) catch short {
+    hand.complain(words.shortage(short))
+    return false
   }
 
   if not is_made and @own_id == place { hand.complain(words.overtaken) }
   is_made
 }
 
+// Takes in other tabs' work, and lets go of whatever it has made stale. Each change to the save
+// calls this first, so that it never saves over work that this tab hasn't heard of.
 fn catch_up() {
   (seen, seen_own) = (@shown_moves, @own)
   saving.catch_up()
   if @own_id is some(id) and @own is none {
     // The notice of damage has its own words for a grove that can't be read.
-    if not saving.damaged.has(id) { tell(words.deleted(seen_own?.design.name else "")) }
+    if not own_save.ids_to_mend.has(id) { tell(words.deleted(seen_own?.design.name else "")) }
     go_to(none)
   } else if @own?.design.layout != seen_own?.design.layout {
     switch_to(if @mode == :making { :making } else { :playing })

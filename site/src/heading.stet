@@ -3,10 +3,10 @@ import icons { Icon }
 import unicode
 import ./entry { Entry }
 import ./game
+import ./nine_save
 import ./rules/grove { Grove }
 import ./rules/groves
 import ./rules/moves
-import ./saving
 import ./sharing { ShareButton }
 import ./words
 
@@ -81,7 +81,7 @@ pub fn medal_of(kept: Entry) -> Medal { medal_for(kept.grove(), kept.fewest_tile
 
 pub view GroveButtons() {
   for number, puzzle in groves.all key number {
-    medal = medal_for(puzzle, saving.shown.fewest_tiles(puzzle.name))
+    medal = medal_for(puzzle, nine_save.shown.fewest_tiles(puzzle.name))
     <button
       class="plain grove medal-{medal.name}"
       aria-label="{number + 1}. {puzzle.name}, {medal.name}"

@@ -19,6 +19,9 @@ pub type Damage =
 // save is sound.
 pub data LostWork { name: Text, new_name: Text }
 
+// What a tab has found on reading a save again.
+pub data Mishaps { damage: List<Damage> = [], lost_work: List<LostWork> = [] }
+
 // The names at the top of a save that aren't among its parts.
 pub fn strays(saved: json.Doc, parts: [Str]) -> List<Damage> {
   found = saved.root().as_object() else return []

@@ -5,9 +5,9 @@ import ./entry { Entry }
 import ./game
 import ./heading
 import ./masthead { Masthead }
+import ./own_save
 import ./rules/design { Design }
 import ./rules/groves
-import ./saving
 import ./shelf { max_groves }
 import ./words
 
@@ -56,15 +56,15 @@ view MyGroves() {
       <button class="primary" on.click={create(design.blank())}>
         <Icon name={icons.plus}/>"New grove"
       </button>
-      <span class="muted end">"{saving.own.entries.size} of {max_groves}"</span>
+      <span class="muted end">"{own_save.shown.entries.size} of {max_groves}"</span>
     </div>
-    if saving.own.entries.is_empty() {
+    if own_save.shown.entries.is_empty() {
       <p>"Groves that you make, or open from a friend's link, are listed here."</p>
     }
 
     <ul class="shelf" tabindex="-1">
-      for id in saving.own.oldest_first() {
-        kept = saving.own.entries.get(id) else continue
+      for id in own_save.shown.oldest_first() {
+        kept = own_save.shown.entries.get(id) else continue
         <Row id={id} kept={kept}/>
       }
     </ul>

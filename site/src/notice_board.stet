@@ -1,6 +1,7 @@
 // Every notice goes here, since Stet would put its own over the tray.
 import notices { Notices }
 import ./game
+import ./own_save
 import ./saving
 import ./words
 
@@ -13,9 +14,9 @@ pub view NoticeBoard() {
 
     <Notices/>
     <Notices status/>
-    if not saving.losses.is_empty() {
-      damage = words.damage(saving.losses, has_own_groves: not saving.own.entries.is_empty())
-      <Alert text={damage} on.dismiss={saving.dismiss_losses()}/>
+    if not saving.damage.is_empty() {
+      damage = words.damage(saving.damage, has_own_groves: not own_save.shown.entries.is_empty())
+      <Alert text={damage} on.dismiss={saving.dismiss_damage()}/>
     }
 
     if saving.is_out_of_room {

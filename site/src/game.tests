@@ -1,10 +1,9 @@
 import test_tabs { css, wait }
 import ./player {
-  brief, choose, click_at, crossings, last_grove_key, load, notices, open_game, open_grove,
-  press_at, progress_key, saved_text, spots, stock, win_first_grove,
+  brief, choose, click_at, crossings, load, open_game, open_grove, press_at, spots, stock,
+  win_first_grove,
 }
 import ./rules/spoilers
-import ./screens
 
 with test_tabs
 
@@ -66,68 +65,6 @@ test "another tab can prune the twig that the chameleon is on" {
   expect stock(tab) == "3 0 0 0" and tab.is_disabled("Undo") and tab.is_visible("Send it out")
 }
 
-test "play goes on after a saved game with an impossible move and grove" {
-  tab = open_game()
-  tab.store(:local, progress_key, `{"played":{"First reach":[{"prune":99}]}}`)
-  tab.store(:local, last_grove_key, "-4")
-  tab.reload()
-  wait(300ms)
-  click_at(tab, 102.0, 123.0)
-  expect stock(tab) == "2 0 0 0"
-}
-
-test "a saved twig is read if it's turned by 60 degrees, and not by 61" {
-  (degrees, left) = each(("60", "2 0 0 0"), ("61", "3 0 0 0"))
-  tab = open_game()
-  load(tab, "First reach", [:place(:twig, 1, 45)])
-  saved = saved_text(tab, progress_key)
-  tab.store(:local, progress_key, saved.replace("45", degrees))
-  tab.reload()
-  expect stock(tab) == left
-}
-
-test "a bad angle in one grove's save costs no other grove its canopy or its star" {
-  tab = open_game()
-  win_first_grove(tab)
-  open_grove(tab, "The way back")
-  click_at(tab, -84.0, 209.0)
-  saved = saved_text(tab, progress_key)
-  tab.store(:local, progress_key, saved.replace(`"twig",0,0`, `"twig",0,61`))
-  tab.reload()
-  expect stock(tab) == "6 0 1 0" and tab.is_visible("1. First reach, thrifty")
-  open_grove(tab, "First reach")
-  expect stock(tab) == "1 0 0 0"
-
-  // The damaged text outlasts the next save, in case someone wants to mend it.
-  click_at(tab, -84.0, 209.0)
-  expect tab.stored(:local, "{progress_key}.replaced")?.contains(`"twig",0,61`) == true
-}
-
-test "a grove can be won in a browser that won't save" {
-  tab = open_game()
-  tab.set_storage_full(true)
-  win_first_grove(tab)
-  expect tab.is_visible("Next grove") and tab.is_visible("1. First reach, thrifty")
-}
-
-test "once there's room, the next move saves the twig and the star, and keeps another tab's work" {
-  tab = open_game()
-  screens.resize(tab, screens.phone)
-  tab.set_storage_full(true)
-  click_at(tab, 102.0, 123.0)
-  expect notices(tab)[0].starts_with("Your changes couldn't be saved on this device.")
-  tab.set_storage_full(false)
-  other = open_game()
-  open_grove(other, "The way back")
-  click_at(other, -84.0, 209.0)
-  click_at(tab, 182.0, 121.0)
-  expect notices(tab) == []
-  tab.reload()
-  expect stock(tab) == "5 0 1 0" and tab.is_visible("1. First reach, thrifty")
-  open_grove(tab, "First reach")
-  expect stock(tab) == "1 0 0 0"
-}
-
 // The rules' own tests run as native code, and this runs them as the page's JavaScript.
 test "each grove's answer wins in the page, with every crossing open, and not a move sooner" {
   set_time_limit(120s)
@@ -156,33 +93,6 @@ test "a winning twig wins nothing while it's in hand, or if it's dropped" {
   tab.pointer_up()
   expect tab.is_visible("1. First reach, unsolved")
     and spots(tab) == ["Flies in the fig no way there"]
-}
-
-test "two tabs that take turns keep each other's moves, in one grove and in two" {
-  set_time_limit(120s)
-  (tab, other) = (open_game(), open_game())
-  click_at(tab, 102.0, 123.0)
-  wait(500ms)
-  click_at(other, 182.0, 121.0)
-  open_grove(other, "The way back")
-  click_at(other, -84.0, 209.0)
-  click_at(tab, -84.0, 209.0)
-  wait(500ms)
-  tab.reload()
-  expect stock(tab) == "5 0 1 0" and tab.is_visible("1. First reach, thrifty")
-  open_grove(tab, "First reach")
-  expect stock(tab) == "0 0 0 0"
-}
-
-test "a tab that slept through another's moves doesn't save over them" {
-  tab = open_game()
-  newer = `{"played":{"First reach":[{"place":["twig",0,0]},{"place":["twig",6,0]}]}}`
-  tab.store(:local, progress_key, newer, is_heard: false)
-  click_at(tab, 102.0, 123.0)
-  expect stock(tab) == "1 0 0 0"
-  expect player.message(tab) == "Another tab had changed this grove, so that wasn't done."
-  click_at(tab, 102.0, 123.0)
-  expect stock(tab) == "0 0 0 0"
 }
 
 test "Start over can be undone after a look at another grove, or another tab's move there" {

@@ -1,88 +1,35 @@
-import random
-import test_tabs { BrowserTab, css, role }
+// What goes for the nine and My groves together.
+import test_tabs
+import ./entry { played_copy }
 import ./player {
-  click_at, grow_by_keys, notices, open_game, open_grove, open_still, pick, progress_key, replant,
-  saved_in, saved_text, stock, win_first_grove,
+  click_at, grow_by_keys, listed, load_own, notices, open_grove, open_still, pick, play_copy,
+  progress_key, saved_text, stock, target, win_first_grove,
 }
-import ./rules/groves
+import ./rules/spoilers
 
 with test_tabs
 
-fn saved_twigs(tab: BrowserTab, grove: Size) -> Int {
-  saved_in(tab).moves_in(groves.all[grove].name).count(move => move is :place(..))
-}
-
-// Expects a notice of lost work just if there should be one.
-fn dismiss_loss(tab: BrowserTab, grove: Size, is_lost: Bool) {
-  told = css("[role=alert]", showing: "unsaved work was lost in “{groves.all[grove].name}”.")
-  expect tab.is_visible(told) == is_lost
-  if is_lost {
-    tab.click(css(".notice-board > [role=alert]:first-child button"))
-  }
-}
-
-// Each canopy is known by how many twigs it has.
-test "as storage fills and empties, each move that has room saves all that nobody has overtaken" {
-  set_time_limit(180s)
-  tab = open_game()
-  tab.set_frame_rate(1)
-  var dice = random.new(2), here = 7, there = 8, rescues = 0
-  var grown = List.filled(groves.all.size, 0), kept = List.filled(groves.all.size, 0)
-  open_grove(tab, groves.all[here].name)
-  for step in 0..70 {
-    match dice.below(8) {
-      0 | 1 => {
-        (here, there) = (there, here)
-        open_grove(tab, groves.all[here].name)
-      }
-      2 => {
-        grove = if dice.below(2) == 0 { here } else { there }
-        tab.set_storage_full(false)
-        replant(tab, groves.all[grove].name, step, true)
-        dismiss_loss(tab, grove, grown[grove] != kept[grove])
-        (grown[grove], kept[grove]) = (1, 1)
-      }
-      roll => {
-        tab.set_storage_full(false)
-        is_overtaken = roll == 3 and grown[there] != kept[there]
-        if roll == 3 {
-          replant(tab, groves.all[there].name, step, false)
-          (grown[there], kept[there]) = (1, 1)
-        }
-
-        is_full = dice.below(2) == 0
-        if not is_full and grown[there] != kept[there] { rescues += 1 }
-        tab.set_storage_full(is_full)
-        grow_by_keys(tab)
-        dismiss_loss(tab, there, is_overtaken)
-        grown[here] += 1
-        if not is_full { kept = copy grown }
-        expect notices(tab).is_empty() != is_full
-      }
-    }
-
-    expect stock(tab).starts_with("{groves.all[here].stock.twigs - grown[here]} ")
-    expect [here, there].all(grove => saved_twigs(tab, grove) == kept[grove])
-  }
-
-  expect rescues > 0
-}
-
-test "if both tabs changed a grove, the saved canopy stands, and the unsaved star is kept" {
-  tab = open_game()
+test "a grove that's made and won while storage is full is saved by the next move anywhere" {
+  tab = open_still()
   tab.set_storage_full(true)
+  play_copy(tab)
   win_first_grove(tab)
+  expect notices(tab) == ["Your changes couldn't be saved on this device. Dismiss"]
   tab.set_storage_full(false)
-  is_heard = each(true, false)
-  replant(tab, "First reach", 0, is_heard)
-  if is_heard { open_grove(tab, "The way back") }
+  pick(open_still(), "Copy Windfall")
+  open_grove(tab, "The way back")
   grow_by_keys(tab)
-  expect notices(tab) == [
-    "Your unsaved work was lost in “First reach”. Another tab's changes took its place. Dismiss",
-  ]
+  expect notices(tab) == []
   tab.reload()
-  open_grove(tab, "First reach")
-  expect stock(tab) == "2 0 0 0" and tab.is_visible("1. First reach, thrifty")
+  expect listed(tab) == ["First reach made here, thrifty", "Windfall made here, unsolved"]
+}
+
+test "My groves outlast a save of the nine that can't be read" {
+  tab = open_still()
+  tab.store(:local, progress_key, "[", is_heard: false)
+  load_own(tab, played_copy(0, spoilers.answers[0]))
+  expect notices(tab) == ["Your save couldn't be read, so the nine groves start afresh. Dismiss"]
+  expect target(tab) == ["★ Target: 3"]
 }
 
 test "damage to one of the nine and to one of My groves is told in one notice, and mended by a move" {

@@ -1,10 +1,10 @@
-// The grove's name and hint, and the row of groves to choose from.
+// The grove's name and hint, the buttons beside them, and the row of the nine.
 import icons { Icon }
 import unicode
 import ./entry { Entry }
 import ./game
+import ./medals
 import ./nine_save
-import ./rules/grove { Grove }
 import ./rules/groves
 import ./rules/moves
 import ./sharing { ShareButton }
@@ -63,25 +63,16 @@ view OwnButtons(kept: Entry) {
         if is_watching { "Leave the answer" } else { "Show the answer" }
       </button>
       <span class="target">
-        if medal_of(kept) == :thrifty { "★ " }
+        if medals.of(kept) == :thrifty { "★ " }
         "Target: {tiles}"
       </span>
     }
   </div>
 }
 
-pub type Medal = unsolved | solved | thrifty
-
-fn medal_for(puzzle: Grove, fewest_tiles: Int?) -> Medal {
-  tiles = fewest_tiles else return :unsolved
-  if tiles <= puzzle.par { :thrifty } else { :solved }
-}
-
-pub fn medal_of(kept: Entry) -> Medal { medal_for(kept.grove(), kept.fewest_tiles()) }
-
 pub view GroveButtons() {
   for number, puzzle in groves.all key number {
-    medal = medal_for(puzzle, nine_save.shown.fewest_tiles(puzzle.name))
+    medal = medals.earned(puzzle, nine_save.shown.fewest_tiles(puzzle.name))
     <button
       class="plain grove medal-{medal.name}"
       aria-label="{number + 1}. {puzzle.name}, {medal.name}"

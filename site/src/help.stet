@@ -1,6 +1,7 @@
-import icons { Icon }
+import icons
 import widgets/dialog
 import widgets/shortcuts
+import ./controls { IconButton }
 import ./keyboard
 import ./masthead { Masthead }
 import ./rules/steps { reach }
@@ -9,14 +10,7 @@ import ./shelf { max_groves }
 pub view HelpButton() {
   var is_open = false
 
-  <button
-    class="ghost icon"
-    aria-label="How to play"
-    data-tip="How to play"
-    on.click={@is_open = true}
-  >
-    <Icon name={icons.circle_question_mark}/>
-  </button>
+  <IconButton label="How to play" icon={icons.circle_question_mark} on.click={@is_open = true}/>
   if @is_open {
     <dialog.Dialog class="leaflet help" aria-label="The rules" on.close={@is_open = false}>
       <Masthead title="How to play" on.close={@is_open = false}/>

@@ -3,8 +3,8 @@ import icons { Icon }
 import widgets/dialog
 import ./entry { Entry }
 import ./game
-import ./heading
 import ./masthead { Masthead }
+import ./medals
 import ./own_save
 import ./rules/design { Design }
 import ./rules/groves
@@ -80,7 +80,7 @@ view MyGroves() {
 }
 
 view Row(id: Str, kept: Entry) {
-  live medal = heading.medal_of(kept)
+  live medal = medals.of(kept)
 
   <li>
     <span class="medal medal-{@medal.name}" aria-hidden="true"></span>

@@ -1,6 +1,7 @@
 // The tools and buttons along the bottom of the window.
 import icons { Icon }
 import ./aiming { Tool }
+import ./controls { IconButton }
 import ./game
 import ./hand
 import ./outing
@@ -48,18 +49,6 @@ pub view Tray() {
       <SendButton/>
     </div>
   </footer>
-}
-
-pub view IconButton(label: Str, icon: icons.Drawing, is_enabled: Bool = true, on.click) {
-  <button
-    class="ghost icon"
-    aria-label={label}
-    data-tip={label}
-    disabled={not is_enabled}
-    on.click={on.click()}
-  >
-    <Icon name={icon}/>
-  </button>
 }
 
 view SendButton() {

@@ -1,17 +1,13 @@
 // The maker's fields and buttons, which take the place of the tray.
-import icons { Icon }
-import widgets/dialog
+import icons
+import ./controls { IconButton, NumberField }
+import ./details { DetailsButton }
 import ./game
 import ./maker
-import ./masthead { Masthead }
 import ./parts { Addition }
 import ./pointer
 import ./rules/design { Ring, Stem }
-import ./rules/edits { Number }
-import ./rules/limits
-import ./rules/moves { Tile }
 import ./rules/trip { Treat }
-import ./tray { IconButton }
 import ./words
 
 live layout = maker.shown.layout
@@ -169,93 +165,4 @@ view RingFields(number: Size) {
   </label>
   <NumberField label="Right" number={ring.x} on.enter={set(Ring { ..ring, x: value })}/>
   <NumberField label="Down" number={ring.y} on.enter={set(Ring { ..ring, y: value })}/>
-}
-
-// Whatever is typed, the field then goes back to showing `number`.
-view NumberField(label: Str, number: Int, on.enter: Number) {
-  fn enter(typed: Str) {
-    if typed.to_float() is some(exact) and exact == exact.round() {
-      // A number that's too large to hold is still refused, by the limit that it breaks.
-      on.enter(i32(exact.to_int_clamped(-1_000_000, 1_000_000)))
-    } else {
-      maker.complain(words.not_whole)
-    }
-  }
-
-  <label>{label}<input type="number" value="{number}" on.change={enter(value)}/></label>
-}
-
-table stock_label(tile: Tile) -> Str {
-  :twig   => "Twigs"
-  :fork   => "Forks"
-  :leaves => "Leaves"
-  :fruit  => "Fruit"
-}
-
-view DetailsButton() {
-  var is_open = false
-
-  <button on.click={@is_open = true}>"Name and stock"</button>
-  if @is_open { <Details on.close={@is_open = false}/> }
-}
-
-view Details(on.close) {
-  var name_reason: Text? = none
-  var hint_reason: Text? = none
-
-  <dialog.Dialog class="leaflet details naming" aria-label="Details" on.close={on.close()}>
-    <Masthead title="Name and stock" on.close={on.close()}/>
-    <WordsField kind={:name} kept={maker.made.name} reason={edit @name_reason}/>
-    <WordsField kind={:hint} kept={maker.made.hint} reason={edit @hint_reason}/>
-    <div class="stock" role="group" aria-label="Stock">
-      for tile in Tile.all {
-        <NumberField
-          label="{stock_label(tile)} in stock"
-          number={@layout.stock.total(tile)}
-          on.enter={maker.apply(:set_stock(tile, value))}
-        />
-      }
-    </div>
-    if maker.complaint is some(reason) and reason != @name_reason and reason != @hint_reason {
-      <p class="complaint" role="alert">{reason}</p>
-    }
-    <p class="muted">
-      "The stock includes the leaves and fruit that are already hung. Changing it keeps your canopy and star."
-    </p>
-  </dialog.Dialog>
-}
-
-table Wording | label: Str | longest: Int {
-  name        | "Name"     | limits.name_length.most
-  hint        | "Hint"     | limits.hint_length.most
-}
-
-// Text that's refused stays here with its reason, so that it can be put right.
-view WordsField(kind: Wording, kept: Str, edit reason: Text?) {
-  var typed: Text? = none
-  live shown: Text = @typed else kept
-
-  fn enter(text: Str) {
-    if maker.apply(if kind == :name { :set_name(text) } else { :set_hint(text) }) { @typed = none }
-    @reason = maker.complaint
-  }
-
-  <div class="wording">
-    <label for="wording-{kind.name}">{kind.label}</label>
-    <span id="length-{kind.name}" class="length" class.over={@shown.char_count() > kind.longest}>
-      "{@shown.char_count()} of {kind.longest}"
-    </span>
-    <input
-      id="wording-{kind.name}"
-      dir="auto"
-      aria-describedby="length-{kind.name}"
-      aria-invalid={@reason is not none}
-      value={@shown}
-      on.input={@typed = if value == kept { none } else { value }}
-      on.change={enter(value)}
-      // The same text sends no second change, though another tab may no longer be in its way.
-      on.keydown.enter={if @reason is not none { enter(@shown) }}
-    />
-    if @reason is some(why) { <p class="complaint" role="alert">{why}</p> }
-  </div>
 }

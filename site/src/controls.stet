@@ -2,7 +2,6 @@
 import icons { Icon }
 import ./maker
 import ./rules/edits { Number }
-import ./words
 
 pub view IconButton(label: Str, icon: icons.Drawing, is_enabled: Bool = true, on.click) {
   <button
@@ -23,7 +22,7 @@ pub view NumberField(label: Str, number: Int, on.enter: Number) {
       // A number that's too large to hold is still refused, by the limit that it breaks.
       on.enter(i32(exact.to_int_clamped(-1_000_000, 1_000_000)))
     } else {
-      maker.complain(words.not_whole)
+      maker.complain(:not_whole)
     }
   }
 

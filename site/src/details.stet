@@ -5,6 +5,7 @@ import ./maker
 import ./masthead { Masthead }
 import ./rules/limits
 import ./rules/moves { Tile }
+import ./words { Complaint }
 
 pub view DetailsButton() {
   var is_open = false
@@ -14,8 +15,15 @@ pub view DetailsButton() {
 }
 
 view Details(on.close) {
-  var name_reason: Text? = none
-  var hint_reason: Text? = none
+  var name_reason: Complaint? = none
+  var hint_reason: Complaint? = none
+
+  // The name and the hint show their own reasons, and any other goes below the stock.
+  live other_reason = if [@name_reason, @hint_reason].has(maker.complaint) {
+    none
+  } else {
+    maker.complaint
+  }
 
   <dialog.Dialog class="leaflet details naming" aria-label="Details" on.close={on.close()}>
     <Masthead title="Name and stock" on.close={on.close()}/>
@@ -30,9 +38,7 @@ view Details(on.close) {
         />
       }
     </div>
-    if maker.complaint is some(reason) and reason != @name_reason and reason != @hint_reason {
-      <p class="complaint" role="alert">{reason}</p>
-    }
+    <Reason why={@other_reason}/>
     <p class="muted">
       "The stock includes the leaves and fruit that are already hung. Changing it keeps your canopy and star."
     </p>
@@ -52,13 +58,13 @@ table Wording | label: Str | longest: Int {
 }
 
 // Text that's refused stays here with its reason, so that it can be put right.
-view WordsField(kind: Wording, kept: Str, edit reason: Text?) {
+view WordsField(kind: Wording, kept: Str, edit reason: Complaint?) {
   var typed: Text? = none
   live shown: Text = @typed else kept
 
   fn enter(text: Str) {
-    if maker.apply(if kind == :name { :set_name(text) } else { :set_hint(text) }) { @typed = none }
-    @reason = maker.complaint
+    @reason = maker.apply(if kind == :name { :set_name(text) } else { :set_hint(text) })
+    if @reason is none { @typed = none }
   }
 
   <div class="wording">
@@ -77,6 +83,12 @@ view WordsField(kind: Wording, kept: Str, edit reason: Text?) {
       // The same text sends no second change, though another tab may no longer be in its way.
       on.keydown.enter={if @reason is not none { enter(@shown) }}
     />
-    if @reason is some(why) { <p class="complaint" role="alert">{why}</p> }
+    <Reason why={@reason}/>
   </div>
+}
+
+view Reason(why: Complaint?) {
+  if why is some(found) {
+    <p class="complaint" role="alert">{words.complaint(found)}</p>
+  }
 }

@@ -6,7 +6,7 @@ import ./rules/design { Design }
 import ./rules/edits { Edit, Part }
 import ./rules/vector { Vector }
 import ./shelf { Revision }
-import ./words
+import ./words { Complaint }
 
 pub live made: Design = game.own?.design else design.blank()
 
@@ -22,7 +22,7 @@ pub live draft: Design? = outcome(@held)
 pub live shown = @draft else @made
 
 // Why the last edit was refused.
-pub var complaint: Text? = none
+pub var complaint: Complaint? = none
 
 pub fn begin() { choose(:tree(0)) }
 
@@ -43,7 +43,7 @@ pub fn take_hold(at: Handle) { (@wanted, @is_holding) = (at, true) }
 // Shows an edit, or why it would be refused. Returns whether it's allowed.
 fn weigh(change: Edit) -> ignorable Bool {
   _ = edits.after(@made, change) catch breach {
-    complain(words.breach(breach))
+    complain(:breach(breach))
     return false
   }
 
@@ -72,9 +72,10 @@ pub fn finish() {
 // An edit names a part by its number, so it mustn't outlive a change of design.
 pub fn let_go() { (@is_holding, @held) = (false, none) }
 
-pub fn complain(reason: Str) { @complaint = reason }
+pub fn complain(reason: Complaint) { @complaint = reason }
 
-pub fn apply(change: Edit) -> ignorable Bool { revise(:make(change)) }
+// Returns the reason, if the edit is refused.
+pub fn apply(change: Edit) -> ignorable Complaint? { revise(:make(change)) }
 
 pub fn undo_edit() {
   if game.can_undo_edit { revise(:undo) }
@@ -84,26 +85,27 @@ pub fn redo_edit() {
   if game.can_redo_edit { revise(:redo) }
 }
 
-fn revise(revision: Revision) -> ignorable Bool {
+fn revise(revision: Revision) -> ignorable Complaint? {
   let_go()
-  is_made = game.revise(revision) catch breach {
-    complain(words.breach(breach))
-    return false
-  }
+  reason = attempt(revision)
+  @complaint = reason
+  reason
+}
 
-  @complaint = if is_made { none } else { words.overtaken }
-  is_made
+fn attempt(revision: Revision) -> Complaint? {
+  is_made = game.revise(revision) catch breach { return :breach(breach) }
+  if is_made { none } else { :overtaken }
 }
 
 pub fn add(kind: Addition) {
-  adding = parts.addition(@made, kind, @chosen) else return complain(words.no_parent)
-  if apply(adding) { choose(parts.newest(@made.layout, kind)) }
+  adding = parts.addition(@made, kind, @chosen) else return complain(:no_parent)
+  if apply(adding) is none { choose(parts.newest(@made.layout, kind)) }
 }
 
 pub fn remove() {
   part = @chosen
   tree = parts.tree_of(@made.layout, part)
-  if apply(:remove(part)) {
+  if apply(:remove(part)) is none {
     choose(:tree(if part is :tree(_) { 0 } else { tree }))
   }
 }

@@ -154,7 +154,7 @@ test "no other message is longer than the ones whose room is tested" (
 ) {
   in_maker: List<Text> = [
     words.breach(breach), words.steering(handle), words.dragging(handle), words.making(true),
-    words.making(false), words.overtaken, words.no_parent, words.not_whole,
+    words.making(false), words.overtaken, words.complaint(:no_parent), words.complaint(:not_whole),
   ]
   expect in_maker.all(it => it.size <= longest_in_maker.size)
   in_play = [words.refusal(refusal), words.shortage(short)]

@@ -86,8 +86,15 @@ pub table breach(why: Breach) -> Text {
   :muddled             => "Its trees, wood and rings don't fit together."
 }
 
-pub const not_whole = "Type a whole number."
-pub const no_parent = "Choose the bough or limb that it's to grow from."
+// Why the maker didn't do as it was asked.
+pub type Complaint = breach(Breach) | overtaken | not_whole | no_parent
+
+pub table complaint(why: Complaint) -> Text {
+  :breach(limit) => breach(limit)
+  :overtaken     => overtaken
+  :not_whole     => "Type a whole number."
+  :no_parent     => "Choose the bough or limb that it's to grow from."
+}
 
 pub table making(has_play: Bool) -> Text {
   false => "Add a part, or choose one to drag or type."

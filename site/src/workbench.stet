@@ -13,7 +13,7 @@ import ./words
 live layout = maker.shown.layout
 live listed = parts.all(@layout)
 
-live message = maker.complaint else match maker.handle {
+live message = maker.complaint.map(words.complaint) else match maker.handle {
   _ if maker.is_holding and not pointer.is_down => words.steering(maker.handle)
   :trunk(0) => words.making(game.own?.has_play() == true)
   else => words.dragging(maker.handle)
@@ -106,7 +106,7 @@ view StemFields(number: Size) {
         number={stem.turn.abs()}
         on.enter={
           if value < 0 {
-            maker.complain(words.breach(:bough_angle))
+            maker.complain(:breach(:bough_angle))
           } else {
             set(Stem { ..stem, turn: side * value })
           }

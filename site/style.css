@@ -193,6 +193,7 @@ main.own { --top-row: 10.5rem; --bottom-row: 9.25rem }
 }
 
 .groves > .mine { color: var(--lime) }
+.mine span { display: none }
 .own .groves > .mine { box-shadow: inset 0 0 0 2px var(--cream) }
 
 .grove:hover { filter: brightness(1.25) }
@@ -253,29 +254,29 @@ dialog { overflow-wrap: anywhere }
 
 .notice-board button { flex: none; margin: 0; padding: 0 0.5rem; background: var(--shade); color: var(--cream); font-size: inherit }
 
+/* The rest is for the size of the window, from the largest to the smallest. From Medium on, each
+   block changes what the ones above it have left. screens.tests has a size on each side of each
+   threshold. */
+
+/* Wide: the button for My groves has room for its words. */
 @media (min-width: 1151px) and (min-height: 521px) {
   .groves > .mine { width: auto; padding-inline: 0.6rem; aspect-ratio: auto }
+  .mine span { display: block }
 }
 
-@media (max-width: 1150px), (max-height: 520px) {
-  .mine span { display: none }
-}
-
+/* Medium: the checklist goes into two columns. */
 @media (max-width: 1150px) {
   main { grid-template-rows: var(--top-row, 10rem) minmax(0, 1fr) var(--bottom-row, 8.25rem) }
   .checklist { display: grid; grid-template-columns: auto auto; white-space: nowrap }
 }
 
-/* On a phone that's upright, the panels stack above and below the grove. */
-@media (max-width: 760px) {
+/* A phone: everything is smaller, and the panels stack above and below the grove. */
+@media (max-width: 760px), (max-height: 520px) {
   main { grid-template-rows: 14.25rem minmax(0, 1fr) 10.75rem }
   .top { flex-direction: column; align-items: stretch; justify-content: start; gap: 0.3rem; padding: 0.4rem }
   .bottom { gap: 0.25rem; padding: 0 0.4rem 0.4rem }
   .tools { width: 100% }
   .tool { flex: 1; width: auto }
-}
-
-@media (max-width: 760px), (max-height: 520px) {
   .goals { display: contents }
   .groves { order: -1; justify-content: space-between; gap: 0; padding: 0.15rem 0.4rem }
   .groves > button { min-width: 0; flex: 0 1 auto }
@@ -299,23 +300,12 @@ dialog { overflow-wrap: anywhere }
   .naming { padding: 0.5rem 0.9rem 0.75rem }
 }
 
-/* Name and stock spreads sideways, so that a reason for each of its parts fits with no scrolling. */
-@media (max-height: 567px) and (orientation: landscape) {
-  .naming { width: min(40rem, 100vw - 1.5rem); padding: 0.3rem 0.9rem 0.5rem; font-size: 0.85rem }
-  .naming :is(header button, input) { height: 2rem; min-height: 0; padding-block: 0 }
-  .naming .complaint { padding-block: 0 }
-  .wording { grid-template-columns: auto minmax(0, 1fr) auto; row-gap: 0.15rem }
-  .wording .complaint { grid-area: 1 / 2; width: fit-content }
-  .length { grid-column: 3 }
-  .stock { grid-template-columns: repeat(4, 1fr) }
-}
-
-/* On its side, they go to the left and right. */
+/* A phone on its side: the panels go to the left and right of the grove. */
 @media (max-height: 520px) and (orientation: landscape) {
-  main { grid-template: minmax(0, 1fr) / 12.5rem minmax(0, 1fr) 10.4rem }
+  main { --left-side: 12.5rem; --right-side: 10.4rem; grid-template: minmax(0, 1fr) / var(--left-side) minmax(0, 1fr) var(--right-side) }
 
-  /* These sit a little to the left, so the smallest phone has room for two columns of labels. */
-  .top { flex-direction: column; align-items: stretch; justify-content: start; gap: 0.3rem; padding: 0.4rem 0.55rem 0.4rem 0.25rem }
+  /* The panels sit a little to the left, so the smallest phone has room for two columns of labels. */
+  .top { padding: 0.4rem 0.55rem 0.4rem 0.25rem }
   .groves { display: grid; grid-template-columns: repeat(6, minmax(0, 1fr)); place-items: center }
   .groves > button { width: 1.8rem; height: 1.8rem; min-height: 0; padding: 0 }
   .brief { flex-wrap: wrap; gap: 0.3rem }
@@ -324,12 +314,12 @@ dialog { overflow-wrap: anywhere }
 
   /* The side has too little height for the status line, so that changes places with the zoom
      buttons. Notices leave room for five lines of it. */
-  .message { position: fixed; inset: auto 10.4rem 0.4rem 12.5rem; width: fit-content; margin-inline: auto }
+  .message { position: fixed; inset: auto var(--right-side) 0.4rem var(--left-side); width: fit-content; margin-inline: auto }
   .clearing > :not(.notice-board) { position: fixed; inset: 0.25rem 0.4rem auto auto }
   .notice-board { max-height: calc(100% - 5.6rem) }
 
-  .tools { display: grid; grid-template-columns: 1fr 1fr 1fr; width: 100% }
-  .tool { width: auto; font-size: 0.7rem }
+  .tools { display: grid; grid-template-columns: 1fr 1fr 1fr }
+  .tool { font-size: 0.7rem }
   .history { justify-content: space-between; gap: 0; width: 100% }
   .workbench > div { flex-wrap: wrap; justify-content: space-between }
   .chooser select { flex-basis: 100% }
@@ -340,7 +330,7 @@ dialog { overflow-wrap: anywhere }
   .fields label:not(.tick):has(select) { flex-basis: 3.8rem }
 }
 
-/* The page can't scroll, so on the smallest phones the top panels shrink to fit. */
+/* The smallest phones: the page can't scroll, so the top panels shrink to fit. */
 @media (max-width: 359px), (max-height: 380px) {
   .groves > button { width: 1.7rem; height: 1.7rem; min-width: 0; min-height: 0; padding: 0 }
   .checklist li { font-size: 0.7rem; line-height: 1.15 }
@@ -348,7 +338,20 @@ dialog { overflow-wrap: anywhere }
   .tray { column-gap: 0.3rem }
 }
 
+/* The smallest phones on their sides: the hint shrinks too. */
 @media (max-height: 380px) {
   .brief h1 { letter-spacing: 0 }
   .brief p { font-size: 0.72rem; line-height: 1.2 }
+}
+
+/* Name and stock alone: in a low window it spreads sideways, so that a reason for each of its parts
+   fits with no scrolling. */
+@media (max-height: 567px) and (orientation: landscape) {
+  .naming { width: min(40rem, 100vw - 1.5rem); padding: 0.3rem 0.9rem 0.5rem; font-size: 0.85rem }
+  .naming :is(header button, input) { height: 2rem; min-height: 0; padding-block: 0 }
+  .naming .complaint { padding-block: 0 }
+  .wording { grid-template-columns: auto minmax(0, 1fr) auto; row-gap: 0.15rem }
+  .wording .complaint { grid-area: 1 / 2; width: fit-content }
+  .length { grid-column: 3 }
+  .stock { grid-template-columns: repeat(4, 1fr) }
 }

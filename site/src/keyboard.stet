@@ -1,4 +1,4 @@
-// The shortcuts, and building with the arrow keys.
+// The shortcuts, and playing or making a grove with the arrow keys.
 import widgets/shortcuts { Command }
 import ./aiming { Grip, Tool }
 import ./game

@@ -30,7 +30,7 @@ test "a link that's cut short anywhere, or has any character changed, is damaged
   }
 }
 
-// These are the ticket's, and one that's won before any move.
+// Links that have to be refused, each with its flaw.
 pub fn flawed() -> List<(Text, Flaw)> {
   var poor = sample(0), crowded = sample(0), one_way = sample(1), easy = sample(0)
   poor.design.layout.stock.twigs = 1

@@ -142,7 +142,7 @@ pub fn has_chameleon(tab: BrowserTab, x: F64, y: F64) -> Bool {
 }
 
 // Bark is solid, dark and no more green than red. The sky is on another canvas.
-pub fn is_bark(paint: TestColor) -> Bool { paint.a > 200 and paint.g <= paint.r < 175 }
+fn is_bark(paint: TestColor) -> Bool { paint.a > 200 and paint.g <= paint.r < 175 }
 pub fn has_wood(tab: BrowserTab, x: F64, y: F64) -> Bool { is_bark(color(tab, x, y)) }
 
 pub fn point(tab: BrowserTab, x: F64, y: F64) {

@@ -1,4 +1,5 @@
-// The two canvases: a still backdrop, and the canopy that moves in front of it.
+// The two canvases, which are a still backdrop and the canopy that moves in front of it, and the
+// clearing between the panels.
 import browser
 import extra/zoomable/buttons
 import ./area { Area }

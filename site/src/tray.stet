@@ -1,4 +1,4 @@
-// The tools and buttons along the bottom of the window.
+// The tools and buttons that a grove is played with.
 import icons { Icon }
 import ./aiming { Tool }
 import ./controls { IconButton }

@@ -4,7 +4,7 @@ import ./design { Layout }
 import ./design_rules
 import ./limits { largest_stock }
 import ./move_rules { places_last }
-import ./moves { Move, Shortage, Turn }
+import ./moves { Move, Shortage }
 import ./trip
 
 // The stock may have been larger when a move was made, so it has no say in what the move grew. It

@@ -25,7 +25,7 @@ table splay_degrees(wood: Wood) -> F64 {
 }
 
 // The angle between a limb and what it grows from, in radians.
-pub fn joint_angle(limb: Limb) -> F64 { (F64(limb.turn) + splay_degrees(limb.wood)).to_radians() }
+fn joint_angle(limb: Limb) -> F64 { (F64(limb.turn) + splay_degrees(limb.wood)).to_radians() }
 
 // Where a limb is. It leaves `start` at `heading`, and has curved clockwise by `bend` at its end.
 pub data Arc { start: Vector, end: Vector, heading: F64, bend: F64 }

@@ -1,5 +1,5 @@
-// The limits on a design, for the claims in design.stet and edits.stet. None of this is in the
-// page.
+// The limits on a design, for the claims. The numbers are written out, so that they don't change
+// with limits.stet. None of this is in the page.
 import unicode
 import ./bending
 import ./design { Design, Layout, Stem }

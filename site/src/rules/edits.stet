@@ -22,14 +22,6 @@ pub type Edit =
   | add_ring(Ring)
   | remove(Part)
 
-pub fn has_part(layout: Layout, part: Part) -> Bool {
-  match part {
-    :tree(number) => number < layout.trees.size
-    :stem(number) => number < layout.stems.size
-    :ring(number) => number < layout.rings.size
-  }
-}
-
 // The design after an edit. It fails with a Breach.
 pub fn after(was: Design, change: Edit) -> Design {
   claim if succeeds { is_within_limits(result) }

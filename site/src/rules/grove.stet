@@ -19,7 +19,7 @@ pub data Tree { species: Species, x: Int }
 pub const height = F64(limits.depth.most)
 
 pub data Grove {
-  // Saved games are filed under the name.
+  // The nine are saved under their names. My groves have ids, since they may share a name.
   name: Text,
   hint: Text,
   trees: List<Tree>,

@@ -1,4 +1,4 @@
-// The puzzles, in the order that they teach the game.
+// The nine groves, in the order that they teach the game.
 import ./grove { Grove, trees_at }
 import ./moves { Stock }
 

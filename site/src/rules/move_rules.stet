@@ -1,4 +1,4 @@
-// What each move has to do, for the claims in moves.stet. None of this is in the page.
+// What each move has to do, for the claims. None of this is in the page.
 import ./canopy { Canopy, Limb }
 import ./moves { Move, Stock, Tile }
 

@@ -1,6 +1,6 @@
 // What the player can do to a canopy, and the tiles that it costs.
 import json { Json }
-import ./canopy { Canopy, Limb, Wood }
+import ./canopy { Canopy, Limb }
 import ./move_rules { is_all_ancient, is_allowed, is_grown_from, is_in_stock, is_outcome, replayed }
 
 pub type Tile = twig | fork | leaves | fruit

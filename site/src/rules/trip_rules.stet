@@ -1,8 +1,8 @@
-// What it takes to win, and what each line of the checklist means, for the claims in trip.stet.
-// None of this is in the page.
+// What it takes to win, and what each line of the checklist means, for the claims. None of this
+// is in the page.
 import ./bending { pose }
 import ./canopy { Canopy }
-import ./reaching { by_one_step, by_way_of, can_reach, can_walk, within_a_tree }
+import ./reaching { by_way_of, can_reach, can_walk, within_a_tree }
 import ./trip { Spot, Status, home }
 import ./vector { mm_between }
 

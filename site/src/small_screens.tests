@@ -1,7 +1,7 @@
 // Whether the panels, buttons, notices and words fit, on any screen that has room. The labels on
 // the canvas are in labels.tests.
 import json
-import test_tabs { BoundingBox, BrowserTab, css, role }
+import test_tabs { BoundingBox, BrowserTab, css, role, wait }
 import ./aiming { Tool }
 import ./entry { Entry, played_copy }
 import ./handles { Handle }
@@ -128,10 +128,13 @@ fn check_status(tab: BrowserTab) {
 test "on any screen, a limb's facts and the reason for a refusal are in the window" {
   set_time_limit(120s)
   tab = open_still()
-  for _ in 0..2 { tab.press_in(canopy(), "right") }
-  expect message(tab)
-    == "This tamarind limb has 1 tip, so it's 7.0 mm thick. It sinks 11 mm under the chameleon."
-  check_status(tab)
+  screens.on_each(tab, window => {
+    wait(300ms)
+    player.point(tab, 102.0, 123.0)
+    expect message(tab)
+      == "This tamarind limb has 1 tip, so it's 7.0 mm thick. It sinks 11 mm under the chameleon."
+    check_inside(boxes(tab, ".message"), window)
+  })
 
   pick(tab, "Copy First reach")
   select(tab, "Part", "Bough 3, fig")
